@@ -1,0 +1,41 @@
+// Parses a line into a request. README.md lists the commands.
+import ./names { Name }
+import ./recording { Recording }
+import ./rejection { Rejection }
+import ./spans { Millis, Span }
+
+pub type Request = add(name: Name, recording: Recording)
+
+pub fn parse(line: [u8]) -> Request {
+  text = line.utf8() else fail Rejection.unknown
+  match text.words().list()[..] {
+    ["ADD", name, duration, pauses, private] => :add(
+      parse_name(name),
+      Recording(
+        parse_time(duration),
+        list_items("pauses=", pauses).map(pause => parse_time(pause)),
+        list_items("private=", private).map(passage => parse_span(passage)),
+      ),
+    )
+    ["ADD", ..] => fail Rejection.args
+    else => fail Rejection.unknown
+  }
+}
+
+fn parse_name(text: Str) -> Name { Name.of(text) else fail Rejection.bad }
+
+fn parse_number(text: Str) -> Int { text.parse_digits(10) else fail Rejection.bad }
+
+fn parse_time(text: Str) -> Millis { Millis.of(parse_number(text)) else fail Rejection.bad }
+
+fn parse_span(text: Str) -> Span {
+  (start, some(end)) = text.cut('-') else fail Rejection.bad
+  spans.between(parse_time(start), parse_time(end)) else fail Rejection.bad
+}
+
+// An empty list has to be spelled "none", so that a script's unset variable can't pass for an
+// interview with nothing private.
+fn list_items(label: Str, text: Str) -> List<Str> {
+  items = text.strip_prefix(label) else fail Rejection.bad
+  if items == "none" { [] } else { items.split(',').list() }
+}
