@@ -1,13 +1,14 @@
 // transcription-queue --listen HOST:PORT [--data DIR]
 //
 // Shares interviews among volunteer transcribers, and joins what they send back. README.md lists
-// the commands.
+// the commands. ARCHIVISTS and VOLUNTEERS each hold NAME:TOKEN pairs, separated by commas.
 import cli
 import net
 import system
 import tasks
 import server/listener
 import server/saved_state
+import ./people { Roster }
 import ./state { database }
 import ./talk
 
@@ -16,13 +17,13 @@ data Options is cli.Cli {
   data: cli.File?,      // the folder that holds the interviews (data by default)
 }
 
-fn run_listener(address: net.Address) {
+fn run_listener(address: net.Address, roster: Roster) {
   has_listened = listener.serve(
     address.host,
     address.port,
     talk.options,
     port => Console.line("listening on {address.line_with_port(port)}"),
-    connection => talk.handle_connection(edit connection),
+    connection => talk.handle_connection(edit connection, roster),
     talk.send_goodbye,
   )
   if not has_listened { tasks.quit(1) }
@@ -33,8 +34,9 @@ fn run_listener(address: net.Address) {
 fn main() {
   system.private_file_modes()  // so that this machine's other users can't read what it saves
   options = cli.read<Options>("transcription-queue")
+  roster = Roster.from_env()
   data: Path = options.data?.path() else "data"
   with saved_state.Store = database.open_in(data, saved_state.Options {}) {
-    database.upkeep().run(() => run_listener(options.listen))
+    database.upkeep().run(() => run_listener(options.listen, roster))
   }
 }

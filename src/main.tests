@@ -1,10 +1,17 @@
 // These tests run the real main on a simulated network, disk and clock.
-import server/scenarios { power_loss, start, write_bytes }
+import server/scenarios { checkpoint, power_loss, send_sigterm, start, write_bytes }
 
 with scenarios
 
+fn token_of(name: Str) -> Text { "{name}-0123456789abcdef" }
+
+fn tokens(names: [Str]) -> Text { names.map(name => "{name}:{token_of(name)}").join(",") }
+
+// Ida is the archivist.
 fn with_server(scenario: fn()) {
-  scenarios.run(main, settings: ["--listen", "127.0.0.1:8090"], scenario)
+  archivists = "ARCHIVISTS={tokens(["ida"])}"
+  volunteers = "VOLUNTEERS={tokens(["ann", "bo", "cy"])}"
+  scenarios.run(main, settings: ["--listen", "127.0.0.1:8090", archivists, volunteers], scenario)
 }
 
 // Sends a request on the named connection, which stays open. Returns the reply, which is empty if
@@ -13,20 +20,61 @@ fn send(connection: Str, request: Str) -> Text {
   write_bytes(connection, "{request}\n", 10s).bytes().utf8_lossy().trim_end()
 }
 
-test "an interview that was added survives a power failure" {
+// Sends one request as this person, on a connection of its own.
+fn ask(name: Str, request: Str) -> Text {
+  _ = send(name, "AUTH {token_of(name)}")
+  reply = send(name, request)
+  scenarios.close(name)
+  reply
+}
+
+// ## Signing in
+
+test "a token says who the client is, and only an archivist may add an interview" {
   with_server(() => {
-    expect send("before", "ADD rosa 9000 pauses=4000 private=1000-2000") == "OK"
-    power_loss()
-    start([])
-    expect send("after", "ADD rosa 9000 pauses=none private=none") == "ERR exists"
+    expect send("first", "AUTH {token_of("ann")}") == "OK ann volunteer"
+    expect send("first", "ADD rosa 9000 pauses=none private=none") == "ERR denied"
+    expect send("second", "AUTH {token_of("ida")}") == "OK ida archivist"
+    expect send("second", "ADD rosa 9000 pauses=none private=none") == "OK"
+  })
+}
+
+test "a client that doesn't begin with a valid token is disconnected" {
+  with_server(() => {
+    first_line = each("AUTH wrong", "AUTH", "ADD rosa 9000 pauses=none private=none")
+    reply = write_bytes("stranger", "{first_line}\nAUTH {token_of("ida")}\n", 1s)
+    expect reply.bytes() == "ERR token\n"
+    expect reply.is_closed()
+  })
+}
+
+test "the server doesn't start if a name is malformed, or a person could have either role" {
+  with_server(() => {
+    volunteers = each("a b:{token_of("ann")}", "ida:{token_of("ann")}", "ann:{token_of("ida")}")
+    send_sigterm()
+    since = checkpoint()
+    start(["VOLUNTEERS={volunteers}"])
+    expect since.exit_codes() == [2]
   })
 }
 
 test "a line that isn't a command closes the connection, and the lines after it aren't run" {
   with_server(() => {
-    reply = write_bytes("stranger", "HELLO\nADD rosa 9000 pauses=none private=none\n", 1s)
+    expect send("client", "AUTH {token_of("ida")}") == "OK ida archivist"
+    reply = write_bytes("client", "HELLO\nADD rosa 9000 pauses=none private=none\n", 1s)
     expect reply.bytes() == "ERR unknown\n"
     expect reply.is_closed()
-    expect send("client", "ADD rosa 9000 pauses=none private=none") == "OK"
+    expect ask("ida", "ADD rosa 9000 pauses=none private=none") == "OK"
+  })
+}
+
+// ## Failures
+
+test "an interview that was added survives a power failure" {
+  with_server(() => {
+    expect ask("ida", "ADD rosa 9000 pauses=4000 private=1000-2000") == "OK"
+    power_loss()
+    start([])
+    expect ask("ida", "ADD rosa 9000 pauses=none private=none") == "ERR exists"
   })
 }

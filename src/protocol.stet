@@ -6,6 +6,13 @@ import ./spans { Millis, Span }
 
 pub type Request = add(name: Name, recording: Recording)
 
+// Returns the token in a connection's first line.
+pub fn parse_sign_in(line: [u8]) -> Text {
+  text = line.utf8() else fail Rejection.token
+  ["AUTH", token] = text.words().list()[..] else fail Rejection.token
+  token
+}
+
 pub fn parse(line: [u8]) -> Request {
   text = line.utf8() else fail Rejection.unknown
   match text.words().list()[..] {

@@ -3,6 +3,9 @@ pub type Rejection =
   | unknown  // There's no such command.
   | args     // It has the wrong number of arguments.
   | bad      // An argument is malformed or out of range.
+  | token    // The first line wasn't AUTH with a valid token.
+  | busy     // There are too many connections, or too many wrong tokens from this address.
+  | denied   // Only an archivist may do that.
   | outside  // A time is outside the recording.
   | exists   // An interview already has that name.
   | full     // A quota has been reached.

@@ -4,10 +4,12 @@ import error
 import net
 import server/listener
 import server/rules
+import ./people { Person, Roster }
 import ./protocol
 import ./rejection { Rejection }
 import ./state { database }
 
+const max_sign_in_size = 512
 const max_line_size = 1 << 20
 
 pub const options: listener.Options = listener.Options {
@@ -17,11 +19,18 @@ pub const options: listener.Options = listener.Options {
   files_per_connection: 0,
 }
 
-pub fn handle_connection(edit connection: listener.Connection) {
+pub fn handle_connection(edit connection: listener.Connection, roster: Roster) {
+  connection.mark_idle()
+  first_line = connection.read_line(max_sign_in_size)
+  person = roster.sign_in(connection.socket, protocol.parse_sign_in(first_line)) catch reason {
+    return connection.send("ERR {reason.name}\n")
+  }
+
+  connection.send("OK {person.name} {person.role.name}\n")
   loop {
     connection.mark_idle()  // A shutdown doesn't wait for a connection that is between requests.
     line = connection.read_line(max_line_size)
-    reply = respond(line) catch e {
+    reply = respond(person, line) catch e {
       match e {
         // The client may be speaking another protocol, so its later lines mustn't run as commands.
         Rejection(:unknown) => return connection.send("ERR unknown\n")
@@ -37,9 +46,10 @@ pub fn handle_connection(edit connection: listener.Connection) {
   }
 }
 
-fn respond(line: [u8]) -> Text {
+fn respond(person: Person, line: [u8]) -> Text {
   match protocol.parse(line) {
     :add(name, recording) => {
+      if person.role is not :archivist { fail Rejection.denied }
       database.change(rules.no_caller(), (state, _) => state.add_interview(name, recording))
       "OK"
     }
