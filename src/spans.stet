@@ -13,3 +13,64 @@ pub data Span { start: Millis, end: Millis } where start < end
 pub fn between(start: Millis, end: Millis) -> Span? {
   if start < end { Span { start, end } } else { none }
 }
+
+pub const all_time: Span = Span { start: 0, end: max_duration }
+
+pub fn Span.length(self) -> Int { @end - @start }
+
+pub fn Span.has(self, time: Int) -> Bool { @start <= time < @end }
+
+pub fn Span.contains(self, other: Span) -> Bool { @start <= other.start and other.end <= @end }
+
+pub fn Span.overlaps(self, other: Span) -> Bool { @start < other.end and other.start < @end }
+
+pub fn Span.text(self) -> Text { "{@start}-{@end}" }
+
+pub spec fn covers(spans: [Span], time: Int) -> Bool {
+  any span in spans { span.start <= time < span.end }
+}
+
+// Returns the parts of `within` that no span in `taken` covers. They're in order, and no two touch.
+pub fn without(within: Span, taken: [Span]) -> List<Span> {
+  claim every part in result { within.start <= part.start and part.end <= within.end }
+  claim every time: Int {
+    covers(result, time) == (within.start <= time < within.end and not covers(taken, time))
+  }
+
+  ordered = taken.filter(span => span.overlaps(within)).sorted_by(span => span.start)
+  prove every time: Int {
+    if within.start <= time < within.end { covers(ordered, time) == covers(taken, time) }
+  }
+
+  var parts = List<Span>(), from = within.start
+  for done, span in ordered {
+    invariant within.start <= from
+    invariant every i in 0..done { ordered[i].end <= from }
+    invariant every part in parts {
+      within.start <= part.start and part.end <= within.end and part.end <= from
+    }
+
+    invariant every part in parts {
+      every other in ordered { part.end <= other.start or other.end <= part.start }
+    }
+
+    invariant every time: Int {
+      if within.start <= time < from { covers(parts, time) or covers(ordered, time) }
+    }
+
+    if between(from, span.start) is some(part) { parts.push(part) }
+    from = max(from, span.end)
+  }
+
+  if between(from, within.end) is some(part) { parts.push(part) }
+  parts
+}
+
+// Returns the same time as `spans` cover, in order, with those that touch or overlap made into one.
+pub fn merged(spans: [Span]) -> List<Span> {
+  claim every time: Int { covers(result, time) == covers(spans, time) }
+
+  without(all_time, without(all_time, spans))
+}
+
+pub fn total_length(spans: [Span]) -> Int { spans.sum(span => span.length()) }
