@@ -1,7 +1,15 @@
-// What the archivist says about an interview's recording.
+// What the archivist says about an interview's recording, and where to cut it.
 import server/store
 import ./rejection { Rejection }
-import ./spans { Millis, Span }
+import ./spans { Millis, Span, covers, second }
+
+const min_piece = 30 * second
+const usual_piece = 60 * second
+const max_piece = 90 * second
+
+const min_overlap = 2 * second
+const usual_overlap = 3 * second
+const max_overlap = 8 * second
 
 pub type Recording {
   pub readonly whole: Span,
@@ -20,4 +28,75 @@ pub fn Recording.new(duration: Millis, pauses: [Millis], private: [Span]) -> Rec
   if pauses.any(pause => pause > duration) { fail Rejection.outside }
   if private.any(passage => passage.end > duration) { fail Rejection.outside }
   Recording { whole, pauses: pauses.sorted(), private }
+}
+
+// ## Privacy
+
+pub spec fn Recording.is_permitted(self, time: Int) -> Bool {
+  @whole.start <= time < @whole.end and not covers(@private, time)
+}
+
+pub fn Recording.permits(self, span: Span) -> Bool {
+  claim if result {
+    every time in span.start..span.end { @is_permitted(time) }
+  }
+
+  @whole.contains(span) and not @private.any(passage => passage.overlaps(span))
+}
+
+// Widens a span to reach from `start` to `end`, but stops short at a private passage or at an end
+// of the recording. Every span that's grown from another comes from here.
+pub fn Recording.widen(self, span: Span, start: Int, end: Int) -> Span {
+  claim result.contains(span)
+  claim result.start >= min(start, span.start) and result.end <= max(end, span.end)
+  claim if @permits(span) { @permits(result) }
+
+  var first = max(start, @whole.start), last = min(end, @whole.end)
+  for done, passage in @private {
+    invariant first >= max(start, @whole.start) and last <= min(end, @whole.end)
+    invariant every earlier in @private[..done] {
+      earlier.overlaps(span)
+        or earlier.end <= min(first, span.start)
+        or earlier.start >= max(last, span.end)
+    }
+
+    if passage.end <= span.start { first = max(first, passage.end) }
+    if passage.start >= span.end { last = min(last, passage.start) }
+  }
+
+  Span { start: min(first, span.start), end: max(last, span.end) }
+}
+
+// ## Cutting
+
+// Returns the start of `span`, up to the pause that's nearest to a minute in. A short span is kept
+// whole.
+pub fn Recording.first_piece(self, span: Span) -> Span {
+  claim result.start == span.start and result.end <= span.end
+  claim result.length() <= 90_000
+
+  if span.length() <= max_piece { return span }
+  usual_end = span.start + usual_piece
+  end = @best_pause(span.start + min_piece, usual_end, span.start + max_piece) else usual_end
+  Span { start: span.start, end }
+}
+
+// Adds an overlap before a span, which begins at a pause if there's one near.
+pub fn Recording.with_lead_in(self, span: Span) -> Span {
+  usual_start = span.start - usual_overlap
+  start = @best_pause(span.start - max_overlap, usual_start, span.start - min_overlap)
+  @widen(span, start else usual_start, span.end)
+}
+
+// Adds an overlap after a span, which ends at a pause if there's one near.
+pub fn Recording.with_run_out(self, span: Span) -> Span {
+  usual_end = span.end + usual_overlap
+  end = @best_pause(span.end + min_overlap, usual_end, span.end + max_overlap)
+  @widen(span, span.start, end else usual_end)
+}
+
+fn Recording.best_pause(self, earliest: Int, ideal: Int, latest: Int) -> Int? {
+  claim if result is some(pause) { earliest <= pause <= latest }
+
+  @pauses.filter(pause => earliest <= pause <= latest).min_by(pause => (pause - ideal).abs())
 }

@@ -1,6 +1,6 @@
-type Small = Int where 0 <= it <= 12
+import ./helpers { span }
 
-fn span(start: Millis, end: Millis) -> Span { Span { start, end } }
+type Small = Int where 0 <= it <= 12
 
 expect without(span(0, 10), []) == [span(0, 10)]
 expect without(span(2, 10), [span(8, 20), span(0, 3), span(5, 6)]) == [span(3, 5), span(6, 8)]
