@@ -1,4 +1,5 @@
 // These tests run the real main on a simulated network, disk and clock.
+import tasks
 import server/scenarios { checkpoint, power_loss, send_sigterm, start, write_bytes }
 
 with scenarios
@@ -65,6 +66,20 @@ test "a line that isn't a command closes the connection, and the lines after it 
     expect reply.bytes() == "ERR unknown\n"
     expect reply.is_closed()
     expect ask("ida", "ADD rosa 9000 pauses=none private=none") == "OK"
+  })
+}
+
+// ## Several clients at once
+
+test "volunteers who ask at once get different tasks" {
+  with_server(() => {
+    expect ask("ida", "ADD rosa 200000 pauses=none private=none") == "OK"
+    replies = simulate(only: [], () => tasks.map(["ann", "bo", "cy"], name => ask(name, "TAKE")))
+    expect replies.sorted() == [
+      "OK 1 rosa transcribe 0-60000",
+      "OK 2 rosa transcribe 57000-120000",
+      "OK 3 rosa transcribe 117000-200000",
+    ]
   })
 }
 

@@ -3,8 +3,19 @@ import ./names { Name }
 import ./recording { Recording }
 import ./rejection { Rejection }
 import ./spans { Millis, Span }
+import ./state { TaskId }
 
-pub type Request = add(name: Name, recording: Recording)
+pub type Command =
+  | add(name: Name, recording: Recording)
+  | take_task(wanted: Name?)
+  | release(id: TaskId)
+
+pub fn Command.is_for_archivists(self) -> Bool {
+  match self {
+    :add(_, _) => true
+    :take_task(_) | :release(_) => false
+  }
+}
 
 // Returns the token in a connection's first line.
 pub fn parse_sign_in(line: [u8]) -> Text {
@@ -13,7 +24,7 @@ pub fn parse_sign_in(line: [u8]) -> Text {
   token
 }
 
-pub fn parse(line: [u8]) -> Request {
+pub fn parse(line: [u8]) -> Command {
   text = line.utf8() else fail Rejection.unknown
   match text.words().list()[..] {
     ["ADD", name, duration, pauses, private] => :add(
@@ -24,7 +35,10 @@ pub fn parse(line: [u8]) -> Request {
         list_items("private=", private).map(passage => parse_span(passage)),
       ),
     )
-    ["ADD", ..] => fail Rejection.args
+    ["TAKE"] => :take_task(none)
+    ["TAKE", name] => :take_task(parse_name(name))
+    ["RELEASE", id] => :release(TaskId(parse_number(id)))
+    ["ADD" | "TAKE" | "RELEASE", ..] => fail Rejection.args
     else => fail Rejection.unknown
   }
 }

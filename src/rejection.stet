@@ -8,4 +8,6 @@ pub type Rejection =
   | denied   // Only an archivist may do that.
   | outside  // A time is outside the recording.
   | exists   // An interview already has that name.
+  | missing  // There's no such interview.
+  | unheld   // The task isn't yours, or it has expired.
   | full     // A quota has been reached.

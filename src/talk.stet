@@ -4,6 +4,7 @@ import error
 import net
 import server/listener
 import server/rules
+import ./commands
 import ./people { Person, Roster }
 import ./protocol
 import ./rejection { Rejection }
@@ -47,13 +48,12 @@ pub fn handle_connection(edit connection: listener.Connection, roster: Roster) {
 }
 
 fn respond(person: Person, line: [u8]) -> Text {
-  match protocol.parse(line) {
-    :add(name, recording) => {
-      if person.role is not :archivist { fail Rejection.denied }
-      database.change(rules.no_caller(), (state, _) => state.add_interview(name, recording))
-      "OK"
-    }
-  }
+  command = protocol.parse(line)
+  if command.is_for_archivists() and person.role is not :archivist { fail Rejection.denied }
+  database.change(
+    rules.no_caller(),
+    (state, tx) => commands.run(edit state, person, command, tx.now),
+  )
 }
 
 pub fn send_goodbye(socket: net.Conn, reason: listener.EndReason) {

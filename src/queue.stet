@@ -1,0 +1,75 @@
+// The commands that write. Each one edits a draft of the State, which is discarded if the command
+// is rejected.
+import ./interview { Interview, Task }
+import ./names { Name }
+import ./people { Person }
+import ./recording { Recording }
+import ./rejection { Rejection }
+import ./state { Lease, State, TaskId }
+
+const max_interviews = 10_000
+const lease_time = 1h
+
+// ## Interviews
+
+pub fn add_interview(edit state: State, name: Name, recording: Recording) {
+  if state.interviews.has(name) { fail Rejection.exists }
+  if state.interviews.size() >= max_interviews { fail Rejection.full }
+  state.interviews_added += 1
+  state.interviews.insert(name, Interview(state.interviews_added, recording))
+}
+
+// ## Leases
+
+// Hands out the next task, from the `wanted` interview if one is named. A person who already holds
+// a task gets that one again with more time, so it's safe to repeat the request.
+pub fn take_task(edit state: State, person: Person, wanted: Name?, now: Moment) -> Lease? {
+  // Expired leases are removed before their work goes to anyone else, so they can't come back to
+  // life if the clock is set back.
+  for (holder, lease) in state.leases.all().to_list() {
+    if lease.has_expired(now) { state.leases.remove(holder) }
+  }
+
+  var lease = state.leases.get(person.name) else {
+    (interview, task) = try find_task(state, wanted)
+    state.tasks_handed_out += 1
+    Lease { id: TaskId(state.tasks_handed_out), interview, task, expires: now }
+  }
+
+  lease.expires = now + lease_time
+  state.leases.put(person.name, lease)
+  lease
+}
+
+fn find_task(state: State, wanted: Name?) -> (Name, Task)? {
+  var held = Map<Name, List<Task>>()
+  for lease in state.leases.all().values() {
+    held.get_or_insert(lease.interview, []).push(lease.task)
+  }
+
+  candidates = if wanted is some(name) {
+    [name]
+  } else {
+    state.interviews.all_by(it => it.queue).keys()
+  }
+
+  for name in candidates {
+    if state.interview(name).next_task(held.get(name) else []) is some(task) { return (name, task) }
+  }
+
+  none
+}
+
+pub fn release_task(edit state: State, person: Person, id: TaskId, now: Moment) {
+  _ = held_lease(state, person, id, now)
+  state.leases.remove(person.name)
+}
+
+pub fn held_lease(state: State, person: Person, id: TaskId, now: Moment) -> Lease {
+  claim succeeds
+    == (state.leases.row(person.name) is some(lease) and lease.id == id and now < lease.expires)
+
+  lease = state.leases.get(person.name) else fail Rejection.unheld
+  if lease.id != id or lease.has_expired(now) { fail Rejection.unheld }
+  lease
+}
