@@ -1,0 +1,32 @@
+// Timed words, as a volunteer sends them and as the joined transcript keeps them.
+import unicode
+import ./names { Name }
+import ./spans { Millis }
+
+const max_word_size = 100
+
+// Braces are kept for the transcript's own marks, so that no word can pass for one.
+pub type Spelling = Text where is_spelling(it)
+
+fn is_spelling(text: Str) -> Bool {
+  1 <= text.size <= max_word_size
+    and text.chars.all(c => not (c.is_space() or c.is_unsafe_to_print() or c is '{' | '}'))
+}
+
+// `at` is when the word begins.
+pub data Word { at: Millis, text: Spelling }
+
+// A word in the joined transcript. `by` is whoever wrote it first.
+pub data Entry { at: Millis, text: Spelling, by: Name, is_disputed: Bool = false }
+
+// Two spellings are the same word if they have the same key. Case and the punctuation around a word
+// are a matter of style, and depend on where a volunteer's stretch happened to begin.
+pub fn key(text: Str) -> Text {
+  unicode.name_key(unicode.trim_where(text, c => is_sentence_punctuation(c)).replace("’", "'"))
+}
+
+// This leaves out signs that change what a word means, such as % and $.
+fn is_sentence_punctuation(c: Char) -> Bool {
+  c is '.' | ',' | ';' | ':' | '!' | '?' | '"' | '\'' | '(' | ')' | '“' | '”' | '„' | '‘' | '’'
+    | '«' | '»' | '…' | '—' | '¿' | '¡' | '。' | '、' | '，' | '！' | '？' | '،' | '؟' | '।'
+}

@@ -1,0 +1,33 @@
+test "case, accents typed two ways and the punctuation around a word don't count" {
+  for (first, second) in [
+    ("Harbor,", "harbor"),
+    ("“Yes!”", "yes"),
+    ("didn’t", "didn't"),
+    ("CAFÉ", "cafe\u{301}"),
+  ] {
+    expect key(first) == key(second)
+  }
+}
+
+test "whatever changes a word's meaning counts" {
+  for (first, second) in [
+    ("we'll", "well"),
+    ("$5", "£5"),
+    ("5%", "5"),
+    ("1.5", "15"),
+    ("sí", "si"),
+  ] {
+    expect key(first) != key(second)
+  }
+}
+
+test "a word can't hold a mark, a space or a control character" {
+  for text in ["", "\{ann:", "a}", "a b", "a\u{1b}", "a\u{2028}b", "a".repeat(101)] {
+    expect Spelling.of(text) is none
+  }
+
+  // Persian needs the zero-width non-joiner.
+  for text in ["[laughs]", "10:30", "می\u{200c}روم", "a".repeat(100)] {
+    expect Spelling.of(text) is not none
+  }
+}
