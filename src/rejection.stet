@@ -6,7 +6,8 @@ pub type Rejection =
   | token    // The first line wasn't AUTH with a valid token.
   | busy     // There are too many connections, or too many wrong tokens from this address.
   | denied   // Only an archivist may do that.
-  | outside  // A time is outside the recording.
+  | outside  // A time is outside the recording, the task or the span that was acknowledged.
+  | order    // A word's time is before that of the word before it.
   | exists   // An interview already has that name.
   | missing  // There's no such interview.
   | unheld   // The task isn't yours, or it has expired.

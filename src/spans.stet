@@ -24,6 +24,10 @@ pub fn Span.contains(self, other: Span) -> Bool { @start <= other.start and othe
 
 pub fn Span.overlaps(self, other: Span) -> Bool { @start < other.end and other.start < @end }
 
+pub fn Span.intersection(self, other: Span) -> Span? {
+  between(max(@start, other.start), min(@end, other.end))
+}
+
 pub fn Span.text(self) -> Text { "{@start}-{@end}" }
 
 pub spec fn covers(spans: [Span], time: Int) -> Bool {

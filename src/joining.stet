@@ -1,0 +1,119 @@
+// Joins a submission to the transcript, and finds where the join is in doubt.
+import ./alignment { Step }
+import ./names { Name }
+import ./spans { Millis, Span, covers, second }
+import ./submission { Submission }
+import ./words { Entry, Word }
+
+// With less overlap than this, a word at the join could be missed or doubled without anyone seeing.
+const min_trusted_overlap = 2 * second
+
+// Disagreements this close together make one doubt, so that a join takes one review.
+const max_distance_in_doubt = 8 * second
+
+// `covered` is the time that the transcript had before this submission.
+pub data Join { by: Name, submission: Submission, covered: List<Span> }
+
+// `disputes` covers each entry that has just been marked.
+pub data Joined { entries: List<Entry>, disputes: List<Span> }
+
+spec fn are_alike(entry: Entry, word: Word) -> Bool {
+  words.key(entry.text) == words.key(word.text) and -1000 <= entry.at - word.at <= 1000
+}
+
+spec fn is_kept(entry: Entry, entries: [Entry], must_be_marked: Bool) -> Bool {
+  any kept in entries {
+    kept.at == entry.at and kept.text == entry.text and (kept.is_disputed or not must_be_marked)
+  }
+}
+
+// `nearby` is the part of the transcript that the submission's words could match.
+pub fn Join.apply(self, nearby: [Entry]) -> Joined {
+  // **Nothing is lost.** Every entry stays, with its mark, and every word is matched or added.
+  claim every entry in nearby { is_kept(entry, result.entries, entry.is_disputed) }
+  claim every word in @submission.words {
+    any kept in result.entries {
+      are_alike(kept, word) or (kept.text == word.text and kept.by == @by)
+    }
+  }
+
+  // **Disagreements are marked,** whichever side wrote the word that the other didn't.
+  claim every entry in nearby {
+    if @submission.span.has(entry.at)
+        and not any word in @submission.words { are_alike(entry, word) } {
+      is_kept(entry, result.entries, true)
+    }
+  }
+
+  claim every word in @submission.words {
+    if covers(@covered, word.at) and not any entry in nearby { are_alike(entry, word) } {
+      any kept in result.entries {
+        kept.text == word.text and kept.by == @by and kept.is_disputed
+      }
+    }
+  }
+
+  // Each new mark is reported, so that it gets a review.
+  claim every kept in result.entries {
+    if kept.is_disputed { nearby.has(kept) or covers(result.disputes, kept.at) }
+  }
+
+  overlaps = @covered.filter_map(run => run.intersection(@submission.span))
+  steps = alignment.align(nearby, @submission.words, overlaps)
+  Joined {
+    entries: steps.map(step => @entry_for(step)),
+    disputes: grouped(steps.filter_map(step => @new_dispute(step))),
+  }
+}
+
+// A matched pair makes one entry, which keeps the earlier time and spelling.
+fn Join.entry_for(self, step: Step) -> Entry {
+  is_disputed = @new_dispute(step) is not none
+  match step {
+    :both(entry, _) => entry
+    :entry_only(entry) => Entry { ..entry, is_disputed: entry.is_disputed or is_disputed }
+    :word_only(word, at) => Entry { at, text: word.text, by: @by, is_disputed }
+  }
+}
+
+// Returns the time of a word that one side wrote and the other didn't, though both listened.
+fn Join.new_dispute(self, step: Step) -> Millis? {
+  match step {
+    :both(_, _) => none
+    :entry_only(entry) => if @submission.span.has(entry.at) and not entry.is_disputed {
+      entry.at
+    } else {
+      none
+    }
+    // A word whose time was moved lies next to a match, and so among the other side's words.
+    :word_only(word, at) => if at != word.at or @covered.any(run => run.has(at)) {
+      at
+    } else {
+      none
+    }
+  }
+}
+
+fn grouped(times: [Millis]) -> List<Span> {
+  claim every time in times { covers(result, time) }
+
+  spans.merged(List.filled_by(times.size, i => {
+    is_linked = i > 0 and 0 <= times[i] - times[i - 1] <= max_distance_in_doubt
+    Span { start: if is_linked { times[i - 1] } else { times[i] }, end: times[i] + 1 }
+  }))
+}
+
+// Returns the places where the submission carries on from earlier work with too little overlap.
+pub fn Join.thin_joins(self) -> List<Span> {
+  span = @submission.span
+  @covered.filter_map(run => {
+    start = max(run.start, span.start)
+    end = min(run.end, span.end)
+    if run.contains(span) or span.contains(run) or not (0 <= end - start < min_trusted_overlap) {
+      return none
+    }
+
+    // The two may only touch, so this takes a millisecond from each side.
+    Span { start: start - 1, end: end + 1 }
+  })
+}
