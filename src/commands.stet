@@ -11,6 +11,7 @@ pub fn run(edit state: State, person: Person, command: Command, now: Moment) -> 
       lease = queue.take_task(edit state, person, wanted, now) else return "OK none"
       return "OK {Int(lease.id)} {lease.interview} transcribe {lease.task.stretch.text()}"
     }
+    :acknowledge(id, submission) => queue.acknowledge(edit state, person, id, submission, now)
     :release(id) => queue.release_task(edit state, person, id, now)
   }
 

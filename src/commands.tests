@@ -1,9 +1,10 @@
 import server/saved_state
 import ./names { Name }
 import ./people { Role }
+import ./spans
 
 // Handles requests as talk.stet does, but without a disk or a network. Ida is the archivist.
-type Server { state: State = State {}, now: Moment = Moment.epoch() }
+type Server { state: State = State.new(), now: Moment = Moment.epoch() }
 
 fn Server.ask(edit self, name: Name, line: Str) -> Text {
   role: Role = if name == "ida" { :archivist } else { :volunteer }
@@ -70,4 +71,73 @@ test "a task is held for an hour from the last time that it was asked for" {
 
   server.now = Moment.epoch()
   expect server.ask("ann", "RELEASE 1") == "ERR unheld"
+}
+
+// ## Acknowledging
+
+// Takes the next task, which has to be `task`, and sends back `work` for it.
+fn Server.work(edit self, name: Name, task: Str, work: Str) {
+  reply = @ask(name, "TAKE")
+  expect reply == "OK {@state.tasks_handed_out} rosa {task}"
+  expect @ask(name, "ACK {@state.tasks_handed_out} {work}") == "OK"
+}
+
+fn Server.stored_words(self) -> Text {
+  @state.entries_in("rosa", spans.all_time).map(entry => entry.text).join(" ")
+}
+
+test "neighbors are joined across a minute's end, whichever comes back first" {
+  var server = server_with("100000 pauses=62000 private=none")
+  expect server.ask("ann", "TAKE") == "OK 1 rosa transcribe 0-62000"
+  expect server.ask("bo", "TAKE") == "OK 2 rosa transcribe 59000-100000"
+  acks = [
+    ("ann", "ACK 1 0-62000 500:so 58900:we 59900:sailed 61000:home"),
+    ("bo", "ACK 2 59000-100000 59100:we 60100:sailed 61000:home 70000:again"),
+  ]
+  first = each(0, 1)
+  for (name, line) in [acks[first], acks[1 - first]] {
+    expect not server.state.interview("rosa").is_finished()
+    expect server.ask(Name(name), line) == "OK"
+  }
+
+  expect server.stored_words() == "so we sailed home again"
+  expect server.state.interview("rosa").is_finished()
+  expect server.ask("cy", "TAKE") == "OK none"
+}
+
+test "what a volunteer leaves at either end is queued again, with overlaps" {
+  var server = server_with("60000 pauses=none private=none")
+  server.work("ann", "transcribe 0-60000", "20000-59999")
+  server.work("bo", "transcribe 0-23000", "0-23000")
+  expect not server.state.interview("rosa").is_finished()
+  server.work("bo", "transcribe 56999-60000", "56999-60000")
+  expect server.state.interview("rosa").is_finished()
+}
+
+test "only the holder can acknowledge a task, within its stretch, in time, and once" {
+  var server = server_with("20000 pauses=none private=10000-20000")
+  expect server.ask("ann", "TAKE") == "OK 1 rosa transcribe 0-10000"
+  expect server.ask("bo", "ACK 1 0-10000") == "ERR unheld"
+  expect server.ask("ann", "ACK 1 0-10001 10000:secret") == "ERR outside"
+  server.now += 1h
+  expect server.ask("ann", "ACK 1 0-10000") == "ERR unheld"
+  server.work("ann", "transcribe 0-10000", "0-5000 100:hello")
+  expect server.ask("ann", "ACK 2 0-5000 100:hello") == "ERR done"
+  expect server.stored_words() == "hello"
+}
+
+test "words on the two sides of a short private passage aren't taken for one" {
+  var server = server_with("20000 pauses=none private=10000-10100")
+  server.work("ann", "transcribe 0-10000", "0-10000 9900:no")
+  server.work("bo", "transcribe 10100-20000", "10100-11000")
+  server.work("cy", "transcribe 10100-20000", "10100-20000 10200:no")
+  expect server.stored_words() == "no no"
+}
+
+test "a minute has room for 2,000 words" {
+  var server = server_with("3000 pauses=none private=none")
+  server.work("ann", "transcribe 0-3000", "0-1{" 0:a".repeat(1_000)}")
+  server.work("bo", "transcribe 0-3000", "2-3{" 2:b".repeat(1_000)}")
+  expect server.ask("ann", "TAKE") == "OK 3 rosa transcribe 0-3000"
+  expect server.ask("ann", "ACK 3 2000-3000 2500:c") == "ERR full"
 }

@@ -83,6 +83,20 @@ test "volunteers who ask at once get different tasks" {
   })
 }
 
+test "of two connections that acknowledge the same task at once, only one counts" {
+  with_server(() => {
+    expect ask("ida", "ADD rosa 9000 pauses=none private=none") == "OK"
+    expect ask("ann", "TAKE") == "OK 1 rosa transcribe 0-9000"
+    devices = ["phone", "laptop"]
+    for device in devices {
+      expect send(device, "AUTH {token_of("ann")}") == "OK ann volunteer"
+    }
+
+    replies = simulate(only: [], () => tasks.map(devices, device => send(device, "ACK 1 0-9000")))
+    expect replies.sorted() == ["ERR done", "OK"]
+  })
+}
+
 // ## Failures
 
 test "an interview that was added survives a power failure" {

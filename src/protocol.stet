@@ -4,16 +4,19 @@ import ./recording { Recording }
 import ./rejection { Rejection }
 import ./spans { Millis, Span }
 import ./state { TaskId }
+import ./submission { Submission }
+import ./words { Spelling, Word }
 
 pub type Command =
   | add(name: Name, recording: Recording)
   | take_task(wanted: Name?)
+  | acknowledge(id: TaskId, submission: Submission)
   | release(id: TaskId)
 
 pub fn Command.is_for_archivists(self) -> Bool {
   match self {
     :add(_, _) => true
-    :take_task(_) | :release(_) => false
+    :take_task(_) | :acknowledge(_, _) | :release(_) => false
   }
 }
 
@@ -26,7 +29,8 @@ pub fn parse_sign_in(line: [u8]) -> Text {
 
 pub fn parse(line: [u8]) -> Command {
   text = line.utf8() else fail Rejection.unknown
-  match text.words().list()[..] {
+  fields = text.words().list()
+  match fields[..] {
     ["ADD", name, duration, pauses, private] => :add(
       parse_name(name),
       Recording(
@@ -37,8 +41,12 @@ pub fn parse(line: [u8]) -> Command {
     )
     ["TAKE"] => :take_task(none)
     ["TAKE", name] => :take_task(parse_name(name))
-    ["RELEASE", id] => :release(TaskId(parse_number(id)))
-    ["ADD" | "TAKE" | "RELEASE", ..] => fail Rejection.args
+    ["ACK", id, span, ..] => :acknowledge(
+      parse_id(id),
+      Submission(parse_span(span), fields[3..].map(word => parse_word(word))),
+    )
+    ["RELEASE", id] => :release(parse_id(id))
+    ["ADD" | "TAKE" | "ACK" | "RELEASE", ..] => fail Rejection.args
     else => fail Rejection.unknown
   }
 }
@@ -47,11 +55,18 @@ fn parse_name(text: Str) -> Name { Name.of(text) else fail Rejection.bad }
 
 fn parse_number(text: Str) -> Int { text.parse_digits(10) else fail Rejection.bad }
 
+fn parse_id(text: Str) -> TaskId { TaskId(parse_number(text)) }
+
 fn parse_time(text: Str) -> Millis { Millis.of(parse_number(text)) else fail Rejection.bad }
 
 fn parse_span(text: Str) -> Span {
   (start, some(end)) = text.cut('-') else fail Rejection.bad
   spans.between(parse_time(start), parse_time(end)) else fail Rejection.bad
+}
+
+fn parse_word(text: Str) -> Word {
+  (at, some(spelling)) = text.cut(':') else fail Rejection.bad
+  Word { at: parse_time(at), text: Spelling.of(spelling) else fail Rejection.bad }
 }
 
 // An empty list has to be spelled "none", so that a script's unset variable can't pass for an

@@ -6,6 +6,7 @@ import ./people { Person }
 import ./recording { Recording }
 import ./rejection { Rejection }
 import ./state { Lease, State, TaskId }
+import ./submission { Submission }
 
 const max_interviews = 10_000
 const lease_time = 1h
@@ -63,6 +64,27 @@ fn find_task(state: State, wanted: Name?) -> (Name, Task)? {
 pub fn release_task(edit state: State, person: Person, id: TaskId, now: Moment) {
   _ = held_lease(state, person, id, now)
   state.leases.remove(person.name)
+}
+
+// Whatever the submission leaves of its task goes back in the queue.
+pub fn acknowledge(
+  edit state: State,
+  person: Person,
+  id: TaskId,
+  submission: Submission,
+  now: Moment,
+) {
+  if state.last_acknowledged.get(person.name) == id { fail Rejection.done }
+  lease = held_lease(state, person, id, now)
+  var interview = state.interview(lease.interview)
+  reach = interview.reach_of(lease.task)
+  nearby = state.entries_in(lease.interview, reach)
+  joined = interview.accept(person.name, lease.task, submission, nearby)
+
+  state.replace_entries(lease.interview, reach, joined)
+  state.interviews.put(lease.interview, interview)
+  state.leases.remove(person.name)
+  state.last_acknowledged.put(person.name, id)
 }
 
 pub fn held_lease(state: State, person: Person, id: TaskId, now: Moment) -> Lease {

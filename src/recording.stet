@@ -3,6 +3,9 @@ import server/store
 import ./rejection { Rejection }
 import ./spans { Millis, Span, covers, second }
 
+const max_pauses = 100_000
+const max_private_passages = 1_000
+
 const min_piece = 30 * second
 const usual_piece = 60 * second
 const max_piece = 90 * second
@@ -25,6 +28,7 @@ pub fn Recording.new(duration: Millis, pauses: [Millis], private: [Span]) -> Rec
   claim if succeeds { result.private == private }
 
   whole = spans.between(0, duration) else fail Rejection.bad
+  if pauses.size > max_pauses or private.size > max_private_passages { fail Rejection.full }
   if pauses.any(pause => pause > duration) { fail Rejection.outside }
   if private.any(passage => passage.end > duration) { fail Rejection.outside }
   Recording { whole, pauses: pauses.sorted(), private }

@@ -11,4 +11,5 @@ pub type Rejection =
   | exists   // An interview already has that name.
   | missing  // There's no such interview.
   | unheld   // The task isn't yours, or it has expired.
+  | done     // You have already acknowledged that task.
   | full     // A quota has been reached.
