@@ -2,6 +2,7 @@ import server/saved_state
 import ./names { Name }
 import ./people { Role }
 import ./spans
+import ./queries
 
 // Handles requests as talk.stet does, but without a disk or a network. Ida is the archivist.
 type Server { state: State = State.new(), now: Moment = Moment.epoch() }
@@ -9,7 +10,7 @@ type Server { state: State = State.new(), now: Moment = Moment.epoch() }
 fn Server.ask(edit self, name: Name, line: Str) -> Text {
   role: Role = if name == "ida" { :archivist } else { :volunteer }
   var draft = copy @state, tx = saved_state.fake_tx("", @now)
-  reply = run(edit draft, Person { name, role }, protocol.parse(line), @now) catch reason {
+  reply = respond(edit draft, Person { name, role }, line, @now) catch reason {
     return "ERR {reason.name}"
   }
 
@@ -17,6 +18,17 @@ fn Server.ask(edit self, name: Name, line: Str) -> Text {
   expect tx.broken_rule is none
   @state = draft
   reply
+}
+
+fn respond(edit state: State, person: Person, line: Str, now: Moment) -> Text {
+  match protocol.parse(line) {
+    :command(command) => run(edit state, person, command, now)
+    :query(query) => {
+      var lines = List<Text>()
+      queries.run(state, query, text => lines.push(text))
+      lines.join("\n")
+    }
+  }
 }
 
 // Returns a server with one interview, called rosa.
@@ -140,4 +152,51 @@ test "a minute has room for 2,000 words" {
   server.work("bo", "transcribe 0-3000", "2-3{" 2:b".repeat(1_000)}")
   expect server.ask("ann", "TAKE") == "OK 3 rosa transcribe 0-3000"
   expect server.ask("ann", "ACK 3 2000-3000 2500:c") == "ERR full"
+}
+
+// ## Transcripts
+
+fn Server.transcript(edit self) -> Text { @ask("ida", "TRANSCRIPT rosa") }
+
+test "a transcript runs from start to end, with credit, marks, gaps and private passages" {
+  var server = server_with("200000 pauses=55000,60000 private=130000-140000,135000-150000")
+  server.work(
+    "bo",
+    "transcribe 0-60000",
+    "0-60000 500:We 55100:saw 56000:the 56500:tall 57000:ship",
+  )
+  server.work(
+    "ann",
+    "transcribe 55000-130000",
+    "55000-100000 55200:saw 56100:the 56400:small 57100:sheep 61000:leave.",
+  )
+  expect server.transcript() == """
+    OK 8 unfinished
+    0-55000 text bo We
+    55000-55400 text ann,bo saw
+    55400-58101 doubt ann,bo the \{ann: small sheep} \{bo: tall ship}
+    58101-60000 text ann,bo
+    60000-100000 text ann leave.
+    100000-130000 gap
+    130000-150000 private
+    150000-200000 gap
+    """
+  expect server.ask("ida", "STATUS rosa") == "OK 1\nrosa unfinished covered=100000/180000 doubts=1"
+}
+
+test "one person's long run of work is broken at pauses" {
+  var server = server_with("100000 pauses=45000 private=none")
+  server.work("ann", "transcribe 0-45000", "0-45000 0:one")
+  server.work("ann", "transcribe 42000-100000", "42000-100000 45000:two")
+  expect server.transcript() == "OK 2 finished\n0-45000 text ann one\n45000-100000 text ann two"
+}
+
+test "an interview that's all private is finished at once" {
+  var server = server_with("5000 pauses=none private=0-5000")
+  expect server.ask("ida", "ADD abe 1 pauses=none private=none") == "OK"
+  expect server.ask("ann", "TAKE rosa") == "OK none"
+  expect server.transcript() == "OK 1 finished\n0-5000 private"
+  expect server.ask("ida", "STATUS")
+    == "OK 2\nabe unfinished covered=0/1 doubts=0\nrosa finished covered=0/0 doubts=0"
+  expect server.ask("ida", "{each("STATUS", "TRANSCRIPT")} nobody") == "ERR missing"
 }

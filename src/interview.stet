@@ -43,7 +43,7 @@ pub spec fn Interview.is_covered(self, time: Int) -> Bool {
   any credit in @credits { credit.span.start <= time < credit.span.end }
 }
 
-fn Interview.credited_spans(self) -> List<Span> {
+pub fn Interview.credited_spans(self) -> List<Span> {
   claim every time: Int { covers(result, time) == @is_covered(time) }
 
   @credits.map(credit => credit.span)

@@ -31,12 +31,17 @@ fn ask(name: Str, request: Str) -> Text {
 
 // ## Signing in
 
-test "a token says who the client is, and only an archivist may add an interview" {
+test "a token says who the client is, and only an archivist may add or read an interview" {
   with_server(() => {
     expect send("first", "AUTH {token_of("ann")}") == "OK ann volunteer"
     expect send("first", "ADD rosa 9000 pauses=none private=none") == "ERR denied"
+    for query in ["STATUS", "STATUS rosa", "TRANSCRIPT rosa"] {
+      expect send("first", query) == "ERR denied"
+    }
+
     expect send("second", "AUTH {token_of("ida")}") == "OK ida archivist"
     expect send("second", "ADD rosa 9000 pauses=none private=none") == "OK"
+    expect send("second", "TRANSCRIPT rosa") == "OK 1 unfinished\n0-9000 gap"
   })
 }
 
@@ -105,5 +110,24 @@ test "an interview that was added survives a power failure" {
     power_loss()
     start([])
     expect ask("ida", "ADD rosa 9000 pauses=none private=none") == "ERR exists"
+  })
+}
+
+// This runs many times, each with a different fault: a crash, a power loss, a full disk or a failed
+// sync, at each write and sync in turn.
+test "whatever fails, confirmed work is kept, and sending it again counts it once" {
+  with_server(() => {
+    expect ask("ida", "ADD rosa 70000 pauses=none private=none") == "OK"
+    expect ask("ann", "TAKE") == "OK 1 rosa transcribe 0-70000"
+    expect send("first try", "AUTH {token_of("ann")}") == "OK ann volunteer"
+    ack = "ACK 1 0-70000 100:hello 65000:again"
+    reply = simulate(() => send("first try", ack))
+
+    whole = "OK 1 finished\n0-70000 text ann hello again"
+    transcript = ask("ida", "TRANSCRIPT rosa")
+    was_saved = transcript == whole
+    expect was_saved or (transcript == "OK 1 unfinished\n0-70000 gap" and reply != "OK")
+    expect ask("ann", ack) == if was_saved { "ERR done" } else { "OK" }
+    expect ask("ida", "TRANSCRIPT rosa") == whole
   })
 }

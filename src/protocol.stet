@@ -7,16 +7,20 @@ import ./state { TaskId }
 import ./submission { Submission }
 import ./words { Spelling, Word }
 
+pub type Request = query(Query) | command(Command)
+
+pub type Query = status(name: Name?) | transcript(name: Name)
+
 pub type Command =
   | add(name: Name, recording: Recording)
   | take_task(wanted: Name?)
   | acknowledge(id: TaskId, submission: Submission)
   | release(id: TaskId)
 
-pub fn Command.is_for_archivists(self) -> Bool {
+pub fn Request.is_for_archivists(self) -> Bool {
   match self {
-    :add(_, _) => true
-    :take_task(_) | :acknowledge(_, _) | :release(_) => false
+    :query(:status(_) | :transcript(_)) | :command(:add(_, _)) => true
+    :command(:take_task(_) | :acknowledge(_, _) | :release(_)) => false
   }
 }
 
@@ -27,28 +31,35 @@ pub fn parse_sign_in(line: [u8]) -> Text {
   token
 }
 
-pub fn parse(line: [u8]) -> Command {
+pub fn parse(line: [u8]) -> Request {
   text = line.utf8() else fail Rejection.unknown
   fields = text.words().list()
   match fields[..] {
-    ["ADD", name, duration, pauses, private] => :add(
-      parse_name(name),
-      Recording(
-        parse_time(duration),
-        list_items("pauses=", pauses).map(pause => parse_time(pause)),
-        list_items("private=", private).map(passage => parse_span(passage)),
-      ),
-    )
-    ["TAKE"] => :take_task(none)
-    ["TAKE", name] => :take_task(parse_name(name))
-    ["ACK", id, span, ..] => :acknowledge(
-      parse_id(id),
-      Submission(parse_span(span), fields[3..].map(word => parse_word(word))),
-    )
-    ["RELEASE", id] => :release(parse_id(id))
-    ["ADD" | "TAKE" | "ACK" | "RELEASE", ..] => fail Rejection.args
+    ["ADD", name, duration, pauses, private] =>
+      :command(:add(parse_name(name), parse_recording(duration, pauses, private)))
+    ["TAKE"] => :command(:take_task(none))
+    ["TAKE", name] => :command(:take_task(parse_name(name)))
+    ["ACK", id, span, ..] =>
+      :command(:acknowledge(parse_id(id), parse_submission(span, fields[3..])))
+    ["RELEASE", id] => :command(:release(parse_id(id)))
+    ["STATUS"] => :query(:status(none))
+    ["STATUS", name] => :query(:status(parse_name(name)))
+    ["TRANSCRIPT", name] => :query(:transcript(parse_name(name)))
+    ["ADD" | "TAKE" | "ACK" | "RELEASE" | "STATUS" | "TRANSCRIPT", ..] => fail Rejection.args
     else => fail Rejection.unknown
   }
+}
+
+fn parse_recording(duration: Str, pauses: Str, private: Str) -> Recording {
+  Recording(
+    parse_time(duration),
+    list_items("pauses=", pauses).map(pause => parse_time(pause)),
+    list_items("private=", private).map(passage => parse_span(passage)),
+  )
+}
+
+fn parse_submission(span: Str, timed_words: [Str]) -> Submission {
+  Submission(parse_span(span), timed_words.map(word => parse_word(word)))
 }
 
 fn parse_name(text: Str) -> Name { Name.of(text) else fail Rejection.bad }

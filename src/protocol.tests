@@ -4,7 +4,7 @@ fn rejection_of(line: Str) -> Rejection? {
 }
 
 test "an interview's pauses may come in any order" {
-  expect parse("ADD rosa 9000 pauses=7000,3000 private=10-20") is :add("rosa", recording)
+  expect parse("ADD rosa 9000 pauses=7000,3000 private=10-20") is :command(:add("rosa", recording))
     and recording.pauses == [3000, 7000]
     and recording.private == [Span { start: 10, end: 20 }]
 }

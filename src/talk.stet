@@ -7,6 +7,7 @@ import server/rules
 import ./commands
 import ./people { Person, Roster }
 import ./protocol
+import ./queries
 import ./rejection { Rejection }
 import ./state { database }
 
@@ -31,29 +32,34 @@ pub fn handle_connection(edit connection: listener.Connection, roster: Roster) {
   loop {
     connection.mark_idle()  // A shutdown doesn't wait for a connection that is between requests.
     line = connection.read_line(max_line_size)
-    reply = respond(person, line) catch e {
+    respond(edit connection, person, line) catch e {
       match e {
         // The client may be speaking another protocol, so its later lines mustn't run as commands.
         Rejection(:unknown) => return connection.send("ERR unknown\n")
-        Rejection(reason) => "ERR {reason.name}"
+        Rejection(reason) => connection.send("ERR {reason.name}\n")
         error.Error(failure) => {
           Log.line("can't save a change: {failure}")
           return connection.send("ERR down\n")
         }
+        listener.EndReason(reason) => fail reason
       }
     }
-
-    connection.send("{reply}\n")
   }
 }
 
-fn respond(person: Person, line: [u8]) -> Text {
-  command = protocol.parse(line)
-  if command.is_for_archivists() and person.role is not :archivist { fail Rejection.denied }
-  database.change(
-    rules.no_caller(),
-    (state, tx) => commands.run(edit state, person, command, tx.now),
-  )
+fn respond(edit connection: listener.Connection, person: Person, line: [u8]) {
+  request = protocol.parse(line)
+  if request.is_for_archivists() and person.role is not :archivist { fail Rejection.denied }
+  match request {
+    :query(query) => queries.run(database.state(), query, text => connection.send("{text}\n"))
+    :command(command) => {
+      reply = database.change(rules.no_caller(), (state, tx) => {
+        commands.run(edit state, person, command, tx.now)
+      })
+
+      connection.send("{reply}\n")
+    }
+  }
 }
 
 pub fn send_goodbye(socket: net.Conn, reason: listener.EndReason) {

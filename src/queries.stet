@@ -1,0 +1,59 @@
+// Answers the requests that only read. A long answer is sent a line at a time.
+import ./interview { Interview }
+import ./names { Name }
+import ./passages { Passage }
+import ./protocol { Query }
+import ./rejection { Rejection }
+import ./state { State }
+import ./words { Entry }
+import ./spans
+
+// If the query is rejected, that's before any line is sent.
+pub fn run<E>(state: State, query: Query, send_line: fn(Str) fails E) fails Rejection | E {
+  match query {
+    :status(some(name)) => send_line("OK 1\n{status_line(name, state.interview(name))}")
+    :status(none) => {
+      send_line("OK {state.interviews.size()}")
+      for row in state.interviews.all() { send_line(status_line(row.key(), row.value())) }
+    }
+    :transcript(name) => {
+      interview = state.interview(name)
+      all = passages.of(interview)
+      send_line("OK {all.size} {progress(interview)}")
+      for passage in all {
+        send_line(passage_line(passage, state.entries_in(name, passage.span)))
+      }
+    }
+  }
+}
+
+fn progress(interview: Interview) -> Str {
+  claim (result == "finished") == interview.is_finished()
+
+  if interview.is_finished() { "finished" } else { "unfinished" }
+}
+
+fn status_line(name: Name, interview: Interview) -> Text {
+  permitted =
+    spans.total_length(spans.without(interview.recording.whole, interview.recording.private))
+  covered = permitted - spans.total_length(interview.gaps())
+  "{name} {progress(interview)} covered={covered}/{permitted} doubts={interview.doubts.size}"
+}
+
+fn passage_line(passage: Passage, entries: [Entry]) -> Text {
+  var parts: List<Text> = [passage.span.text(), passage.kind.name]
+  if not passage.by.is_empty() { parts.push(passage.by.join(",")) }
+  for run in entries.chunks_by(entry => entry.is_disputed) {
+    if run[0].is_disputed {
+      for by, reading in run.group_by(entry => entry.by) {
+        parts.push("\{{by}: {plain_text(reading)}}")
+      }
+    } else {
+      parts.push(plain_text(run))
+    }
+  }
+
+  parts.join(" ")
+}
+
+fn plain_text(entries: [Entry]) -> Text { entries.map(entry => entry.text).join(" ") }
