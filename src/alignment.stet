@@ -37,6 +37,12 @@ pub fn align(entries: [Entry], fresh: [Word], overlaps: [Span]) -> List<Step> {
     }
   }
 
+  claim every step in result {
+    if step is :word_only(word, at) {
+      at == word.at or any entry in entries { entry.at == at }
+    }
+  }
+
   entry_clues = entries.map(entry => Clue(entry.at, entry.text, overlaps))
   word_clues = fresh.map(word => Clue(word.at, word.text, overlaps))
   best = best_scores(entry_clues, word_clues)

@@ -1,19 +1,27 @@
 // Carries out a command, and words its reply.
+import ./interview { Task }
 import ./people { Person }
 import ./protocol { Command }
 import ./queue
-import ./state { Lease, State }
+import ./state { State }
 
 pub fn run(edit state: State, person: Person, command: Command, now: Moment) -> Text {
   match command {
     :add(name, recording) => queue.add_interview(edit state, name, recording)
     :take_task(wanted) => {
       lease = queue.take_task(edit state, person, wanted, now) else return "OK none"
-      return "OK {Int(lease.id)} {lease.interview} transcribe {lease.task.stretch.text()}"
+      return "OK {Int(lease.id)} {lease.interview} {describe(lease.task)}"
     }
     :acknowledge(id, submission) => queue.acknowledge(edit state, person, id, submission, now)
     :release(id) => queue.release_task(edit state, person, id, now)
   }
 
   "OK"
+}
+
+fn describe(task: Task) -> Text {
+  match task.kind {
+    :transcribe => "transcribe {task.stretch.text()}"
+    :review => "review {task.stretch.text()} {task.target.text()}"
+  }
 }

@@ -200,3 +200,75 @@ test "an interview that's all private is finished at once" {
     == "OK 2\nabe unfinished covered=0/1 doubts=0\nrosa finished covered=0/0 doubts=0"
   expect server.ask("ida", "{each("STATUS", "TRANSCRIPT")} nobody") == "ERR missing"
 }
+
+// ## Reviews
+
+// Ann and Bo disagree at 58 seconds, so that 57000-59101 is in doubt.
+fn server_with_doubt() -> Server {
+  var server = server_with("100000 pauses=none private=none")
+  server.work("ann", "transcribe 0-60000", "0-60000 55000:saw 57500:the 58000:ship 59500:go")
+  server.work("bo", "transcribe 57000-100000", "57000-100000 57500:the 58100:sheep 59500:go")
+  server
+}
+
+const review = "review 54000-62101 57000-59101"
+
+test "a disagreement is queued for a third person, whose reading settles it" {
+  var server = server_with_doubt()
+  expect server.ask(Name(each("ann", "bo")), "TAKE") == "OK none"
+  expect not server.state.interview("rosa").is_finished()
+
+  reading = each("ship", "Sheep", "shop")
+  server.work("cy", review, "54000-62101 55000:saw 57500:the 58050:{reading} 59500:go")
+  expect server.stored_words() == "saw the {reading} go"
+  expect server.transcript() == """
+    OK 5 finished
+    0-54000 text ann
+    54000-57000 text ann,cy saw
+    57000-60000 text ann,bo,cy the {reading} go
+    60000-62101 text bo,cy
+    62101-100000 text bo
+    """
+}
+
+test "a review goes to one person at a time, and an archivist may review their own work" {
+  var server = server_with("5000 pauses=none private=none")
+  server.work("ida", "transcribe 0-5000", "0-4000 3000:ship")
+  server.work("ida", "transcribe 1000-5000", "1000-5000 3000:sheep")
+  expect server.ask("ida", "TAKE") == "OK 3 rosa review 0-5000 2000-4001"
+  expect server.ask("ann", "TAKE") == "OK none"
+  expect server.ask("ida", "ACK 3 0-5000") == "OK"
+  expect server.transcript() == "OK 1 finished\n0-5000 text ida"
+}
+
+test "what a reviewer doesn't get to stays marked, and is queued again" {
+  var server = server_with_doubt()
+  server.work("cy", review, "54000-58000 55000:saw 57500:the")
+  expect server.transcript().contains("58000-59101 doubt ann,bo \{ann: ship} \{bo: sheep}\n")
+  server.work("cy", "review 55000-62101 58000-59101", "58000-60000 58000:ship 59500:go")
+  expect server.stored_words() == "saw the ship go"
+  expect server.state.interview("rosa").is_finished()
+}
+
+test "a reviewer who disagrees outside the doubt raises a new one" {
+  var server = server_with_doubt()
+  server.work("cy", review, "54000-62101 55000:sew 57500:the 58000:ship 59500:go")
+  expect server.transcript().contains("54000-56001 doubt ann,cy \{ann: saw} \{cy: sew}\n")
+  expect server.ask("bo", "TAKE") == "OK 4 rosa review 51000-59001 54000-56001"
+}
+
+test "a join with no overlap is reviewed, which removes a word that both wrote" {
+  var server = server_with("20000 pauses=none private=none")
+  server.work("ann", "transcribe 0-20000", "0-10000 9950:home")
+  server.work("bo", "transcribe 7000-20000", "10000-20000 10050:home")
+  server.work("cy", "review 5999-14001 8999-11001", "5999-14001 10000:home")
+  expect server.stored_words() == "home"
+  expect server.state.interview("rosa").is_finished()
+}
+
+test "a review stops at a private passage" {
+  var server = server_with("20000 pauses=none private=0-10000,10500-20000")
+  server.work("ann", "transcribe 10000-10500", "10000-10400 10200:yes")
+  server.work("bo", "transcribe 10000-10500", "10000-10500 10200:yet")
+  expect server.ask("cy", "TAKE") == "OK 3 rosa review 10000-10500 10000-10500"
+}

@@ -4,6 +4,7 @@ import server/store
 import ./alignment
 import ./joining { Join }
 import ./names { Name }
+import ./people { Person }
 import ./recording { Recording }
 import ./rejection { Rejection }
 import ./spans { Span, covers }
@@ -17,9 +18,11 @@ const max_credits = 10_000
 // A doubt reaches this far beyond the words in question, as a reviewer may time them differently.
 const doubt_margin = alignment.tolerance
 
+pub type TaskKind = transcribe | review
+
 // `target` is the work to be done, and `stretch` is what the volunteer listens to, which adds the
 // overlaps.
-pub data Task { target: Span, stretch: Span } where stretch.contains(target)
+pub data Task { kind: TaskKind, target: Span, stretch: Span } where stretch.contains(target)
 
 // The time that a person transcribed in one submission.
 pub data Credit { by: Name, span: Span }
@@ -30,6 +33,7 @@ pub type Interview {
   pub readonly credits: List<Credit> = [],
   pub readonly doubts: List<Span> = [],  // The time that's waiting for a review, in order.
 }
+  claim every doubt in @doubts { @recording.permits(doubt) }
 
 pub Interview is store.Row
 
@@ -72,21 +76,74 @@ pub fn Interview.is_finished(self) -> Bool {
 
 // ## Handing out tasks
 
-// Returns the earliest task that isn't among those that volunteers hold.
-pub fn Interview.next_task(self, held: [Task]) -> Task? {
+// Returns the earliest review that this person may do, or else the earliest gap. `held` is the
+// tasks that others are working on.
+pub fn Interview.next_task(self, person: Person, held: [Task]) -> Task? {
   // **Privacy.** No task includes a private moment.
+  claim if result is some(task) {
+    every time in task.stretch.start..task.stretch.end { @recording.is_permitted(time) }
+  }
+
+  // **No work is forgotten.** An unfinished interview has a task for an archivist, unless someone
+  // is already working on it.
+  claim if result is none and held.is_empty() and person.role is :archivist { @is_finished() }
+
+  @next_review(person, held) else @next_gap(held)
+}
+
+fn Interview.next_review(self, person: Person, held: [Task]) -> Task? {
+  claim if result is some(task) { @recording.permits(task.stretch) }
+  claim if result is some(task) {
+    @may_review(person, task.target) and every other in held {
+      other.kind is :transcribe or not other.target.overlaps(task.target)
+    }
+  }
+
+  claim if result is none and held.is_empty() and person.role is :archivist { @doubts.is_empty() }
+
+  in_review = held.filter(task => task.kind is :review).map(task => task.target)
+  open = spans.all_without(@doubts, in_review)
+  prove every doubt in @doubts { covers(@doubts, doubt.start) }
+  proof spans.apart_if_disjoint(open, in_review)
+  proof @recording.permits_each(open)
+  target = try open
+    .map(doubt => @recording.first_piece(doubt))
+    .first_where(piece => @may_review(person, piece))
+  Task { kind: :review, target, stretch: @recording.with_run_out(@recording.with_lead_in(target)) }
+}
+
+// Nobody judges their own work, except an archivist, so that a small team can still finish.
+fn Interview.may_review(self, person: Person, doubt: Span) -> Bool {
+  person.role is :archivist
+    or not @credits.any(credit => credit.span.overlaps(doubt) and credit.by == person.name)
+}
+
+fn Interview.next_gap(self, held: [Task]) -> Task? {
   claim if result is some(task) { @recording.permits(task.stretch) }
   claim if result is some(task) {
     every other in held { not other.stretch.overlaps(task.target) }
   }
 
-  unavailable = @recording.private + @credited_spans() + held.map(task => task.stretch)
-  gap = try spans.without(@recording.whole, unavailable).first()
+  // Each moment that's left is either held or on offer.
+  claim if result is none {
+    every time: Int {
+      if @recording.is_permitted(time) {
+        @is_covered(time) or any task in held { task.stretch.has(time) }
+      }
+    }
+  }
+
+  taken = held.map(task => task.stretch)
+  open = spans.all_without(@gaps(), taken)
+  proof spans.apart_if_disjoint(open, taken)
+  proof @recording.permits_each(open)
+  gap = try open.first()
   target = @recording.first_piece(gap)
-  stretch = @recording.with_lead_in(target)
+  led_in = @recording.with_lead_in(target)
 
   // If some of the gap is left, the next task's lead-in will make that overlap.
-  Task { target, stretch: if target == gap { @recording.with_run_out(stretch) } else { stretch } }
+  stretch = if target == gap { @recording.with_run_out(led_in) } else { led_in }
+  Task { kind: :transcribe, target, stretch }
 }
 
 // ## Accepting work
@@ -105,6 +162,14 @@ pub fn Interview.accept(
   submission: Submission,
   nearby: [Entry],
 ) -> List<Entry> {
+  require @recording.permits(task.stretch)
+  require is_within(nearby, @reach_of(task))
+
+  // **Privacy.** No word is put in a private passage.
+  claim if succeeds {
+    every entry in result { @recording.is_permitted(entry.at) }
+  }
+
   // **Credit.** It's for just the time that was sent back, which has to be part of the task.
   claim succeeds
     == (task.stretch.contains(submission.span)
@@ -115,21 +180,64 @@ pub fn Interview.accept(
 
   claim @recording == old @recording
 
+  // **Doubts stay until they're reviewed.**
+  claim every time: Int {
+    if covers(old @doubts, time) and not covers(@doubts, time) {
+      task.kind is :review and task.target.has(time) and submission.span.has(time)
+    }
+  }
+
+  // **Every marked word is in a doubt,** which keeps the interview from finishing.
+  claim if succeeds and marks_are_in(nearby, old @doubts) { marks_are_in(result, @doubts) }
+
   heard = submission.span
   if not task.stretch.contains(heard) { fail Rejection.outside }
   if heard != task.stretch and @credits.size >= max_credits { fail Rejection.full }
 
-  join = Join { by, submission, covered: spans.merged(@credited_spans()) }
+  reviewed = if task.kind is :review { task.target.intersection(heard) } else { none }
+  join = Join { by, submission, covered: spans.merged(@credited_spans()), reviewed }
   joined = join.apply(nearby)
-  region = @recording.widen(heard, @recording.whole.start, @recording.whole.end)
-  new_doubts = (joined.disputes + join.thin_joins()).filter_map(span => {
+  region = @recording.widen(@reach_of(task), @recording.whole.start, @recording.whole.end)
+  prove every entry in joined.entries { region.has(entry.at) }
+  doubts = updated_doubts(@doubts, reviewed, joined.disputes + join.thin_joins(), region)
+  proof @recording.permits_each(doubts)
+
+  @doubts = doubts
+  @credits.push(Credit { by, span: heard })
+  joined.entries
+}
+
+fn is_within(entries: [Entry], span: Span) -> Bool { entries.all(entry => span.has(entry.at)) }
+
+spec fn marks_are_in(entries: [Entry], doubts: [Span]) -> Bool {
+  every entry in entries {
+    if entry.is_disputed { covers(doubts, entry.at) }
+  }
+}
+
+// Takes out what was reviewed, and adds what was `raised`, with margins that stay inside `region`.
+fn updated_doubts(doubts: [Span], reviewed: Span?, raised: [Span], region: Span) -> List<Span> {
+  claim every time: Int {
+    if covers(doubts, time) and not (reviewed is some(span) and span.has(time)) {
+      covers(result, time)
+    }
+  }
+
+  claim every time: Int {
+    if covers(raised, time) and region.has(time) { covers(result, time) }
+  }
+
+  claim every time: Int {
+    if covers(result, time) { covers(doubts, time) or region.has(time) }
+  }
+
+  left = if reviewed is some(span) { spans.all_without(doubts, [span]) } else { copy doubts }
+  padded = raised.filter_map(span => {
     spans.between(
       max(span.start - doubt_margin, region.start),
       min(span.end + doubt_margin, region.end),
     )
   })
 
-  @doubts = spans.merged(@doubts + new_doubts)
-  @credits.push(Credit { by, span: heard })
-  joined.entries
+  spans.merged(left + padded)
 }

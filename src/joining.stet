@@ -11,8 +11,11 @@ const min_trusted_overlap = 2 * second
 // Disagreements this close together make one doubt, so that a join takes one review.
 const max_distance_in_doubt = 8 * second
 
-// `covered` is the time that the transcript had before this submission.
-pub data Join { by: Name, submission: Submission, covered: List<Span> }
+// `covered` is the time that the transcript had before this submission. In `reviewed`, the
+// submission has the last word.
+pub data Join { by: Name, submission: Submission, covered: List<Span>, reviewed: Span? = none }
+
+pub fn Join.reviews(self, time: Int) -> Bool { @reviewed is some(span) and span.has(time) }
 
 // `disputes` covers each entry that has just been marked.
 pub data Joined { entries: List<Entry>, disputes: List<Span> }
@@ -29,8 +32,12 @@ spec fn is_kept(entry: Entry, entries: [Entry], must_be_marked: Bool) -> Bool {
 
 // `nearby` is the part of the transcript that the submission's words could match.
 pub fn Join.apply(self, nearby: [Entry]) -> Joined {
-  // **Nothing is lost.** Every entry stays, with its mark, and every word is matched or added.
-  claim every entry in nearby { is_kept(entry, result.entries, entry.is_disputed) }
+  // **Nothing is lost.** Outside a review, every entry stays, with its mark. Every word is matched
+  // or added.
+  claim every entry in nearby {
+    @reviews(entry.at) or is_kept(entry, result.entries, entry.is_disputed)
+  }
+
   claim every word in @submission.words {
     any kept in result.entries {
       are_alike(kept, word) or (kept.text == word.text and kept.by == @by)
@@ -41,36 +48,52 @@ pub fn Join.apply(self, nearby: [Entry]) -> Joined {
   claim every entry in nearby {
     if @submission.span.has(entry.at)
         and not any word in @submission.words { are_alike(entry, word) } {
-      is_kept(entry, result.entries, true)
+      @reviews(entry.at) or is_kept(entry, result.entries, true)
     }
   }
 
   claim every word in @submission.words {
     if covers(@covered, word.at) and not any entry in nearby { are_alike(entry, word) } {
       any kept in result.entries {
-        kept.text == word.text and kept.by == @by and kept.is_disputed
+        kept.text == word.text and kept.by == @by and (kept.is_disputed or @reviews(kept.at))
       }
     }
   }
 
-  // Each new mark is reported, so that it gets a review.
+  // No entry is put at a time of the join's own making.
   claim every kept in result.entries {
-    if kept.is_disputed { nearby.has(kept) or covers(result.disputes, kept.at) }
+    @submission.span.has(kept.at) or any entry in nearby { entry.at == kept.at }
+  }
+
+  // A review leaves no mark behind, and each new mark is reported, so that it gets a review.
+  claim every kept in result.entries {
+    if kept.is_disputed {
+      not @reviews(kept.at) and (nearby.has(kept) or covers(result.disputes, kept.at))
+    }
   }
 
   overlaps = @covered.filter_map(run => run.intersection(@submission.span))
   steps = alignment.align(nearby, @submission.words, overlaps)
   Joined {
-    entries: steps.map(step => @entry_for(step)),
+    entries: steps.filter_map(step => @entry_for(step)),
     disputes: grouped(steps.filter_map(step => @new_dispute(step))),
   }
 }
 
-// A matched pair makes one entry, which keeps the earlier time and spelling.
-fn Join.entry_for(self, step: Step) -> Entry {
+// A matched pair makes one entry, which keeps the earlier spelling unless it's under review.
+fn Join.entry_for(self, step: Step) -> Entry? {
+  // **Once.** Only a review drops an entry.
+  claim (result is none) == (step is :entry_only(entry) and @reviews(entry.at))
+
   is_disputed = @new_dispute(step) is not none
   match step {
+    :both(entry, word) if @reviews(entry.at) => Entry {
+      ..entry,
+      text: word.text,
+      is_disputed: false,
+    }
     :both(entry, _) => entry
+    :entry_only(entry) if @reviews(entry.at) => none
     :entry_only(entry) => Entry { ..entry, is_disputed: entry.is_disputed or is_disputed }
     :word_only(word, at) => Entry { at, text: word.text, by: @by, is_disputed }
   }
@@ -78,20 +101,14 @@ fn Join.entry_for(self, step: Step) -> Entry {
 
 // Returns the time of a word that one side wrote and the other didn't, though both listened.
 fn Join.new_dispute(self, step: Step) -> Millis? {
-  match step {
-    :both(_, _) => none
-    :entry_only(entry) => if @submission.span.has(entry.at) and not entry.is_disputed {
-      entry.at
-    } else {
-      none
-    }
+  time: Millis = match step {
+    :entry_only(entry) if @submission.span.has(entry.at) and not entry.is_disputed => entry.at
     // A word whose time was moved lies next to a match, and so among the other side's words.
-    :word_only(word, at) => if at != word.at or @covered.any(run => run.has(at)) {
-      at
-    } else {
-      none
-    }
+    :word_only(word, at) if at != word.at or @covered.any(run => run.has(at)) => at
+    :both(_, _) | :entry_only(_) | :word_only(_, _) => return none
   }
+
+  if @reviews(time) { none } else { time }
 }
 
 fn grouped(times: [Millis]) -> List<Span> {

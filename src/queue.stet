@@ -32,7 +32,7 @@ pub fn take_task(edit state: State, person: Person, wanted: Name?, now: Moment) 
   }
 
   var lease = state.leases.get(person.name) else {
-    (interview, task) = try find_task(state, wanted)
+    (interview, task) = try find_task(state, person, wanted)
     state.tasks_handed_out += 1
     Lease { id: TaskId(state.tasks_handed_out), interview, task, expires: now }
   }
@@ -42,7 +42,7 @@ pub fn take_task(edit state: State, person: Person, wanted: Name?, now: Moment) 
   lease
 }
 
-fn find_task(state: State, wanted: Name?) -> (Name, Task)? {
+fn find_task(state: State, person: Person, wanted: Name?) -> (Name, Task)? {
   var held = Map<Name, List<Task>>()
   for lease in state.leases.all().values() {
     held.get_or_insert(lease.interview, []).push(lease.task)
@@ -55,7 +55,9 @@ fn find_task(state: State, wanted: Name?) -> (Name, Task)? {
   }
 
   for name in candidates {
-    if state.interview(name).next_task(held.get(name) else []) is some(task) { return (name, task) }
+    if state.interview(name).next_task(person, held.get(name) else []) is some(task) {
+      return (name, task)
+    }
   }
 
   none

@@ -41,11 +41,29 @@ pub spec fn Recording.is_permitted(self, time: Int) -> Bool {
 }
 
 pub fn Recording.permits(self, span: Span) -> Bool {
-  claim if result {
-    every time in span.start..span.end { @is_permitted(time) }
+  claim result == every time in span.start..span.end { @is_permitted(time) }
+
+  prove every passage in @private {
+    if passage.overlaps(span) { not @is_permitted(max(passage.start, span.start)) }
+  }
+
+  prove if not @whole.contains(span) {
+    not @is_permitted(span.start) or not @is_permitted(span.end - 1)
   }
 
   @whole.contains(span) and not @private.any(passage => passage.overlaps(span))
+}
+
+pub proof fn Recording.permits_each(self, spans: [Span]) {
+  require every time: Int {
+    if covers(spans, time) { @is_permitted(time) }
+  }
+
+  claim every span in spans { @permits(span) }
+
+  prove every span in spans {
+    every time in span.start..span.end { covers(spans, time) }
+  }
 }
 
 // Widens a span to reach from `start` to `end`, but stops short at a private passage or at an end

@@ -77,4 +77,28 @@ pub fn merged(spans: [Span]) -> List<Span> {
   without(all_time, without(all_time, spans))
 }
 
+// Returns the time that `spans` cover and `taken` don't, in order.
+pub fn all_without(spans: [Span], taken: [Span]) -> List<Span> {
+  claim every time: Int {
+    covers(result, time) == (covers(spans, time) and not covers(taken, time))
+  }
+
+  without(all_time, without(all_time, spans) + taken)
+}
+
 pub fn total_length(spans: [Span]) -> Int { spans.sum(span => span.length()) }
+
+pub proof fn apart_if_disjoint(first: [Span], others: [Span]) {
+  require every time: Int { not (covers(first, time) and covers(others, time)) }
+  claim every a in first {
+    every b in others { a.end <= b.start or b.end <= a.start }
+  }
+
+  prove every a in first {
+    every b in others {
+      if a.overlaps(b) {
+        covers(first, max(a.start, b.start)) and covers(others, max(a.start, b.start))
+      }
+    }
+  }
+}
