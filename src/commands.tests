@@ -25,7 +25,7 @@ fn respond(edit state: State, person: Person, line: Str, now: Moment) -> Text {
     :command(command) => run(edit state, person, command, now)
     :query(query) => {
       var lines = List<Text>()
-      queries.run(state, query, text => lines.push(text))
+      queries.run(state, person, query, now, text => lines.push(text))
       lines.join("\n")
     }
   }
@@ -271,4 +271,21 @@ test "a review stops at a private passage" {
   server.work("ann", "transcribe 10000-10500", "10000-10400 10200:yes")
   server.work("bo", "transcribe 10000-10500", "10000-10500 10200:yet")
   expect server.ask("cy", "TAKE") == "OK 3 rosa review 10000-10500 10000-10500"
+}
+
+test "a reviewer sees the words in their own stretch, and nobody else does" {
+  var server = server_with_doubt()
+  expect server.ask("cy", "TAKE") == "OK 3 rosa {review}"
+  expect server.ask("cy", "DRAFT 3")
+    == "OK 55000:saw 57500:the 58000:\{ann:ship} 58100:\{bo:sheep} 59500:go"
+  expect server.ask("ann", "DRAFT 3") == "ERR unheld"
+  server.now += 1h
+  expect server.ask("cy", "DRAFT 3") == "ERR unheld"
+}
+
+test "a transcriber doesn't see a neighbor's words" {
+  var server = server_with("100000 pauses=none private=none")
+  server.work("ann", "transcribe 0-60000", "0-60000 58000:ship")
+  expect server.ask("bo", "TAKE") == "OK 2 rosa transcribe 57000-100000"
+  expect server.ask("bo", "DRAFT 2") == "ERR denied"
 }

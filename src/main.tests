@@ -74,6 +74,35 @@ test "a line that isn't a command closes the connection, and the lines after it 
   })
 }
 
+// ## A whole interview
+
+test "a disagreement is marked, reviewed and settled, across a restart" {
+  with_server(() => {
+    expect ask("ida", "ADD rosa 130000 pauses=55000,58000 private=110000-130000") == "OK"
+    expect ask("ann", "TAKE") == "OK 1 rosa transcribe 0-58000"
+    expect ask("bo", "TAKE") == "OK 2 rosa transcribe 55000-110000"
+    expect ask("ann", "ACK 1 0-58000 900:We 55200:saw 56000:the 56400:ship") == "OK"
+    expect ask("bo", "ACK 2 55000-110000 55300:saw 56100:the 56500:sheep 58200:leave.") == "OK"
+    expect ask("cy", "TAKE") == "OK 3 rosa review 52400-60501 55400-57501"
+
+    power_loss()
+    start([])
+    expect ask("ida", "STATUS") == "OK 1\nrosa unfinished covered=110000/110000 doubts=1"
+    expect ask("cy", "DRAFT 3")
+      == "OK 55200:saw 56000:the 56400:\{ann:ship} 56500:\{bo:sheep} 58200:leave."
+    expect ask("cy", "ACK 3 52400-60501 55200:saw 56000:the 56400:ship 58200:leave.") == "OK"
+    expect ask("ida", "TRANSCRIPT rosa") == """
+      OK 6 finished
+      0-52400 text ann We
+      52400-55000 text ann,cy
+      55000-58000 text ann,bo,cy saw the ship
+      58000-60501 text bo,cy leave.
+      60501-110000 text bo
+      110000-130000 private
+      """
+  })
+}
+
 // ## Several clients at once
 
 test "volunteers who ask at once get different tasks" {

@@ -9,7 +9,7 @@ import ./words { Spelling, Word }
 
 pub type Request = query(Query) | command(Command)
 
-pub type Query = status(name: Name?) | transcript(name: Name)
+pub type Query = status(name: Name?) | transcript(name: Name) | draft(id: TaskId)
 
 pub type Command =
   | add(name: Name, recording: Recording)
@@ -20,7 +20,7 @@ pub type Command =
 pub fn Request.is_for_archivists(self) -> Bool {
   match self {
     :query(:status(_) | :transcript(_)) | :command(:add(_, _)) => true
-    :command(:take_task(_) | :acknowledge(_, _) | :release(_)) => false
+    :query(:draft(_)) | :command(:take_task(_) | :acknowledge(_, _) | :release(_)) => false
   }
 }
 
@@ -42,10 +42,12 @@ pub fn parse(line: [u8]) -> Request {
     ["ACK", id, span, ..] =>
       :command(:acknowledge(parse_id(id), parse_submission(span, fields[3..])))
     ["RELEASE", id] => :command(:release(parse_id(id)))
+    ["DRAFT", id] => :query(:draft(parse_id(id)))
     ["STATUS"] => :query(:status(none))
     ["STATUS", name] => :query(:status(parse_name(name)))
     ["TRANSCRIPT", name] => :query(:transcript(parse_name(name)))
-    ["ADD" | "TAKE" | "ACK" | "RELEASE" | "STATUS" | "TRANSCRIPT", ..] => fail Rejection.args
+    ["ADD" | "TAKE" | "ACK" | "RELEASE" | "DRAFT" | "STATUS" | "TRANSCRIPT", ..] =>
+      fail Rejection.args
     else => fail Rejection.unknown
   }
 }

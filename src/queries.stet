@@ -2,15 +2,27 @@
 import ./interview { Interview }
 import ./names { Name }
 import ./passages { Passage }
+import ./people { Person }
 import ./protocol { Query }
+import ./queue
 import ./rejection { Rejection }
 import ./state { State }
 import ./words { Entry }
 import ./spans
 
 // If the query is rejected, that's before any line is sent.
-pub fn run<E>(state: State, query: Query, send_line: fn(Str) fails E) fails Rejection | E {
+pub fn run<E>(state: State, person: Person, query: Query, now: Moment, send_line: fn(Str) fails E)
+    fails Rejection | E {
   match query {
+    :draft(id) => {
+      lease = queue.held_lease(state, person, id, now)
+
+      // A transcriber who saw a neighbor's words could copy them, and the overlap would check
+      // nothing.
+      if lease.task.kind is not :review { fail Rejection.denied }
+      entries = state.entries_in(lease.interview, lease.task.stretch)
+      send_line("OK{entries.map(entry => " {timed_text(entry)}").join("")}")
+    }
     :status(some(name)) => send_line("OK 1\n{status_line(name, state.interview(name))}")
     :status(none) => {
       send_line("OK {state.interviews.size()}")
@@ -57,3 +69,12 @@ fn passage_line(passage: Passage, entries: [Entry]) -> Text {
 }
 
 fn plain_text(entries: [Entry]) -> Text { entries.map(entry => entry.text).join(" ") }
+
+// This is the form that ACK takes, except that a marked word can't be sent back with its mark.
+fn timed_text(entry: Entry) -> Text {
+  if entry.is_disputed {
+    "{entry.at}:\{{entry.by}:{entry.text}}"
+  } else {
+    "{entry.at}:{entry.text}"
+  }
+}

@@ -5,7 +5,7 @@ pub type Rejection =
   | bad      // An argument is malformed or out of range.
   | token    // The first line wasn't AUTH with a valid token.
   | busy     // There are too many connections, or too many wrong tokens from this address.
-  | denied   // Only an archivist may do that.
+  | denied   // Only an archivist may do that, or for DRAFT, only a reviewer.
   | outside  // A time is outside the recording, the task or the span that was acknowledged.
   | order    // A word's time is before that of the word before it.
   | exists   // An interview already has that name.

@@ -51,7 +51,9 @@ fn respond(edit connection: listener.Connection, person: Person, line: [u8]) {
   request = protocol.parse(line)
   if request.is_for_archivists() and person.role is not :archivist { fail Rejection.denied }
   match request {
-    :query(query) => queries.run(database.state(), query, text => connection.send("{text}\n"))
+    :query(query) => {
+      queries.run(database.state(), person, query, Clock.now(), text => connection.send("{text}\n"))
+    }
     :command(command) => {
       reply = database.change(rules.no_caller(), (state, tx) => {
         commands.run(edit state, person, command, tx.now)
