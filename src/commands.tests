@@ -289,3 +289,22 @@ test "a transcriber doesn't see a neighbor's words" {
   expect server.ask("bo", "TAKE") == "OK 2 rosa transcribe 57000-100000"
   expect server.ask("bo", "DRAFT 2") == "ERR denied"
 }
+
+// ## Removing
+
+test "a removed interview's tasks and words don't carry over to one with the same name" {
+  var server = server_with_doubt()
+  expect server.ask("ida", "ADD rosa2 1000 pauses=none private=none") == "OK"
+  expect server.ask("ann", "TAKE") == "OK 3 rosa2 transcribe 0-1000"
+  expect server.ask("ann", "ACK 3 0-500 0:hello") == "OK"
+  expect server.ask("ann", "TAKE") == "OK 4 rosa2 transcribe 0-1000"
+  expect server.ask("cy", "TAKE") == "OK 5 rosa {review}"
+
+  expect server.ask("ida", "REMOVE rosa") == "OK"
+  expect server.ask("ida", "REMOVE rosa") == "ERR missing"
+  expect server.ask("ida", "ADD rosa 100000 pauses=none private=50000-100000") == "OK"
+  expect server.ask("cy", "DRAFT 5") == "ERR unheld"
+  expect server.transcript() == "OK 2 unfinished\n0-50000 gap\n50000-100000 private"
+  expect server.ask("ann", "ACK 4 0-1000 0:hello") == "OK"
+  expect server.ask("ida", "TRANSCRIPT rosa2") == "OK 1 finished\n0-1000 text ann hello"
+}

@@ -31,12 +31,12 @@ fn ask(name: Str, request: Str) -> Text {
 
 // ## Signing in
 
-test "a token says who the client is, and only an archivist may add or read an interview" {
+test "a token says who the client is, and only an archivist may add, read or remove an interview" {
   with_server(() => {
     expect send("first", "AUTH {token_of("ann")}") == "OK ann volunteer"
     expect send("first", "ADD rosa 9000 pauses=none private=none") == "ERR denied"
-    for query in ["STATUS", "STATUS rosa", "TRANSCRIPT rosa"] {
-      expect send("first", query) == "ERR denied"
+    for request in ["STATUS", "STATUS rosa", "TRANSCRIPT rosa", "REMOVE rosa"] {
+      expect send("first", request) == "ERR denied"
     }
 
     expect send("second", "AUTH {token_of("ida")}") == "OK ida archivist"

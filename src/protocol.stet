@@ -13,13 +13,14 @@ pub type Query = status(name: Name?) | transcript(name: Name) | draft(id: TaskId
 
 pub type Command =
   | add(name: Name, recording: Recording)
+  | remove(name: Name)
   | take_task(wanted: Name?)
   | acknowledge(id: TaskId, submission: Submission)
   | release(id: TaskId)
 
 pub fn Request.is_for_archivists(self) -> Bool {
   match self {
-    :query(:status(_) | :transcript(_)) | :command(:add(_, _)) => true
+    :query(:status(_) | :transcript(_)) | :command(:add(_, _) | :remove(_)) => true
     :query(:draft(_)) | :command(:take_task(_) | :acknowledge(_, _) | :release(_)) => false
   }
 }
@@ -37,6 +38,7 @@ pub fn parse(line: [u8]) -> Request {
   match fields[..] {
     ["ADD", name, duration, pauses, private] =>
       :command(:add(parse_name(name), parse_recording(duration, pauses, private)))
+    ["REMOVE", name] => :command(:remove(parse_name(name)))
     ["TAKE"] => :command(:take_task(none))
     ["TAKE", name] => :command(:take_task(parse_name(name)))
     ["ACK", id, span, ..] =>
@@ -46,7 +48,7 @@ pub fn parse(line: [u8]) -> Request {
     ["STATUS"] => :query(:status(none))
     ["STATUS", name] => :query(:status(parse_name(name)))
     ["TRANSCRIPT", name] => :query(:transcript(parse_name(name)))
-    ["ADD" | "TAKE" | "ACK" | "RELEASE" | "DRAFT" | "STATUS" | "TRANSCRIPT", ..] =>
+    ["ADD" | "REMOVE" | "TAKE" | "ACK" | "RELEASE" | "DRAFT" | "STATUS" | "TRANSCRIPT", ..] =>
       fail Rejection.args
     else => fail Rejection.unknown
   }

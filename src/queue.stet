@@ -20,6 +20,15 @@ pub fn add_interview(edit state: State, name: Name, recording: Recording) {
   state.interviews.insert(name, Interview(state.interviews_added, recording))
 }
 
+pub fn remove_interview(edit state: State, name: Name) {
+  if not state.interviews.has(name) { fail Rejection.missing }
+  state.interviews.remove(name)
+  state.remove_transcript(name)
+  for (holder, lease) in state.leases.all().to_list() {
+    if lease.interview == name { state.leases.remove(holder) }
+  }
+}
+
 // ## Leases
 
 // Hands out the next task, from the `wanted` interview if one is named. A person who already holds

@@ -65,6 +65,18 @@ pub State is saved_state.Stored {
     })
 
     tx.guard_rule("no word is kept for a private passage", words_are_permitted)
+
+    // The rules above look only at the tasks and words that changed, so they rely on this one.
+    recordings_are_fixed = after.interviews.all_changes(before.interviews, (name, was, now) => {
+      if now is some(interview) { return was is none or was?.recording == interview.recording }
+      after.minutes.count_under(name) == 0
+        and not after.leases.all().values().any(lease => lease.interview == name)
+    })
+
+    tx.guard_rule(
+      "a recording never changes, and its tasks and words go when it does",
+      recordings_are_fixed,
+    )
   }
 }
 
@@ -96,4 +108,8 @@ pub fn State.replace_entries(edit self, name: Name, span: Span, entries: [Entry]
     if row.size > max_entries_per_minute { fail Rejection.full }
     if row != stored { @minutes.put((name, number), Minute { entries: row }) }
   }
+}
+
+pub fn State.remove_transcript(edit self, name: Name) {
+  for key in @minutes.all().under(name).keys() { @minutes.remove(key) }
 }
