@@ -308,3 +308,172 @@ test "a removed interview's tasks and words don't carry over to one with the sam
   expect server.ask("ann", "ACK 4 0-1000 0:hello") == "OK"
   expect server.ask("ida", "TRANSCRIPT rosa2") == "OK 1 finished\n0-1000 text ann hello"
 }
+
+// ## Whole projects
+//
+// These play out a project at random, and judge it only by the replies and by what was sent.
+
+const duration = 130_000
+
+// A word is spoken every 1.3 seconds, and no two are alike.
+const word_spacing = 1_300
+
+type Second = Int where 0 <= it <= 130
+type Tenths = Int where 0 <= it <= 10
+
+// Each volunteer's clock is off by its own amount.
+table Volunteer | offset: Int {
+  ann           | 0
+  bo            | 400
+  cy            | -400
+  di            | 150
+  ida           | -100
+}
+
+type Move =
+  | take_task(Volunteer)
+  | finish(Volunteer)
+  | finish_part(Volunteer, from: Tenths, to: Tenths)
+  | finish_but(Volunteer, skips_start_ms: u16, skips_end_ms: u16)
+  | mishear(Volunteer)
+  | release(Volunteer)
+  | wait_an_hour
+
+data Offer { id: Text, start: Int, end: Int }
+data Sent { by: Text, start: Int, end: Int }
+
+type Project {
+  server: Server,
+  private: List<(Int, Int)>,
+  sent: List<Sent> = [],
+  has_mistakes: Bool = false,
+}
+
+fn Project.new(pauses: [Second], private_seconds: [(Second, Second)]) -> Project {
+  private = private_seconds.first_items(3)
+    .filter(((start, end)) => start < end)
+    .map(((start, end)) => (start * 1_000, end * 1_000))
+  pause_list = listed(pauses.map(pause => "{pause * 1_000}"))
+  private_list = listed(private.map(((start, end)) => "{start}-{end}"))
+  Project { server: server_with("{duration} pauses={pause_list} private={private_list}"), private }
+}
+
+fn listed(items: [Text]) -> Text {
+  if items.is_empty() { "none" } else { items.join(",") }
+}
+
+fn bounds_of(text: Str) -> (Int, Int) {
+  [start, end] = text.split('-').filter_map(number => number.to_int()) else panic("not a span")
+  (start, end)
+}
+
+fn Project.touches_private(self, start: Int, end: Int) -> Bool {
+  @private.any(((from, to)) => from < end and start < to)
+}
+
+// A word on the very edge of what's permitted is left unspoken, as some clocks would put it
+// outside.
+fn Project.spoken(self) -> List<Int> {
+  List
+    .filled_by(99, i => (i + 1) * word_spacing)
+    .filter(at => not @touches_private(at - 400, at + 401))
+}
+
+fn Project.take_task(edit self, who: Volunteer) -> Offer? {
+  reply = @server.ask(Name(who.name), "TAKE")
+  if reply == "OK none" { return none }
+  ["OK", id, "rosa", _, stretch, ..] = reply.words().list()[..] else panic("not a task")
+  (start, end) = bounds_of(stretch)
+  expect end <= duration and not @touches_private(start, end)
+  Offer { id, start, end }
+}
+
+fn Project.send(edit self, who: Volunteer, part: Offer, suffix: Str = "") {
+  if part.start >= part.end { return }
+  heard = @spoken().filter(at => part.start <= at + who.offset < part.end)
+  text = heard.map(at => " {at + who.offset}:w{at}{suffix}").join("")
+  expect @server.ask(Name(who.name), "ACK {part.id} {part.start}-{part.end}{text}") == "OK"
+  @sent.push(Sent { by: who.name, start: part.start, end: part.end })
+}
+
+fn Project.play(edit self, move: Move) {
+  match move {
+    :take_task(who) => _ = @take_task(who)
+    :finish(who) => @send(who, @take_task(who) else return)
+    :finish_part(who, from, to) => {
+      offer = @take_task(who) else return
+      length = offer.end - offer.start
+      @send(who, Offer {
+        ..offer,
+        start: offer.start + length * from / 10,
+        end: offer.start + length * to / 10,
+      })
+    }
+    :finish_but(who, skips_start_ms, skips_end_ms) => {
+      offer = @take_task(who) else return
+      @send(who, Offer {
+        ..offer,
+        start: offer.start + skips_start_ms % 5_000,
+        end: offer.end - skips_end_ms % 5_000,
+      })
+    }
+    :mishear(who) => {
+      @send(who, @take_task(who) else return, "x")
+      @has_mistakes = true
+    }
+    :release(who) => {
+      offer = @take_task(who) else return
+      expect @server.ask(Name(who.name), "RELEASE {offer.id}") == "OK"
+    }
+    :wait_an_hour => @server.now += 1h
+  }
+}
+
+// Checks each passage against what was sent. Returns the words if the interview is finished.
+fn Project.check_transcript(edit self) -> List<Text>? {
+  transcript = @server.transcript()
+  lines = transcript.lines()
+  var reached = 0, is_finished = true, text = List<Text>()
+  for line in lines[1..] {
+    fields = line.words().list()
+    (start, end) = bounds_of(fields[0])
+    kind = fields[1]
+    expect start == reached and start < end
+    reached = end
+
+    for at in [start, (start + end) / 2, end - 1] {
+      credited =
+        Set.of(@sent.filter(it => it.start <= at < it.end).map(it => it.by)).keys().sorted()
+      expect (fields.get(2) else "") == credited.join(",")
+      expect (kind == "private") == @touches_private(at, at + 1)
+      expect credited.is_empty() == (kind is "gap" | "private")
+    }
+
+    expect kind == "doubt" or not line.contains("\{")
+    if kind is "gap" | "doubt" { is_finished = false }
+    if fields.size > 3 { text.append(fields[3..].map(word => Text(word))) }
+  }
+
+  expect reached == duration
+  expect lines[0] == "OK {lines.size - 1} {if is_finished { "finished" } else { "unfinished" }}"
+  if is_finished { text } else { none }
+}
+
+test "however a project goes, it can be finished, and careful work gives each word once" (
+  pauses: List<Second>,
+  private: List<(Second, Second)>,
+  moves: List<Move>,
+) {
+  set_time_limit(120s)
+  var project = Project(pauses, private)
+  for move in moves {
+    project.play(move)
+    _ = project.check_transcript()
+  }
+
+  project.play(:wait_an_hour)
+  for _ in 0..200 { project.send(:ida, project.take_task(:ida) else break) }
+
+  text = project.check_transcript() else panic("the interview isn't finished")
+  if not project.has_mistakes { expect text == project.spoken().map(at => "w{at}") }
+}
