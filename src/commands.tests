@@ -243,11 +243,22 @@ test "a review goes to one person at a time, and an archivist may review their o
 
 test "what a reviewer doesn't get to stays marked, and is queued again" {
   var server = server_with_doubt()
-  server.work("cy", review, "54000-58000 55000:saw 57500:the")
-  expect server.transcript().contains("58000-59101 doubt ann,bo \{ann: ship} \{bo: sheep}\n")
-  server.work("cy", "review 55000-62101 58000-59101", "58000-60000 58000:ship 59500:go")
+  server.work("cy", review, "54000-59000 55000:saw 57500:the 58000:ship")
+  expect server.transcript().contains("58000-59000 doubt ann,bo,cy \{ann: ship} \{bo: sheep}\n")
+  server.work("di", "review 55000-62101 58000-59101", "57000-60101 57500:the 58000:ship 59500:go")
   expect server.stored_words() == "saw the ship go"
   expect server.state.interview("rosa").is_finished()
+}
+
+test "a reviewer who stops early can't drop a word that they may have timed after their stop" {
+  var server = server_with("20000 pauses=none private=none")
+  server.work("ann", "transcribe 0-20000", "0-10000 8000:ship 8900:go")
+  server.work("bo", "transcribe 7000-20000", "7000-20000 8000:sheep 8900:go")
+
+  // By Cy's clock, "go" begins at 9200.
+  server.work("cy", "review 4000-12001 7000-9001", "4000-9100 8300:ship")
+  expect server.stored_words().ends_with("go")
+  expect not server.state.interview("rosa").is_finished()
 }
 
 test "a reviewer who disagrees outside the doubt raises a new one" {

@@ -24,6 +24,27 @@ pub type TaskKind = transcribe | review
 // overlaps.
 pub data Task { kind: TaskKind, target: Span, stretch: Span } where stretch.contains(target)
 
+// Returns the time in which a reviewer who listened to `heard` has the last word. It keeps clear of
+// where they cut the task short, as a word that seems to be left out may be just past the cut by
+// their clock.
+fn Task.settled_by(self, heard: Span) -> Span? {
+  claim if result is some(span) {
+    @kind is :review and @target.contains(span) and heard.contains(span)
+  }
+
+  claim if @kind is :review and heard == @stretch { result == @target }
+
+  if @kind is not :review { return none }
+  start = if heard.start == @stretch.start {
+    heard.start
+  } else {
+    heard.start + alignment.tolerance
+  }
+
+  end = if heard.end == @stretch.end { heard.end } else { heard.end - alignment.tolerance }
+  @target.clip(start, end)
+}
+
 // The time that a person transcribed in one submission.
 pub data Credit { by: Name, span: Span }
 
@@ -194,7 +215,7 @@ pub fn Interview.accept(
   if not task.stretch.contains(heard) { fail Rejection.outside }
   if heard != task.stretch and @credits.size >= max_credits { fail Rejection.full }
 
-  reviewed = if task.kind is :review { task.target.intersection(heard) } else { none }
+  reviewed = task.settled_by(heard)
   join = Join { by, submission, covered: spans.merged(@credited_spans()), reviewed }
   joined = join.apply(nearby)
   region = @recording.widen(@reach_of(task), @recording.whole.start, @recording.whole.end)
@@ -232,12 +253,7 @@ fn updated_doubts(doubts: [Span], reviewed: Span?, raised: [Span], region: Span)
   }
 
   left = if reviewed is some(span) { spans.all_without(doubts, [span]) } else { copy doubts }
-  padded = raised.filter_map(span => {
-    spans.between(
-      max(span.start - doubt_margin, region.start),
-      min(span.end + doubt_margin, region.end),
-    )
-  })
-
+  padded =
+    raised.filter_map(span => region.clip(span.start - doubt_margin, span.end + doubt_margin))
   spans.merged(left + padded)
 }

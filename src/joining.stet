@@ -72,7 +72,7 @@ pub fn Join.apply(self, nearby: [Entry]) -> Joined {
     }
   }
 
-  overlaps = @covered.filter_map(run => run.intersection(@submission.span))
+  overlaps = @covered.filter_map(run => run.clip(@submission.span.start, @submission.span.end))
   steps = alignment.align(nearby, @submission.words, overlaps)
   Joined {
     entries: steps.filter_map(step => @entry_for(step)),

@@ -24,8 +24,11 @@ pub fn Span.contains(self, other: Span) -> Bool { @start <= other.start and othe
 
 pub fn Span.overlaps(self, other: Span) -> Bool { @start < other.end and other.start < @end }
 
-pub fn Span.intersection(self, other: Span) -> Span? {
-  between(max(@start, other.start), min(@end, other.end))
+// Returns the part of this span that lies between two times.
+pub fn Span.clip(self, start: Int, end: Int) -> Span? {
+  first = max(@start, start)
+  last = min(@end, end)
+  if first < last { Span { start: first, end: last } } else { none }
 }
 
 pub fn Span.text(self) -> Text { "{@start}-{@end}" }
