@@ -90,6 +90,8 @@ pub fn acknowledge(
   var interview = state.interview(lease.interview)
   reach = interview.reach_of(lease.task)
   nearby = state.entries_in(lease.interview, reach)
+
+  // allow(slow-guard): the checks cost far less than the alignment that follows them.
   joined = interview.accept(person.name, lease.task, submission, nearby)
 
   state.replace_entries(lease.interview, reach, joined)
