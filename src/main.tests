@@ -54,6 +54,16 @@ test "a client that doesn't begin with a valid token is disconnected" {
   })
 }
 
+test "only a client that has signed in may stay silent for long" {
+  with_server(() => {
+    expect not write_bytes("stranger", "", 1s).is_closed()
+    expect send("client", "AUTH {token_of("ann")}") == "OK ann volunteer"
+    scenarios.wait(2m)
+    expect write_bytes("stranger", "", 1s).is_closed()
+    expect send("client", "TAKE") == "OK none"
+  })
+}
+
 test "the server doesn't start if a name is malformed, or a person could have either role" {
   with_server(() => {
     volunteers = each("a b:{token_of("ann")}", "ida:{token_of("ann")}", "ann:{token_of("ida")}")

@@ -11,11 +11,14 @@ import ./queries
 import ./rejection { Rejection }
 import ./state { database }
 
+const sign_in_timeout = 30s
+const idle_timeout = 1h  // A volunteer may be silent for as long as they hold a task.
+
 const max_sign_in_size = 512
 const max_line_size = 1 << 20
 
 pub const options: listener.Options = listener.Options {
-  idle_timeout: 1h,
+  idle_timeout: sign_in_timeout,
   request_read_timeout: 60s,
   shutdown_timeout: 4s,
   files_per_connection: 0,
@@ -28,6 +31,7 @@ pub fn handle_connection(edit connection: listener.Connection, roster: Roster) {
     return connection.send("ERR {reason.name}\n")
   }
 
+  connection.idle_timeout = idle_timeout
   connection.send("OK {person.name} {person.role.name}\n")
   loop {
     connection.mark_idle()  // A shutdown doesn't wait for a connection that is between requests.
