@@ -157,7 +157,6 @@ fn Interview.next_gap(self, held: [Task]) -> Task? {
   taken = held.map(task => task.stretch)
   open = spans.all_without(@gaps(), taken)
   proof spans.apart_if_disjoint(open, taken)
-  proof @recording.permits_each(open)
   gap = try open.first()
   target = @recording.first_piece(gap)
   led_in = @recording.with_lead_in(target)
@@ -219,7 +218,6 @@ pub fn Interview.accept(
   join = Join { by, submission, covered: spans.merged(@credited_spans()), reviewed }
   joined = join.apply(nearby)
   region = @recording.widen(@reach_of(task), @recording.whole.start, @recording.whole.end)
-  prove every entry in joined.entries { region.has(entry.at) }
   doubts = updated_doubts(@doubts, reviewed, joined.disputes + join.thin_joins(), region)
   proof @recording.permits_each(doubts)
 

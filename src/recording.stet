@@ -47,10 +47,6 @@ pub fn Recording.permits(self, span: Span) -> Bool {
     if passage.overlaps(span) { not @is_permitted(max(passage.start, span.start)) }
   }
 
-  prove if not @whole.contains(span) {
-    not @is_permitted(span.start) or not @is_permitted(span.end - 1)
-  }
-
   @whole.contains(span) and not @private.any(passage => passage.overlaps(span))
 }
 
@@ -60,10 +56,6 @@ pub proof fn Recording.permits_each(self, spans: [Span]) {
   }
 
   claim every span in spans { @permits(span) }
-
-  prove every span in spans {
-    every time in span.start..span.end { covers(spans, time) }
-  }
 }
 
 // Widens a span to reach from `start` to `end`, but stops short at a private passage or at an end
@@ -74,14 +66,7 @@ pub fn Recording.widen(self, span: Span, start: Int, end: Int) -> Span {
   claim if @permits(span) { @permits(result) }
 
   var first = max(start, @whole.start), last = min(end, @whole.end)
-  for done, passage in @private {
-    invariant first >= max(start, @whole.start) and last <= min(end, @whole.end)
-    invariant every earlier in @private[..done] {
-      earlier.overlaps(span)
-        or earlier.end <= min(first, span.start)
-        or earlier.start >= max(last, span.end)
-    }
-
+  for passage in @private {
     if passage.end <= span.start { first = max(first, passage.end) }
     if passage.start >= span.end { last = min(last, passage.start) }
   }

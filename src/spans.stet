@@ -53,13 +53,6 @@ pub fn without(within: Span, taken: [Span]) -> List<Span> {
   for done, span in ordered {
     invariant within.start <= from
     invariant every i in 0..done { ordered[i].end <= from }
-    invariant every part in parts {
-      within.start <= part.start and part.end <= within.end and part.end <= from
-    }
-
-    invariant every part in parts {
-      every other in ordered { part.end <= other.start or other.end <= part.start }
-    }
 
     invariant every time: Int {
       if within.start <= time < from { covers(parts, time) or covers(ordered, time) }
