@@ -21,3 +21,27 @@
    once, apart from the overlap.
 6. I'm credited for just the time that I transcribed.
 7. Once the server has said OK, my work is kept, and sending it again doesn't count it twice.
+
+## Other rules
+- The oldest unfinished interview goes first. Within one, reviews go before gaps, and earlier before
+  later. Someone who holds a task gets it again from `TAKE`, whichever interview they name.
+- Work of over 90 s is cut at the pause that's nearest to 60 s in, from 30 s to 90 s, or else at 60 s.
+- An overlap reaches to a pause 2 s to 8 s away, or else is 3 s. It stops at a private passage.
+- Two words match if they're at most 1 s apart, and differ only in case or in the punctuation around
+  them. The first to arrive keeps its time and spelling. Words never match across a private passage.
+- A join that overlaps by less than 2 s is in doubt, even if no words differ.
+- A doubt reaches 1 s beyond its words. One submission's disagreements within 8 s make one doubt.
+- A reviewer who disagrees outside the doubt raises a new one. A review that's cut short settles
+  nothing within 1 s of the cut.
+- A span sent with no words counts as silence, and is covered.
+- A passage credits everyone who transcribed its time, even if a review overruled their words. A
+  passage of over 90 s with credit is broken at pauses.
+- A task that has expired can't be acknowledged, even if nobody else has taken it.
+- A word has at most 100 bytes, and no spaces, control characters or braces.
+- The quotas are 10,000 interviews, each of up to 24 hours, 100,000 pauses and 1,000 private passages;
+  1,000 words in an `ACK`; 2,000 words in a minute of transcript; and 1 MiB in a line. After 10,000
+  submissions, an interview accepts only whole tasks.
+- A removed interview's words may stay in the data folder's files for up to a day.
+- The server closes a connection after `ERR unknown`, `token`, `busy`, `long` or `down`, and after
+  30 s of silence before `AUTH` or an hour of it afterward.
+- Tokens are read at startup. Both lists are required, and they can't share a name or a token.
