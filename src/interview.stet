@@ -109,11 +109,27 @@ pub fn Interview.next_task(self, person: Person, held: [Task]) -> Task? {
   // is already working on it.
   claim if result is none and held.is_empty() and person.role is :archivist { @is_finished() }
 
+  // Nobody is turned away while a moment is neither covered nor held.
+  claim if result is none {
+    every time: Int {
+      if @recording.is_permitted(time) {
+        @is_covered(time) or any task in held { task.stretch.has(time) }
+      }
+    }
+  }
+
+  // **No work is given out twice,** apart from the overlaps.
+  claim if result is some(task) {
+    every other in held {
+      other.kind != task.kind or not other.target.overlaps(task.target)
+    }
+  }
+
   @next_review(person, held) else @next_gap(held)
 }
 
 fn Interview.next_review(self, person: Person, held: [Task]) -> Task? {
-  claim if result is some(task) { @recording.permits(task.stretch) }
+  claim if result is some(task) { task.kind is :review and @recording.permits(task.stretch) }
   claim if result is some(task) {
     @may_review(person, task.target) and every other in held {
       other.kind is :transcribe or not other.target.overlaps(task.target)
@@ -143,15 +159,6 @@ fn Interview.next_gap(self, held: [Task]) -> Task? {
   claim if result is some(task) { @recording.permits(task.stretch) }
   claim if result is some(task) {
     every other in held { not other.stretch.overlaps(task.target) }
-  }
-
-  // Each moment that's left is either held or on offer.
-  claim if result is none {
-    every time: Int {
-      if @recording.is_permitted(time) {
-        @is_covered(time) or any task in held { task.stretch.has(time) }
-      }
-    }
   }
 
   taken = held.map(task => task.stretch)
@@ -199,6 +206,39 @@ pub fn Interview.accept(
   }
 
   claim @recording == old @recording
+
+  // **Joining.** A transcription drops no word and clears no mark, and it marks whatever only one
+  // side of an overlap wrote.
+  claim if succeeds and task.kind is :transcribe {
+    every entry in nearby {
+      joining.is_kept(
+        entry,
+        result,
+        entry.is_disputed
+          or (submission.span.has(entry.at)
+            and not any word in submission.words { joining.are_alike(entry, word) }),
+      )
+    }
+  }
+
+  claim if succeeds and task.kind is :transcribe {
+    every word in submission.words {
+      any kept in result {
+        joining.are_alike(kept, word) or (kept.text == word.text and kept.by == by)
+      }
+    }
+  }
+
+  claim if succeeds and task.kind is :transcribe {
+    every word in submission.words {
+      if (old self).is_covered(word.at)
+          and not any entry in nearby { joining.are_alike(entry, word) } {
+        any kept in result {
+          kept.text == word.text and kept.by == by and kept.is_disputed
+        }
+      }
+    }
+  }
 
   // **Doubts stay until they're reviewed.**
   claim every time: Int {

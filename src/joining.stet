@@ -20,11 +20,11 @@ pub fn Join.reviews(self, time: Int) -> Bool { @reviewed is some(span) and span.
 // `disputes` covers each entry that has just been marked.
 pub data Joined { entries: List<Entry>, disputes: List<Span> }
 
-spec fn are_alike(entry: Entry, word: Word) -> Bool {
+pub spec fn are_alike(entry: Entry, word: Word) -> Bool {
   words.key(entry.text) == words.key(word.text) and -1000 <= entry.at - word.at <= 1000
 }
 
-spec fn is_kept(entry: Entry, entries: [Entry], must_be_marked: Bool) -> Bool {
+pub spec fn is_kept(entry: Entry, entries: [Entry], must_be_marked: Bool) -> Bool {
   any kept in entries {
     kept.at == entry.at and kept.text == entry.text and (kept.is_disputed or not must_be_marked)
   }
