@@ -1,8 +1,10 @@
 import server/saved_state
+import ./helpers { timed }
 import ./names { Name }
 import ./people { Role }
 import ./spans
 import ./queries
+import ./words { Word }
 
 // Handles requests as talk.stet does, but without a disk or a network. Ida is the archivist.
 type Server { state: State = State.new(), now: Moment = Moment.epoch() }
@@ -299,6 +301,61 @@ test "a transcriber doesn't see a neighbor's words" {
   server.work("ann", "transcribe 0-60000", "0-60000 58000:ship")
   expect server.ask("bo", "TAKE") == "OK 2 rosa transcribe 57000-100000"
   expect server.ask("bo", "DRAFT 2") == "ERR denied"
+}
+
+// ## Around a doubt
+
+// Ann and Bo send these words. If they differ only at 58000, the next task is `ship_review`.
+fn server_after(anns: Str, bos: Str) -> Server {
+  var server = server_with("130000 pauses=none private=120000-130000")
+  expect server.ask("ann", "TAKE") == "OK 1 rosa transcribe 0-60000"
+  expect server.ask("bo", "TAKE") == "OK 2 rosa transcribe 57000-120000"
+  expect server.ask("ann", "ACK 1 0-60000 {anns}") == "OK"
+  expect server.ask("bo", "ACK 2 57000-120000 {bos}") == "OK"
+  server
+}
+
+const ship_review = "review 54000-62001 57000-59001"
+
+fn Server.is_finished(self) -> Bool { @state.interview("rosa").is_finished() }
+
+// Takes a task and sends it back whole, with the words of `heard` that are in its stretch. Returns
+// the task's kind, or none if there was no task.
+fn Server.work_whole(edit self, name: Name, heard: [Word]) -> Text? {
+  reply = @ask(name, "TAKE")
+  if reply == "OK none" { return none }
+  ["OK", id, "rosa", kind, stretch, ..] = reply.words().list()[..] else panic("not a task")
+  (start, end) = bounds_of(stretch)
+  text = heard.filter(word => start <= word.at < end).map(word => " {word.at}:{word.text}")
+  expect @ask(name, "ACK {id} {stretch}{text.join("")}") == "OK"
+  Text(kind)
+}
+
+test "two words that a reviewer times differently don't put each other in doubt for ever" {
+  var server = server_after("58000:ship", "58000:sheep 61900:sailed")
+  for _ in 0..20 {
+    _ = server.work_whole("ida", timed("57800:ship 62100:sailed"))
+  }
+
+  expect server.is_finished()
+  expect server.stored_words() == "ship sailed"
+}
+
+// Cy settles "ship", and puts the word before it in doubt.
+fn server_with_second_doubt() -> Server {
+  var server = server_after("56500:the 58000:ship", "58000:sheep")
+  server.work("cy", ship_review, "54000-62001 56500:a 58000:ship")
+  expect server.transcript().contains("\n55500-57000 doubt ann,cy \{ann: the} \{cy: a}\n")
+  server
+}
+
+const second_review = "review 52500-60501 55500-57501"
+
+test "a reviewer can't reopen what an earlier review settled, however near it is" {
+  var server = server_with_second_doubt()
+  server.work("di", second_review, "52500-60501 56500:the 58000:sheep")
+  expect server.is_finished()
+  expect server.stored_words() == "the ship"
 }
 
 // ## Removing

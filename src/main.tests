@@ -11,7 +11,7 @@ fn tokens(names: [Str]) -> Text { names.map(name => "{name}:{token_of(name)}").j
 // Ida is the archivist.
 fn with_server(scenario: fn()) {
   archivists = "ARCHIVISTS={tokens(["ida"])}"
-  volunteers = "VOLUNTEERS={tokens(["ann", "bo", "cy"])}"
+  volunteers = "VOLUNTEERS={tokens(["ann", "bo", "cy", "di"])}"
   scenarios.run(main, settings: ["--listen", "127.0.0.1:8090", archivists, volunteers], scenario)
 }
 
@@ -109,6 +109,34 @@ test "a disagreement is marked, reviewed and settled, across a restart" {
       58000-60501 text bo,cy leave.
       60501-110000 text bo
       110000-130000 private
+      """
+  })
+}
+
+test "what a review settled is remembered across a restart" {
+  with_server(() => {
+    expect ask("ida", "ADD rosa 130000 pauses=none private=120000-130000") == "OK"
+    expect ask("ann", "TAKE") == "OK 1 rosa transcribe 0-60000"
+    expect ask("bo", "TAKE") == "OK 2 rosa transcribe 57000-120000"
+    expect ask("ann", "ACK 1 0-60000 56500:the 58000:ship") == "OK"
+    expect ask("bo", "ACK 2 57000-120000 58000:sheep") == "OK"
+    expect ask("cy", "TAKE") == "OK 3 rosa review 54000-62001 57000-59001"
+    expect ask("cy", "ACK 3 54000-62001 56500:a 58000:ship") == "OK"
+
+    power_loss()
+    start([])
+    expect ask("di", "TAKE") == "OK 4 rosa review 52500-60501 55500-57501"
+    expect ask("di", "ACK 4 52500-60501 56500:the 58000:sheep") == "OK"
+    expect ask("ida", "TRANSCRIPT rosa") == """
+      OK 8 finished
+      0-52500 text ann
+      52500-54000 text ann,di
+      54000-57000 text ann,cy,di the
+      57000-60000 text ann,bo,cy,di ship
+      60000-60501 text bo,cy,di
+      60501-62001 text bo,cy
+      62001-120000 text bo
+      120000-130000 private
       """
   })
 }
