@@ -1,10 +1,11 @@
+import random
 import server/saved_state
 import ./helpers { timed }
 import ./names { Name }
 import ./people { Role }
 import ./spans
 import ./queries
-import ./words { Word }
+import ./words { Spelling, Word }
 
 // Handles requests as talk.stet does, but without a disk or a network. Ida is the archivist.
 type Server { state: State = State.new(), now: Moment = Moment.epoch() }
@@ -544,4 +545,40 @@ test "however a project goes, it can be finished, and careful work gives each wo
 
   text = project.check_transcript() else panic("the interview isn't finished")
   if not project.has_mistakes { expect text == project.spoken().map(at => "w{at}") }
+}
+
+// Returns words that have nothing to do with what was spoken. There are only three spellings, so
+// some match by chance.
+fn made_up_words(edit rng: random.Rng, offer: Offer, max_spacing: Int) -> List<Word> {
+  var made_up = List<Word>(), at = offer.start + rng.below(max_spacing)
+  while at < offer.end {
+    made_up.push(Word { at, text: Spelling("x{rng.below(3)}") })
+    at += rng.below(max_spacing)
+  }
+
+  made_up
+}
+
+test "whatever the words are, an interview is finished if its tasks come back whole" (
+  pauses: List<Second>,
+  private: List<(Second, Second)>,
+  moves: List<Move>,
+  seed: u64,
+) {
+  set_time_limit(120s)
+  var project = Project(pauses, private), rng = random.new(seed)
+  for move in moves { project.play(move) }
+
+  // A task is kept for a while half of the time, so that reviews are held side by side. This leaves
+  // the archivist about three reviews for each second of the interview.
+  max_spacing = rng.between(1_000, 5_000)
+  for _ in 0..4_000 {
+    if project.server.is_finished() { break }
+    who = Volunteer.all[rng.below(Volunteer.all.size)]
+    offer = project.take_task(who) else continue
+    if rng.chance(0.5) { continue }
+    _ = project.server.work_whole(Name(who.name), made_up_words(edit rng, offer, max_spacing))
+  }
+
+  expect project.server.is_finished()
 }
