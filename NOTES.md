@@ -14,13 +14,17 @@
 ## Rules that must always hold
 1. Nobody is asked to listen to a private passage, and no word is kept for one.
 2. A word that two neighbors both wrote in their overlap appears once, and no word that I send is
-   lost unless a reviewer overrules it.
+   lost unless a reviewer overrules it, or I sent it in a review, outside my doubt, for time that an
+   earlier review had settled.
 3. A disagreement stays marked until it's reviewed.
 4. An interview is finished only when every permitted moment is covered.
 5. Work that's left undone is always offered again, and two people aren't given the same work at
    once, apart from the overlap.
 6. I'm credited for just the time that I transcribed.
 7. Once the server has said OK, my work is kept, and sending it again doesn't count it twice.
+8. Reviews never go round in a circle. If every task is sent back whole and accepted, the interview
+   gets finished, whatever the words are.
+9. A review never removes, respells or unmarks a word outside its own doubt.
 
 ## Other rules
 - The oldest unfinished interview goes first. Within one, reviews go before gaps, and earlier before
@@ -31,8 +35,10 @@
   them. The first to arrive keeps its time and spelling. Words never match across a private passage.
 - A join that overlaps by less than 2 s is in doubt, even if no words differ.
 - A doubt reaches 1 s beyond its words. One submission's disagreements within 8 s make one doubt.
-- A reviewer who disagrees outside the doubt raises a new one. A review that's cut short settles
-  nothing within 1 s of the cut.
+- A reviewer who disagrees outside the doubt raises a new one, unless an earlier review settled that
+  time. A new doubt has its usual reach, even over settled time.
+- A review that's cut short settles nothing within 1 s of the cut.
+- Reviews that were saved before the server kept track of settled time count as having settled nothing.
 - A span sent with no words counts as silence, and is covered.
 - A passage credits everyone who transcribed its time, even if a review overruled their words. A
   passage of over 90 s with credit is broken at pauses.

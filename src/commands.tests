@@ -359,6 +359,35 @@ test "a reviewer can't reopen what an earlier review settled, however near it is
   expect server.stored_words() == "the ship"
 }
 
+test "a new doubt reaches over settled time, and its reviewer has the last word in all of it" {
+  var server = server_with_second_doubt()
+  server.work("di", second_review, "52500-60501 56500:the 57200:tall 58000:ship")
+  expect server.is_finished()
+  expect server.stored_words() == "the tall ship"
+}
+
+test "a word that follows a settled one is in settled time, whatever the reviewer's clock says" {
+  var server = server_with_second_doubt()
+  server.work("di", second_review, "52500-60501 56500:the 57200:ship 57400:went")
+  expect server.is_finished()
+  expect server.stored_words() == "the ship"
+}
+
+test "a review that's cut short marks a disagreement in its doubt, even in settled time" {
+  var server = server_with_second_doubt()
+  server.work("di", second_review, "52500-58100 56500:the 57200:tall 58000:ship")
+  expect server.transcript().contains("\{di: tall}")
+}
+
+test "a transcription that disagrees with settled time is marked" {
+  var server = server_with("20000 pauses=none private=none")
+  server.work("ann", "transcribe 0-20000", "0-10000 8000:ship")
+  server.work("bo", "transcribe 7000-20000", "7000-10000 8000:sheep")
+  server.work("cy", "review 4000-12001 7000-9001", "4000-10001 8000:ship")
+  server.work("di", "transcribe 7001-20000", "7001-20000 8000:shop")
+  expect server.transcript().contains("\{ann: ship} \{di: shop}")
+}
+
 // ## Removing
 
 test "a removed interview's tasks and words don't carry over to one with the same name" {

@@ -52,7 +52,8 @@ pub type Interview {
   pub readonly position: Int,  // Its place in the queue. The lowest goes first.
   pub readonly recording: Recording,
   pub readonly credits: List<Credit> = [],
-  pub readonly doubts: List<Span> = [],  // The time that's waiting for a review, in order.
+  pub readonly doubts: List<Span> = [],   // The time that's waiting for a review, in order.
+  pub readonly settled: List<Span> = [],  // The time in which a review has had the last word.
 }
   claim every doubt in @doubts { @recording.permits(doubt) }
 
@@ -240,6 +241,46 @@ pub fn Interview.accept(
     }
   }
 
+  // **A review stays inside its doubt.** Outside it, no word is removed, respelled or unmarked.
+  claim if succeeds {
+    every entry in nearby {
+      task.target.has(entry.at) or joining.is_kept(entry, result, entry.is_disputed)
+    }
+  }
+
+  // **What's settled stays settled.** Only a review settles time, and a whole one settles its
+  // doubt.
+  claim every time: Int {
+    if covers(old @settled, time) != covers(@settled, time) {
+      covers(@settled, time)
+        and task.kind is :review
+        and task.target.has(time)
+        and submission.span.has(time)
+    }
+  }
+
+  claim if succeeds and task.kind is :review and submission.span == task.stretch {
+    every time in task.target.start..task.target.end { covers(@settled, time) }
+  }
+
+  // There, a later review for another doubt leaves each entry as it was, and adds none to the time
+  // that was covered.
+  claim if succeeds and task.kind is :review {
+    every entry in nearby {
+      if is_context(entry.at, task.target, old @settled) { result.has(entry) }
+    }
+  }
+
+  claim if succeeds and task.kind is :review {
+    every kept in result {
+      if is_context(kept.at, task.target, old @settled) {
+        nearby.has(kept) or any word in submission.words {
+          word.text == kept.text and not (old self).is_covered(word.at)
+        }
+      }
+    }
+  }
+
   // **Doubts stay until they're reviewed.**
   claim every time: Int {
     if covers(old @doubts, time) and not covers(@doubts, time) {
@@ -255,15 +296,29 @@ pub fn Interview.accept(
   if heard != task.stretch and @credits.size >= max_credits { fail Rejection.full }
 
   reviewed = task.settled_by(heard)
-  join = Join { by, submission, covered: spans.merged(@credited_spans()), reviewed }
+  covered = spans.merged(@credited_spans())
+  join = Join { by, submission, covered, reviewed, fixed: @fixed_for(task) }
   joined = join.apply(nearby)
   region = @recording.widen(@reach_of(task), @recording.whole.start, @recording.whole.end)
   doubts = updated_doubts(@doubts, reviewed, joined.disputes + join.thin_joins(), region)
   proof @recording.permits_each(doubts)
 
   @doubts = doubts
+  if reviewed is some(span) { @settled = spans.merged(@settled + [span]) }
   @credits.push(Credit { by, span: heard })
   joined.entries
+}
+
+// Returns the time in which it changes nothing if the work for this task disagrees. A review can
+// only question time that no review has settled, and that time runs out, so reviews can't go round
+// in a circle.
+fn Interview.fixed_for(self, task: Task) -> List<Span> {
+  if task.kind is not :review { return [] }
+  spans.all_without(@settled, [task.target])
+}
+
+spec fn is_context(time: Int, doubt: Span, settled: [Span]) -> Bool {
+  not doubt.has(time) and covers(settled, time)
 }
 
 fn is_within(entries: [Entry], span: Span) -> Bool { entries.all(entry => span.has(entry.at)) }

@@ -12,10 +12,25 @@ const min_trusted_overlap = 2 * second
 const max_distance_in_doubt = 8 * second
 
 // `covered` is the time that the transcript had before this submission. In `reviewed`, the
-// submission has the last word.
-pub data Join { by: Name, submission: Submission, covered: List<Span>, reviewed: Span? = none }
+// submission has the last word. In `fixed`, the transcript has it, and a disagreement changes
+// nothing.
+pub data Join {
+  by: Name,
+  submission: Submission,
+  covered: List<Span>,
+  reviewed: Span? = none,
+  fixed: List<Span> = [],
+}
 
 pub fn Join.reviews(self, time: Int) -> Bool { @reviewed is some(span) and span.has(time) }
+
+fn Join.is_fixed(self, time: Int) -> Bool { @fixed.any(span => span.has(time)) }
+
+// A word that matches nothing is judged at the time where it would be put. But one that was sent
+// for time that nobody had transcribed is always kept.
+fn Join.drops(self, word: Word, at: Millis) -> Bool {
+  @is_fixed(at) and @covered.any(run => run.has(word.at))
+}
 
 // `disputes` covers each entry that has just been marked.
 pub data Joined { entries: List<Entry>, disputes: List<Span> }
@@ -30,16 +45,22 @@ pub spec fn is_kept(entry: Entry, entries: [Entry], must_be_marked: Bool) -> Boo
   }
 }
 
+spec fn is_in_fixed_time(word: Word, steps: [Step], covered: [Span], fixed: [Span]) -> Bool {
+  covers(covered, word.at) and any step in steps {
+    step is :word_only(other, at) and other == word and covers(fixed, at)
+  }
+}
+
 // `nearby` is the part of the transcript that the submission's words could match.
 pub fn Join.apply(self, nearby: [Entry]) -> Joined {
   // **Nothing is lost.** Outside a review, every entry stays, with its mark. Every word is matched
-  // or added.
+  // or added, unless it disagrees with fixed time.
   claim every entry in nearby {
     @reviews(entry.at) or is_kept(entry, result.entries, entry.is_disputed)
   }
 
   claim every word in @submission.words {
-    any kept in result.entries {
+    is_in_fixed_time(word, @align(nearby), @covered, @fixed) or any kept in result.entries {
       are_alike(kept, word) or (kept.text == word.text and kept.by == @by)
     }
   }
@@ -48,14 +69,27 @@ pub fn Join.apply(self, nearby: [Entry]) -> Joined {
   claim every entry in nearby {
     if @submission.span.has(entry.at)
         and not any word in @submission.words { are_alike(entry, word) } {
-      @reviews(entry.at) or is_kept(entry, result.entries, true)
+      @reviews(entry.at) or covers(@fixed, entry.at) or is_kept(entry, result.entries, true)
     }
   }
 
   claim every word in @submission.words {
     if covers(@covered, word.at) and not any entry in nearby { are_alike(entry, word) } {
-      any kept in result.entries {
+      is_in_fixed_time(word, @align(nearby), @covered, @fixed) or any kept in result.entries {
         kept.text == word.text and kept.by == @by and (kept.is_disputed or @reviews(kept.at))
+      }
+    }
+  }
+
+  // **Fixed time is left as it was,** apart from words that were sent for time that wasn't covered.
+  claim every entry in nearby {
+    if covers(@fixed, entry.at) and not @reviews(entry.at) { result.entries.has(entry) }
+  }
+
+  claim every kept in result.entries {
+    if covers(@fixed, kept.at) and not @reviews(kept.at) {
+      nearby.has(kept) or any word in @submission.words {
+        word.text == kept.text and not covers(@covered, word.at)
       }
     }
   }
@@ -72,18 +106,34 @@ pub fn Join.apply(self, nearby: [Entry]) -> Joined {
     }
   }
 
-  overlaps = @covered.filter_map(run => run.clip(@submission.span.start, @submission.span.end))
-  steps = alignment.align(nearby, @submission.words, overlaps)
+  steps = @align(nearby)
+  prove every word in @submission.words {
+    any step in steps {
+      (step is :word_only(other, _) and other == word)
+        or (step is :both(entry, other)
+          and other == word
+          and nearby.has(entry)
+          and are_alike(entry, word))
+    }
+  }
+
   Joined {
     entries: steps.filter_map(step => @entry_for(step)),
     disputes: grouped(steps.filter_map(step => @new_dispute(step))),
   }
 }
 
+fn Join.align(self, nearby: [Entry]) -> List<Step> {
+  overlaps = @covered.filter_map(run => run.clip(@submission.span.start, @submission.span.end))
+  alignment.align(nearby, @submission.words, overlaps)
+}
+
 // A matched pair makes one entry, which keeps the earlier spelling unless it's under review.
 fn Join.entry_for(self, step: Step) -> Entry? {
-  // **Once.** Only a review drops an entry.
-  claim (result is none) == (step is :entry_only(entry) and @reviews(entry.at))
+  // **Once.** Only a review drops an entry, and only fixed time drops a word.
+  claim (result is none)
+    == ((step is :entry_only(entry) and @reviews(entry.at))
+      or (step is :word_only(word, at) and covers(@fixed, at) and covers(@covered, word.at)))
 
   is_disputed = @new_dispute(step) is not none
   match step {
@@ -95,6 +145,7 @@ fn Join.entry_for(self, step: Step) -> Entry? {
     :both(entry, _) => entry
     :entry_only(entry) if @reviews(entry.at) => none
     :entry_only(entry) => Entry { ..entry, is_disputed: entry.is_disputed or is_disputed }
+    :word_only(word, at) if @drops(word, at) => none
     :word_only(word, at) => Entry { at, text: word.text, by: @by, is_disputed }
   }
 }
@@ -102,6 +153,8 @@ fn Join.entry_for(self, step: Step) -> Entry? {
 // Returns the time of a word that one side wrote and the other didn't, though both listened.
 fn Join.new_dispute(self, step: Step) -> Millis? {
   time: Millis = match step {
+    :entry_only(entry) if @is_fixed(entry.at) => return none
+    :word_only(word, at) if @drops(word, at) => return none
     :entry_only(entry) if @submission.span.has(entry.at) and not entry.is_disputed => entry.at
     // A word whose time was moved lies next to a match, and so among the other side's words.
     :word_only(word, at) if at != word.at or @covered.any(run => run.has(at)) => at
