@@ -332,6 +332,60 @@ fn Server.work_whole(edit self, name: Name, heard: [Word]) -> Text? {
   Text(kind)
 }
 
+test "a word that a reviewer times just past their stretch isn't put in doubt" {
+  var server = server_after("58000:ship", "58000:sheep 61900:sailed")
+  server.work("ida", ship_review, "54000-62001 57800:ship")
+  expect server.ask("ida", "TAKE") == "OK none"
+  expect server.transcript() == """
+    OK 6 finished
+    0-54000 text ann
+    54000-57000 text ann,ida
+    57000-60000 text ann,bo,ida ship
+    60000-62001 text bo,ida sailed
+    62001-120000 text bo
+    120000-130000 private
+    """
+}
+
+test "far from the doubt, the transcript's words stay, and the reviewer's aren't added" {
+  var server = server_after("55000:um 58000:ship", "58000:sheep 61000:gonna")
+  server.work("cy", ship_review, "54000-62001 58000:ship 61000:going 61200:to")
+  expect server.is_finished()
+  expect server.stored_words() == "um ship gonna"
+}
+
+test "a disagreement just over a second from the doubt changes nothing" {
+  var server = server_after("55999:the 58000:ship", "58000:sheep 60001:sailed")
+  server.work(
+    "cy",
+    ship_review,
+    "54000-62001 {each("58000:ship", "55999:a 58000:ship 60001:sank")}",
+  )
+  expect server.is_finished()
+  expect server.stored_words() == "the ship sailed"
+}
+
+test "a disagreement within a second of the doubt raises a new one" {
+  var server = server_after("56000:the 58000:ship", "58000:sheep 60000:sailed")
+  server.work("cy", ship_review, "54000-62001 58000:ship")
+  expect server.ask("di", "TAKE") == "OK 4 rosa review 52000-64001 55000-61001"
+  expect server.ask("di", "DRAFT 4") == "OK 56000:\{ann:the} 58000:ship 60000:\{bo:sailed}"
+}
+
+// Bo stops where Ann did, so that the review reaches time that nobody has transcribed.
+fn server_with_gap_after(anns: Str, bos: Str) -> Server {
+  var server = server_with("130000 pauses=none private=120000-130000")
+  server.work("ann", "transcribe 0-60000", "0-60000 {anns}")
+  server.work("bo", "transcribe 57000-120000", "57000-60000 {bos}")
+  server
+}
+
+test "a reviewer's words are kept where nobody had transcribed" {
+  var server = server_with_gap_after("58000:ship", "58000:sheep")
+  server.work("cy", ship_review, "54000-62001 58000:ship 61000:sailed")
+  expect server.transcript().contains("\n60000-62001 text cy sailed\n62001-120000 gap\n")
+}
+
 test "two words that a reviewer times differently don't put each other in doubt for ever" {
   var server = server_after("58000:ship", "58000:sheep 61900:sailed")
   for _ in 0..20 {
