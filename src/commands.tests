@@ -665,3 +665,45 @@ test "whatever the words are, an interview is finished if its tasks come back wh
 
   expect project.server.is_finished()
 }
+
+// An hour of speech has about 140 words a minute, and a pause every 5 seconds or so.
+const hour = 3_600_000
+
+// Returns what one person makes of the words that begin at the `spoken` times. They get 8% wrong or
+// leave them out, and time each up to 350 ms off.
+fn heard_by(edit rng: random.Rng, name: Name, spoken: [Int]) -> List<Word> {
+  var heard = List<Word>(), at = 0
+  for time in spoken {
+    at = max(at, time + rng.between(-350, 350))
+    if not rng.chance(0.08) {
+      heard.push(Word { at, text: Spelling("w{time}") })
+    } else if rng.chance(0.5) {
+      heard.push(Word { at, text: Spelling("{name}{time}") })
+    }
+  }
+
+  heard
+}
+
+test "an hour that's shared among people who mishear takes fewer than 150 reviews" (seed: u64) {
+  set_time_limit(120s)
+  var rng = random.new(seed), spoken = List<Int>(), pauses = List<Text>(), time = 500
+  while time < hour - 500 {
+    spoken.push(time)
+    time += rng.between(250, 510)
+    if rng.below(12) == 0 and time < hour - 300 {
+      pauses.push("{time + 200}")
+      time += 600
+    }
+  }
+
+  var server = server_with("{hour} pauses={listed(pauses)} private=none")
+  names: List<Name> = ["ann", "bo", "cy", "di", "ed", "flo", "ida"]
+  hearings = names.map(name => heard_by(edit rng, name, spoken))
+  var reviews = 0
+  while not server.is_finished() {
+    who = rng.below(names.size)
+    if server.work_whole(names[who], hearings[who]) is some("review") { reviews += 1 }
+    expect reviews < 150
+  }
+}

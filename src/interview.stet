@@ -263,8 +263,8 @@ pub fn Interview.accept(
     every time in task.target.start..task.target.end { covers(@settled, time) }
   }
 
-  // There, a later review for another doubt leaves each entry as it was, and adds none to the time
-  // that was covered.
+  // **A review's context is left alone.** Each entry there stays as it was, and the only words that
+  // are added were sent for time that nobody had transcribed.
   claim if succeeds and task.kind is :review {
     every entry in nearby {
       if is_context(entry.at, task.target, old @settled) { result.has(entry) }
@@ -317,8 +317,10 @@ fn Interview.fixed_for(self, task: Task) -> List<Span> {
   spans.all_without(@settled, [task.target])
 }
 
+// Time outside a review's doubt is only context if it's over a second away, or has been settled.
 spec fn is_context(time: Int, doubt: Span, settled: [Span]) -> Bool {
-  not doubt.has(time) and covers(settled, time)
+  not doubt.has(time)
+    and (covers(settled, time) or not (doubt.start - 1000 <= time < doubt.end + 1000))
 }
 
 fn is_within(entries: [Entry], span: Span) -> Bool { entries.all(entry => span.has(entry.at)) }
