@@ -14,9 +14,10 @@
 ## Rules that must always hold
 1. Nobody is asked to listen to a private passage, and no word is kept for one.
 2. A word that two neighbors both wrote in their overlap appears once, and no word that I send is
-   lost unless a reviewer overrules it, or I sent it in a review, outside my doubt, for time that an
-   earlier review had settled.
-3. A disagreement stays marked until it's reviewed.
+   lost unless a reviewer overrules it, or I sent it as a review's context. That's time outside my
+   doubt that was already transcribed, and is over 1 s away or was settled by an earlier review.
+3. A disagreement between two transcription tasks stays marked until it's reviewed, and so does any
+   other word that's marked.
 4. An interview is finished only when every permitted moment is covered.
 5. Work that's left undone is always offered again, and two people aren't given the same work at
    once, apart from the overlap.
@@ -35,8 +36,11 @@
   them. The first to arrive keeps its time and spelling. Words never match across a private passage.
 - A join that overlaps by less than 2 s is in doubt, even if no words differ.
 - A doubt reaches 1 s beyond its words. One submission's disagreements within 8 s make one doubt.
-- A reviewer who disagrees outside the doubt raises a new one, unless an earlier review settled that
-  time. A new doubt has its usual reach, even over settled time.
+- A new doubt has its usual reach, even over settled time, and its reviewer has the last word in all
+  of it. A transcription that disagrees with settled time is marked as usual.
+- A word that matches nothing is moved, if it has to be, to keep its place among the matched words. A
+  reviewer's word counts by where it lands. But one that was sent for untranscribed time is never
+  dropped, and is marked if it had to move.
 - A review that's cut short settles nothing within 1 s of the cut.
 - Reviews that were saved before the server kept track of settled time count as having settled nothing.
 - A span sent with no words counts as silence, and is covered.

@@ -264,11 +264,11 @@ test "a reviewer who stops early can't drop a word that they may have timed afte
   expect not server.state.interview("rosa").is_finished()
 }
 
-test "a reviewer who disagrees outside the doubt raises a new one" {
-  var server = server_with_doubt()
-  server.work("cy", review, "54000-62101 55000:sew 57500:the 58000:ship 59500:go")
-  expect server.transcript().contains("54000-56001 doubt ann,cy \{ann: saw} \{cy: sew}\n")
-  expect server.ask("bo", "TAKE") == "OK 4 rosa review 51000-59001 54000-56001"
+test "a reviewer who disagrees just outside the doubt raises a new one" {
+  var server = server_after("55500:saw 57100:ship", "57100:sheep")
+  server.work("cy", "review 53100-61101 56100-58101", "53100-61101 55500:sew 57100:ship")
+  expect server.transcript().contains("54500-56501 doubt ann,cy \{ann: saw} \{cy: sew}\n")
+  expect server.ask("bo", "TAKE") == "OK 4 rosa review 51500-59501 54500-56501"
 }
 
 test "a join with no overlap is reviewed, which removes a word that both wrote" {
@@ -386,6 +386,36 @@ test "a reviewer's words are kept where nobody had transcribed" {
   expect server.transcript().contains("\n60000-62001 text cy sailed\n62001-120000 gap\n")
 }
 
+test "a word sent for untranscribed time is marked, not lost, if it comes before a match" {
+  var server = server_with_gap_after("57100:ship 59900:home", "57100:sheep 59900:home")
+  server.work(
+    "cy",
+    "review 53100-61101 56100-58101",
+    "53100-61101 57100:ship 60100:back 60300:home",
+  )
+  expect server.transcript().contains(" \{cy: back} home\n")
+}
+
+test "far from the doubt, a reviewer's word isn't added to time that was sent as silence" {
+  var server = server_with_gap_after("57100:ship", "57100:sheep")
+
+  // By Ann's and Bo's clocks, "home" begins just after they stopped.
+  server.work("cy", "review 53100-61101 56100-58101", "53100-61101 57100:ship 59900:home")
+  expect server.stored_words() == "ship"
+}
+
+test "a marked word in a review's context stays marked until its own review" {
+  var server = server_with("20000 pauses=none private=none")
+  server.work("ann", "transcribe 0-20000", "0-10000 7000:ship 9900:go")
+  server.work("bo", "transcribe 7000-20000", "7000-9000 7000:sheep")
+  expect server.ask("cy", "TAKE") == "OK 3 rosa review 3000-11001 6000-8001"
+  server.work("di", "transcribe 8001-20000", "8001-20000 9900:no")
+  expect server.ask("cy", "ACK 3 3000-11001 7000:ship {each("", "9900:go", "9900:so")}") == "OK"
+  expect server.transcript().contains(" \{ann: go} \{di: no}\n")
+  expect server.stored_words() == "ship go no"
+  expect not server.is_finished()
+}
+
 test "two words that a reviewer times differently don't put each other in doubt for ever" {
   var server = server_after("58000:ship", "58000:sheep 61900:sailed")
   for _ in 0..20 {
@@ -491,7 +521,7 @@ type Move =
   | release(Volunteer)
   | wait_an_hour
 
-data Offer { id: Text, start: Int, end: Int }
+data Offer { id: Text, start: Int, end: Int, doubt: (Int, Int)? }
 data Sent { by: Text, start: Int, end: Int }
 
 type Project {
@@ -499,6 +529,8 @@ type Project {
   private: List<(Int, Int)>,
   sent: List<Sent> = [],
   has_mistakes: Bool = false,
+  // Says of each word that was sent whether it ever counted, or was only a review's context.
+  has_counted: Map<Int, Bool> = Map(),
 }
 
 fn Project.new(pauses: [Second], private_seconds: [(Second, Second)]) -> Project {
@@ -534,10 +566,17 @@ fn Project.spoken(self) -> List<Int> {
 fn Project.take_task(edit self, who: Volunteer) -> Offer? {
   reply = @server.ask(Name(who.name), "TAKE")
   if reply == "OK none" { return none }
-  ["OK", id, "rosa", _, stretch, ..] = reply.words().list()[..] else panic("not a task")
+  fields = reply.words().list()
+  ["OK", id, "rosa", _, stretch, ..] = fields[..] else panic("not a task")
   (start, end) = bounds_of(stretch)
   expect end <= duration and not @touches_private(start, end)
-  Offer { id, start, end }
+  Offer { id, start, end, doubt: fields.get(5).map(doubt => bounds_of(doubt)) }
+}
+
+// A reviewer's word doesn't count in time that's already covered, over a second from their doubt.
+fn Project.counts(self, offer: Offer, at: Int) -> Bool {
+  (start, end) = offer.doubt else return true
+  start - 1_000 <= at < end + 1_000 or not @sent.any(it => it.start <= at < it.end)
 }
 
 fn Project.send(edit self, who: Volunteer, part: Offer, suffix: Str = "") {
@@ -545,6 +584,10 @@ fn Project.send(edit self, who: Volunteer, part: Offer, suffix: Str = "") {
   heard = @spoken().filter(at => part.start <= at + who.offset < part.end)
   text = heard.map(at => " {at + who.offset}:w{at}{suffix}").join("")
   expect @server.ask(Name(who.name), "ACK {part.id} {part.start}-{part.end}{text}") == "OK"
+  for at in heard {
+    @has_counted[at] = @has_counted.get(at) == true or @counts(part, at + who.offset)
+  }
+
   @sent.push(Sent { by: who.name, start: part.start, end: part.end })
 }
 
@@ -627,7 +670,8 @@ test "however a project goes, it can be finished, and careful work gives each wo
   for _ in 0..200 { project.send(:ida, project.take_task(:ida) else break) }
 
   text = project.check_transcript() else panic("the interview isn't finished")
-  if not project.has_mistakes { expect text == project.spoken().map(at => "w{at}") }
+  expected = project.spoken().filter(at => project.has_counted.get(at) != false)
+  if not project.has_mistakes { expect text == expected.map(at => "w{at}") }
 }
 
 // Returns words that have nothing to do with what was spoken. There are only three spellings, so
@@ -685,9 +729,9 @@ fn heard_by(edit rng: random.Rng, name: Name, spoken: [Int]) -> List<Word> {
   heard
 }
 
-test "an hour that's shared among people who mishear takes fewer than 150 reviews" (seed: u64) {
+test "an hour that's shared among people who mishear takes fewer than 150 reviews" {
   set_time_limit(120s)
-  var rng = random.new(seed), spoken = List<Int>(), pauses = List<Text>(), time = 500
+  var rng = random.new(each(0..10)), spoken = List<Int>(), pauses = List<Text>(), time = 500
   while time < hour - 500 {
     spoken.push(time)
     time += rng.between(250, 510)

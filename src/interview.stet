@@ -222,10 +222,13 @@ pub fn Interview.accept(
     }
   }
 
-  claim if succeeds and task.kind is :transcribe {
+  // A review, too, keeps each word that it sends for time that nobody had transcribed.
+  claim if succeeds {
     every word in submission.words {
-      any kept in result {
-        joining.are_alike(kept, word) or (kept.text == word.text and kept.by == by)
+      if task.kind is :transcribe or not (old self).is_covered(word.at) {
+        any kept in result {
+          joining.are_alike(kept, word) or (kept.text == word.text and kept.by == by)
+        }
       }
     }
   }
@@ -281,6 +284,19 @@ pub fn Interview.accept(
     }
   }
 
+  // Short of its context, a review marks a word that it leaves out, unless it has the last word
+  // there.
+  claim if succeeds and task.kind is :review {
+    every entry in nearby {
+      if submission.span.has(entry.at)
+          and not task.target.has(entry.at)
+          and not is_context(entry.at, task.target, old @settled)
+          and not any word in submission.words { joining.are_alike(entry, word) } {
+        joining.is_kept(entry, result, true)
+      }
+    }
+  }
+
   // **Doubts stay until they're reviewed.**
   claim every time: Int {
     if covers(old @doubts, time) and not covers(@doubts, time) {
@@ -309,12 +325,18 @@ pub fn Interview.accept(
   joined.entries
 }
 
-// Returns the time in which it changes nothing if the work for this task disagrees. A review can
-// only question time that no review has settled, and that time runs out, so reviews can't go round
-// in a circle.
+// Returns the time in which it changes nothing if the work for this task disagrees. Outside its
+// doubt, a review can only question a word that may belong inside by another clock, and only in
+// time that no review has settled. That time runs out, so reviews can't go round in a circle.
 fn Interview.fixed_for(self, task: Task) -> List<Span> {
   if task.kind is not :review { return [] }
-  spans.all_without(@settled, [task.target])
+  reach = @reach_of(task)
+  near = Span {
+    start: max(reach.start, task.target.start - alignment.tolerance),
+    end: min(reach.end, task.target.end + alignment.tolerance),
+  }
+
+  spans.without(reach, [task.target] + spans.without(near, @settled))
 }
 
 // Time outside a review's doubt is only context if it's over a second away, or has been settled.
