@@ -1,15 +1,9 @@
 # Notes
 
 ## Open questions about the spec
-- **Can a passage be made private later?** The spec has the archivist supply private passages with
-  the interview. So they're fixed once it's added. To change them, remove the interview, which
-  discards its transcript, and add it again.
-- **Who reviews a disagreement?** The spec doesn't say. Here it's a volunteer who hasn't transcribed
-  that moment, or any archivist. One review settles it, even against words that both neighbors wrote.
-- **Is an interview finished while a doubt is open?** The spec only asks that every permitted second
-  is covered. Here the doubts have to be reviewed as well.
-- **What is a doubtful join?** Here it's one whose words differ, or one that overlaps too little for
-  its words to be compared.
+- **Should a reviewer's word count within 1 s of untranscribed time?** Here it doesn't, if it's far
+  from the doubt. So if a transcriber stops just before a word by their clock, and a reviewer times it
+  just before that stop, nobody's copy is kept. The word is then missing unless another task overlaps it.
 
 ## Rules that must always hold
 1. Nobody is asked to listen to a private passage, and no word is kept for one.
@@ -18,7 +12,7 @@
    doubt that was already transcribed, and is over 1 s away or was settled by an earlier review.
 3. A disagreement between two transcription tasks stays marked until it's reviewed, and so does any
    other word that's marked.
-4. An interview is finished only when every permitted moment is covered.
+4. An interview is finished only when every permitted moment is covered and no doubt is open.
 5. Work that's left undone is always offered again, and two people aren't given the same work at
    once, apart from the overlap.
 6. I'm credited for just the time that I transcribed.
@@ -28,6 +22,10 @@
 9. A review never removes, respells or unmarks a word outside its own doubt.
 
 ## Other rules
+- Private passages are fixed at `ADD`. To change them, remove the interview, which discards its
+  transcript, and add it again.
+- A doubt is reviewed by a volunteer who hasn't transcribed that moment, or by any archivist. One
+  review settles it, even against words that both neighbors wrote.
 - The oldest unfinished interview goes first. Within one, reviews go before gaps, and earlier before
   later. Someone who holds a task gets it again from `TAKE`, whichever interview they name.
 - Work of over 90 s is cut at the pause that's nearest to 60 s in, from 30 s to 90 s, or else at 60 s.
