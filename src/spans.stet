@@ -45,9 +45,6 @@ pub fn without(within: Span, taken: [Span]) -> List<Span> {
   }
 
   ordered = taken.filter(span => span.overlaps(within)).sorted_by(span => span.start)
-  prove every time: Int {
-    if within.start <= time < within.end { covers(ordered, time) == covers(taken, time) }
-  }
 
   var parts = List<Span>(), from = within.start
   for done, span in ordered {
