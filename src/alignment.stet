@@ -1,6 +1,8 @@
 // Lines up a volunteer's words with the entries that the transcript already has.
-import ./spans { Millis, Span, second }
-import ./words { Entry, Word }
+part proofs/alignment
+
+import ./spans { Millis, Span, covers, second }
+import ./words { Entry, Word, are_alike, are_in_order, are_sent_in_order }
 
 // How far apart two people's times for the same word may be.
 pub const tolerance = second
@@ -25,6 +27,52 @@ pub spec fn words_of(steps: [Step]) -> [Word] {
   })
 }
 
+pub spec fn time_of(step: Step) -> Int {
+  match step {
+    :both(entry, _) | :entry_only(entry) => entry.at
+    :word_only(_, at) => at
+  }
+}
+
+pub spec fn never_go_back(steps: [Step]) -> Bool {
+  every j in 0..steps.size {
+    every i in 0..j { time_of(steps[i]) <= time_of(steps[j]) }
+  }
+}
+
+// Whether `at` is the time of an entry that the volunteer also wrote, and that the two clocks put
+// on opposite sides of `word`.
+pub spec fn may_move(word: Word, at: Int, entries: [Entry], fresh: [Word]) -> Bool {
+  any entry in entries {
+    entry.at == at and any other in fresh {
+      are_alike(entry, other) and (other.at <= word.at < at or at < word.at <= other.at)
+    }
+  }
+}
+
+pub spec fn move_only_for_matches(steps: [Step], entries: [Entry], fresh: [Word]) -> Bool {
+  every step in steps {
+    if step is :word_only(word, at) { at == word.at or may_move(word, at, entries, fresh) }
+  }
+}
+
+// An entry and a word that could match are only left apart if another match lies between them.
+pub spec fn miss_no_match(steps: [Step], overlaps: [Span]) -> Bool {
+  every i, first in steps {
+    every j, other in steps {
+      if first is :entry_only(entry)
+          and other is :word_only(word, _)
+          and can_match(entry, word, overlaps) {
+        any k in min(i, j)..max(i, j) { steps[k] is :both(_, _) }
+      }
+    }
+  }
+}
+
+spec fn can_match(entry: Entry, word: Word, overlaps: [Span]) -> Bool {
+  are_alike(entry, word) and (covers(overlaps, entry.at) or covers(overlaps, word.at))
+}
+
 // Both lists are in order of time. A pair can match only if one of the two is in an overlap, which
 // is time that both the volunteer and the transcript have covered.
 pub fn align(entries: [Entry], fresh: [Word], overlaps: [Span]) -> List<Step> {
@@ -32,10 +80,10 @@ pub fn align(entries: [Entry], fresh: [Word], overlaps: [Span]) -> List<Step> {
   claim entries_of(result) == entries
   claim words_of(result) == fresh
   claim every step in result {
-    if step is :both(entry, word) {
-      words.key(entry.text) == words.key(word.text) and -1000 <= entry.at - word.at <= 1000
-    }
+    if step is :both(entry, word) { can_match(entry, word, overlaps) }
   }
+
+  claim miss_no_match(result, overlaps)
 
   claim every step in result {
     if step is :word_only(word, at) {
@@ -43,13 +91,41 @@ pub fn align(entries: [Entry], fresh: [Word], overlaps: [Span]) -> List<Step> {
     }
   }
 
+  // A word is only moved to keep its place beside a match, and then the times never go back.
+  claim if are_in_order(entries) and are_sent_in_order(fresh) { never_go_back(result) }
+  claim if are_sent_in_order(fresh) { move_only_for_matches(result, entries, fresh) }
+
   entry_clues = entries.map(entry => Clue(entry.at, entry.text, overlaps))
   word_clues = fresh.map(word => Clue(word.at, word.text, overlaps))
   best = best_scores(entry_clues, word_clues)
   var steps = List<Step>(), i = 0, j = 0
+  prove are_clues_for(entry_clues, word_clues, entries, fresh, overlaps)
+
+  // Where the steps, the entries and the words stood after the last match.
+  spec var last_step = 0, last_i = 0, last_j = 0
   while i < entries.size or j < fresh.size {
     invariant entries_of(steps) == entries[..i] and words_of(steps) == fresh[..j]
+    invariant 0 <= last_i <= i <= entries.size and 0 <= last_j <= j <= fresh.size
+    invariant score_at(last_i, last_j, best) == score_at(i, j, best)
+    invariant are_unmatched_from(last_step, steps, entries[last_i..i], fresh[last_j..j])
+    invariant miss_no_match(steps, overlaps)
+    invariant if are_in_order(entries) and are_sent_in_order(fresh) {
+      never_go_back(steps) and come_before(steps, i, j, entries, fresh)
+    }
 
+    // An entry only goes ahead of an earlier word to be matched, or to let that word be.
+    invariant if are_sent_in_order(fresh) and i > 0 and j < fresh.size {
+      entries[i - 1].at <= fresh[j].at
+        or score_at(i, j, best) > score_at(i, j + 1, best)
+        or (last_j > 0 and are_alike(entries[i - 1], fresh[last_j - 1]))
+    }
+
+    invariant if are_sent_in_order(fresh) { move_only_for_matches(steps, entries, fresh) }
+
+    prove is_best_at(i, j, best, entry_clues, word_clues)
+    prove is_best_at(i, j + 1, best, entry_clues, word_clues)
+    prove is_best_at(i + 1, j, best, entry_clues, word_clues)
+    spec before = steps
     if i < entries.size
         and j < fresh.size
         and match_score(entry_clues[i], word_clues[j]) is some(score)
@@ -57,14 +133,38 @@ pub fn align(entries: [Entry], fresh: [Word], overlaps: [Span]) -> List<Step> {
       steps.push(:both(entries[i], fresh[j]))
       i += 1
       j += 1
+      spec last_step = steps.size
+      spec last_i = i
+      spec last_j = j
     } else if j == fresh.size
         or (i < entries.size and is_entry_next(best, i, j, entries[i].at <= fresh[j].at)) {
       steps.push(:entry_only(entries[i]))
       i += 1
     } else {
-      steps.push(:word_only(fresh[j], time_between(entries, i, fresh[j].at)))
+      proof has_match_if_needed(i, j, best, entry_clues, word_clues)
+      at = time_between(entries, i, fresh[j].at)
+      prove if are_sent_in_order(fresh) {
+        at == fresh[j].at or may_move(fresh[j], at, entries, fresh)
+      }
+
+      steps.push(:word_only(fresh[j], at))
       j += 1
     }
+
+    prove are_unmatched_from(last_step, steps, entries[last_i..i], fresh[last_j..j])
+    proof no_match_without_gain(last_i, last_j, i, j, best, entry_clues, word_clues)
+    prove every a in last_i..i {
+      every b in last_j..j { not can_match(entries[a], fresh[b], overlaps) }
+    }
+
+    proof still_miss_no_match(
+      before,
+      steps,
+      last_step,
+      entries[last_i..i],
+      fresh[last_j..j],
+      overlaps,
+    )
   }
 
   steps
@@ -90,9 +190,16 @@ fn match_score(a: Clue, b: Clue) -> Int? {
 
 // `result[i][j]` is the best total for aligning `entries[i..]` with `fresh[j..]`.
 fn best_scores(entries: [Clue], fresh: [Clue]) -> List<List<Int>> {
+  claim is_filled_from(0, result, entries, fresh)
+
   var best = List.filled(entries.size + 1, List.filled(fresh.size + 1, 0))
   for i, entry in reverse entries {
+    invariant is_filled_from(i, best, entries, fresh)
+
     for j, word in reverse fresh {
+      invariant is_filled_from(i + 1, best, entries, fresh)
+      invariant every k in j..fresh.size { is_best_at(i, k, best, entries, fresh) }
+
       best[i][j] = max(best[i + 1][j], best[i][j + 1])
       if match_score(entry, word) is some(score) {
         best[i][j] = max(best[i][j], score + best[i + 1][j + 1])

@@ -9,7 +9,7 @@ import ./recording { Recording }
 import ./rejection { Rejection }
 import ./spans { Span, covers }
 import ./submission { Submission }
-import ./words { Entry }
+import ./words { Entry, are_alike }
 
 // Past this, only whole tasks are accepted. They always make progress, so an interview that has
 // been sent back in crumbs can still be finished.
@@ -217,7 +217,7 @@ pub fn Interview.accept(
         result,
         entry.is_disputed
           or (submission.span.has(entry.at)
-            and not any word in submission.words { joining.are_alike(entry, word) }),
+            and not any word in submission.words { are_alike(entry, word) }),
       )
     }
   }
@@ -227,7 +227,7 @@ pub fn Interview.accept(
     every word in submission.words {
       if task.kind is :transcribe or not (old self).is_covered(word.at) {
         any kept in result {
-          joining.are_alike(kept, word) or (kept.text == word.text and kept.by == by)
+          are_alike(kept, word) or (kept.text == word.text and kept.by == by)
         }
       }
     }
@@ -235,8 +235,7 @@ pub fn Interview.accept(
 
   claim if succeeds and task.kind is :transcribe {
     every word in submission.words {
-      if (old self).is_covered(word.at)
-          and not any entry in nearby { joining.are_alike(entry, word) } {
+      if (old self).is_covered(word.at) and not any entry in nearby { are_alike(entry, word) } {
         any kept in result {
           kept.text == word.text and kept.by == by and kept.is_disputed
         }
@@ -291,7 +290,7 @@ pub fn Interview.accept(
       if submission.span.has(entry.at)
           and not task.target.has(entry.at)
           and not is_context(entry.at, task.target, old @settled)
-          and not any word in submission.words { joining.are_alike(entry, word) } {
+          and not any word in submission.words { are_alike(entry, word) } {
         joining.is_kept(entry, result, true)
       }
     }

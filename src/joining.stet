@@ -3,7 +3,7 @@ import ./alignment { Step }
 import ./names { Name }
 import ./spans { Millis, Span, covers, second }
 import ./submission { Submission }
-import ./words { Entry, Word }
+import ./words { Entry, Word, are_alike }
 
 // With less overlap than this, a word at the join could be missed or doubled without anyone seeing.
 const min_trusted_overlap = 2 * second
@@ -34,10 +34,6 @@ fn Join.drops(self, word: Word, at: Millis) -> Bool {
 
 // `disputes` covers each entry that has just been marked.
 pub data Joined { entries: List<Entry>, disputes: List<Span> }
-
-pub spec fn are_alike(entry: Entry, word: Word) -> Bool {
-  words.key(entry.text) == words.key(word.text) and -1000 <= entry.at - word.at <= 1000
-}
 
 pub spec fn is_kept(entry: Entry, entries: [Entry], must_be_marked: Bool) -> Bool {
   any kept in entries {

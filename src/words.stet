@@ -19,6 +19,22 @@ pub data Word { at: Millis, text: Spelling }
 // A word in the joined transcript. `by` is whoever wrote it first.
 pub data Entry { at: Millis, text: Spelling, by: Name, is_disputed: Bool = false }
 
+pub spec fn are_in_order(entries: [Entry]) -> Bool {
+  every j in 0..entries.size {
+    every i in 0..j { entries[i].at <= entries[j].at }
+  }
+}
+
+pub spec fn are_sent_in_order(sent: [Word]) -> Bool {
+  every j in 0..sent.size {
+    every i in 0..j { sent[i].at <= sent[j].at }
+  }
+}
+
+pub spec fn are_alike(entry: Entry, word: Word) -> Bool {
+  key(entry.text) == key(word.text) and -1000 <= entry.at - word.at <= 1000
+}
+
 // Two spellings are the same word if they have the same key. Case and the punctuation around a word
 // are a matter of style, and depend on where a volunteer's stretch happened to begin.
 pub fn key(text: Str) -> Text {

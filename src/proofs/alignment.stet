@@ -1,0 +1,142 @@
+// What the table of best scores holds, and what follows from that for `align`.
+part of alignment
+
+spec fn score_at(i: Int, j: Int, best: [List<Int>]) -> Int {
+  if 0 <= i < best.size and 0 <= j < best[i].size { best[i][j] } else { 0 }
+}
+
+spec fn is_best_at(i: Int, j: Int, best: [List<Int>], entries: [Clue], fresh: [Clue]) -> Bool {
+  if not (0 <= i < entries.size and 0 <= j < fresh.size) { return true }
+  skipped = max(score_at(i + 1, j, best), score_at(i, j + 1, best))
+  score = match_score(entries[i], fresh[j]) else return score_at(i, j, best) == skipped
+  score_at(i, j, best) == max(skipped, score + score_at(i + 1, j + 1, best))
+}
+
+spec fn is_filled_from(first: Int, best: [List<Int>], entries: [Clue], fresh: [Clue]) -> Bool {
+  best.size == entries.size + 1
+    and (every row in best { row.size == fresh.size + 1 and row[fresh.size] == 0 })
+    and (every score in best[entries.size] { score == 0 })
+    and every i in first..entries.size {
+      every j in 0..fresh.size { is_best_at(i, j, best, entries, fresh) }
+    }
+}
+
+spec fn are_clues_for(
+  entry_clues: [Clue],
+  word_clues: [Clue],
+  entries: [Entry],
+  fresh: [Word],
+  overlaps: [Span],
+) -> Bool {
+  entry_clues.size == entries.size and word_clues.size == fresh.size and every i, entry in entries {
+    every j, word in fresh {
+      (match_score(entry_clues[i], word_clues[j]) is not none) == can_match(entry, word, overlaps)
+    }
+  }
+}
+
+proof fn scores_never_rise(
+  i: Int,
+  j: Int,
+  end_i: Int,
+  end_j: Int,
+  best: [List<Int>],
+  entries: [Clue],
+  fresh: [Clue],
+) {
+  require is_filled_from(0, best, entries, fresh)
+  require 0 <= i <= end_i <= entries.size and 0 <= j <= end_j <= fresh.size
+  claim score_at(i, j, best) >= score_at(end_i, end_j, best)
+  decreases end_i - i + end_j - j
+
+  prove is_best_at(i, j, best, entries, fresh)
+
+  if i < end_i {
+    scores_never_rise(i + 1, j, end_i, end_j, best, entries, fresh)
+  } else if j < end_j {
+    scores_never_rise(i, j + 1, end_i, end_j, best, entries, fresh)
+  }
+}
+
+// A match among entries and words that were skipped would have added to the score.
+proof fn no_match_without_gain(
+  i: Int,
+  j: Int,
+  end_i: Int,
+  end_j: Int,
+  best: [List<Int>],
+  entries: [Clue],
+  fresh: [Clue],
+) {
+  require is_filled_from(0, best, entries, fresh)
+  require 0 <= i <= end_i <= entries.size and 0 <= j <= end_j <= fresh.size
+  require score_at(i, j, best) == score_at(end_i, end_j, best)
+  claim every a in i..end_i {
+    every b in j..end_j { match_score(entries[a], fresh[b]) is none }
+  }
+
+  prove every a in i..end_i {
+    every b in j..end_j { match_score(entries[a], fresh[b]) is none }
+  } by {
+    scores_never_rise(i, j, a, b, best, entries, fresh)
+    scores_never_rise(a + 1, b + 1, end_i, end_j, best, entries, fresh)
+    prove is_best_at(a, b, best, entries, fresh)
+  }
+}
+
+// If skipping `entries[i]` would lower the score, it matches one of the words after `fresh[j]`.
+proof fn has_match_if_needed(i: Int, j: Int, best: [List<Int>], entries: [Clue], fresh: [Clue]) {
+  require is_filled_from(0, best, entries, fresh)
+  require 0 <= i <= entries.size and 0 <= j < fresh.size
+  claim if i < entries.size and score_at(i, j + 1, best) > score_at(i + 1, j + 1, best) {
+    any k in j + 1..fresh.size { match_score(entries[i], fresh[k]) is not none }
+  }
+
+  decreases fresh.size - j
+
+  if j + 1 < fresh.size {
+    has_match_if_needed(i, j + 1, best, entries, fresh)
+    prove is_best_at(i, j + 1, best, entries, fresh)
+    prove is_best_at(i + 1, j + 1, best, entries, fresh)
+  }
+}
+
+// `steps[first..]` are those since the last match, and are made of these entries and words.
+spec fn are_unmatched_from(first: Int, steps: [Step], entries: [Entry], fresh: [Word]) -> Bool {
+  0 <= first <= steps.size
+    and (first == 0 or steps[first - 1] is :both(_, _))
+    and every k in first..steps.size {
+      match steps[k] {
+        :both(_, _) => false
+        :entry_only(entry) => entries.has(entry)
+        :word_only(word, _) => fresh.has(word)
+      }
+    }
+}
+
+proof fn still_miss_no_match(
+  before: [Step],
+  steps: [Step],
+  first: Int,
+  entries: [Entry],
+  fresh: [Word],
+  overlaps: [Span],
+) {
+  require steps.size == before.size + 1 and steps[..before.size] == before
+  require miss_no_match(before, overlaps), are_unmatched_from(first, steps, entries, fresh)
+  require every entry in entries {
+    every word in fresh { not can_match(entry, word, overlaps) }
+  }
+
+  claim miss_no_match(steps, overlaps)
+}
+
+// No step is later than the next one can be, whether that's `entries[i]` or `fresh[j]`.
+spec fn come_before(steps: [Step], i: Int, j: Int, entries: [Entry], fresh: [Word]) -> Bool {
+  every step in steps {
+    (not (0 <= i < entries.size) or time_of(step) <= entries[i].at)
+      and (not (0 <= j < fresh.size)
+        or time_of(step) <= fresh[j].at
+        or (0 < i <= entries.size and time_of(step) <= entries[i - 1].at))
+  }
+}
