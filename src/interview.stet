@@ -1,5 +1,7 @@
 // An interview's progress, and the tasks that follow from it. Tasks aren't stored. They're worked
 // out from what's left to do, so none can be lost.
+part accepting
+
 import server/store
 import ./alignment
 import ./joining { Join }
@@ -11,39 +13,11 @@ import ./spans { Span, covers }
 import ./submission { Submission }
 import ./words { Entry, are_alike }
 
-// Past this, only whole tasks are accepted. They always make progress, so an interview that has
-// been sent back in crumbs can still be finished.
-const max_credits = 10_000
-
-// A doubt reaches this far beyond the words in question, as a reviewer may time them differently.
-const doubt_margin = alignment.tolerance
-
 pub type TaskKind = transcribe | review
 
 // `target` is the work to be done, and `stretch` is what the volunteer listens to, which adds the
 // overlaps.
 pub data Task { kind: TaskKind, target: Span, stretch: Span } where stretch.contains(target)
-
-// Returns the time in which a reviewer who listened to `heard` has the last word. It keeps clear of
-// where they cut the task short, as a word that seems to be left out may be just past the cut by
-// their clock.
-fn Task.settled_by(self, heard: Span) -> Span? {
-  claim if result is some(span) {
-    @kind is :review and @target.contains(span) and heard.contains(span)
-  }
-
-  claim if @kind is :review and heard == @stretch { result == @target }
-
-  if @kind is not :review { return none }
-  start = if heard.start == @stretch.start {
-    heard.start
-  } else {
-    heard.start + alignment.tolerance
-  }
-
-  end = if heard.end == @stretch.end { heard.end } else { heard.end - alignment.tolerance }
-  @target.clip(start, end)
-}
 
 // The time that a person transcribed in one submission.
 pub data Credit { by: Name, span: Span }
@@ -172,204 +146,4 @@ fn Interview.next_gap(self, held: [Task]) -> Task? {
   // If some of the gap is left, the next task's lead-in will make that overlap.
   stretch = if target == gap { @recording.with_run_out(led_in) } else { led_in }
   Task { kind: :transcribe, target, stretch }
-}
-
-// ## Accepting work
-
-// Returns the time in which the transcript's words could match those sent for a task.
-pub fn Interview.reach_of(self, task: Task) -> Span {
-  stretch = task.stretch
-  @recording.widen(stretch, stretch.start - alignment.tolerance, stretch.end + alignment.tolerance)
-}
-
-// `nearby` is the transcript within the task's reach. Returns what replaces it.
-pub fn Interview.accept(
-  edit self,
-  by: Name,
-  task: Task,
-  submission: Submission,
-  nearby: [Entry],
-) -> List<Entry> {
-  require @recording.permits(task.stretch)
-  require is_within(nearby, @reach_of(task))
-
-  // **Privacy.** No word is put in a private passage.
-  claim if succeeds {
-    every entry in result { @recording.is_permitted(entry.at) }
-  }
-
-  // **Credit.** It's for just the time that was sent back, which has to be part of the task.
-  claim succeeds
-    == (task.stretch.contains(submission.span)
-      and (submission.span == task.stretch or old @credits.size < max_credits))
-  claim if succeeds {
-    @credits == old @credits + [Credit { by, span: submission.span }]
-  }
-
-  claim @recording == old @recording
-
-  // **Joining.** A transcription drops no word and clears no mark, and it marks whatever only one
-  // side of an overlap wrote.
-  claim if succeeds and task.kind is :transcribe {
-    every entry in nearby {
-      joining.is_kept(
-        entry,
-        result,
-        entry.is_disputed
-          or (submission.span.has(entry.at)
-            and not any word in submission.words { are_alike(entry, word) }),
-      )
-    }
-  }
-
-  // A review, too, keeps each word that it sends for time that nobody had transcribed.
-  claim if succeeds {
-    every word in submission.words {
-      if task.kind is :transcribe or not (old self).is_covered(word.at) {
-        any kept in result {
-          are_alike(kept, word) or (kept.text == word.text and kept.by == by)
-        }
-      }
-    }
-  }
-
-  claim if succeeds and task.kind is :transcribe {
-    every word in submission.words {
-      if (old self).is_covered(word.at) and not any entry in nearby { are_alike(entry, word) } {
-        any kept in result {
-          kept.text == word.text and kept.by == by and kept.is_disputed
-        }
-      }
-    }
-  }
-
-  // **A review stays inside its doubt.** Outside it, no word is removed, respelled or unmarked.
-  claim if succeeds {
-    every entry in nearby {
-      task.target.has(entry.at) or joining.is_kept(entry, result, entry.is_disputed)
-    }
-  }
-
-  // **What's settled stays settled.** Only a review settles time, and a whole one settles its
-  // doubt.
-  claim every time: Int {
-    if covers(old @settled, time) != covers(@settled, time) {
-      covers(@settled, time)
-        and task.kind is :review
-        and task.target.has(time)
-        and submission.span.has(time)
-    }
-  }
-
-  claim if succeeds and task.kind is :review and submission.span == task.stretch {
-    every time in task.target.start..task.target.end { covers(@settled, time) }
-  }
-
-  // **A review's context is left alone.** Each entry there stays as it was, and the only words that
-  // are added were sent for time that nobody had transcribed.
-  claim if succeeds and task.kind is :review {
-    every entry in nearby {
-      if is_context(entry.at, task.target, old @settled) { result.has(entry) }
-    }
-  }
-
-  claim if succeeds and task.kind is :review {
-    every kept in result {
-      if is_context(kept.at, task.target, old @settled) {
-        nearby.has(kept) or any word in submission.words {
-          word.text == kept.text and not (old self).is_covered(word.at)
-        }
-      }
-    }
-  }
-
-  // Short of its context, a review marks a word that it leaves out, unless it has the last word
-  // there.
-  claim if succeeds and task.kind is :review {
-    every entry in nearby {
-      if submission.span.has(entry.at)
-          and not task.target.has(entry.at)
-          and not is_context(entry.at, task.target, old @settled)
-          and not any word in submission.words { are_alike(entry, word) } {
-        joining.is_kept(entry, result, true)
-      }
-    }
-  }
-
-  // **Doubts stay until they're reviewed.**
-  claim every time: Int {
-    if covers(old @doubts, time) and not covers(@doubts, time) {
-      task.kind is :review and task.target.has(time) and submission.span.has(time)
-    }
-  }
-
-  // **Every marked word is in a doubt,** which keeps the interview from finishing.
-  claim if succeeds and marks_are_in(nearby, old @doubts) { marks_are_in(result, @doubts) }
-
-  heard = submission.span
-  if not task.stretch.contains(heard) { fail Rejection.outside }
-  if heard != task.stretch and @credits.size >= max_credits { fail Rejection.full }
-
-  reviewed = task.settled_by(heard)
-  covered = spans.merged(@credited_spans())
-  join = Join { by, submission, covered, reviewed, fixed: @fixed_for(task) }
-  joined = join.apply(nearby)
-  region = @recording.widen(@reach_of(task), @recording.whole.start, @recording.whole.end)
-  doubts = updated_doubts(@doubts, reviewed, joined.disputes + join.thin_joins(), region)
-  proof @recording.permits_each(doubts)
-
-  @doubts = doubts
-  if reviewed is some(span) { @settled = spans.merged(@settled + [span]) }
-  @credits.push(Credit { by, span: heard })
-  joined.entries
-}
-
-// Returns the time in which it changes nothing if the work for this task disagrees. Outside its
-// doubt, a review can only question a word that may belong inside by another clock, and only in
-// time that no review has settled. That time runs out, so reviews can't go round in a circle.
-fn Interview.fixed_for(self, task: Task) -> List<Span> {
-  if task.kind is not :review { return [] }
-  reach = @reach_of(task)
-  near = Span {
-    start: max(reach.start, task.target.start - alignment.tolerance),
-    end: min(reach.end, task.target.end + alignment.tolerance),
-  }
-
-  spans.without(reach, [task.target] + spans.without(near, @settled))
-}
-
-// Time outside a review's doubt is only context if it's over a second away, or has been settled.
-spec fn is_context(time: Int, doubt: Span, settled: [Span]) -> Bool {
-  not doubt.has(time)
-    and (covers(settled, time) or not (doubt.start - 1000 <= time < doubt.end + 1000))
-}
-
-fn is_within(entries: [Entry], span: Span) -> Bool { entries.all(entry => span.has(entry.at)) }
-
-spec fn marks_are_in(entries: [Entry], doubts: [Span]) -> Bool {
-  every entry in entries {
-    if entry.is_disputed { covers(doubts, entry.at) }
-  }
-}
-
-// Takes out what was reviewed, and adds what was `raised`, with margins that stay inside `region`.
-fn updated_doubts(doubts: [Span], reviewed: Span?, raised: [Span], region: Span) -> List<Span> {
-  claim every time: Int {
-    if covers(doubts, time) and not (reviewed is some(span) and span.has(time)) {
-      covers(result, time)
-    }
-  }
-
-  claim every time: Int {
-    if covers(raised, time) and region.has(time) { covers(result, time) }
-  }
-
-  claim every time: Int {
-    if covers(result, time) { covers(doubts, time) or region.has(time) }
-  }
-
-  left = if reviewed is some(span) { spans.all_without(doubts, [span]) } else { copy doubts }
-  padded =
-    raised.filter_map(span => region.clip(span.start - doubt_margin, span.end + doubt_margin))
-  spans.merged(left + padded)
 }
