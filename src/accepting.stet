@@ -25,6 +25,8 @@ pub fn Interview.accept(
   require @recording.permits(task.stretch)
   require is_within(nearby, @reach_of(task))
 
+  spec work = Work { interview: old self, by, task, heard: submission.span }
+
   // **Privacy.** No word is put in a private passage.
   claim if succeeds {
     every entry in result { @recording.is_permitted(entry.at) }
@@ -39,6 +41,31 @@ pub fn Interview.accept(
   }
 
   claim @recording == old @recording
+
+  // **Matched words appear once.** The two sides are lined up with no match missed, and the result
+  // is what each step is written as, which is one word at most.
+  claim if succeeds {
+    any steps: List<Step> { work.joins(steps, nearby, submission.words, result) }
+  }
+
+  // However they're lined up, the words stay in order, and each is one that somebody sent.
+  claim if succeeds and are_in_order(nearby) { are_in_order(result) }
+  claim if succeeds {
+    every kept in result {
+      (any entry in nearby { entry.at == kept.at and entry.text == kept.text })
+        or any word in submission.words { was_sent_as(kept, word) }
+    }
+  }
+
+  // In time that was already transcribed, only a reviewer with the last word can add an unmarked
+  // word, even a second copy of one that's there.
+  claim if succeeds {
+    every kept in result {
+      if (old self).is_covered(kept.at) and not work.has_last_word(kept.at) {
+        kept.is_disputed or result.count_of(kept) <= nearby.count_of(kept)
+      }
+    }
+  }
 
   // **Joining.** A transcription drops no word and clears no mark, and it marks whatever only one
   // side of an overlap wrote.
@@ -146,6 +173,14 @@ pub fn Interview.accept(
   covered = spans.merged(@credited_spans())
   join = Join { by, submission, covered, reviewed, fixed: @fixed_for(task) }
   joined = join.apply(nearby)
+
+  spec steps = join.align(nearby)
+  prove work.is_done_by(join, @reach_of(task))
+  proof work.describes(join, @reach_of(task), nearby, steps, joined.entries)
+  proof work.keeps_order(steps)
+  proof work.invents_nothing(steps, nearby, submission.words, joined.entries)
+  proof work.doubles_nothing(steps)
+
   region = @recording.widen(@reach_of(task), @recording.whole.start, @recording.whole.end)
   doubts = updated_doubts(@doubts, reviewed, joined.disputes + join.thin_joins(), region)
   proof @recording.permits_each(doubts)
@@ -189,6 +224,65 @@ fn Interview.fixed_for(self, task: Task) -> List<Span> {
   }
 
   spans.without(reach, [task.target] + spans.without(near, @settled))
+}
+
+// ## The words that claims use
+
+// A submission for the span `heard`, and the interview as it was before.
+spec data Work { interview: Interview, by: Name, task: Task, heard: Span }
+
+// A reviewer has it in their doubt, but not within a second of where they cut the task short.
+spec fn Work.has_last_word(self, time: Int) -> Bool {
+  @task.kind is :review
+    and @task.target.has(time)
+    and (@heard.start == @task.stretch.start or time >= @heard.start + 1000)
+    and (@heard.end == @task.stretch.end or time < @heard.end - 1000)
+}
+
+spec fn Work.is_only_context(self, time: Int) -> Bool {
+  @task.kind is :review and is_context(time, @task.target, @interview.settled)
+}
+
+// Returns what the transcript has for a step afterward. README.md has this as a table.
+spec fn Work.written_for(self, step: Step) -> Entry? {
+  time = alignment.time_of(step)
+  if @has_last_word(time) {
+    return match step {
+      :both(entry, word) => Entry { ..entry, text: word.text, is_disputed: false }
+      :entry_only(_) => none
+      :word_only(word, at) => Entry { at, text: word.text, by: @by }
+    }
+  }
+
+  match step {
+    :both(entry, _) => entry
+    :entry_only(entry) if @is_only_context(time) or not @heard.has(time) => entry
+    :entry_only(entry) => Entry { ..entry, is_disputed: true }
+    :word_only(word, _) if @is_only_context(time) and @interview.is_covered(word.at) => none
+    :word_only(word, at) => Entry {
+      at,
+      text: word.text,
+      by: @by,
+      is_disputed: at != word.at or @interview.is_covered(at),
+    }
+  }
+}
+
+spec fn Work.written(self, steps: [Step]) -> [Entry] {
+  steps.filter_map(step => @written_for(step))
+}
+
+// The time that both this submission and an earlier one cover.
+spec fn Work.overlaps(self) -> [Span] {
+  @interview.credits.filter_map(credit => credit.span.clip(@heard.start, @heard.end))
+}
+
+spec fn Work.joins(self, steps: [Step], nearby: [Entry], sent: [Word], joined: [Entry]) -> Bool {
+  alignment.line_up(steps, nearby, sent, @overlaps()) and joined == @written(steps)
+}
+
+spec fn was_sent_as(kept: Entry, word: Word) -> Bool {
+  kept.text == word.text and -1000 <= kept.at - word.at <= 1000
 }
 
 // Time outside a review's doubt is only context if it's over a second away, or has been settled.

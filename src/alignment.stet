@@ -69,8 +69,20 @@ pub spec fn miss_no_match(steps: [Step], overlaps: [Span]) -> Bool {
   }
 }
 
-spec fn can_match(entry: Entry, word: Word, overlaps: [Span]) -> Bool {
+pub spec fn can_match(entry: Entry, word: Word, overlaps: [Span]) -> Bool {
   are_alike(entry, word) and (covers(overlaps, entry.at) or covers(overlaps, word.at))
+}
+
+// All that `align` promises, for words that were sent in order.
+pub spec fn line_up(steps: [Step], entries: [Entry], fresh: [Word], overlaps: [Span]) -> Bool {
+  entries_of(steps) == entries
+    and words_of(steps) == fresh
+    and (every step in steps {
+      if step is :both(entry, word) { can_match(entry, word, overlaps) }
+    })
+    and miss_no_match(steps, overlaps)
+    and move_only_for_matches(steps, entries, fresh)
+    and if are_in_order(entries) { never_go_back(steps) }
 }
 
 // Both lists are in order of time. A pair can match only if one of the two is in an overlap, which

@@ -1,9 +1,9 @@
 // An interview's progress, and the tasks that follow from it. Tasks aren't stored. They're worked
 // out from what's left to do, so none can be lost.
-part accepting
+part accepting, proofs/accepting
 
 import server/store
-import ./alignment
+import ./alignment { Step }
 import ./joining { Join }
 import ./names { Name }
 import ./people { Person }
@@ -11,7 +11,7 @@ import ./recording { Recording }
 import ./rejection { Rejection }
 import ./spans { Span, covers }
 import ./submission { Submission }
-import ./words { Entry, are_alike }
+import ./words { Entry, Word, are_alike, are_in_order }
 
 pub type TaskKind = transcribe | review
 

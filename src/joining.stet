@@ -49,6 +49,8 @@ spec fn is_in_fixed_time(word: Word, steps: [Step], covered: [Span], fixed: [Spa
 
 // `nearby` is the part of the transcript that the submission's words could match.
 pub fn Join.apply(self, nearby: [Entry]) -> Joined {
+  claim result.entries == @align(nearby).filter_map(step => @entry_for(step))
+
   // **Nothing is lost.** Outside a review, every entry stays, with its mark. Every word is matched
   // or added, unless it disagrees with fixed time.
   claim every entry in nearby {
@@ -119,13 +121,22 @@ pub fn Join.apply(self, nearby: [Entry]) -> Joined {
   }
 }
 
-fn Join.align(self, nearby: [Entry]) -> List<Step> {
-  overlaps = @covered.filter_map(run => run.clip(@submission.span.start, @submission.span.end))
-  alignment.align(nearby, @submission.words, overlaps)
+pub fn Join.align(self, nearby: [Entry]) -> List<Step> {
+  claim alignment.line_up(result, nearby, @submission.words, @overlaps())
+
+  alignment.align(nearby, @submission.words, @overlaps())
+}
+
+pub fn Join.overlaps(self) -> List<Span> {
+  claim every time: Int {
+    covers(result, time) == (covers(@covered, time) and @submission.span.has(time))
+  }
+
+  @covered.filter_map(run => run.clip(@submission.span.start, @submission.span.end))
 }
 
 // A matched pair makes one entry, which keeps the earlier spelling unless it's under review.
-fn Join.entry_for(self, step: Step) -> Entry? {
+pub fn Join.entry_for(self, step: Step) -> Entry? {
   // **Once.** Only a review drops an entry, and only fixed time drops a word.
   claim (result is none)
     == ((step is :entry_only(entry) and @reviews(entry.at))
