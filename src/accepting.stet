@@ -102,6 +102,32 @@ pub fn Interview.accept(
     }
   }
 
+  // **A reviewer has the last word in their doubt.** It's left with just their words, unmarked.
+  claim if succeeds {
+    every kept in result {
+      if work.has_last_word(kept.at) {
+        not kept.is_disputed and any word in submission.words { was_sent_as(kept, word) }
+      }
+    }
+  }
+
+  // Each word that's sent is matched or else lands somewhere. Unless that's in a review's context,
+  // it's kept, and in transcribed time it's marked unless its reviewer has the last word there.
+  claim if succeeds {
+    every word in submission.words { work.accounts_for(word, submission.words, nearby, result) }
+  }
+
+  // **A review ends its doubt.** Time that a reviewer settles is only in doubt again, and other
+  // time only comes into doubt, beside a word that has just been marked or a join with too little
+  // overlap.
+  claim if succeeds {
+    every time: Int {
+      if covers(@doubts, time) and (work.has_last_word(time) or not covers(old @doubts, time)) {
+        work.is_by_thin_join(time) or is_by_new_mark(time, nearby, result)
+      }
+    }
+  }
+
   // **A review stays inside its doubt.** Outside it, no word is removed, respelled or unmarked.
   claim if succeeds {
     every entry in nearby {
@@ -180,9 +206,19 @@ pub fn Interview.accept(
   proof work.keeps_order(steps)
   proof work.invents_nothing(steps, nearby, submission.words, joined.entries)
   proof work.doubles_nothing(steps)
+  proof work.keeps_sent_words(steps, nearby, submission.words)
+  proof work.raises_doubts_for_a_reason(join, @reach_of(task), nearby, steps, joined.disputes)
 
   region = @recording.widen(@reach_of(task), @recording.whole.start, @recording.whole.end)
-  doubts = updated_doubts(@doubts, reviewed, joined.disputes + join.thin_joins(), region)
+  spec entries = joined.entries
+  raised = joined.disputes + join.thin_joins()
+  prove every span in raised {
+    every time in span.start - 1000..span.end + 1000 {
+      work.is_by_thin_join(time) or is_by_new_mark(time, nearby, entries)
+    }
+  }
+
+  doubts = updated_doubts(@doubts, reviewed, raised, region)
   proof @recording.permits_each(doubts)
 
   @doubts = doubts
@@ -281,6 +317,61 @@ spec fn Work.joins(self, steps: [Step], nearby: [Entry], sent: [Word], joined: [
   alignment.line_up(steps, nearby, sent, @overlaps()) and joined == @written(steps)
 }
 
+spec fn Work.accounts_for(
+  self,
+  word: Word,
+  sent: [Word],
+  nearby: [Entry],
+  joined: [Entry],
+) -> Bool {
+  opaque
+  @has_matched(word, nearby, joined) or @has_landed(word, word.at, joined) or any entry in nearby {
+    alignment.may_move(word, entry.at, nearby, sent) and @has_landed(word, entry.at, joined)
+  }
+}
+
+spec fn Work.has_matched(self, word: Word, nearby: [Entry], joined: [Entry]) -> Bool {
+  any entry in nearby {
+    are_alike(entry, word) and any kept in joined {
+      kept.at == entry.at
+        and kept.text == if @has_last_word(entry.at) { word.text } else { entry.text }
+    }
+  }
+}
+
+spec fn Work.has_landed(self, word: Word, at: Int, joined: [Entry]) -> Bool {
+  was_covered = @interview.is_covered(word.at)
+  (was_covered and @is_only_context(at)) or any kept in joined {
+    kept.at == at
+      and kept.text == word.text
+      and kept.by == @by
+      and if was_covered { kept.is_disputed != @has_last_word(at) }
+  }
+}
+
+// Whether earlier work ends less than 2 s into this submission, or begins less than 2 s from its
+// end, and `time` is at most a second farther in.
+spec fn Work.is_by_thin_join(self, time: Int) -> Bool {
+  opaque
+  any edge in @heard.start..@heard.end {
+    not @interview.is_covered(edge)
+      and ((@interview.is_covered(edge - 1) and edge < @heard.start + 2000 and time <= edge + 1000)
+        or (@interview.is_covered(edge + 1) and edge >= @heard.end - 2000 and time >= edge - 1000))
+  }
+}
+
+// Marks up to 8 s apart make one doubt, so this allows half of that, and the doubt's margin.
+spec fn is_by_new_mark(time: Int, before: [Entry], after: [Entry]) -> Bool {
+  opaque
+  any kept in after {
+    is_newly_marked(kept, before, after) and -5000 <= time - kept.at <= 5000
+  }
+}
+
+spec fn is_newly_marked(kept: Entry, before: [Entry], after: [Entry]) -> Bool {
+  kept.is_disputed and after.count_of(kept) > before.count_of(kept)
+}
+
 spec fn was_sent_as(kept: Entry, word: Word) -> Bool {
   kept.text == word.text and -1000 <= kept.at - word.at <= 1000
 }
@@ -312,7 +403,10 @@ fn updated_doubts(doubts: [Span], reviewed: Span?, raised: [Span], region: Span)
   }
 
   claim every time: Int {
-    if covers(result, time) { covers(doubts, time) or region.has(time) }
+    if covers(result, time) {
+      (covers(doubts, time) and not (reviewed is some(span) and span.has(time)))
+        or (region.has(time) and any span in raised { span.start - 1000 <= time < span.end + 1000 })
+    }
   }
 
   left = if reviewed is some(span) { spans.all_without(doubts, [span]) } else { copy doubts }

@@ -35,6 +35,7 @@ pub spec fn time_of(step: Step) -> Int {
 }
 
 pub spec fn never_go_back(steps: [Step]) -> Bool {
+  opaque
   every j in 0..steps.size {
     every i in 0..j { time_of(steps[i]) <= time_of(steps[j]) }
   }
@@ -51,6 +52,7 @@ pub spec fn may_move(word: Word, at: Int, entries: [Entry], fresh: [Word]) -> Bo
 }
 
 pub spec fn move_only_for_matches(steps: [Step], entries: [Entry], fresh: [Word]) -> Bool {
+  opaque
   every step in steps {
     if step is :word_only(word, at) { at == word.at or may_move(word, at, entries, fresh) }
   }
@@ -58,6 +60,7 @@ pub spec fn move_only_for_matches(steps: [Step], entries: [Entry], fresh: [Word]
 
 // An entry and a word that could match are only left apart if another match lies between them.
 pub spec fn miss_no_match(steps: [Step], overlaps: [Span]) -> Bool {
+  opaque
   every i, first in steps {
     every j, other in steps {
       if first is :entry_only(entry)

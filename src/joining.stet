@@ -104,6 +104,8 @@ pub fn Join.apply(self, nearby: [Entry]) -> Joined {
     }
   }
 
+  claim @are_near_new_marks(result.disputes, @align(nearby))
+
   steps = @align(nearby)
   prove every word in @submission.words {
     any step in steps {
@@ -115,9 +117,53 @@ pub fn Join.apply(self, nearby: [Entry]) -> Joined {
     }
   }
 
-  Joined {
-    entries: steps.filter_map(step => @entry_for(step)),
-    disputes: grouped(steps.filter_map(step => @new_dispute(step))),
+  prove every entry in nearby {
+    any step in steps {
+      (step is :entry_only(other) and other == entry)
+        or (step is :both(other, word)
+          and other == entry
+          and @submission.words.has(word)
+          and are_alike(entry, word))
+    }
+  }
+
+  entries = steps.filter_map(step => @entry_for(step))
+  prove every step in steps {
+    if @entry_for(step) is some(kept) { entries.has(kept) }
+  }
+
+  Joined { entries, disputes: @disputes_in(steps) }
+}
+
+fn Join.disputes_in(self, steps: [Step]) -> List<Span> {
+  claim every step in steps {
+    if @new_dispute(step) is some(at) { covers(result, at) }
+  }
+
+  claim @are_near_new_marks(result, steps)
+
+  times = steps.filter_map(step => @new_dispute(step))
+  disputes = grouped(times)
+  prove every span in disputes {
+    every time in span.start - 1000..span.end + 1000 {
+      any at in times { -5000 <= time - at <= 5000 }
+    }
+  } by {
+    prove covers(disputes, max(span.start, min(time, span.end - 1)))
+  }
+
+  disputes
+}
+
+// No dispute, even with a second on each side, reaches far from a word that has just been marked.
+pub spec fn Join.are_near_new_marks(self, disputes: [Span], steps: [Step]) -> Bool {
+  opaque
+  every span in disputes {
+    every time in span.start - 1000..span.end + 1000 {
+      any step in steps {
+        @new_dispute(step) is some(at) and -5000 <= time - at <= 5000
+      }
+    }
   }
 }
 
@@ -158,7 +204,7 @@ pub fn Join.entry_for(self, step: Step) -> Entry? {
 }
 
 // Returns the time of a word that one side wrote and the other didn't, though both listened.
-fn Join.new_dispute(self, step: Step) -> Millis? {
+pub fn Join.new_dispute(self, step: Step) -> Millis? {
   time: Millis = match step {
     :entry_only(entry) if @is_fixed(entry.at) => return none
     :word_only(word, at) if @drops(word, at) => return none
@@ -173,6 +219,11 @@ fn Join.new_dispute(self, step: Step) -> Millis? {
 
 fn grouped(times: [Millis]) -> List<Span> {
   claim every time in times { covers(result, time) }
+  claim every time: Int {
+    if covers(result, time) {
+      any at in times { -4000 <= time - at <= 4000 }
+    }
+  }
 
   spans.merged(List.filled_by(times.size, i => {
     is_linked = i > 0 and 0 <= times[i] - times[i - 1] <= max_distance_in_doubt

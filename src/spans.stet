@@ -37,8 +37,16 @@ pub spec fn covers(spans: [Span], time: Int) -> Bool {
   any span in spans { span.start <= time < span.end }
 }
 
-// Returns the parts of `within` that no span in `taken` covers. They're in order, and no two touch.
+// They're in order, and no two touch.
+pub spec fn are_apart(spans: [Span]) -> Bool {
+  every j in 0..spans.size {
+    every i in 0..j { spans[i].end < spans[j].start }
+  }
+}
+
+// Returns the parts of `within` that no span in `taken` covers.
 pub fn without(within: Span, taken: [Span]) -> List<Span> {
+  claim are_apart(result)
   claim every part in result { within.start <= part.start and part.end <= within.end }
   claim every time: Int {
     covers(result, time) == (within.start <= time < within.end and not covers(taken, time))
@@ -49,6 +57,7 @@ pub fn without(within: Span, taken: [Span]) -> List<Span> {
   var parts = List<Span>(), from = within.start
   for done, span in ordered {
     invariant within.start <= from
+    invariant are_apart(parts) and every part in parts { part.end < from }
     invariant every i in 0..done { ordered[i].end <= from }
 
     invariant every time: Int {
@@ -65,6 +74,7 @@ pub fn without(within: Span, taken: [Span]) -> List<Span> {
 
 // Returns the same time as `spans` cover, in order, with those that touch or overlap made into one.
 pub fn merged(spans: [Span]) -> List<Span> {
+  claim are_apart(result)
   claim every time: Int { covers(result, time) == covers(spans, time) }
 
   without(all_time, without(all_time, spans))
@@ -72,6 +82,7 @@ pub fn merged(spans: [Span]) -> List<Span> {
 
 // Returns the time that `spans` cover and `taken` don't, in order.
 pub fn all_without(spans: [Span], taken: [Span]) -> List<Span> {
+  claim are_apart(result)
   claim every time: Int {
     covers(result, time) == (covers(spans, time) and not covers(taken, time))
   }
@@ -93,5 +104,12 @@ pub proof fn apart_if_disjoint(first: [Span], others: [Span]) {
         covers(first, max(a.start, b.start)) and covers(others, max(a.start, b.start))
       }
     }
+  }
+}
+
+pub proof fn edges_are_uncovered(spans: [Span]) {
+  require are_apart(spans)
+  claim every span in spans {
+    not covers(spans, span.start - 1) and not covers(spans, span.end)
   }
 }

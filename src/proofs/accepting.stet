@@ -63,3 +63,115 @@ proof fn Work.doubles_nothing(self, steps: [Step]) {
       == alignment.entries_of(earlier) + alignment.entries_of([last])
   }
 }
+
+proof fn Work.keeps_sent_words(self, steps: [Step], nearby: [Entry], sent: [Word]) {
+  require alignment.line_up(steps, nearby, sent, @overlaps())
+  claim every kept in @written(steps) {
+    if @has_last_word(kept.at) {
+      not kept.is_disputed and any word in sent { was_sent_as(kept, word) }
+    }
+  }
+
+  claim every word in sent { @accounts_for(word, sent, nearby, @written(steps)) }
+
+  prove every step in steps {
+    if @written_for(step) is some(kept) { @written(steps).has(kept) }
+  }
+
+  prove every step in steps {
+    if step is :both(_, word) { @has_matched(word, nearby, @written(steps)) }
+  }
+
+  prove every step in steps {
+    if step is :word_only(word, at) { @has_landed(word, at, @written(steps)) }
+  }
+
+  prove every step in steps {
+    if step is :word_only(word, _) | :both(_, word) {
+      @accounts_for(word, sent, nearby, @written(steps))
+    }
+  }
+
+  prove every word in sent {
+    any step in steps {
+      step is :word_only(other, _) | :both(_, other) and other == word
+    }
+  }
+}
+
+// Whether the step is written as a marked word that wasn't marked before.
+spec fn Work.marks(self, step: Step) -> Bool {
+  @written_for(step) is some(kept) and kept.is_disputed and match step {
+    :both(_, _) => false
+    :entry_only(entry) => not entry.is_disputed
+    :word_only(_, _) => true
+  }
+}
+
+proof fn Work.counts_marks(self, steps: [Step], kept: Entry) {
+  require kept.is_disputed and not @has_last_word(kept.at)
+  claim @written(steps).count_of(kept)
+    == alignment.entries_of(steps).count_of(kept)
+      + steps.count(step => @marks(step) and @written_for(step) == kept)
+
+  if steps.last() is some(last) {
+    earlier = steps[..steps.size - 1]
+    @counts_marks(earlier, kept)
+    prove @written(steps) == @written(earlier) + @written([last])
+    prove alignment.entries_of(steps)
+      == alignment.entries_of(earlier) + alignment.entries_of([last])
+  }
+}
+
+proof fn Work.has_new_mark(self, steps: [Step], step: Step) {
+  require steps.has(step), @marks(step)
+  claim any kept in @written(steps) {
+    kept.at == alignment.time_of(step)
+      and is_newly_marked(kept, alignment.entries_of(steps), @written(steps))
+  }
+
+  if @written_for(step) is some(kept) {
+    @counts_marks(steps, kept)
+    prove @written(steps).has(kept)
+  }
+}
+
+proof fn Work.raises_doubts_for_a_reason(
+  self,
+  join: Join,
+  reach: Span,
+  nearby: [Entry],
+  steps: [Step],
+  disputes: [Span],
+) {
+  require @is_done_by(join, reach), every entry in nearby { reach.has(entry.at) }
+  require alignment.line_up(steps, nearby, join.submission.words, join.overlaps())
+  require spans.are_apart(join.covered)
+  require join.are_near_new_marks(disputes, steps)
+  claim every span in disputes {
+    every time in span.start - 1000..span.end + 1000 {
+      is_by_new_mark(time, nearby, @written(steps))
+    }
+  }
+
+  claim every span in join.thin_joins() {
+    every time in span.start - 1000..span.end + 1000 { @is_by_thin_join(time) }
+  }
+
+  prove every step in steps { reach.has(alignment.time_of(step)) }
+  prove every step in steps {
+    if join.new_dispute(step) is some(at) { at == alignment.time_of(step) and @marks(step) }
+  }
+
+  prove every step in steps {
+    if @marks(step) {
+      any kept in @written(steps) {
+        kept.at == alignment.time_of(step) and is_newly_marked(kept, nearby, @written(steps))
+      }
+    }
+  } by {
+    @has_new_mark(steps, step)
+  }
+
+  spans.edges_are_uncovered(join.covered)
+}
