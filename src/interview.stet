@@ -100,7 +100,38 @@ pub fn Interview.next_task(self, person: Person, held: [Task]) -> Task? {
     }
   }
 
+  // A task is for work that's left to do: time in doubt, or time that nobody has transcribed.
+  claim if result is some(task) {
+    every time in task.target.start..task.target.end {
+      if task.kind is :review { covers(@doubts, time) } else { not @is_covered(time) }
+    }
+  }
+
+  // **Who may review.** A volunteer is never asked to judge a moment that they transcribed.
+  claim if result is some(task) and task.kind is :review and person.role is :volunteer {
+    not @has_transcribed_any(person.name, task.target)
+  }
+
+  // Anyone else is, ahead of any gap, unless others are reviewing all of that doubt.
+  claim if @has_review_for(person, held) { result is some(task) and task.kind is :review }
+
   @next_review(person, held) else @next_gap(held)
+}
+
+// This doesn't call `may_review`, or a slip there would change the rule along with the code.
+pub spec fn Interview.has_transcribed_any(self, name: Name, span: Span) -> Bool {
+  any credit in @credits {
+    credit.by == name and any time in span.start..span.end { credit.span.has(time) }
+  }
+}
+
+spec fn Interview.has_review_for(self, person: Person, held: [Task]) -> Bool {
+  spans.are_apart(@doubts) and any doubt in @doubts {
+    (person.role is :archivist or not @has_transcribed_any(person.name, doubt))
+      and any time in doubt.start..doubt.end {
+        not any task in held { task.kind is :review and task.target.has(time) }
+      }
+  }
 }
 
 fn Interview.next_review(self, person: Person, held: [Task]) -> Task? {
@@ -111,13 +142,19 @@ fn Interview.next_review(self, person: Person, held: [Task]) -> Task? {
     }
   }
 
+  claim if result is some(task) {
+    every time in task.target.start..task.target.end { covers(@doubts, time) }
+  }
+
   claim if result is none and held.is_empty() and person.role is :archivist { @doubts.is_empty() }
+  claim if result is none { not @has_review_for(person, held) }
 
   in_review = held.filter(task => task.kind is :review).map(task => task.target)
   open = spans.all_without(@doubts, in_review)
   prove every doubt in @doubts { covers(@doubts, doubt.start) }
   proof spans.apart_if_disjoint(open, in_review)
   proof @recording.permits_each(open)
+  proof spans.lie_in_one(open, @doubts)
   target = try open
     .map(doubt => @recording.first_piece(doubt))
     .first_where(piece => @may_review(person, piece))
@@ -126,6 +163,12 @@ fn Interview.next_review(self, person: Person, held: [Task]) -> Task? {
 
 // Nobody judges their own work, except an archivist, so that a small team can still finish.
 fn Interview.may_review(self, person: Person, doubt: Span) -> Bool {
+  claim result == (person.role is :archivist or not @has_transcribed_any(person.name, doubt))
+
+  prove every credit in @credits {
+    if credit.span.overlaps(doubt) { credit.span.has(max(credit.span.start, doubt.start)) }
+  }
+
   person.role is :archivist
     or not @credits.any(credit => credit.span.overlaps(doubt) and credit.by == person.name)
 }
@@ -134,6 +177,11 @@ fn Interview.next_gap(self, held: [Task]) -> Task? {
   claim if result is some(task) { @recording.permits(task.stretch) }
   claim if result is some(task) {
     every other in held { not other.stretch.overlaps(task.target) }
+  }
+
+  claim if result is some(task) {
+    task.kind is :transcribe
+      and every time in task.target.start..task.target.end { not @is_covered(time) }
   }
 
   taken = held.map(task => task.stretch)

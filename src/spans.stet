@@ -113,3 +113,24 @@ pub proof fn edges_are_uncovered(spans: [Span]) {
     not covers(spans, span.start - 1) and not covers(spans, span.end)
   }
 }
+
+pub proof fn lie_in_one(parts: [Span], spans: [Span]) {
+  require every time: Int {
+    if covers(parts, time) { covers(spans, time) }
+  }
+
+  claim if are_apart(spans) {
+    every part in parts {
+      every span in spans {
+        if span.overlaps(part) { span.contains(part) }
+      }
+    }
+  }
+
+  if are_apart(spans) {
+    edges_are_uncovered(spans)
+    prove every span in spans {
+      not covers(parts, span.start - 1) and not covers(parts, span.end)
+    }
+  }
+}
