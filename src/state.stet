@@ -1,11 +1,13 @@
 // The stored data, and the rules that every change to it has to follow.
+part proofs/state
+
 import server/saved_state
 import server/store
 import ./interview { Interview, Task }
 import ./names { Name }
 import ./rejection { Rejection }
-import ./spans { Span }
-import ./words { Entry }
+import ./spans { Millis, Span }
+import ./words { Entry, are_in_order }
 
 pub type TaskId = distinct Int
 
@@ -86,12 +88,54 @@ pub fn State.interview(self, name: Name) -> Interview {
 
 // ## Transcripts
 
+// The saved words that begin at this time, in the order that they're read. Claims describe a
+// transcript by these lists, which don't depend on how it's cut into rows.
+pub spec fn State.entries_at(self, name: Name, time: Int) -> [Entry] {
+  those_at(time, @saved_minute(name, time / 60_000))
+}
+
+pub spec fn those_at(time: Int, entries: [Entry]) -> [Entry] {
+  entries.filter(entry => entry.at == time)
+}
+
+spec fn State.saved_minute(self, name: Name, number: Int) -> [Entry] {
+  if 0 <= number <= 1_440 and @minutes.row((name, number)) is some(row) { row.entries } else { [] }
+}
+
+// Each row has just the words of its own minute, in order.
+pub spec fn State.are_minutes_in_order(self) -> Bool {
+  every name: Name {
+    every number in 0..=1_440 { is_minute(number, @saved_minute(name, number)) }
+  }
+}
+
+spec fn is_minute(number: Int, entries: [Entry]) -> Bool {
+  are_in_order(entries) and every entry in entries { entry.at / 60_000 == number }
+}
+
 pub fn State.entries_in(self, name: Name, span: Span) -> List<Entry> {
+  claim every entry in result { span.has(entry.at) }
+
+  // It's each of the span's saved words, once and in order.
+  claim if @are_minutes_in_order() {
+    are_in_order(result)
+      and every time in span.start..span.end { those_at(time, result) == @entries_at(name, time) }
+  }
+
   var found = List<Entry>()
-  for row in @minutes.all()
-      .from((name, span.start / minute))
-      .through((name, (span.end - 1) / minute)) {
-    found.append(row.value().entries.filter(entry => span.has(entry.at)))
+  for number in span.start / minute..span.end.ceil_div(minute) {
+    invariant every entry in found { span.has(entry.at) }
+    invariant if @are_minutes_in_order() {
+      are_in_order(found)
+        and (every entry in found { entry.at < number * minute })
+        and every time in span.start..min(span.end, number * minute) {
+          those_at(time, found) == @entries_at(name, time)
+        }
+    }
+
+    stored = @entries_of_minute(name, number)
+    proof reads_minute(number, span, found, stored)
+    found.append(stored.filter(entry => span.has(entry.at)))
   }
 
   found
@@ -100,16 +144,90 @@ pub fn State.entries_in(self, name: Name, span: Span) -> List<Entry> {
 pub fn State.replace_entries(edit self, name: Name, span: Span, entries: [Entry]) {
   require entries.all(entry => span.has(entry.at))
 
-  for number in span.start / minute..=(span.end - 1) / minute {
-    stored = @minutes.get((name, number))?.entries else []
+  // The span gets just these words, and no other word of any transcript is touched.
+  claim if succeeds {
+    every other: Name {
+      every time: Millis {
+        @entries_at(other, time)
+          == if other == name and span.has(time) {
+            those_at(time, entries)
+          } else {
+            (old self).entries_at(other, time)
+          }
+      }
+    }
+  }
+
+  claim if succeeds and (old self).are_minutes_in_order() and are_in_order(entries) {
+    @are_minutes_in_order()
+  }
+
+  claim @has_all_but_words_of(old self)
+  claim succeeds or fails Rejection.full
+
+  first = span.start / minute
+  for number in first..span.end.ceil_div(minute) {
+    invariant every other: Name {
+      every n in 0..=1_440 {
+        @saved_minute(other, n)
+          == if other == name and first <= n < number {
+            replaced(n, span, (old self).saved_minute(other, n), entries)
+          } else {
+            (old self).saved_minute(other, n)
+          }
+      }
+    }
+
+    stored = @entries_of_minute(name, number)
     row = stored.filter(entry => entry.at < span.start)
       + entries.filter(entry => entry.at / minute == number)
       + stored.filter(entry => entry.at >= span.end)
+    prove row == replaced(number, span, stored, entries)
     if row.size > max_entries_per_minute { fail Rejection.full }
     if row != stored { @minutes.put((name, number), Minute { entries: row }) }
+  }
+
+  prove every n in 0..=1_440 {
+    is_replaced(n, span, (old self).saved_minute(name, n), entries)
+  } by {
+    replaces_minute(n, span, (old self).saved_minute(name, n), entries)
   }
 }
 
 pub fn State.remove_transcript(edit self, name: Name) {
-  for key in @minutes.all().under(name).keys() { @minutes.remove(key) }
+  claim every other: Name {
+    every time: Millis {
+      @entries_at(other, time)
+        == if other == name { [] } else { (old self).entries_at(other, time) }
+    }
+  }
+
+  claim if (old self).are_minutes_in_order() { @are_minutes_in_order() }
+  claim @has_all_but_words_of(old self)
+
+  keys = @minutes.all().under(name).keys()
+  for done, key in keys {
+    invariant every other: (Name, Int) {
+      @minutes.row(other) == if keys[..done].has(other) { none } else { (old @minutes).row(other) }
+    }
+
+    @minutes.remove(key)
+  }
+
+  prove every number: Int { @minutes.row((name, number)) is none }
+  prove every other: Name {
+    every number in 0..=1_440 {
+      @saved_minute(other, number)
+        == if other == name { [] } else { (old self).saved_minute(other, number) }
+    }
+  }
+}
+
+fn State.entries_of_minute(self, name: Name, number: Int) -> List<Entry> {
+  @minutes.get((name, number))?.entries else []
+}
+
+// Whether the two differ in nothing but their transcripts.
+pub spec fn State.has_all_but_words_of(self, other: State) -> Bool {
+  identical(self, State { ..other, minutes: @minutes })
 }

@@ -1,0 +1,54 @@
+// What reading or rewriting one minute's row does to the words at each time.
+part of state
+
+proof fn filter_at(time: Int, entries: [Entry], keep: fn(Int) -> Bool) {
+  claim those_at(time, entries.filter(entry => keep(entry.at)))
+    == if keep(time) { those_at(time, entries) } else { [] }
+}
+
+proof fn reads_minute(number: Int, span: Span, found: [Entry], stored: [Entry]) {
+  spec more = found + stored.filter(entry => span.has(entry.at))
+  claim if is_minute(number, stored)
+      and are_in_order(found)
+      and every entry in found { entry.at < number * 60_000 } {
+    are_in_order(more) and every time in span.start..min(span.end, (number + 1) * 60_000) {
+      those_at(time, more) == those_at(time, if time < number * 60_000 { found } else { stored })
+    }
+  }
+
+  prove every time in span.start..span.end {
+    those_at(time, more) == those_at(time, found) + those_at(time, stored)
+  } by {
+    filter_at(time, stored, at => span.has(at))
+  }
+}
+
+spec fn replaced(number: Int, span: Span, stored: [Entry], entries: [Entry]) -> [Entry] {
+  opaque
+  stored.filter(entry => entry.at < span.start)
+    + entries.filter(entry => entry.at / 60_000 == number)
+    + stored.filter(entry => entry.at >= span.end)
+}
+
+spec fn is_replaced(number: Int, span: Span, stored: [Entry], entries: [Entry]) -> Bool {
+  if not (0 <= number <= 1_440) { return true }
+  row = replaced(number, span, stored, entries)
+  (if is_minute(number, stored) and are_in_order(entries) { is_minute(number, row) })
+    and every time in number * 60_000..(number + 1) * 60_000 {
+      those_at(time, row) == those_at(time, if span.has(time) { entries } else { stored })
+    }
+}
+
+proof fn replaces_minute(number: Int, span: Span, stored: [Entry], entries: [Entry]) {
+  require 0 <= number <= 1_440, every entry in entries { span.has(entry.at) }
+  claim is_replaced(number, span, stored, entries)
+
+  prove every time in number * 60_000..(number + 1) * 60_000 {
+    those_at(time, replaced(number, span, stored, entries))
+      == those_at(time, if span.has(time) { entries } else { stored })
+  } by {
+    filter_at(time, stored, at => at < span.start)
+    filter_at(time, entries, at => at / 60_000 == number)
+    filter_at(time, stored, at => at >= span.end)
+  }
+}
