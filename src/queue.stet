@@ -5,8 +5,10 @@ import ./names { Name }
 import ./people { Person }
 import ./recording { Recording }
 import ./rejection { Rejection }
-import ./state { Lease, State, TaskId }
+import ./spans { Millis }
+import ./state { Lease, State, TaskId, those_at }
 import ./submission { Submission }
+import ./words { Entry }
 
 const max_interviews = 10_000
 const lease_time = 1h
@@ -85,6 +87,35 @@ pub fn acknowledge(
   submission: Submission,
   now: Moment,
 ) {
+  // **What's saved is what was accepted.** `accept` is given the holder's own task and the saved
+  // words in its reach. Its answer replaces just those words, and just that interview.
+  claim if succeeds {
+    (old state).leases.row(person.name) is some(lease)
+      and has_saved(state, old state, lease, person.name, submission)
+  }
+
+  // **Work counts once.** It takes a lease that's held, which is then gone.
+  claim if succeeds {
+    (old state).leases.row(person.name) is some(lease)
+      and lease.id == id
+      and now < lease.expires
+      and state.leases.row(person.name) is none
+      and state.leases.differs_only_at(old state.leases, person.name)
+      and state.last_acknowledged.row(person.name) == id
+  }
+
+  claim (fails Rejection.done) == ((old state).last_acknowledged.row(person.name) == id)
+
+  // The holder's work is only refused if it's outside their task, or over a quota.
+  claim if (old state).leases.row(person.name) is some(lease)
+      and lease.id == id
+      and now < lease.expires
+      and (old state).interviews.row(lease.interview) is not none
+      and (old state).last_acknowledged.row(person.name) != id
+      and lease.task.stretch.contains(submission.span) {
+    succeeds or fails Rejection.full
+  }
+
   if state.last_acknowledged.get(person.name) == id { fail Rejection.done }
   lease = held_lease(state, person, id, now)
   var interview = state.interview(lease.interview)
@@ -98,6 +129,41 @@ pub fn acknowledge(
   state.interviews.put(lease.interview, interview)
   state.leases.remove(person.name)
   state.last_acknowledged.put(person.name, id)
+}
+
+spec fn has_saved(after: State, before: State, lease: Lease, by: Name, sent: Submission) -> Bool {
+  name = lease.interview
+  was = before.interviews.row(name) else return false
+  reach = was.reach_of(lease.task)
+  (interview, joined) =
+    accepted(was, by, lease.task, sent, before.entries_in(name, reach)) else return false
+  after.interviews.row(name) == interview
+    and after.interviews.differs_only_at(before.interviews, name)
+    and every other: Name {
+      every time: Millis {
+        after.entries_at(other, time)
+          == if other == name and reach.has(time) {
+            those_at(time, joined)
+          } else {
+            before.entries_at(other, time)
+          }
+      }
+    }
+}
+
+// A claim can't call `accept`, which edits the interview, so it calls this.
+fn accepted(
+  was: Interview,
+  by: Name,
+  task: Task,
+  submission: Submission,
+  nearby: [Entry],
+) -> (Interview, List<Entry>)? {
+  var interview = copy was
+
+  // allow(slow-guard): this never runs.
+  joined = interview.accept(by, task, submission, nearby) catch _ { return none }
+  (interview, joined)
 }
 
 pub fn held_lease(state: State, person: Person, id: TaskId, now: Moment) -> Lease {
