@@ -384,7 +384,7 @@ spec fn is_context(time: Int, doubt: Span, settled: [Span]) -> Bool {
 
 fn is_within(entries: [Entry], span: Span) -> Bool { entries.all(entry => span.has(entry.at)) }
 
-spec fn marks_are_in(entries: [Entry], doubts: [Span]) -> Bool {
+pub spec fn marks_are_in(entries: [Entry], doubts: [Span]) -> Bool {
   every entry in entries {
     if entry.is_disputed { covers(doubts, entry.at) }
   }

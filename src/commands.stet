@@ -6,6 +6,8 @@ import ./queue
 import ./state { State }
 
 pub fn run(edit state: State, person: Person, command: Command, now: Moment) -> Text {
+  claim if succeeds { state.may_follow(old state) }
+
   match command {
     :add(name, recording) => queue.add_interview(edit state, name, recording)
     :remove(name) => queue.remove_interview(edit state, name)

@@ -16,6 +16,8 @@ const lease_time = 1h
 // ## Interviews
 
 pub fn add_interview(edit state: State, name: Name, recording: Recording) {
+  claim if succeeds { state.may_follow(old state) }
+
   if state.interviews.has(name) { fail Rejection.exists }
   if state.interviews.size() >= max_interviews { fail Rejection.full }
   state.interviews_added += 1
@@ -23,6 +25,8 @@ pub fn add_interview(edit state: State, name: Name, recording: Recording) {
 }
 
 pub fn remove_interview(edit state: State, name: Name) {
+  claim if succeeds { state.may_follow(old state) }
+
   if not state.interviews.has(name) { fail Rejection.missing }
   state.interviews.remove(name)
   state.remove_transcript(name)
@@ -36,6 +40,8 @@ pub fn remove_interview(edit state: State, name: Name) {
 // Hands out the next task, from the `wanted` interview if one is named. A person who already holds
 // a task gets that one again with more time, so it's safe to repeat the request.
 pub fn take_task(edit state: State, person: Person, wanted: Name?, now: Moment) -> Lease? {
+  claim if succeeds { state.may_follow(old state) }
+
   // Expired leases are removed before their work goes to anyone else, so they can't come back to
   // life if the clock is set back.
   for (holder, lease) in state.leases.all().to_list() {
@@ -75,6 +81,8 @@ fn find_task(state: State, person: Person, wanted: Name?) -> (Name, Task)? {
 }
 
 pub fn release_task(edit state: State, person: Person, id: TaskId, now: Moment) {
+  claim if succeeds { state.may_follow(old state) }
+
   _ = held_lease(state, person, id, now)
   state.leases.remove(person.name)
 }
@@ -87,6 +95,8 @@ pub fn acknowledge(
   submission: Submission,
   now: Moment,
 ) {
+  claim if succeeds { state.may_follow(old state) }
+
   // **What's saved is what was accepted.** `accept` is given the holder's own task and the saved
   // words in its reach. Its answer replaces just those words, and just that interview.
   claim if succeeds {
@@ -125,10 +135,12 @@ pub fn acknowledge(
   // allow(slow-guard): the checks cost far less than the alignment that follows them.
   joined = interview.accept(person.name, lease.task, submission, nearby)
 
+  spec saved = joined
   state.replace_entries(lease.interview, reach, joined)
   state.interviews.put(lease.interview, interview)
   state.leases.remove(person.name)
   state.last_acknowledged.put(person.name, id)
+  proof state.follows_by_joining(old state, person.name, nearby, reach, saved)
 }
 
 spec fn has_saved(after: State, before: State, lease: Lease, by: Name, sent: Submission) -> Bool {

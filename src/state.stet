@@ -1,12 +1,13 @@
 // The stored data, and the rules that every change to it has to follow.
-part proofs/state
+part invariants, proofs/state
 
 import server/saved_state
 import server/store
-import ./interview { Interview, Task }
+import ./interview { Interview, Task, marks_are_in }
 import ./names { Name }
 import ./rejection { Rejection }
-import ./spans { Millis, Span }
+import ./joining
+import ./spans { Millis, Span, covers }
 import ./words { Entry, are_in_order }
 
 pub type TaskId = distinct Int
@@ -79,6 +80,11 @@ pub State is saved_state.Stored {
       "a recording never changes, and its tasks and words go when it does",
       recordings_are_fixed,
     )
+
+    // These are proved for every change, including any that's added later. They never run.
+    if not tx.skips_proof {
+      proved require after.may_follow(before)
+    }
   }
 }
 

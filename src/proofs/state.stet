@@ -52,3 +52,59 @@ proof fn replaces_minute(number: Int, span: Span, stored: [Entry], entries: [Ent
     filter_at(time, stored, at => at >= span.end)
   }
 }
+
+// What `accept` claims of the words in a task's reach holds of the whole saved transcript.
+pub proof fn State.follows_by_joining(
+  self,
+  before: State,
+  by: Name,
+  nearby: [Entry],
+  reach: Span,
+  joined: [Entry],
+) {
+  require before.leases.row(by) is some(lease)
+    and before.interviews.row(lease.interview) is some(was)
+    and @interviews.row(lease.interview) is some(now)
+    and @interviews.differs_only_at(before.interviews, lease.interview)
+    and @leases.row(by) is none
+    and @last_acknowledged.row(by) == lease.id
+    and now.recording == was.recording
+    and (every entry in nearby { reach.has(entry.at) })
+    and (every entry in joined { was.recording.is_permitted(entry.at) })
+    and (every entry in nearby {
+      (lease.task.kind is :review and lease.task.target.has(entry.at))
+        or joining.is_kept(entry, joined, entry.is_disputed)
+    })
+    and (every time: Int {
+      if covers(was.doubts, time) { covers(now.doubts, time) or reach.has(time) }
+    })
+    and (if marks_are_in(nearby, was.doubts) { marks_are_in(joined, now.doubts) })
+    and (if before.are_minutes_in_order() {
+      every time in reach.start..reach.end {
+        those_at(time, nearby) == before.entries_at(lease.interview, time)
+      }
+    })
+    and every other: Name {
+      every time: Millis {
+        @entries_at(other, time)
+          == if other == lease.interview and reach.has(time) {
+            those_at(time, joined)
+          } else {
+            before.entries_at(other, time)
+          }
+      }
+    }
+
+  claim if before.is_valid() { @are_marks_in_doubts() and @keeps_words_of(before) }
+
+  if before.is_valid()
+      and before.leases.row(by) is some(lease)
+      and before.interviews.row(lease.interview) is some(was) {
+    prove every entry in nearby { before.entries_at(lease.interview, entry.at).has(entry) } by {
+      prove those_at(entry.at, nearby).has(entry)
+    }
+
+    prove marks_are_in(nearby, was.doubts)
+    prove every entry in joined { those_at(entry.at, joined).has(entry) }
+  }
+}

@@ -1,0 +1,50 @@
+// What's true of the saved data after every change. `State.rules` has the prover show that.
+part of state
+
+pub spec fn State.is_valid(self) -> Bool { @are_minutes_in_order() and @are_marks_in_doubts() }
+
+pub proof fn new_state_is_valid() { claim State {}.is_valid() }
+
+// Each word is in the permitted time of an interview. If it's marked, it's in one of the doubts, so
+// the interview isn't finished.
+pub spec fn State.are_marks_in_doubts(self) -> Bool {
+  every name: Name {
+    every time: Millis {
+      every entry in @entries_at(name, time) {
+        @interviews.row(name) is some(interview)
+          and interview.recording.is_permitted(time)
+          and if entry.is_disputed { covers(interview.doubts, time) }
+      }
+    }
+  }
+}
+
+// No word is lost, respelled or unmarked, unless its interview is removed, or it's in the doubt of
+// a review that has just come back.
+pub spec fn State.keeps_words_of(self, before: State) -> Bool {
+  every name: Name {
+    every time: Millis {
+      @interviews.row(name) is none
+        or @has_ended_review(before, name, time)
+        or every entry in before.entries_at(name, time) {
+          joining.is_kept(entry, @entries_at(name, time), entry.is_disputed)
+        }
+    }
+  }
+}
+
+pub spec fn State.has_ended_review(self, before: State, name: Name, time: Millis) -> Bool {
+  any reviewer: Name {
+    before.leases.row(reviewer) is some(lease)
+      and lease.interview == name
+      and lease.task.kind is :review
+      and lease.task.target.has(time)
+      and @leases.row(reviewer) is none
+      and @last_acknowledged.row(reviewer) == lease.id
+  }
+}
+
+// What each command claims, for `State.rules` to rely on.
+pub spec fn State.may_follow(self, before: State) -> Bool {
+  if before.is_valid() { @is_valid() and @keeps_words_of(before) }
+}
