@@ -181,6 +181,8 @@ pub fn Interview.accept(
     }
   }
 
+  claim if succeeds { spans.are_apart(@doubts) }
+
   // **Doubts stay until they're reviewed.**
   claim every time: Int {
     if covers(old @doubts, time) and not covers(@doubts, time) {
@@ -392,6 +394,7 @@ pub spec fn marks_are_in(entries: [Entry], doubts: [Span]) -> Bool {
 
 // Takes out what was reviewed, and adds what was `raised`, with margins that stay inside `region`.
 fn updated_doubts(doubts: [Span], reviewed: Span?, raised: [Span], region: Span) -> List<Span> {
+  claim spans.are_apart(result)
   claim every time: Int {
     if covers(doubts, time) and not (reviewed is some(span) and span.has(time)) {
       covers(result, time)

@@ -100,12 +100,7 @@ pub fn Interview.next_task(self, person: Person, held: [Task]) -> Task? {
     }
   }
 
-  // A task is for work that's left to do: time in doubt, or time that nobody has transcribed.
-  claim if result is some(task) {
-    every time in task.target.start..task.target.end {
-      if task.kind is :review { covers(@doubts, time) } else { not @is_covered(time) }
-    }
-  }
+  claim if result is some(task) { @needs(task) }
 
   // **Who may review.** A volunteer is never asked to judge a moment that they transcribed.
   claim if result is some(task) and task.kind is :review and person.role is :volunteer {
@@ -116,6 +111,13 @@ pub fn Interview.next_task(self, person: Person, held: [Task]) -> Task? {
   claim if @has_review_for(person, held) { result is some(task) and task.kind is :review }
 
   @next_review(person, held) else @next_gap(held)
+}
+
+// Whether the task is for work that's left to do: time in doubt, or that nobody has transcribed.
+pub spec fn Interview.needs(self, task: Task) -> Bool {
+  every time in task.target.start..task.target.end {
+    if task.kind is :review { covers(@doubts, time) } else { not @is_covered(time) }
+  }
 }
 
 // This doesn't call `may_review`, or a slip there would change the rule along with the code.

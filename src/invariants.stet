@@ -1,7 +1,9 @@
 // What's true of the saved data after every change. `State.rules` has the prover show that.
 part of state
 
-pub spec fn State.is_valid(self) -> Bool { @are_minutes_in_order() and @are_marks_in_doubts() }
+pub spec fn State.is_valid(self) -> Bool {
+  @are_minutes_in_order() and @are_marks_in_doubts() and @are_doubts_apart() and @are_leases_sound()
+}
 
 pub proof fn new_state_is_valid() { claim State {}.is_valid() }
 
@@ -17,6 +19,37 @@ pub spec fn State.are_marks_in_doubts(self) -> Bool {
       }
     }
   }
+}
+
+pub spec fn State.are_doubts_apart(self) -> Bool {
+  every name: Name {
+    if @interviews.row(name) is some(interview) { spans.are_apart(interview.doubts) }
+  }
+}
+
+// No lease includes a private moment, and no two hold the same work. Each has an id that its holder
+// hasn't acknowledged, so their work isn't taken for a repeat.
+pub spec fn State.are_leases_sound(self) -> Bool {
+  every holder: Name {
+    (if @last_acknowledged.row(holder) is some(id) { Int(id) <= @tasks_handed_out })
+      and if @leases.row(holder) is some(lease) {
+        @interviews.row(lease.interview) is some(interview)
+          and interview.recording.permits(lease.task.stretch)
+          and Int(lease.id) <= @tasks_handed_out
+          and @last_acknowledged.row(holder) != lease.id
+          and every other: Name {
+            other == holder or not @holds_same_work(other, lease.interview, lease.task)
+          }
+      }
+  }
+}
+
+pub spec fn State.holds_same_work(self, holder: Name, name: Name, task: Task) -> Bool {
+  @leases.row(holder) is some(lease)
+    and lease.interview == name
+    and lease.task.kind == task.kind
+    and lease.task.target.start < task.target.end
+    and task.target.start < lease.task.target.end
 }
 
 // No word is lost, respelled or unmarked, unless its interview is removed, or it's in the doubt of

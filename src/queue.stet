@@ -42,6 +42,34 @@ pub fn remove_interview(edit state: State, name: Name) {
 pub fn take_task(edit state: State, person: Person, wanted: Name?, now: Moment) -> Lease? {
   claim if succeeds { state.may_follow(old state) }
 
+  // The reply is the person's saved lease. It's the one that they held, or else a task that's open
+  // to them.
+  claim if succeeds { state.leases.row(person.name) == result }
+  claim if succeeds and result is some(lease) {
+    lease.expires == now + 1h
+      and if (old state).leases.row(person.name) is some(held) and now < held.expires {
+        held == Lease { ..lease, expires: held.expires }
+      } else {
+        (wanted is none or wanted == lease.interview)
+          and is_open_to(person, state, lease.interview, lease.task)
+      }
+  }
+
+  // Others keep their leases for just as long as those last.
+  claim every other: Name {
+    other == person.name
+      or state.leases.row(other)
+        == if (old state).leases.row(other) is some(held) and now < held.expires {
+          some(held)
+        } else {
+          none
+        }
+  }
+
+  // **No work is forgotten.** Nobody is turned away while there's work that they could do.
+  claim if succeeds and result is none { has_no_work_for(person, state, wanted) }
+  claim if fails { wanted is some(name) and state.interviews.row(name) is none }
+
   // Expired leases are removed before their work goes to anyone else, so they can't come back to
   // life if the clock is set back.
   for (holder, lease) in state.leases.all().to_list() {
@@ -60,24 +88,90 @@ pub fn take_task(edit state: State, person: Person, wanted: Name?, now: Moment) 
 }
 
 fn find_task(state: State, person: Person, wanted: Name?) -> (Name, Task)? {
-  var held = Map<Name, List<Task>>()
-  for lease in state.leases.all().values() {
-    held.get_or_insert(lease.interview, []).push(lease.task)
+  claim if succeeds and result is some((name, task)) {
+    (wanted is none or wanted == name)
+      and is_open_to(person, state, name, task)
+      and every holder: Name { not state.holds_same_work(holder, name, task) }
   }
 
+  claim if succeeds and result is none { has_no_work_for(person, state, wanted) }
+  claim fails == (wanted is some(name) and state.interviews.row(name) is none)
+
+  leases = state.leases.all().values().group_by(lease => lease.interview)
   candidates = if wanted is some(name) {
     [name]
   } else {
     state.interviews.all_by(it => it.queue).keys()
   }
 
-  for name in candidates {
-    if state.interview(name).next_task(person, held.get(name) else []) is some(task) {
-      return (name, task)
+  prove every name in candidates { wanted == name or state.interviews.row(name) is not none }
+  prove every name: Name {
+    if wanted is none and state.interviews.row(name) is some(interview) {
+      candidates.has(name) or interview.is_finished()
     }
   }
 
+  for done, name in candidates {
+    invariant every i in 0..done {
+      state.interviews.row(candidates[i]) is not none
+        and has_no_work_in(candidates[i], person, state)
+    }
+
+    held = (leases.get(name) else []).map(lease => lease.task)
+    prove every holder: Name {
+      if state.leases.row(holder) is some(lease) and lease.interview == name {
+        held.has(lease.task)
+      }
+    }
+
+    prove every task in held {
+      any (_, lease) in state.leases.entries() { lease.interview == name and lease.task == task }
+    }
+
+    if state.interview(name).next_task(person, held) is some(task) { return (name, task) }
+  }
+
   none
+}
+
+// The task is for permitted time that still needs it. If it's a review, it's not of a volunteer's
+// own work.
+spec fn is_open_to(person: Person, state: State, name: Name, task: Task) -> Bool {
+  interview = state.interviews.row(name) else return false
+  interview.recording.permits(task.stretch)
+    and interview.needs(task)
+    and if task.kind is :review and person.role is :volunteer {
+      not interview.has_transcribed_any(person.name, task.target)
+    }
+}
+
+spec fn has_no_work_for(person: Person, state: State, wanted: Name?) -> Bool {
+  every name: Name {
+    if wanted is none or wanted == name { has_no_work_in(name, person, state) }
+  }
+}
+
+// Each permitted moment is covered or held, and each doubt that this person may review is held.
+spec fn has_no_work_in(name: Name, person: Person, state: State) -> Bool {
+  interview = state.interviews.row(name) else return true
+  (every time: Int {
+    if interview.recording.is_permitted(time) and not interview.is_covered(time) {
+      any (_, lease) in state.leases.entries() {
+        lease.interview == name and lease.task.stretch.has(time)
+      }
+    }
+  })
+    and if spans.are_apart(interview.doubts) {
+      every doubt in interview.doubts {
+        if person.role is :archivist or not interview.has_transcribed_any(person.name, doubt) {
+          every time in doubt.start..doubt.end {
+            any (_, lease) in state.leases.entries() {
+              lease.interview == name and lease.task.kind is :review and lease.task.target.has(time)
+            }
+          }
+        }
+      }
+    }
 }
 
 pub fn release_task(edit state: State, person: Person, id: TaskId, now: Moment) {
