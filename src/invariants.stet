@@ -77,7 +77,25 @@ pub spec fn State.has_ended_review(self, before: State, name: Name, time: Millis
   }
 }
 
+// While an interview is there, its recording stays the same. So does its credit, except that the
+// holder of a lease can be credited with time inside it.
+pub spec fn State.keeps_credit_of(self, before: State) -> Bool {
+  every name: Name {
+    if before.interviews.row(name) is some(was) and @interviews.row(name) is some(now) {
+      now.recording == was.recording
+        and (now.credits == was.credits
+          or (now.credits.last() is some(credit)
+            and now.credits == was.credits + [credit]
+            and before.leases.row(credit.by) is some(lease)
+            and lease.interview == name
+            and lease.task.stretch.contains(credit.span)))
+    }
+  }
+}
+
 // What each command claims, for `State.rules` to rely on.
 pub spec fn State.may_follow(self, before: State) -> Bool {
-  if before.is_valid() { @is_valid() and @keeps_words_of(before) }
+  if before.is_valid() {
+    @is_valid() and @keeps_words_of(before) and @keeps_credit_of(before)
+  }
 }

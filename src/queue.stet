@@ -17,6 +17,14 @@ const lease_time = 1h
 
 pub fn add_interview(edit state: State, name: Name, recording: Recording) {
   claim if succeeds { state.may_follow(old state) }
+  claim succeeds
+    == ((old state).interviews.row(name) is none and (old state).interviews.size() < 10_000)
+  claim if succeeds {
+    state.interviews.differs_only_at(old state.interviews, name)
+      and state.interviews.row(name) is some(interview)
+      and interview.recording == recording
+      and interview.credits.is_empty()
+  }
 
   if state.interviews.has(name) { fail Rejection.exists }
   if state.interviews.size() >= max_interviews { fail Rejection.full }
@@ -26,6 +34,11 @@ pub fn add_interview(edit state: State, name: Name, recording: Recording) {
 
 pub fn remove_interview(edit state: State, name: Name) {
   claim if succeeds { state.may_follow(old state) }
+  claim succeeds == ((old state).interviews.row(name) is not none)
+  claim if succeeds {
+    state.interviews.row(name) is none
+      and state.interviews.differs_only_at(old state.interviews, name)
+  }
 
   if not state.interviews.has(name) { fail Rejection.missing }
   state.interviews.remove(name)
