@@ -5,7 +5,7 @@ import ./names { Name }
 import ./people { Role }
 import ./spans
 import ./queries
-import ./words { Spelling, Word }
+import ./words { Entry, Spelling, Word }
 
 // Handles requests as talk.stet does, but without a disk or a network. Ida is the archivist.
 type Server { state: State = State.new(), now: Moment = Moment.epoch() }
@@ -493,7 +493,8 @@ test "a removed interview's tasks and words don't carry over to one with the sam
 
 // ## Whole projects
 //
-// These play out a project at random, and judge it only by the replies and by what was sent.
+// These play out a project at random, and judge it by the replies, by what was sent and by what's
+// saved.
 
 const duration = 130_000
 
@@ -624,10 +625,35 @@ fn Project.play(edit self, move: Move) {
   }
 }
 
+// Returns the words of a passage's line, with a marked one as "name:word".
+fn printed_words(fields: [Str]) -> List<Text> {
+  var printed = List<Text>(), mark = ""
+  for field in fields {
+    if field.strip_prefix("\{") is some(name) {
+      mark = name
+    } else {
+      printed.push(mark + field.trim_suffix("}"))
+      if field.ends_with("}") { mark = "" }
+    }
+  }
+
+  printed
+}
+
+// Each saved word is printed once, in its own passage and with its own mark. Marked words are
+// gathered by who wrote them, and the others keep their order.
+fn expect_printed(fields: [Str], saved: [Entry]) {
+  printed = printed_words(fields)
+  expected = saved.map(it => if it.is_disputed { "{it.by}:{it.text}" } else { "{it.text}" })
+  expect printed.sorted() == expected.sorted()
+  expect printed.filter(it => not it.has(':')) == expected.filter(it => not it.has(':'))
+}
+
 // Checks each passage against what was sent. Returns the words if the interview is finished.
 fn Project.check_transcript(edit self) -> List<Text>? {
   transcript = @server.transcript()
   lines = transcript.lines()
+  saved = @server.state.entries_in("rosa", spans.all_time)
   var reached = 0, is_finished = true, text = List<Text>()
   for line in lines[1..] {
     fields = line.words().list()
@@ -645,6 +671,7 @@ fn Project.check_transcript(edit self) -> List<Text>? {
     }
 
     expect kind == "doubt" or not line.contains("\{")
+    expect_printed(fields[min(3, fields.size)..], saved.filter(it => start <= it.at < end))
     if kind is "gap" | "doubt" { is_finished = false }
     if fields.size > 3 { text.append(fields[3..].map(word => Text(word))) }
   }

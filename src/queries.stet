@@ -28,14 +28,28 @@ pub fn run<E>(state: State, person: Person, query: Query, now: Moment, send_line
       send_line("OK {state.interviews.size()}")
       for row in state.interviews.all() { send_line(status_line(row.key(), row.value())) }
     }
-    :transcript(name) => {
-      interview = state.interview(name)
-      all = passages.of(interview)
-      send_line("OK {all.size} {progress(interview)}")
-      for passage in all {
-        send_line(passage_line(passage, state.entries_in(name, passage.span)))
-      }
-    }
+    :transcript(name) => send_transcript(state, name, send_line)
+  }
+}
+
+fn send_transcript<E>(state: State, name: Name, send_line: fn(Str) fails E) fails Rejection | E {
+  // There's one line for each passage, in order, and it's made from just that passage's words.
+  claim before passage_line(passage, entries) {
+    state.interviews.row(name) is some(saved)
+      and last passages.of(saved) returned all
+      and all.get(passage_line.calls.size) == passage
+      and entries == state.entries_in(name, passage.span)
+  }
+
+  claim if succeeds {
+    last passages.of returned all and passage_line.calls.size == all.size
+  }
+
+  interview = state.interview(name)
+  all = passages.of(interview)
+  send_line("OK {all.size} {progress(interview)}")
+  for passage in all {
+    send_line(passage_line(passage, state.entries_in(name, passage.span)))
   }
 }
 
