@@ -4,6 +4,10 @@
 - **Should a reviewer's word count within 1 s of untranscribed time?** Here it doesn't, if it's far
   from the doubt. So if a transcriber stops just before a word by their clock, and a reviewer times it
   just before that stop, nobody's copy is kept. The word is then missing unless another task overlaps it.
+- **Should the quota of 2,000 words in a minute count an `ACK`'s words before they're matched?** Here
+  it counts them after, so that a review can still mend a full minute. But a volunteer who fills a
+  minute on purpose can then guess at a neighbor's word, as a wrong guess gets `ERR full`. That only
+  reaches words within 1 s of their own task, and how many words its minutes have.
 
 ## Rules that must always hold
 1. Nobody is asked to listen to a private passage, and no word is kept for one.
@@ -20,6 +24,7 @@
 8. Reviews never go round in a circle. If every task is sent back whole and accepted, the interview
    gets finished, whatever the words are.
 9. A review never removes, respells or unmarks a word outside its own doubt.
+10. A volunteer is shown no words but those in the stretch of a review that they hold.
 
 ## Other rules
 - Private passages are fixed at `ADD`. To change them, remove the interview, which discards its

@@ -8,6 +8,9 @@ import ./state { State }
 pub fn run(edit state: State, person: Person, command: Command, now: Moment) -> Text {
   claim if succeeds { state.may_follow(old state) }
 
+  // What `acknowledge` has read stays out of the reply.
+  claim if succeeds and command is not :take_task(_) { result == "OK" }
+
   match command {
     :add(name, recording) => queue.add_interview(edit state, name, recording)
     :remove(name) => queue.remove_interview(edit state, name)

@@ -157,6 +157,17 @@ test "a minute has room for 2,000 words" {
   expect server.ask("ann", "ACK 3 2000-3000 2500:c") == "ERR full"
 }
 
+// NOTES.md asks the owner about this.
+test "a full minute still takes a word that matches, which tells its sender that it did" {
+  var server = server_with("3000 pauses=none private=none")
+  server.work("ann", "transcribe 0-3000", "2500-3000 2500:ship")
+  server.work("bo", "transcribe 0-3000", "0-1{" 0:a".repeat(1_000)}")
+  server.work("bo", "transcribe 0-3000", "2-3{" 2:b".repeat(999)}")
+  expect server.ask("bo", "TAKE") == "OK 4 rosa transcribe 0-3000"
+  expect server.ask("bo", "ACK 4 2000-3000 2500:sheep") == "ERR full"
+  expect server.ask("bo", "ACK 4 2000-3000 2500:ship") == "OK"
+}
+
 // ## Transcripts
 
 fn Server.transcript(edit self) -> Text { @ask("ida", "TRANSCRIPT rosa") }
@@ -699,6 +710,42 @@ test "however a project goes, it can be finished, and careful work gives each wo
   text = project.check_transcript() else panic("the interview isn't finished")
   expected = project.spoken().filter(at => project.has_counted.get(at) != false)
   if not project.has_mistakes { expect text == expected.map(at => "w{at}") }
+}
+
+// Returns a copy of the server in which every word outside `visible` is a different one.
+fn Server.with_other_words(self, visible: (Int, Int)) -> Server {
+  var other = copy self
+  entries = @state.entries_in("rosa", spans.all_time).map(entry => {
+    if visible.0 <= entry.at < visible.1 {
+      entry
+    } else {
+      Entry { ..entry, text: "secret", by: "zed" }
+    }
+  })
+
+  other.state.replace_entries("rosa", spans.all_time, entries)
+  other
+}
+
+test "no reply to a volunteer depends on a word outside the review that they hold" (
+  moves: List<Move>,
+  is_late: Bool,
+) {
+  set_time_limit(120s)
+  var project = Project([], [])
+  for move in [Move.finish(:ann), :mishear(:bo)] + moves { project.play(move) }
+  for who in [Volunteer.cy, :di, :ann, :bo] {
+    offer = project.take_task(who) else Offer { id: "1", start: 0, end: 1, doubt: none }
+    var server = copy project.server
+    if is_late { server.now += 1h }
+    holds_review = offer.doubt is not none and not is_late
+    var other =
+      server.with_other_words(if holds_review { (offer.start, offer.end) } else { (0, 0) })
+    drafts = List.filled_by(server.state.tasks_handed_out + 1, id => "DRAFT {id}")
+    for request in drafts + ["ACK {offer.id} {offer.start}-{offer.end} {offer.start}:secret"] {
+      expect server.ask(Name(who.name), request) == other.ask(Name(who.name), request)
+    }
+  }
 }
 
 // Returns words that have nothing to do with what was spoken. There are only three spellings, so

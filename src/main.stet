@@ -9,8 +9,17 @@ import tasks
 import server/listener
 import server/saved_state
 import ./people { Roster }
+import ./queries
+import ./queue
 import ./state { database }
 import ./talk
+
+// Only these three read a transcript's words, and each claims what it does with them.
+claim never uses state.State.entries_of_minute except [
+  queries.draft,
+  queries.send_transcript,
+  queue.acknowledge,
+]
 
 data Options is cli.Cli {
   listen: net.Address,  // where clients connect

@@ -6,7 +6,7 @@ import ./people { Person }
 import ./protocol { Query }
 import ./queue
 import ./rejection { Rejection }
-import ./state { State }
+import ./state { State, TaskId }
 import ./words { Entry }
 import ./spans
 
@@ -14,15 +14,7 @@ import ./spans
 pub fn run<E>(state: State, person: Person, query: Query, now: Moment, send_line: fn(Str) fails E)
     fails Rejection | E {
   match query {
-    :draft(id) => {
-      lease = queue.held_lease(state, person, id, now)
-
-      // A transcriber who saw a neighbor's words could copy them, and the overlap would check
-      // nothing.
-      if lease.task.kind is not :review { fail Rejection.denied }
-      entries = state.entries_in(lease.interview, lease.task.stretch)
-      send_line("OK{entries.map(entry => " {timed_text(entry)}").join("")}")
-    }
+    :draft(id) => send_line(draft(state, person, id, now))
     :status(some(name)) => send_line("OK 1\n{status_line(name, state.interview(name))}")
     :status(none) => {
       send_line("OK {state.interviews.size()}")
@@ -30,6 +22,26 @@ pub fn run<E>(state: State, person: Person, query: Query, now: Moment, send_line
     }
     :transcript(name) => send_transcript(state, name, send_line)
   }
+}
+
+fn draft(state: State, person: Person, id: TaskId, now: Moment) -> Text {
+  // **Hidden words.** The reply is made from just the words in the stretch of a review that this
+  // person holds. A refusal doesn't depend on any word.
+  claim if state.leases.row(person.name) is some(lease) and lease.id == id and now < lease.expires {
+    if lease.task.kind is :review {
+      succeeds and result == draft_line(state.entries_in(lease.interview, lease.task.stretch))
+    } else {
+      fails Rejection.denied
+    }
+  } else {
+    fails Rejection.unheld
+  }
+
+  lease = queue.held_lease(state, person, id, now)
+
+  // A transcriber who saw a neighbor's words could copy them, and the overlap would check nothing.
+  if lease.task.kind is not :review { fail Rejection.denied }
+  draft_line(state.entries_in(lease.interview, lease.task.stretch))
 }
 
 fn send_transcript<E>(state: State, name: Name, send_line: fn(Str) fails E) fails Rejection | E {
@@ -83,6 +95,10 @@ fn passage_line(passage: Passage, entries: [Entry]) -> Text {
 }
 
 fn plain_text(entries: [Entry]) -> Text { entries.map(entry => entry.text).join(" ") }
+
+fn draft_line(entries: [Entry]) -> Text {
+  "OK{entries.map(entry => " {timed_text(entry)}").join("")}"
+}
 
 // This is the form that ACK takes, except that a marked word can't be sent back with its mark.
 fn timed_text(entry: Entry) -> Text {

@@ -221,16 +221,22 @@ pub fn acknowledge(
       and state.last_acknowledged.row(person.name) == id
   }
 
-  claim (fails Rejection.done) == ((old state).last_acknowledged.row(person.name) == id)
-
-  // The holder's work is only refused if it's outside their task, or over a quota.
-  claim if (old state).leases.row(person.name) is some(lease)
+  // The holder's work is only refused if it's outside their task, or over a quota. So no refusal
+  // but that last one depends on the transcript's words.
+  claim if (old state).last_acknowledged.row(person.name) == id {
+    fails Rejection.done
+  } else if (old state).leases.row(person.name) is some(lease)
       and lease.id == id
-      and now < lease.expires
-      and (old state).interviews.row(lease.interview) is not none
-      and (old state).last_acknowledged.row(person.name) != id
-      and lease.task.stretch.contains(submission.span) {
-    succeeds or fails Rejection.full
+      and now < lease.expires {
+    if (old state).interviews.row(lease.interview) is none {
+      fails Rejection.missing
+    } else if lease.task.stretch.contains(submission.span) {
+      succeeds or fails Rejection.full
+    } else {
+      fails Rejection.outside
+    }
+  } else {
+    fails Rejection.unheld
   }
 
   if state.last_acknowledged.get(person.name) == id { fail Rejection.done }
