@@ -181,6 +181,16 @@ pub fn Interview.accept(
     }
   }
 
+  // **Reviews come to an end.** A whole review covers new time, or else it only raises a doubt that
+  // has unsettled time in it. So if a task was due, there's less work left, whatever its words are.
+  claim if succeeds and task.kind is :review and submission.span == task.stretch {
+    not (old self).has_covered(task.stretch) or @has_moved_on(old self, task.target)
+  }
+
+  claim if succeeds and submission.span == task.stretch and (old self).is_due(task) {
+    @work_left() < (old self).work_left()
+  }
+
   claim if succeeds { spans.are_apart(@doubts) }
 
   // **Doubts stay until they're reviewed.**
@@ -212,7 +222,9 @@ pub fn Interview.accept(
   proof work.raises_doubts_for_a_reason(join, @reach_of(task), nearby, steps, joined.disputes)
 
   region = @recording.widen(@reach_of(task), @recording.whole.start, @recording.whole.end)
+  proof work.disputes_only_unsettled(join, @reach_of(task), nearby, steps, joined.disputes)
   spec entries = joined.entries
+  spec disputes = joined.disputes
   raised = joined.disputes + join.thin_joins()
   prove every span in raised {
     every time in span.start - 1000..span.end + 1000 {
@@ -226,6 +238,22 @@ pub fn Interview.accept(
   @doubts = doubts
   if reviewed is some(span) { @settled = spans.merged(@settled + [span]) }
   @credits.push(Credit { by, span: heard })
+  prove if task.kind is :review and heard == task.stretch and work.interview.has_covered(heard) {
+    @has_moved_on(work.interview, task.target)
+  } by {
+    prove every span in join.thin_joins() { work.is_by_thin_join(span.start) }
+    prove join.thin_joins().is_empty()
+    prove every span in disputes {
+      every time in span.start - 1000..span.end + 1000 {
+        if region.has(time) { @shares_doubt_with_unsettled(time) }
+      }
+    } by {
+      @raises_no_idle_time(span, region)
+    }
+  }
+
+  prove if heard == task.stretch { @has_taken_whole(work.interview, task) }
+  proof @has_less_left(work.interview, task)
   joined.entries
 }
 
@@ -403,6 +431,12 @@ fn updated_doubts(doubts: [Span], reviewed: Span?, raised: [Span], region: Span)
 
   claim every time: Int {
     if covers(raised, time) and region.has(time) { covers(result, time) }
+  }
+
+  claim every span in raised {
+    every time in span.start - 1000..span.end + 1000 {
+      if region.has(time) { covers(result, time) }
+    }
   }
 
   claim every time: Int {

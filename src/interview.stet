@@ -1,6 +1,6 @@
 // An interview's progress, and the tasks that follow from it. Tasks aren't stored. They're worked
 // out from what's left to do, so none can be lost.
-part accepting, proofs/accepting
+part accepting, progress, proofs/accepting, proofs/progress
 
 import server/store
 import ./alignment { Step }
@@ -102,6 +102,11 @@ pub fn Interview.next_task(self, person: Person, held: [Task]) -> Task? {
 
   claim if result is some(task) { @needs(task) }
 
+  // Unless a review is held, the task is one that makes progress if it comes back whole.
+  claim if result is some(task) and every other in held { other.kind is :transcribe } {
+    @is_due(task)
+  }
+
   // **Who may review.** A volunteer is never asked to judge a moment that they transcribed.
   claim if result is some(task) and task.kind is :review and person.role is :volunteer {
     not @has_transcribed_any(person.name, task.target)
@@ -130,9 +135,13 @@ pub spec fn Interview.has_transcribed_any(self, name: Name, span: Span) -> Bool 
 spec fn Interview.has_review_for(self, person: Person, held: [Task]) -> Bool {
   spans.are_apart(@doubts) and any doubt in @doubts {
     (person.role is :archivist or not @has_transcribed_any(person.name, doubt))
-      and any time in doubt.start..doubt.end {
-        not any task in held { task.kind is :review and task.target.has(time) }
-      }
+      and is_partly_open(doubt, held)
+  }
+}
+
+spec fn is_partly_open(doubt: Span, held: [Task]) -> Bool {
+  any time in doubt.start..doubt.end {
+    not any task in held { task.kind is :review and task.target.has(time) }
   }
 }
 
@@ -150,17 +159,48 @@ fn Interview.next_review(self, person: Person, held: [Task]) -> Task? {
 
   claim if result is none and held.is_empty() and person.role is :archivist { @doubts.is_empty() }
   claim if result is none { not @has_review_for(person, held) }
+  claim if result is some(task) and every other in held { other.kind is :transcribe } {
+    @is_due(task)
+  }
 
-  in_review = held.filter(task => task.kind is :review).map(task => task.target)
-  open = spans.all_without(@doubts, in_review)
-  prove every doubt in @doubts { covers(@doubts, doubt.start) }
-  proof spans.apart_if_disjoint(open, in_review)
-  proof @recording.permits_each(open)
-  proof spans.lie_in_one(open, @doubts)
+  open = @open_doubts(held)
   target = try open
     .map(doubt => @recording.first_piece(doubt))
     .first_where(piece => @may_review(person, piece))
   Task { kind: :review, target, stretch: @recording.with_run_out(@recording.with_lead_in(target)) }
+}
+
+// Returns the time in doubt that nobody is reviewing.
+fn Interview.open_doubts(self, held: [Task]) -> List<Span> {
+  claim every part in result { @recording.permits(part) }
+  claim every part in result { is_all_in(@doubts, part.start, part.end - 1) }
+  claim every part in result {
+    every other in held { other.kind is :transcribe or not other.target.overlaps(part) }
+  }
+
+  claim if every other in held { other.kind is :transcribe } {
+    result.is_empty() == @doubts.is_empty() and every part in result {
+      not covers(@doubts, part.start - 1) and not covers(@doubts, part.end)
+    }
+  }
+
+  claim if spans.are_apart(@doubts) {
+    every doubt in @doubts {
+      if is_partly_open(doubt, held) {
+        any part in result { doubt.contains(part) }
+      }
+    }
+  }
+
+  in_review = held.filter(task => task.kind is :review).map(task => task.target)
+  open = spans.all_without(@doubts, in_review)
+  prove every doubt in @doubts { covers(@doubts, doubt.start) }
+  prove every part in open { covers(open, part.start) }
+  proof spans.apart_if_disjoint(open, in_review)
+  proof @recording.permits_each(open)
+  proof spans.lie_in_one(open, @doubts)
+  proof spans.edges_are_uncovered(open)
+  open
 }
 
 // Nobody judges their own work, except an archivist, so that a small team can still finish.

@@ -105,6 +105,7 @@ pub fn Join.apply(self, nearby: [Entry]) -> Joined {
   }
 
   claim @are_near_new_marks(result.disputes, @align(nearby))
+  claim @begin_at_new_marks(result.disputes, @align(nearby))
 
   steps = @align(nearby)
   prove every word in @submission.words {
@@ -140,7 +141,7 @@ fn Join.disputes_in(self, steps: [Step]) -> List<Span> {
     if @new_dispute(step) is some(at) { covers(result, at) }
   }
 
-  claim @are_near_new_marks(result, steps)
+  claim @are_near_new_marks(result, steps) and @begin_at_new_marks(result, steps)
 
   times = steps.filter_map(step => @new_dispute(step))
   disputes = grouped(times)
@@ -153,6 +154,13 @@ fn Join.disputes_in(self, steps: [Step]) -> List<Span> {
   }
 
   disputes
+}
+
+pub spec fn Join.begin_at_new_marks(self, disputes: [Span], steps: [Step]) -> Bool {
+  opaque
+  every span in disputes {
+    any step in steps { @new_dispute(step) == span.start }
+  }
 }
 
 // No dispute, even with a second on each side, reaches far from a word that has just been marked.
@@ -219,6 +227,7 @@ pub fn Join.new_dispute(self, step: Step) -> Millis? {
 
 fn grouped(times: [Millis]) -> List<Span> {
   claim every time in times { covers(result, time) }
+  claim every span in result { times.has(span.start) }
   claim every time: Int {
     if covers(result, time) {
       any at in times { -4000 <= time - at <= 4000 }

@@ -147,15 +147,19 @@ fn find_task(state: State, person: Person, wanted: Name?) -> (Name, Task)? {
   none
 }
 
-// The task is for permitted time that still needs it. If it's a review, it's not of a volunteer's
-// own work.
+// The task is for permitted time that still needs it, and isn't a review of a volunteer's own work.
+// It's due, and so makes progress, unless someone else holds a review in that interview.
 spec fn is_open_to(person: Person, state: State, name: Name, task: Task) -> Bool {
   interview = state.interviews.row(name) else return false
+  is_own_work = task.kind is :review and interview.has_transcribed_any(person.name, task.target)
   interview.recording.permits(task.stretch)
     and interview.needs(task)
-    and if task.kind is :review and person.role is :volunteer {
-      not interview.has_transcribed_any(person.name, task.target)
-    }
+    and (person.role is :archivist or not is_own_work)
+    and (interview.is_due(task) or any (_, lease) in state.leases.entries() {
+      lease.interview == name
+        and lease.task.kind is :review
+        and not lease.task.target.overlaps(task.target)
+    })
 }
 
 spec fn has_no_work_for(person: Person, state: State, wanted: Name?) -> Bool {

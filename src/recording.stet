@@ -80,7 +80,7 @@ pub fn Recording.widen(self, span: Span, start: Int, end: Int) -> Span {
 // whole.
 pub fn Recording.first_piece(self, span: Span) -> Span {
   claim result.start == span.start and result.end <= span.end
-  claim result.length() <= 90_000
+  claim result.length() <= 90_000 and (result == span or result.length() >= 30_000)
 
   if span.length() <= max_piece { return span }
   usual_end = span.start + usual_piece

@@ -76,8 +76,14 @@ pub fn without(within: Span, taken: [Span]) -> List<Span> {
 pub fn merged(spans: [Span]) -> List<Span> {
   claim are_apart(result)
   claim every time: Int { covers(result, time) == covers(spans, time) }
+  claim every run in result {
+    any span in spans { span.start == run.start }
+  }
 
-  without(all_time, without(all_time, spans))
+  runs = without(all_time, without(all_time, spans))
+  proof edges_are_uncovered(runs)
+  prove every run in runs { covers(runs, run.start) }
+  runs
 }
 
 // Returns the time that `spans` cover and `taken` don't, in order.

@@ -1,0 +1,66 @@
+// Why reviews come to an end. Each task that's due and comes back whole lowers `work_left`, which
+// is never negative, and an archivist is given such a task until the interview is finished.
+part of interview
+
+// A task lowers one of these three amounts, and raises none that's before it. Each is less than
+// `scale`, so it outweighs all that follow.
+pub spec fn Interview.work_left(self) -> Int {
+  opaque
+
+  claim result >= 0
+
+  scale = 100_000_000
+  (@uncovered_time() * scale + @unsettled_time()) * scale + @idle_time()
+}
+
+spec fn Interview.uncovered_time(self) -> Int { time_where(time => not @is_covered(time)) }
+
+spec fn Interview.unsettled_time(self) -> Int { time_where(time => not covers(@settled, time)) }
+
+spec fn Interview.idle_time(self) -> Int { time_where(time => @is_idle(time)) }
+
+spec fn time_where(test: fn(Int) -> Bool) -> Int { range_list(0, spans.max_duration).count(test) }
+
+// A doubt may begin with settled time, and a review of just that settles nothing new. It still
+// makes progress, since it ends idle time, and a doubt that it raises has none.
+spec fn Interview.is_idle(self, time: Int) -> Bool {
+  covers(@doubts, time) and not @shares_doubt_with_unsettled(time)
+}
+
+// Whether this moment's doubt has unsettled time before it, or at most a second after it.
+spec fn Interview.shares_doubt_with_unsettled(self, time: Int) -> Bool {
+  opaque
+  any other in 0..=time + 1000 {
+    not covers(@settled, other) and is_all_in(@doubts, min(time, other), max(time, other))
+  }
+}
+
+spec fn is_all_in(doubts: [Span], first: Int, last: Int) -> Bool {
+  every time in first..=last { covers(doubts, time) }
+}
+
+// A review is due if it's of a whole doubt, or of the start of a long one. One that's cut to fit
+// beside a review that someone else holds may not be.
+pub spec fn Interview.is_due(self, task: Task) -> Bool {
+  target = task.target
+  @needs(task)
+    and if task.kind is :review {
+      not covers(@doubts, target.start - 1)
+        and (target.length() > 1000 or not covers(@doubts, target.end))
+    }
+}
+
+// Whether all of the task's time had been transcribed before it came back.
+spec fn Interview.has_covered(self, span: Span) -> Bool {
+  every time in span.start..span.end { @is_covered(time) }
+}
+
+// Each moment that's in doubt was already, outside the review, or else it's there for the sake of
+// time that no review has settled.
+spec fn Interview.has_moved_on(self, before: Interview, reviewed: Span) -> Bool {
+  every time: Int {
+    if covers(@doubts, time) {
+      (covers(before.doubts, time) and not reviewed.has(time)) or @shares_doubt_with_unsettled(time)
+    }
+  }
+}

@@ -1,0 +1,150 @@
+// How the amounts in `work_left` change when a whole task comes back.
+part of interview
+
+proof fn count_falls(end: Int, now: fn(Int) -> Bool, was: fn(Int) -> Bool) {
+  require end >= 0,
+    every time in 0..end {
+      if now(time) { was(time) }
+    }
+
+  claim range_list(0, end).count(now) <= range_list(0, end).count(was)
+  claim if any time in 0..end { was(time) and not now(time) } {
+    range_list(0, end).count(now) < range_list(0, end).count(was)
+  }
+
+  if end > 0 { count_falls(end - 1, now, was) }
+}
+
+// What `accept` does to an interview, for a task that comes back whole.
+spec fn Interview.has_taken_whole(self, before: Interview, task: Task) -> Bool {
+  is_review = task.kind is :review
+  (every time: Int {
+    @is_covered(time) == (before.is_covered(time) or task.stretch.has(time))
+  })
+    and (every time: Int {
+      covers(@settled, time)
+        == (covers(before.settled, time) or (is_review and task.target.has(time)))
+    })
+    and (every time: Int {
+      if covers(before.doubts, time) { covers(@doubts, time) or task.target.has(time) }
+    })
+    and if is_review and before.has_covered(task.stretch) { @has_moved_on(before, task.target) }
+}
+
+proof fn Interview.has_less_left(self, before: Interview, task: Task) {
+  claim if @has_taken_whole(before, task) and before.is_due(task) {
+    @work_left() < before.work_left()
+  }
+
+  if @has_taken_whole(before, task) and before.is_due(task) {
+    count_falls(
+      spans.max_duration,
+      time => not @is_covered(time),
+      time => not before.is_covered(time),
+    )
+    count_falls(
+      spans.max_duration,
+      time => not covers(@settled, time),
+      time => not covers(before.settled, time),
+    )
+    prove @unsettled_time() <= 86_400_000 and @idle_time() <= 86_400_000
+    if not before.has_covered(task.stretch) {
+      prove @uncovered_time() < before.uncovered_time()
+    } else {
+      prove before.is_covered(task.target.start) and task.kind is :review
+      if is_all_in(before.settled, task.target.start, task.target.end - 1) {
+        @has_less_idle_time(before, task)
+        prove @idle_time() < before.idle_time()
+      } else {
+        prove @unsettled_time() < before.unsettled_time()
+      }
+    }
+  }
+}
+
+proof fn Interview.has_less_idle_time(self, before: Interview, task: Task) {
+  require @has_taken_whole(before, task), before.is_due(task), task.kind is :review
+  require @has_moved_on(before, task.target)
+  require is_all_in(before.settled, task.target.start, task.target.end - 1)
+  claim @idle_time() < before.idle_time()
+
+  prove every time in 0..spans.max_duration {
+    if @is_idle(time) { before.is_idle(time) }
+  } by {
+    prove covers(before.doubts, time) and not task.target.has(time)
+    prove every other in 0..=time + 1000 {
+      if not covers(before.settled, other)
+          and is_all_in(before.doubts, min(time, other), max(time, other)) {
+        not covers(@settled, other) and is_all_in(@doubts, min(time, other), max(time, other))
+      }
+    } by {
+      prove not task.target.has(other)
+      prove not (min(time, other) <= task.target.start - 1 <= max(time, other))
+    }
+  }
+
+  start = task.target.start
+  prove every other in 0..=start + 1000 {
+    covers(before.settled, other)
+      or not is_all_in(before.doubts, min(start, other), max(start, other))
+  } by {
+    cases other < start
+  }
+
+  prove before.is_idle(start) and not @is_idle(start)
+  count_falls(spans.max_duration, time => @is_idle(time), time => before.is_idle(time))
+}
+
+// A doubt that's raised for a span which begins in unsettled time has no idle time.
+proof fn Interview.raises_no_idle_time(self, raised: Span, region: Span) {
+  require region.has(raised.start), not covers(@settled, raised.start)
+  require every time in raised.start - 1000..raised.end + 1000 {
+    if region.has(time) { covers(@doubts, time) }
+  }
+
+  claim every time in raised.start - 1000..raised.end + 1000 {
+    if region.has(time) { @shares_doubt_with_unsettled(time) }
+  }
+
+  prove every time in raised.start - 1000..raised.end + 1000 {
+    if region.has(time) { @shares_doubt_with_unsettled(time) }
+  } by {
+    prove is_all_in(@doubts, min(time, raised.start), max(time, raised.start))
+  }
+}
+
+// A review of time that's all covered makes no thin join, and disputes only unsettled time.
+proof fn Work.disputes_only_unsettled(
+  self,
+  join: Join,
+  reach: Span,
+  nearby: [Entry],
+  steps: [Step],
+  disputes: [Span],
+) {
+  require @is_done_by(join, reach), every entry in nearby { reach.has(entry.at) }
+  require alignment.line_up(steps, nearby, join.submission.words, join.overlaps())
+  require join.begin_at_new_marks(disputes, steps)
+  claim if @task.kind is :review and @heard == @task.stretch and @interview.has_covered(@heard) {
+    every span in disputes {
+      reach.has(span.start)
+        and not @task.target.has(span.start)
+        and not covers(@interview.settled, span.start)
+    }
+  }
+
+  claim if @interview.has_covered(@heard) {
+    every time: Int { not @is_by_thin_join(time) }
+  }
+
+  prove every step in steps { reach.has(alignment.time_of(step)) }
+  prove every step in steps {
+    if step is :word_only(word, _) { @heard.has(word.at) }
+  }
+
+  prove every step in steps {
+    if join.new_dispute(step) is some(at) and @interview.has_covered(@heard) {
+      reach.has(at) and not @has_last_word(at) and not @is_only_context(at)
+    }
+  }
+}
