@@ -223,14 +223,8 @@ pub fn Interview.accept(
 
   region = @recording.widen(@reach_of(task), @recording.whole.start, @recording.whole.end)
   proof work.disputes_only_unsettled(join, @reach_of(task), nearby, steps, joined.disputes)
-  spec entries = joined.entries
   spec disputes = joined.disputes
   raised = joined.disputes + join.thin_joins()
-  prove every span in raised {
-    every time in span.start - 1000..span.end + 1000 {
-      work.is_by_thin_join(time) or is_by_new_mark(time, nearby, entries)
-    }
-  }
 
   doubts = updated_doubts(@doubts, reviewed, raised, region)
   proof @recording.permits_each(doubts)

@@ -207,10 +207,6 @@ fn Interview.open_doubts(self, held: [Task]) -> List<Span> {
 fn Interview.may_review(self, person: Person, doubt: Span) -> Bool {
   claim result == (person.role is :archivist or not @has_transcribed_any(person.name, doubt))
 
-  prove every credit in @credits {
-    if credit.span.overlaps(doubt) { credit.span.has(max(credit.span.start, doubt.start)) }
-  }
-
   person.role is :archivist
     or not @credits.any(credit => credit.span.overlaps(doubt) and credit.by == person.name)
 }

@@ -85,7 +85,6 @@ fn joined_up(pieces: [Passage]) -> List<Passage> {
 
   var passages = List<Passage>()
   for done, piece in pieces {
-    invariant every each in passages { is_made_of(each, pieces) }
     invariant if done == 0 {
       passages.is_empty()
     } else {
@@ -114,9 +113,6 @@ fn pieces_of(interview: Interview) -> List<Passage> {
   private = Set.of(positions_in(edges, recording.private))
   in_doubt = Set.of(positions_in(edges, doubts))
   prove all_spans[0] == recording.whole
-  prove every span in recording.private { all_spans.has(span) }
-  prove every span in doubts { all_spans.has(span) }
-  prove every each in interview.credits { all_spans.has(each.span) }
   List.filled_by(edges.size - 1, i => {
     kind: Kind = if private.has(i) {
       :private
@@ -128,9 +124,7 @@ fn pieces_of(interview: Interview) -> List<Passage> {
       :text
     }
 
-    prove is_credit_at(edges[i], credit[i], interview.credits)
     proof credit_is_empty(edges[i], credit[i], interview.credits)
-    prove is_true_at(edges[i], kind, credit[i], interview)
     prove every time in edges[i]..edges[i + 1] { is_true_at(time, kind, credit[i], interview) } by {
       prove every span in all_spans { span.has(time) == span.has(edges[i]) }
       stays_true(edges[i], time, kind, credit[i], interview)
@@ -209,20 +203,11 @@ fn positions_in(times: [Millis], within: [Span]) -> List<Int> {
       if covers(runs[..done], time) { positions.has(i) }
     }
 
-    invariant every j in 0..positions.size {
-      every i in 0..j { positions[i] < positions[j] }
-    }
-
     first = times.partition_point(time => time < span.start)
     end = times.partition_point(time => time < span.end)
-    prove every i, time in times { (first <= i < end) == span.has(time) }
-    prove every position in positions { position < first }
     spec before = positions
     positions.append(List.filled_by(end - first, i => first + i))
     prove every i in first..end { positions[before.size + i - first] == i }
-    prove every i, time in times {
-      if covers(runs[..done], time) or span.has(time) { positions.has(i) }
-    }
   }
 
   positions
@@ -238,13 +223,6 @@ fn paragraphs(interview: Interview, passage: Passage) -> List<Passage> {
   if passage.by.is_empty() { return [passage] }
   var found = List<Passage>(), rest = passage.span
   loop {
-    invariant rest.end == passage.span.end and rest.start >= passage.span.start
-    invariant if found.is_empty() {
-      rest == passage.span
-    } else {
-      run_over(found, passage.span.start, rest.start)
-    }
-
     span = interview.recording.first_piece(rest)
     found.push(Passage { ..passage, span })
     rest = spans.between(span.end, rest.end) else return found

@@ -133,10 +133,5 @@ pub proof fn lie_in_one(parts: [Span], spans: [Span]) {
     }
   }
 
-  if are_apart(spans) {
-    edges_are_uncovered(spans)
-    prove every span in spans {
-      not covers(parts, span.start - 1) and not covers(parts, span.end)
-    }
-  }
+  if are_apart(spans) { edges_are_uncovered(spans) }
 }

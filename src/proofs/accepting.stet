@@ -24,7 +24,6 @@ proof fn Work.describes(
   require joined == steps.filter_map(step => join.entry_for(step))
   claim @joins(steps, nearby, join.submission.words, joined)
 
-  prove every step in steps { reach.has(alignment.time_of(step)) }
   prove every step in steps { join.entry_for(step) == @written_for(step) }
   prove every time: Int { covers(join.overlaps(), time) == covers(@overlaps(), time) }
 }
@@ -35,8 +34,6 @@ proof fn Work.keeps_order(self, steps: [Step]) {
   if steps.last() is some(last) and alignment.never_go_back(steps) {
     earlier = steps[..steps.size - 1]
     @keeps_order(earlier)
-    prove every kept in @written(earlier) { kept.at <= alignment.time_of(last) }
-    prove @written(steps) == @written(earlier) + @written([last])
   }
 }
 
@@ -59,8 +56,6 @@ proof fn Work.doubles_nothing(self, steps: [Step]) {
     earlier = steps[..steps.size - 1]
     @doubles_nothing(earlier)
     prove @written(steps) == @written(earlier) + @written([last])
-    prove alignment.entries_of(steps)
-      == alignment.entries_of(earlier) + alignment.entries_of([last])
   }
 }
 
@@ -130,10 +125,7 @@ proof fn Work.has_new_mark(self, steps: [Step], step: Step) {
       and is_newly_marked(kept, alignment.entries_of(steps), @written(steps))
   }
 
-  if @written_for(step) is some(kept) {
-    @counts_marks(steps, kept)
-    prove @written(steps).has(kept)
-  }
+  if @written_for(step) is some(kept) { @counts_marks(steps, kept) }
 }
 
 proof fn Work.raises_doubts_for_a_reason(
@@ -158,7 +150,6 @@ proof fn Work.raises_doubts_for_a_reason(
     every time in span.start - 1000..span.end + 1000 { @is_by_thin_join(time) }
   }
 
-  prove every step in steps { reach.has(alignment.time_of(step)) }
   prove every step in steps {
     if join.new_dispute(step) is some(at) { at == alignment.time_of(step) and @marks(step) }
   }

@@ -49,8 +49,6 @@ proof fn scores_never_rise(
   claim score_at(i, j, best) >= score_at(end_i, end_j, best)
   decreases end_i - i + end_j - j
 
-  prove is_best_at(i, j, best, entries, fresh)
-
   if i < end_i {
     scores_never_rise(i + 1, j, end_i, end_j, best, entries, fresh)
   } else if j < end_j {
@@ -80,7 +78,6 @@ proof fn no_match_without_gain(
   } by {
     scores_never_rise(i, j, a, b, best, entries, fresh)
     scores_never_rise(a + 1, b + 1, end_i, end_j, best, entries, fresh)
-    prove is_best_at(a, b, best, entries, fresh)
   }
 }
 
@@ -94,11 +91,7 @@ proof fn has_match_if_needed(i: Int, j: Int, best: [List<Int>], entries: [Clue],
 
   decreases fresh.size - j
 
-  if j + 1 < fresh.size {
-    has_match_if_needed(i, j + 1, best, entries, fresh)
-    prove is_best_at(i, j + 1, best, entries, fresh)
-    prove is_best_at(i + 1, j + 1, best, entries, fresh)
-  }
+  if j + 1 < fresh.size { has_match_if_needed(i, j + 1, best, entries, fresh) }
 }
 
 // `steps[first..]` are those since the last match, and are made of these entries and words.

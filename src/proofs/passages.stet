@@ -43,9 +43,6 @@ proof fn credit_is_empty(time: Int, by: [Name], credits: [Credit]) {
   claim by.is_empty() == not any credit in credits { credit.span.start <= time < credit.span.end }
 
   prove every name in by { by.count_of(name) > 0 }
-  prove every credit in credits {
-    if credit.span.start <= time < credit.span.end { by.count_of(credit.by) > 0 }
-  }
 }
 
 proof fn stays_true(start: Millis, time: Millis, kind: Kind, by: [Name], interview: Interview) {

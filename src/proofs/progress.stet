@@ -37,17 +37,6 @@ proof fn Interview.has_less_left(self, before: Interview, task: Task) {
   }
 
   if @has_taken_whole(before, task) and before.is_due(task) {
-    count_falls(
-      spans.max_duration,
-      time => not @is_covered(time),
-      time => not before.is_covered(time),
-    )
-    count_falls(
-      spans.max_duration,
-      time => not covers(@settled, time),
-      time => not covers(before.settled, time),
-    )
-    prove @unsettled_time() <= 86_400_000 and @idle_time() <= 86_400_000
     if not before.has_covered(task.stretch) {
       prove @uncovered_time() < before.uncovered_time()
     } else {
@@ -68,30 +57,9 @@ proof fn Interview.has_less_idle_time(self, before: Interview, task: Task) {
   require is_all_in(before.settled, task.target.start, task.target.end - 1)
   claim @idle_time() < before.idle_time()
 
-  prove every time in 0..spans.max_duration {
-    if @is_idle(time) { before.is_idle(time) }
-  } by {
-    prove covers(before.doubts, time) and not task.target.has(time)
-    prove every other in 0..=time + 1000 {
-      if not covers(before.settled, other)
-          and is_all_in(before.doubts, min(time, other), max(time, other)) {
-        not covers(@settled, other) and is_all_in(@doubts, min(time, other), max(time, other))
-      }
-    } by {
-      prove not task.target.has(other)
-      prove not (min(time, other) <= task.target.start - 1 <= max(time, other))
-    }
-  }
+  // The review's first moment is no longer idle, and no other moment becomes idle.
+  prove before.is_idle(task.target.start) and not @is_idle(task.target.start)
 
-  start = task.target.start
-  prove every other in 0..=start + 1000 {
-    covers(before.settled, other)
-      or not is_all_in(before.doubts, min(start, other), max(start, other))
-  } by {
-    cases other < start
-  }
-
-  prove before.is_idle(start) and not @is_idle(start)
   count_falls(spans.max_duration, time => @is_idle(time), time => before.is_idle(time))
 }
 
@@ -104,12 +72,6 @@ proof fn Interview.raises_no_idle_time(self, raised: Span, region: Span) {
 
   claim every time in raised.start - 1000..raised.end + 1000 {
     if region.has(time) { @shares_doubt_with_unsettled(time) }
-  }
-
-  prove every time in raised.start - 1000..raised.end + 1000 {
-    if region.has(time) { @shares_doubt_with_unsettled(time) }
-  } by {
-    prove is_all_in(@doubts, min(time, raised.start), max(time, raised.start))
   }
 }
 

@@ -100,11 +100,6 @@ pub proof fn State.follows_by_joining(
   if before.is_valid()
       and before.leases.row(by) is some(lease)
       and before.interviews.row(lease.interview) is some(was) {
-    prove every entry in nearby { before.entries_at(lease.interview, entry.at).has(entry) } by {
-      prove those_at(entry.at, nearby).has(entry)
-    }
-
     prove marks_are_in(nearby, was.doubts)
-    prove every entry in joined { those_at(entry.at, joined).has(entry) }
   }
 }
