@@ -10,6 +10,15 @@ const doubt_margin = alignment.tolerance
 
 // Returns the time in which the transcript's words could match those sent for a task.
 pub fn Interview.reach_of(self, task: Task) -> Span {
+  // It takes in the second on each side of the stretch, as far as that's permitted.
+  claim result.contains(task.stretch)
+  claim result.start == task.stretch.start - 1000
+    or (result.start > task.stretch.start - 1000 and not @recording.is_permitted(result.start - 1))
+    or not @recording.permits(task.stretch)
+  claim result.end == task.stretch.end + 1000
+    or (result.end < task.stretch.end + 1000 and not @recording.is_permitted(result.end))
+    or not @recording.permits(task.stretch)
+
   stretch = task.stretch
   @recording.widen(stretch, stretch.start - alignment.tolerance, stretch.end + alignment.tolerance)
 }

@@ -193,6 +193,11 @@ spec fn has_no_work_in(name: Name, person: Person, state: State) -> Bool {
 
 pub fn release_task(edit state: State, person: Person, id: TaskId, now: Moment) {
   claim if succeeds { state.may_follow(old state) }
+  claim succeeds == holds(old state, person, id, now)
+  claim if succeeds {
+    state.leases.row(person.name) is none
+      and state.leases.differs_only_at(old state.leases, person.name)
+  }
 
   _ = held_lease(state, person, id, now)
   state.leases.remove(person.name)
@@ -217,9 +222,7 @@ pub fn acknowledge(
 
   // **Work counts once.** It takes a lease that's held, which is then gone.
   claim if succeeds {
-    (old state).leases.row(person.name) is some(lease)
-      and lease.id == id
-      and now < lease.expires
+    holds(old state, person, id, now)
       and state.leases.row(person.name) is none
       and state.leases.differs_only_at(old state.leases, person.name)
       and state.last_acknowledged.row(person.name) == id
@@ -242,6 +245,8 @@ pub fn acknowledge(
   } else {
     fails Rejection.unheld
   }
+
+  claim if fails Rejection.full { Interview.accept failed _ or State.replace_entries failed _ }
 
   if state.last_acknowledged.get(person.name) == id { fail Rejection.done }
   lease = held_lease(state, person, id, now)
@@ -296,10 +301,13 @@ fn accepted(
 }
 
 pub fn held_lease(state: State, person: Person, id: TaskId, now: Moment) -> Lease {
-  claim succeeds
-    == (state.leases.row(person.name) is some(lease) and lease.id == id and now < lease.expires)
+  claim succeeds == holds(state, person, id, now)
 
   lease = state.leases.get(person.name) else fail Rejection.unheld
   if lease.id != id or lease.has_expired(now) { fail Rejection.unheld }
   lease
+}
+
+spec fn holds(state: State, person: Person, id: TaskId, now: Moment) -> Bool {
+  state.leases.row(person.name) is some(lease) and lease.id == id and now < lease.expires
 }

@@ -64,6 +64,10 @@ pub fn Recording.widen(self, span: Span, start: Int, end: Int) -> Span {
   claim result.contains(span)
   claim result.start >= min(start, span.start) and result.end <= max(end, span.end)
   claim if @permits(span) { @permits(result) }
+  claim if @permits(span) {
+    (result.start <= start or not @is_permitted(result.start - 1))
+      and (result.end >= end or not @is_permitted(result.end))
+  }
 
   var first = max(start, @whole.start), last = min(end, @whole.end)
   for passage in @private {

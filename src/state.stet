@@ -169,7 +169,10 @@ pub fn State.replace_entries(edit self, name: Name, span: Span, entries: [Entry]
   }
 
   claim @has_all_but_words_of(old self)
-  claim succeeds or fails Rejection.full
+  claim succeeds
+    or (fails Rejection.full and any number in 0..1_440 {
+      replaced(number, span, (old self).saved_minute(name, number), entries).size > 2_000
+    })
 
   first = span.start / minute
   for number in first..span.end.ceil_div(minute) {
