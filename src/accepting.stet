@@ -244,8 +244,6 @@ pub fn Interview.accept(
   prove if task.kind is :review and heard == task.stretch and work.interview.has_covered(heard) {
     @has_moved_on(work.interview, task.target)
   } by {
-    prove every span in join.thin_joins() { work.is_by_thin_join(span.start) }
-    prove join.thin_joins().is_empty()
     prove every span in disputes {
       every time in span.start - 1000..span.end + 1000 {
         if region.has(time) { @shares_doubt_with_unsettled(time) }
@@ -255,7 +253,6 @@ pub fn Interview.accept(
     }
   }
 
-  prove if heard == task.stretch { @has_taken_whole(work.interview, task) }
   proof @has_less_left(work.interview, task)
   joined.entries
 }

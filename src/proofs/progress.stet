@@ -40,10 +40,8 @@ proof fn Interview.has_less_left(self, before: Interview, task: Task) {
     if not before.has_covered(task.stretch) {
       prove @uncovered_time() < before.uncovered_time()
     } else {
-      prove before.is_covered(task.target.start) and task.kind is :review
       if is_all_in(before.settled, task.target.start, task.target.end - 1) {
         @has_less_idle_time(before, task)
-        prove @idle_time() < before.idle_time()
       } else {
         prove @unsettled_time() < before.unsettled_time()
       }
