@@ -93,11 +93,15 @@ pub fn Interview.next_task(self, person: Person, held: [Task]) -> Task? {
     }
   }
 
-  // **No work is given out twice,** apart from the overlaps.
+  // **No work is given out twice,** apart from the overlaps, which are at most 8 s.
   claim if result is some(task) {
     every other in held {
       other.kind != task.kind or not other.target.overlaps(task.target)
     }
+  }
+
+  claim if result is some(task) {
+    task.target.start - 8_000 <= task.stretch.start and task.stretch.end <= task.target.end + 8_000
   }
 
   claim if result is some(task) { @needs(task) }
