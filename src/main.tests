@@ -198,3 +198,19 @@ test "whatever fails, confirmed work is kept, and sending it again counts it onc
     expect ask("ida", "TRANSCRIPT rosa") == whole
   })
 }
+
+test "whatever fails, a repeat is only told that the work is done if it's saved" {
+  with_server(() => {
+    expect ask("ida", "ADD rosa 9000 pauses=none private=none") == "OK"
+    expect ask("ann", "TAKE") == "OK 1 rosa transcribe 0-9000"
+    devices = ["phone", "laptop"]
+    for device in devices {
+      expect send(device, "AUTH {token_of("ann")}") == "OK ann volunteer"
+    }
+
+    replies = simulate(() => tasks.map(devices, device => send(device, "ACK 1 0-9000 100:hello")))
+    if replies.any(reply => reply is "OK" | "ERR done") {
+      expect ask("ida", "TRANSCRIPT rosa") == "OK 1 finished\n0-9000 text ann hello"
+    }
+  })
+}
