@@ -168,6 +168,26 @@ test "a full minute still takes a word that matches, which tells its sender that
   expect server.ask("bo", "ACK 4 2000-3000 2500:ship") == "OK"
 }
 
+test "one person who fills a minute doesn't keep others from transcribing the rest of it" {
+  var server = server_with("60000 pauses=none private=none")
+  server.work("ann", "transcribe 0-60000", "0-20000{" 0:a".repeat(1_000)}")
+  server.work("ann", "transcribe 17000-60000", "17000-40000{" 25000:b".repeat(1_000)}")
+  server.work("bo", "transcribe 37000-60000", "37000-60000 50000:hello")
+  expect server.stored_words().ends_with(" b hello")
+  expect server.is_finished()
+}
+
+test "someone who is near their quota can't use it to guess at a neighbor's word" {
+  var server = server_with("3000 pauses=none private=none")
+  server.work("ann", "transcribe 0-3000", "2500-3000 2500:ship")
+  server.work("bo", "transcribe 0-3000", "0-1{" 0:a".repeat(1_000)}")
+  server.work("bo", "transcribe 0-3000", "2-3{" 2:b".repeat(each(998, 999))}")
+  expect server.ask("bo", "TAKE") == "OK 4 rosa transcribe 0-3000"
+  var other = copy server
+  expect server.ask("bo", "ACK 4 2000-3000 2400:a 2500:sheep")
+    == other.ask("bo", "ACK 4 2000-3000 2400:a 2500:ship")
+}
+
 // ## Transcripts
 
 fn Server.transcript(edit self) -> Text { @ask("ida", "TRANSCRIPT rosa") }
