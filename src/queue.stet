@@ -228,8 +228,8 @@ pub fn acknowledge(
       and state.last_acknowledged.row(person.name) == id
   }
 
-  // The holder's work is only refused if it's outside their task, or over a quota. So no refusal
-  // but that last one depends on the transcript's words.
+  // The holder's work is only refused if it's outside their task, or over a quota. No quota depends
+  // on how the words that are sent are spelled, or counts the words that anyone else wrote.
   claim if (old state).last_acknowledged.row(person.name) == id {
     fails Rejection.done
   } else if (old state).leases.row(person.name) is some(lease)
@@ -237,16 +237,16 @@ pub fn acknowledge(
       and now < lease.expires {
     if (old state).interviews.row(lease.interview) is none {
       fails Rejection.missing
-    } else if lease.task.stretch.contains(submission.span) {
-      succeeds or fails Rejection.full
-    } else {
+    } else if not lease.task.stretch.contains(submission.span) {
       fails Rejection.outside
+    } else if is_over_quota(old state, lease, person.name, submission) {
+      fails Rejection.full
+    } else {
+      succeeds
     }
   } else {
     fails Rejection.unheld
   }
-
-  claim if fails Rejection.full { Interview.accept failed _ or State.replace_entries failed _ }
 
   if state.last_acknowledged.get(person.name) == id { fail Rejection.done }
   lease = held_lease(state, person, id, now)
@@ -263,6 +263,15 @@ pub fn acknowledge(
   state.leases.remove(person.name)
   state.last_acknowledged.put(person.name, id)
   proof state.follows_by_joining(old state, person.name, nearby, reach, saved)
+}
+
+spec fn is_over_quota(state: State, lease: Lease, by: Name, sent: Submission) -> Bool {
+  interview = state.interviews.row(lease.interview) else return false
+  reach = interview.reach_of(lease.task)
+  (sent.span != lease.task.stretch and interview.credits.size >= 10_000)
+    or any number in reach.start / 60_000..=(reach.end - 1) / 60_000 {
+      state.words_by(by, lease.interview, number) + sent.words.size > 2_000
+    }
 }
 
 spec fn has_saved(after: State, before: State, lease: Lease, by: Name, sent: Submission) -> Bool {

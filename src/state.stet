@@ -108,6 +108,11 @@ spec fn State.saved_minute(self, name: Name, number: Int) -> [Entry] {
   if 0 <= number <= 1_440 and @minutes.row((name, number)) is some(row) { row.entries } else { [] }
 }
 
+// How many of a minute's saved words this person was the first to write.
+pub spec fn State.words_by(self, by: Name, name: Name, number: Int) -> Int {
+  @saved_minute(name, number).count(entry => entry.by == by)
+}
+
 // Each row has just the words of its own minute, in order.
 pub spec fn State.are_minutes_in_order(self) -> Bool {
   every name: Name {
