@@ -4,10 +4,6 @@
 - **Should a reviewer's word count within 1 s of untranscribed time?** Here it doesn't, if it's far
   from the doubt. So if a transcriber stops just before a word by their clock, and a reviewer times it
   just before that stop, nobody's copy is kept. The word is then missing unless another task overlaps it.
-- **Should the quota of 2,000 words in a minute count an `ACK`'s words before they're matched?** Here
-  it counts them after, so that a review can still mend a full minute. But a volunteer who fills a
-  minute on purpose can then guess at a neighbor's word, as a wrong guess gets `ERR full`. That only
-  reaches words within 1 s of their own task, and how many words its minutes have.
 
 ## Rules that must always hold
 1. Nobody is asked to listen to a private passage, and no word is kept for one.
@@ -25,6 +21,7 @@
    gets finished, whatever the words are.
 9. A review never removes, respells or unmarks a word outside its own doubt.
 10. A volunteer is shown no words but those in the stretch of a review that they hold.
+11. My work is never refused because of the words that someone else wrote.
 
 ## Other rules
 - Private passages are fixed at `ADD`. To change them, remove the interview, which discards its
@@ -52,8 +49,10 @@
 - A task that has expired can't be acknowledged, even if nobody else has taken it.
 - A word has at most 100 bytes, and no spaces, control characters or braces.
 - The quotas are 10,000 interviews, each of up to 24 hours, 100,000 pauses and 1,000 private passages;
-  1,000 words in an `ACK`; 2,000 words in a minute of transcript; and 1 MiB in a line. After 10,000
-  submissions, an interview accepts only whole tasks.
+  1,000 words in an `ACK`; and 1 MiB in a line. After 10,000 submissions, an interview accepts only
+  whole tasks.
+- Each person may be the first to write 2,000 of a minute's words. All of an `ACK`'s words count against
+  each minute within 1 s of its task, even those that match.
 - A removed interview's words may stay in the data folder's files for up to a day.
 - The server closes a connection after `ERR unknown`, `token`, `busy`, `long` or `down`, and after
   30 s of silence before `AUTH` or an hour of it afterward.

@@ -149,23 +149,30 @@ test "words on the two sides of a short private passage aren't taken for one" {
   expect server.stored_words() == "no no"
 }
 
-test "a minute has room for 2,000 words" {
+test "a minute has room for 2,000 words from each person" {
   var server = server_with("3000 pauses=none private=none")
   server.work("ann", "transcribe 0-3000", "0-1{" 0:a".repeat(1_000)}")
   server.work("bo", "transcribe 0-3000", "2-3{" 2:b".repeat(1_000)}")
-  expect server.ask("ann", "TAKE") == "OK 3 rosa transcribe 0-3000"
-  expect server.ask("ann", "ACK 3 2000-3000 2500:c") == "ERR full"
+  server.work("ann", "transcribe 0-3000", "4-5{" 4:c".repeat(1_000)}")
+  expect server.ask("ann", "TAKE") == "OK 4 rosa transcribe 0-3000"
+  expect server.ask("ann", "ACK 4 2000-3000 2500:d") == "ERR full"
 }
 
-// NOTES.md asks the owner about this.
-test "a full minute still takes a word that matches, which tells its sender that it did" {
+test "a word counts in each minute of its task, since it may be moved to the next" {
+  var server = server_with("70000 pauses=none private=none")
+  server.work("ann", "transcribe 0-70000", "0-58000 57900:go")
+  server.work("bo", "transcribe 55000-70000", "63000-70000{" 69000:a".repeat(1_000)}")
+  server.work("bo", "transcribe 55000-66000", "61000-66000{" 62000:b".repeat(1_000)}")
+  expect server.ask("bo", "TAKE") == "OK 4 rosa transcribe 55000-64000"
+  expect server.ask("bo", "ACK 4 55000-60000 57900:go 59900:on") == "ERR full"
+}
+
+test "a review can mend a minute that someone has filled" {
   var server = server_with("3000 pauses=none private=none")
-  server.work("ann", "transcribe 0-3000", "2500-3000 2500:ship")
-  server.work("bo", "transcribe 0-3000", "0-1{" 0:a".repeat(1_000)}")
-  server.work("bo", "transcribe 0-3000", "2-3{" 2:b".repeat(999)}")
-  expect server.ask("bo", "TAKE") == "OK 4 rosa transcribe 0-3000"
-  expect server.ask("bo", "ACK 4 2000-3000 2500:sheep") == "ERR full"
-  expect server.ask("bo", "ACK 4 2000-3000 2500:ship") == "OK"
+  server.work("ann", "transcribe 0-3000", "0-1000{" 500:a".repeat(1_000)}")
+  server.work("ann", "transcribe 0-3000", "0-3000{" 500:b".repeat(1_000)}")
+  server.work("bo", "review 0-3000 0-1501", "0-3000 500:hello")
+  expect server.stored_words() == "hello"
 }
 
 test "one person who fills a minute doesn't keep others from transcribing the rest of it" {

@@ -257,6 +257,12 @@ pub fn acknowledge(
   // allow(slow-guard): the checks cost far less than the alignment that follows them.
   joined = interview.accept(person.name, lease.task, submission, nearby)
 
+  // Every word that was sent counts, in every minute where it could land. If only the unmatched
+  // ones did, a refusal would tell the sender whether they had guessed a neighbor's word.
+  if not state.has_room_for(person.name, lease.interview, reach, submission.words.size) {
+    fail Rejection.full
+  }
+
   spec saved = joined
   state.replace_entries(lease.interview, reach, joined)
   state.interviews.put(lease.interview, interview)

@@ -21,7 +21,9 @@ pub fn Lease.has_expired(self, now: Moment) -> Bool { now >= @expires }
 data Minute { entries: List<Entry> }
 
 const minute = 60 * spans.second
-const max_entries_per_minute = 2_000
+
+// Each person has this quota to themselves, so that nobody can use up a minute for the others.
+const max_own_words_per_minute = 2_000
 
 // `queue` has the unfinished interviews.
 pub data InterviewIndexes { queue: store.Index<Int> }
@@ -152,32 +154,41 @@ pub fn State.entries_in(self, name: Name, span: Span) -> List<Entry> {
   found
 }
 
+// Whether this person could add `count` words to any one of the minutes that `span` is in.
+pub fn State.has_room_for(self, by: Name, name: Name, span: Span, count: Size) -> Bool {
+  claim result == every number in span.start / 60_000..=(span.end - 1) / 60_000 {
+    @words_by(by, name, number) + count <= 2_000
+  }
+
+  first = span.start / minute
+  for number in first..span.end.ceil_div(minute) {
+    invariant every n in first..number { @words_by(by, name, n) + count <= 2_000 }
+
+    own = @entries_of_minute(name, number).count(entry => entry.by == by)
+    if own + count > max_own_words_per_minute { return false }
+  }
+
+  true
+}
+
 pub fn State.replace_entries(edit self, name: Name, span: Span, entries: [Entry]) {
   require entries.all(entry => span.has(entry.at))
 
   // The span gets just these words, and no other word of any transcript is touched.
-  claim if succeeds {
-    every other: Name {
-      every time: Millis {
-        @entries_at(other, time)
-          == if other == name and span.has(time) {
-            those_at(time, entries)
-          } else {
-            (old self).entries_at(other, time)
-          }
-      }
+  claim every other: Name {
+    every time: Millis {
+      @entries_at(other, time)
+        == if other == name and span.has(time) {
+          those_at(time, entries)
+        } else {
+          (old self).entries_at(other, time)
+        }
     }
   }
 
-  claim if succeeds and (old self).are_minutes_in_order() and are_in_order(entries) {
-    @are_minutes_in_order()
-  }
+  claim if (old self).are_minutes_in_order() and are_in_order(entries) { @are_minutes_in_order() }
 
   claim @has_all_but_words_of(old self)
-  claim succeeds
-    or (fails Rejection.full and any number in 0..1_440 {
-      replaced(number, span, (old self).saved_minute(name, number), entries).size > 2_000
-    })
 
   first = span.start / minute
   for number in first..span.end.ceil_div(minute) {
@@ -197,7 +208,6 @@ pub fn State.replace_entries(edit self, name: Name, span: Span, entries: [Entry]
       + entries.filter(entry => entry.at / minute == number)
       + stored.filter(entry => entry.at >= span.end)
     prove row == replaced(number, span, stored, entries)
-    if row.size > max_entries_per_minute { fail Rejection.full }
     if row != stored { @minutes.put((name, number), Minute { entries: row }) }
   }
 
