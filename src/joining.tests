@@ -26,6 +26,10 @@ test "a changed, a missing and an extra word are all marked, as one doubt" {
   expect joined.disputes == [span(7_500, 9_901)]
 }
 
+test "a number with a decimal point in front disagrees with one that has none" {
+  expect bo_follows_ann("8000:.5 8400:acres", "8000:5 8400:acres").text() == ".5?ann 5?bo acres"
+}
+
 test "silence disagrees with words" {
   expect bo_follows_ann("6999:well 7000:yes", "").text() == "well yes?ann"
   expect bo_follows_ann("", "9999:yes 10000:well").text() == "yes?bo well"

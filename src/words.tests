@@ -15,6 +15,7 @@ test "whatever changes a word's meaning counts" {
     ("$5", "£5"),
     ("5%", "5"),
     ("1.5", "15"),
+    (".5", "5"),
     ("sí", "si"),
   ] {
     expect key(first) != key(second)
