@@ -22,6 +22,24 @@ test "whatever changes a word's meaning counts" {
   }
 }
 
+// Each of these is a different amount.
+const numbers: List<Text> = ["5", ".5", "0.05", "-5", "-.5", "$5", "$.5", "5%", ".5%", "5.5"]
+const openers: List<Text> = ["", "(", "“", "¿", "—", "…", "...", "(..."]
+const closers: List<Text> = ["", ".", ",", "?”", ").", "..."]
+
+test "two numbers are the same word just if they're the same amount, however they're punctuated" {
+  number = each(numbers)
+  opener = each(openers)
+
+  // Four dots could be read either way.
+  if opener.ends_with(".") and number.starts_with(".") { return }
+  for closer in closers {
+    for other in numbers {
+      expect (key("{opener}{number}{closer}") == key(other)) == (number == other)
+    }
+  }
+}
+
 test "a word can't hold a mark, a space or a control character" {
   for text in ["", "\{ann:", "a}", "a b", "a\u{1b}", "a\u{2028}b", "a".repeat(101)] {
     expect Spelling.of(text) is none
