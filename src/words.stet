@@ -38,7 +38,14 @@ pub spec fn are_alike(entry: Entry, word: Word) -> Bool {
 // Two spellings are the same word if they have the same key. Case and the punctuation around a word
 // are a matter of style, and depend on where a volunteer's stretch happened to begin.
 pub fn key(text: Str) -> Text {
-  unicode.name_key(unicode.trim_where(text, c => is_sentence_punctuation(c)).replace("’", "'"))
+  word = unicode.trim_where(text, c => is_sentence_punctuation(c))
+  point = if has_decimal_point_before(word, text) { "." } else { "" }
+  unicode.name_key("{point}{word}".replace("’", "'"))
+}
+
+// The point in ".5" is part of the number, but the dots in "...5" aren't.
+fn has_decimal_point_before(word: Str, text: Str) -> Bool {
+  word.get(0) is some('0'..='9') and text.contains(".{word}") and not text.contains("..{word}")
 }
 
 // This leaves out signs that change what a word means, such as % and $.
