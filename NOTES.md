@@ -1,9 +1,19 @@
 # Notes
 
 ## Open questions about the spec
+- **Should a word that a reviewer respells count at the time of the word that it replaces?** Here it
+  counts where their own clock puts it, which matters at a doubt's edge in settled time. If the old
+  word is just inside the doubt and theirs is just outside, both are dropped. The other way round, both
+  are kept. Nothing is marked, and the interview finishes. With 8% of words misheard and times up to
+  350 ms off, 100 simulated hours lost 63 words and doubled 99. The alternative is to pair two different
+  words that lie between the same matches, within 1 s, and judge both by the old one's time.
 - **Should a reviewer's word count within 1 s of untranscribed time?** Here it doesn't, if it's far
   from the doubt. So if a transcriber stops just before a word by their clock, and a reviewer times it
   just before that stop, nobody's copy is kept. The word is then missing unless another task overlaps it.
+  The alternative is to mark it, at the cost of more reviews.
+- **Should one person be able to use up an interview's 10,000 submissions?** Here a volunteer who sends
+  that many scraps leaves everyone else able to send only whole tasks. The alternative is a quota for
+  each person, which would let an interview's record grow with the number of people.
 
 ## Rules that must always hold
 1. Nobody is asked to listen to a private passage, and no word is kept for one.

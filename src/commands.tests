@@ -495,6 +495,27 @@ test "a word that follows a settled one is in settled time, whatever the reviewe
   expect server.stored_words() == "the ship"
 }
 
+// Cy settles 57000-59001, which has "old" near its start, and puts 55100-57101 in doubt.
+fn server_with_word_at_settled_edge(old_at: Int) -> Server {
+  var server = server_after("56100:the {old_at}:old 58000:ship", "{old_at}:old 58000:sheep")
+  server.work("cy", ship_review, "54000-62001 56100:a {old_at}:old 58000:ship")
+  server
+}
+
+// NOTES.md asks the owner about this.
+test "a word that's respelled across the edge of settled time is lost, or appears twice" {
+  (old_at, bold_at, words) =
+    each((57_050, 57_150, "the ship"), (57_150, 57_050, "the bold old ship"))
+  var server = server_with_word_at_settled_edge(old_at)
+  server.work(
+    "di",
+    "review 52100-60101 55100-57101",
+    "52100-60101 56100:the {bold_at}:bold 58000:ship",
+  )
+  expect server.is_finished()
+  expect server.stored_words() == words
+}
+
 test "a review that's cut short marks a disagreement in its doubt, even in settled time" {
   var server = server_with_second_doubt()
   server.work("di", second_review, "52500-58100 56500:the 57200:tall 58000:ship")
