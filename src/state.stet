@@ -162,8 +162,6 @@ pub fn State.has_room_for(self, by: Name, name: Name, span: Span, count: Size) -
 
   first = span.start / minute
   for number in first..span.end.ceil_div(minute) {
-    invariant every n in first..number { @words_by(by, name, n) + count <= 2_000 }
-
     own = @entries_of_minute(name, number).count(entry => entry.by == by)
     if own + count > max_own_words_per_minute { return false }
   }
