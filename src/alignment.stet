@@ -166,6 +166,8 @@ pub fn align(entries: [Entry], fresh: [Word], overlaps: [Span]) -> List<Step> {
       j += 1
     }
 
+    // This step can be pruned, but then the proof needs a much longer search.
+    proof still_move_only_for_matches(before, steps, entries, fresh)
     prove are_unmatched_from(last_step, steps, entries[last_i..i], fresh[last_j..j])
     proof no_match_without_gain(last_i, last_j, i, j, best, entry_clues, word_clues)
     prove every a in last_i..i {

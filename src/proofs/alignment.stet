@@ -124,6 +124,21 @@ proof fn still_miss_no_match(
   claim miss_no_match(steps, overlaps)
 }
 
+proof fn still_move_only_for_matches(
+  before: [Step],
+  steps: [Step],
+  entries: [Entry],
+  fresh: [Word],
+) {
+  require steps.size == before.size + 1 and steps[..before.size] == before
+  claim if move_only_for_matches(before, entries, fresh)
+      and (if steps[before.size] is :word_only(word, at) {
+        at == word.at or may_move(word, at, entries, fresh)
+      }) {
+    move_only_for_matches(steps, entries, fresh)
+  }
+}
+
 // No step is later than the next one can be, whether that's `entries[i]` or `fresh[j]`.
 spec fn come_before(steps: [Step], i: Int, j: Int, entries: [Entry], fresh: [Word]) -> Bool {
   every step in steps {
