@@ -180,6 +180,22 @@ test "an interview that was added survives a power failure" {
   })
 }
 
+test "work that's still being saved when its connection drops is unseen, and then counts once" {
+  with_server(() => {
+    expect ask("ida", "ADD rosa 9000 pauses=none private=none") == "OK"
+    expect ask("ann", "TAKE") == "OK 1 rosa transcribe 0-9000"
+    expect send("first try", "AUTH {token_of("ann")}") == "OK ann volunteer"
+    scenarios.set_disk_fault(:slow(5s))
+    ack = "ACK 1 0-9000 100:hello"
+    expect write_bytes("first try", "{ack}\n", 1s).bytes() == ""
+    scenarios.close("first try")
+
+    expect ask("ida", "TRANSCRIPT rosa") == "OK 1 unfinished\n0-9000 gap"
+    expect ask("ann", ack) == "ERR done"
+    expect ask("ida", "TRANSCRIPT rosa") == "OK 1 finished\n0-9000 text ann hello"
+  })
+}
+
 // This runs many times, each with a different fault: a crash, a power loss, a full disk or a failed
 // sync, at each write and sync in turn.
 test "whatever fails, confirmed work is kept, and sending it again counts it once" {
@@ -189,6 +205,9 @@ test "whatever fails, confirmed work is kept, and sending it again counts it onc
     expect send("first try", "AUTH {token_of("ann")}") == "OK ann volunteer"
     ack = "ACK 1 0-70000 100:hello 65000:again"
     reply = simulate(() => send("first try", ack))
+
+    // If the connection was lost, the write may still be on its way to the disk.
+    if reply == "" { scenarios.wait(10s) }
 
     whole = "OK 1 finished\n0-70000 text ann hello again"
     transcript = ask("ida", "TRANSCRIPT rosa")
