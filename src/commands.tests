@@ -495,27 +495,6 @@ test "a word that follows a settled one is in settled time, whatever the reviewe
   expect server.stored_words() == "the ship"
 }
 
-// Cy settles 57000-59001, which has "old" near its start, and puts 55100-57101 in doubt.
-fn server_with_word_at_settled_edge(old_at: Int) -> Server {
-  var server = server_after("56100:the {old_at}:old 58000:ship", "{old_at}:old 58000:sheep")
-  server.work("cy", ship_review, "54000-62001 56100:a {old_at}:old 58000:ship")
-  server
-}
-
-// NOTES.md asks the owner about this.
-test "a word that's respelled across the edge of settled time is lost, or appears twice" {
-  (old_at, bold_at, words) =
-    each((57_050, 57_150, "the ship"), (57_150, 57_050, "the bold old ship"))
-  var server = server_with_word_at_settled_edge(old_at)
-  server.work(
-    "di",
-    "review 52100-60101 55100-57101",
-    "52100-60101 56100:the {bold_at}:bold 58000:ship",
-  )
-  expect server.is_finished()
-  expect server.stored_words() == words
-}
-
 test "a review that's cut short marks a disagreement in its doubt, even in settled time" {
   var server = server_with_second_doubt()
   server.work("di", second_review, "52500-58100 56500:the 57200:tall 58000:ship")
@@ -529,6 +508,62 @@ test "a transcription that disagrees with settled time is marked" {
   server.work("cy", "review 4000-12001 7000-9001", "4000-10001 8000:ship")
   server.work("di", "transcribe 7001-20000", "7001-20000 8000:shop")
   expect server.transcript().contains("\{ann: ship} \{di: shop}")
+}
+
+// ## Respelling at the edge of a doubt
+
+// Ann, Bo and Cy all write the `agreed` words. Cy settles 57000-59001 and puts 55100-57101 in
+// doubt, and Di sends `work` for that.
+fn server_after_review_of_end(agreed: Str, work: Str) -> Server {
+  var server = server_after("56100:the {agreed} 58000:ship", "{agreed} 58000:sheep")
+  server.work("cy", ship_review, "54000-62001 56100:a {agreed} 58000:ship")
+  server.work("di", "review 52100-60101 55100-57101", work)
+  server
+}
+
+// Returns the finished transcript's words, after Di has sent back the whole of that review.
+fn words_after_respelling(agreed: Str, dis: Str) -> Text {
+  server = server_after_review_of_end(agreed, "52100-60101 56100:the {dis}")
+  expect server.is_finished()
+  server.stored_words()
+}
+
+test "a word that's respelled in the doubt is replaced, though its reviewer times it outside" {
+  expect words_after_respelling("57050:old", "57150:bold 58000:ship") == "the bold ship"
+}
+
+test "a word that's respelled in settled time stays, though its reviewer times it in the doubt" {
+  expect words_after_respelling("57150:old", "57050:bold 58000:ship") == "the old ship"
+}
+
+test "a word that's respelled across the start of a doubt counts at the old word's time" {
+  (old_at, bold_at, words) =
+    each((58_950, 58_850, "ship bold sailed"), (58_850, 58_950, "ship old sailed"))
+  agreed = "{old_at}:old"
+  var server = server_after("58000:ship {agreed} 59900:sailed", "58000:sheep {agreed} 59900:sailed")
+  server.work("cy", ship_review, "54000-62001 58000:ship {agreed} 59900:failed")
+  server.work(
+    "di",
+    "review 55900-63901 58900-60901",
+    "55900-63901 58000:ship {bold_at}:bold 59900:sailed",
+  )
+  expect server.is_finished()
+  expect server.stored_words() == words
+}
+
+test "words that are respelled on each side of the edge count where they are" {
+  expect words_after_respelling("57050:old 57300:grey", "57050:bold 57300:great 58000:ship")
+    == "the bold grey ship"
+}
+
+test "a respelling is at most a second from the old word, by the time that was sent" {
+  expect words_after_respelling("57050:old", "58050:bold 58100:ship") == "the bold ship"
+  expect words_after_respelling("57050:old", "58051:bold 58100:ship") == "the ship"
+}
+
+test "a word isn't a respelling of one on the other side of a match" {
+  expect words_after_respelling("57050:old 57120:big", "57120:big 57200:bold 58000:ship")
+    == "the big ship"
 }
 
 // ## Removing
