@@ -52,9 +52,12 @@ pub fn Interview.accept(
   claim @recording == old @recording
 
   // **Matched words appear once.** The two sides are lined up with no match missed, and the result
-  // is what each step is written as, which is one word at most.
+  // is what each step is written as, which is one word at most. So does a word that's respelled
+  // across the edge of a review's doubt.
   claim if succeeds {
-    any steps: List<Step> { work.joins(steps, nearby, submission.words, result) }
+    any aligned: List<Step> {
+      any steps: List<Step> { work.joins(aligned, steps, nearby, submission.words, result) }
+    }
   }
 
   // However they're lined up, the words stay in order, and each is one that somebody sent.
@@ -343,8 +346,70 @@ spec fn Work.overlaps(self) -> [Span] {
   @interview.credits.filter_map(credit => credit.span.clip(@heard.start, @heard.end))
 }
 
-spec fn Work.joins(self, steps: [Step], nearby: [Entry], sent: [Word], joined: [Entry]) -> Bool {
-  alignment.line_up(steps, nearby, sent, @overlaps()) and joined == @written(steps)
+// `aligned` is how the two sides line up, and `steps` is the same with each word where it lands.
+spec fn Work.joins(
+  self,
+  aligned: [Step],
+  steps: [Step],
+  nearby: [Entry],
+  sent: [Word],
+  joined: [Entry],
+) -> Bool {
+  alignment.line_up(aligned, nearby, sent, @overlaps())
+    and @moves_only_respellings(aligned, steps)
+    and (if are_in_order(nearby) { @keeps_one_of_each_pair(aligned, steps) })
+    and joined == @written(steps)
+}
+
+spec fn Work.moves_only_respellings(self, aligned: [Step], steps: [Step]) -> Bool {
+  opaque
+  steps.size == aligned.size and every j, step in aligned {
+    steps[j] == step or any i, other in aligned {
+      @is_respelling(aligned, i, j)
+        and other is :entry_only(entry)
+        and step is :word_only(word, _)
+        and steps[j] == :word_only(word, entry.at)
+    }
+  }
+}
+
+// Of a word and its respelling, just one is written, at the old word's time. It's the reviewer's if
+// they have the last word there, and otherwise the old one, as it was.
+spec fn Work.keeps_one_of_each_pair(self, aligned: [Step], steps: [Step]) -> Bool {
+  opaque
+  steps.size == aligned.size and every i, first in aligned {
+    every j, other in aligned {
+      if @is_respelling(aligned, i, j)
+          and first is :entry_only(entry)
+          and other is :word_only(word, _) {
+        if @has_last_word(entry.at) {
+          @written_for(steps[i]) is none
+            and @written_for(steps[j]) == Entry { at: entry.at, text: word.text, by: @by }
+        } else {
+          @written_for(steps[i]) == entry and @written_for(steps[j]) is none
+        }
+      }
+    }
+  }
+}
+
+// Whether `aligned[j]` is the reviewer's respelling of `aligned[i]`, by the rule in README.md.
+spec fn Work.is_respelling(self, aligned: [Step], i: Int, j: Int) -> Bool {
+  aligned.get(i) is some(:entry_only(entry))
+    and aligned.get(j) is some(:word_only(word, at))
+    and @may_respell(entry, word, at)
+    and alignment.are_nearest(aligned, i, j)
+}
+
+spec fn Work.may_respell(self, entry: Entry, word: Word, at: Int) -> Bool {
+  ((@has_last_word(entry.at) and @is_settled_outside(at))
+      or (@has_last_word(at) and @is_settled_outside(entry.at)))
+    and -1000 <= entry.at - word.at <= 1000
+    and @interview.is_covered(word.at)
+}
+
+spec fn Work.is_settled_outside(self, time: Int) -> Bool {
+  covers(@interview.settled, time) and not @task.target.has(time)
 }
 
 spec fn Work.accounts_for(

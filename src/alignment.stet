@@ -76,6 +76,29 @@ pub spec fn can_match(entry: Entry, word: Word, overlaps: [Span]) -> Bool {
   are_alike(entry, word) and (covers(overlaps, entry.at) or covers(overlaps, word.at))
 }
 
+// Whether `steps[i]` is an unmatched entry and `steps[j]` an unmatched word, and each is the
+// other's nearest between the same two matches, with no tie. A word's time is the one that was
+// sent.
+pub spec fn are_nearest(steps: [Step], i: Int, j: Int) -> Bool {
+  opaque
+  some(:entry_only(entry)) = steps.get(i) else return false
+  some(:word_only(word, _)) = steps.get(j) else return false
+  distance = (entry.at - word.at).abs()
+  has_no_match_from(i, j, steps) and every k, step in steps {
+    k == i or k == j or not has_no_match_from(i, k, steps) or match step {
+      :both(_, _) => true
+      :entry_only(other) => (other.at - word.at).abs() > distance
+      :word_only(other, _) => (other.at - entry.at).abs() > distance
+    }
+  }
+}
+
+pub spec fn has_no_match_from(i: Int, j: Int, steps: [Step]) -> Bool {
+  every k, step in steps {
+    if min(i, j) <= k <= max(i, j) { step is not :both(_, _) }
+  }
+}
+
 // All that `align` promises, for words that were sent in order.
 pub spec fn line_up(steps: [Step], entries: [Entry], fresh: [Word], overlaps: [Span]) -> Bool {
   entries_of(steps) == entries

@@ -867,6 +867,33 @@ test "whatever the words are, an interview is finished if its tasks come back wh
   expect project.server.is_finished()
 }
 
+// Returns what one person makes of the `spoken` words. They respell half of them, and time each up
+// to 300 ms off, so that it's still nearer to the same word by another clock than to the next.
+fn respelled_by(edit rng: random.Rng, name: Str, spoken: [Int]) -> List<Word> {
+  spoken.map(at => Word {
+    at: at + rng.between(-300, 300),
+    text: Spelling(if rng.chance(0.5) { "{at}-{name}" } else { "{at}" }),
+  })
+}
+
+test "however words are respelled, a finished transcript has one for each that was spoken" (
+  pauses: List<Second>,
+  seed: u64,
+) {
+  set_time_limit(120s)
+  var project = Project(pauses, []), rng = random.new(seed)
+  spoken = project.spoken()
+  for _ in 0..1_000 {
+    if project.server.is_finished() { break }
+    who = Volunteer.all[rng.below(Volunteer.all.size)]
+    _ = project.server.work_whole(Name(who.name), respelled_by(edit rng, who.name, spoken))
+  }
+
+  expect project.server.is_finished()
+  expect project.server.stored_words().words().map(word => word.cut('-').0.to_int())
+    == spoken.map(at => some(at))
+}
+
 // An hour of speech has about 140 words a minute, and a pause every 5 seconds or so.
 const hour = 3_600_000
 

@@ -22,7 +22,7 @@ proof fn Work.describes(
   require @is_done_by(join, reach), every entry in nearby { reach.has(entry.at) }
   require alignment.line_up(steps, nearby, join.submission.words, join.overlaps())
   require joined == steps.filter_map(step => join.entry_for(step))
-  claim @joins(steps, nearby, join.submission.words, joined)
+  claim @joins(steps, steps, nearby, join.submission.words, joined)
 
   prove every step in steps { join.entry_for(step) == @written_for(step) }
   prove every time: Int { covers(join.overlaps(), time) == covers(@overlaps(), time) }
@@ -38,7 +38,7 @@ proof fn Work.keeps_order(self, steps: [Step]) {
 }
 
 proof fn Work.invents_nothing(self, steps: [Step], nearby: [Entry], sent: [Word], joined: [Entry]) {
-  require @joins(steps, nearby, sent, joined)
+  require @joins(steps, steps, nearby, sent, joined)
   claim every kept in joined {
     (any entry in nearby { entry.at == kept.at and entry.text == kept.text })
       or any word in sent { was_sent_as(kept, word) }
