@@ -1,12 +1,6 @@
 # Notes
 
 ## Open questions about the spec
-- **Should a word that a reviewer respells count at the time of the word that it replaces?** Here it
-  counts where their own clock puts it, which matters at a doubt's edge in settled time. If the old
-  word is just inside the doubt and theirs is just outside, both are dropped. The other way round, both
-  are kept. Nothing is marked, and the interview finishes. With 8% of words misheard and times up to
-  350 ms off, 100 simulated hours lost 63 words and doubled 99. The alternative is to pair two different
-  words that lie between the same matches, within 1 s, and judge both by the old one's time.
 - **Should a reviewer's word count within 1 s of untranscribed time?** Here it doesn't, if it's far
   from the doubt. So if a transcriber stops just before a word by their clock, and a reviewer times it
   just before that stop, nobody's copy is kept. The word is then missing unless another task overlaps it.
@@ -20,6 +14,8 @@
 2. A word that two neighbors both wrote in their overlap appears once, and no word that I send is
    lost unless a reviewer overrules it, or I sent it as a review's context. That's time outside my
    doubt that was already transcribed, and is over 1 s away or was settled by an earlier review.
+   A word that I respell across the edge of my doubt counts at the old word's time, if the rule in
+   README.md pairs the two, and the transcript then has exactly one of them.
 3. A disagreement between two transcription tasks stays marked until it's reviewed, and so does any
    other word that's marked.
 4. An interview is finished only when every permitted moment is covered and no doubt is open.

@@ -221,16 +221,19 @@ pub fn Interview.accept(
 
   reviewed = task.settled_by(heard)
   covered = spans.merged(@credited_spans())
-  join = Join { by, submission, covered, reviewed, fixed: @fixed_for(task) }
+  settled = spans.all_without(@settled, [task.target])
+  join = Join { by, submission, covered, reviewed, fixed: @fixed_for(task), settled }
   joined = join.apply(nearby)
 
-  spec steps = join.align(nearby)
+  spec aligned = join.align(nearby)
+  spec steps = join.steps_for(nearby)
   prove work.is_done_by(join, @reach_of(task))
-  proof work.describes(join, @reach_of(task), nearby, steps, joined.entries)
+  proof work.pairs_respellings(join, @reach_of(task), aligned, steps)
+  proof work.describes(join, @reach_of(task), nearby, aligned, steps, joined.entries)
   proof work.keeps_order(steps)
   proof work.invents_nothing(steps, nearby, submission.words, joined.entries)
   proof work.doubles_nothing(steps)
-  proof work.keeps_sent_words(steps, nearby, submission.words)
+  proof work.keeps_sent_words(aligned, steps, nearby, submission.words)
   proof work.raises_doubts_for_a_reason(join, @reach_of(task), nearby, steps, joined.disputes)
 
   region = @recording.widen(@reach_of(task), @recording.whole.start, @recording.whole.end)
@@ -421,8 +424,18 @@ spec fn Work.accounts_for(
 ) -> Bool {
   opaque
   @has_matched(word, nearby, joined) or @has_landed(word, word.at, joined) or any entry in nearby {
-    alignment.may_move(word, entry.at, nearby, sent) and @has_landed(word, entry.at, joined)
+    @may_land_on(entry, word, nearby, sent) and @has_landed(word, entry.at, joined)
   }
+}
+
+// A word takes an entry's time to keep its place beside a match, or because it respells that entry.
+spec fn Work.may_land_on(self, entry: Entry, word: Word, nearby: [Entry], sent: [Word]) -> Bool {
+  opaque
+  alignment.may_move(word, entry.at, nearby, sent)
+    or @may_respell(entry, word, word.at)
+    or any other in nearby {
+      alignment.may_move(word, other.at, nearby, sent) and @may_respell(entry, word, other.at)
+    }
 }
 
 spec fn Work.has_matched(self, word: Word, nearby: [Entry], joined: [Entry]) -> Bool {

@@ -1,5 +1,5 @@
 // Lines up a volunteer's words with the entries that the transcript already has.
-part proofs/alignment
+part proofs/alignment, proofs/respelling
 
 import ./spans { Millis, Span, covers, second }
 import ./words { Entry, Word, are_alike, are_in_order, are_sent_in_order }
@@ -39,6 +39,21 @@ pub spec fn never_go_back(steps: [Step]) -> Bool {
   every j in 0..steps.size {
     every i in 0..j { time_of(steps[i]) <= time_of(steps[j]) }
   }
+}
+
+// A step's time, or for an unmatched word, the time that was sent.
+spec fn own_time(step: Step) -> Int {
+  if step is :word_only(word, _) { word.at } else { time_of(step) }
+}
+
+spec fn may_follow(step: Step, next: Step) -> Bool {
+  step is :both(_, _) or next is :both(_, _) or own_time(step) <= own_time(next)
+}
+
+// Between two matches, the entries and the words are in one order by their own times.
+pub spec fn are_merged(steps: [Step]) -> Bool {
+  opaque
+  every k in 1..steps.size { may_follow(steps[k - 1], steps[k]) }
 }
 
 // Whether `at` is the time of an entry that the volunteer also wrote, and that the two clocks put
@@ -108,7 +123,19 @@ pub spec fn line_up(steps: [Step], entries: [Entry], fresh: [Word], overlaps: [S
     })
     and miss_no_match(steps, overlaps)
     and move_only_for_matches(steps, entries, fresh)
-    and if are_in_order(entries) { never_go_back(steps) }
+    and if are_in_order(entries) { never_go_back(steps) and are_merged(steps) }
+}
+
+// As much of that as still holds once a word has been moved to an entry's time.
+pub spec fn are_made_of(steps: [Step], entries: [Entry], fresh: [Word]) -> Bool {
+  entries_of(steps) == entries and words_of(steps) == fresh and every step in steps {
+    match step {
+      :both(entry, word) => are_alike(entry, word)
+      :entry_only(_) => true
+      :word_only(word, at) =>
+        at == word.at or (-1000 <= at - word.at <= 1000 and any entry in entries { entry.at == at })
+    }
+  }
 }
 
 // Both lists are in order of time. A pair can match only if one of the two is in an overlap, which
@@ -132,6 +159,7 @@ pub fn align(entries: [Entry], fresh: [Word], overlaps: [Span]) -> List<Step> {
   // A word is only moved to keep its place beside a match, and then the times never go back.
   claim if are_in_order(entries) and are_sent_in_order(fresh) { never_go_back(result) }
   claim if are_sent_in_order(fresh) { move_only_for_matches(result, entries, fresh) }
+  claim if are_in_order(entries) and are_sent_in_order(fresh) { are_merged(result) }
 
   entry_clues = entries.map(entry => Clue(entry.at, entry.text, overlaps))
   word_clues = fresh.map(word => Clue(word.at, word.text, overlaps))
@@ -159,6 +187,9 @@ pub fn align(entries: [Entry], fresh: [Word], overlaps: [Span]) -> List<Step> {
     }
 
     invariant if are_sent_in_order(fresh) { move_only_for_matches(steps, entries, fresh) }
+    invariant if are_in_order(entries) and are_sent_in_order(fresh) {
+      are_merged(steps) and waits_only_for_match(steps, i, j, best, entries, fresh)
+    }
 
     prove is_best_at(i, j, best, entry_clues, word_clues)
     prove is_best_at(i, j + 1, best, entry_clues, word_clues)
@@ -191,6 +222,7 @@ pub fn align(entries: [Entry], fresh: [Word], overlaps: [Span]) -> List<Step> {
 
     // This step can be pruned, but then the proof needs a much longer search.
     proof still_move_only_for_matches(before, steps, entries, fresh)
+    proof still_merged(before, steps)
     prove are_unmatched_from(last_step, steps, entries[last_i..i], fresh[last_j..j])
     proof no_match_without_gain(last_i, last_j, i, j, best, entry_clues, word_clues)
     prove every a in last_i..i {
@@ -208,6 +240,28 @@ pub fn align(entries: [Entry], fresh: [Word], overlaps: [Span]) -> List<Step> {
   }
 
   steps
+}
+
+// Whether an unmatched entry and word, which are side by side, are each other's nearest.
+pub fn have_no_rival(steps: [Step], i: Int, j: Int) -> Bool {
+  require i == j - 1 or i == j + 1
+  claim result == are_nearest(steps, i, j)
+
+  some(:entry_only(entry)) = steps.get(i) else return false
+  some(:word_only(word, _)) = steps.get(j) else return false
+  start = steps[..i].find_last_where(step => step is :both(_, _)) else 0
+  for k in start..steps.size {
+    rival_distance = match steps[k] {
+      :both(_, _) if k > i => break
+      :entry_only(other) if k != i => other.at - word.at
+      :word_only(other, _) if k != j => other.at - entry.at
+      :both(_, _) | :entry_only(_) | :word_only(_, _) => continue
+    }
+
+    if rival_distance.abs() <= (entry.at - word.at).abs() { return false }
+  }
+
+  true
 }
 
 // What a match is judged by.

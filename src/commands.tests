@@ -1,6 +1,6 @@
 import random
 import server/saved_state
-import ./helpers { timed }
+import ./helpers { span, timed, written_by }
 import ./names { Name }
 import ./people { Role }
 import ./spans
@@ -564,6 +564,40 @@ test "a respelling is at most a second from the old word, by the time that was s
 test "a word isn't a respelling of one on the other side of a match" {
   expect words_after_respelling("57050:old 57120:big", "57120:big 57200:bold 58000:ship")
     == "the big ship"
+}
+
+test "a word that's as near to one word as to another is a respelling of neither" {
+  (agreed, dis, words) = each(
+    ("57050:old 57250:grey", "57150:bold", "the grey ship"),
+    ("57050:old 57251:grey", "57150:bold", "the bold grey ship"),
+    ("57050:old 57050:grey", "57150:bold", "the ship"),
+    ("57150:old", "57050:bold 57250:great", "the bold old ship"),
+    ("57150:old", "57050:bold 57251:great", "the old ship"),
+    ("57150:old", "57050:bold 57050:great", "the bold great old ship"),
+  )
+  expect words_after_respelling(agreed, "{dis} 58000:ship") == words
+}
+
+test "a respelling takes the old word's time, and keeps its place among the reviewer's words" {
+  server = server_after_review_of_end(
+    "57050:old",
+    "52100-60101 56100:the 56900:very 57150:bold 57400:new 58000:ship",
+  )
+  expect server.state.entries_in("rosa", span(56_900, 58_000))
+    == written_by("di", "56900:very 57050:bold")
+}
+
+test "in a review that's cut short, a respelling only moves if the reviewer has the last word" {
+  (end, words) = each((58_051, "the bold ship"), (58_050, "the old ship"))
+  server = server_after_review_of_end("57050:old", "52100-{end} 56100:the 57150:bold 58000:ship")
+  expect server.stored_words() == words
+}
+
+test "a word that's respelled across a doubt's edge in time that isn't settled is marked" {
+  var server = server_after("57050:old 58000:ship", "57050:old 58000:sheep")
+  server.work("cy", ship_review, "54000-62001 56950:bold 58000:ship")
+  expect server.stored_words() == "bold ship"
+  expect server.transcript().contains(" \{cy: bold}\n")
 }
 
 // ## Removing

@@ -1,4 +1,6 @@
 // Joins a submission to the transcript, and finds where the join is in doubt.
+part respelling
+
 import ./alignment { Step }
 import ./names { Name }
 import ./spans { Millis, Span, covers, second }
@@ -13,13 +15,14 @@ const max_distance_in_doubt = 8 * second
 
 // `covered` is the time that the transcript had before this submission. In `reviewed`, the
 // submission has the last word. In `fixed`, the transcript has it, and a disagreement changes
-// nothing.
+// nothing. `settled` is the time outside a review's doubt that an earlier review settled.
 pub data Join {
   by: Name,
   submission: Submission,
   covered: List<Span>,
   reviewed: Span? = none,
   fixed: List<Span> = [],
+  settled: List<Span> = [],
 }
 
 pub fn Join.reviews(self, time: Int) -> Bool { @reviewed is some(span) and span.has(time) }
@@ -49,7 +52,7 @@ spec fn is_in_fixed_time(word: Word, steps: [Step], covered: [Span], fixed: [Spa
 
 // `nearby` is the part of the transcript that the submission's words could match.
 pub fn Join.apply(self, nearby: [Entry]) -> Joined {
-  claim result.entries == @align(nearby).filter_map(step => @entry_for(step))
+  claim result.entries == @steps_for(nearby).filter_map(step => @entry_for(step))
 
   // **Nothing is lost.** Outside a review, every entry stays, with its mark. Every word is matched
   // or added, unless it disagrees with fixed time.
@@ -58,7 +61,7 @@ pub fn Join.apply(self, nearby: [Entry]) -> Joined {
   }
 
   claim every word in @submission.words {
-    is_in_fixed_time(word, @align(nearby), @covered, @fixed) or any kept in result.entries {
+    is_in_fixed_time(word, @steps_for(nearby), @covered, @fixed) or any kept in result.entries {
       are_alike(kept, word) or (kept.text == word.text and kept.by == @by)
     }
   }
@@ -73,7 +76,7 @@ pub fn Join.apply(self, nearby: [Entry]) -> Joined {
 
   claim every word in @submission.words {
     if covers(@covered, word.at) and not any entry in nearby { are_alike(entry, word) } {
-      is_in_fixed_time(word, @align(nearby), @covered, @fixed) or any kept in result.entries {
+      is_in_fixed_time(word, @steps_for(nearby), @covered, @fixed) or any kept in result.entries {
         kept.text == word.text and kept.by == @by and (kept.is_disputed or @reviews(kept.at))
       }
     }
@@ -104,10 +107,10 @@ pub fn Join.apply(self, nearby: [Entry]) -> Joined {
     }
   }
 
-  claim @are_near_new_marks(result.disputes, @align(nearby))
-  claim @begin_at_new_marks(result.disputes, @align(nearby))
+  claim @are_near_new_marks(result.disputes, @steps_for(nearby))
+  claim @begin_at_new_marks(result.disputes, @steps_for(nearby))
 
-  steps = @align(nearby)
+  steps = @steps_for(nearby)
   prove every word in @submission.words {
     any step in steps {
       (step is :word_only(other, _) and other == word)
@@ -173,6 +176,18 @@ pub spec fn Join.are_near_new_marks(self, disputes: [Span], steps: [Step]) -> Bo
       }
     }
   }
+}
+
+// Lines the two sides up, with each word at the time where it lands.
+pub fn Join.steps_for(self, nearby: [Entry]) -> List<Step> {
+  claim result == @move_respellings(@align(nearby))
+  claim alignment.are_made_of(result, nearby, @submission.words)
+  claim if words.are_in_order(nearby) { alignment.never_go_back(result) }
+
+  aligned = @align(nearby)
+  steps = @move_respellings(aligned)
+  proof alignment.still_made_of(aligned, steps, nearby, @submission.words)
+  steps
 }
 
 pub fn Join.align(self, nearby: [Entry]) -> List<Step> {

@@ -8,7 +8,25 @@ spec fn Work.is_done_by(self, join: Join, reach: Span) -> Bool {
     and reach.contains(@heard)
     and (every time: Int { covers(join.covered, time) == @interview.is_covered(time) })
     and (every time: Int { join.reviews(time) == @has_last_word(time) })
+    and (every time: Int { covers(join.settled, time) == @is_settled_outside(time) })
     and every time in reach.start..reach.end { covers(join.fixed, time) == @is_only_context(time) }
+}
+
+proof fn Work.pairs_respellings(self, join: Join, reach: Span, aligned: [Step], steps: [Step]) {
+  require @is_done_by(join, reach), steps.size == aligned.size
+  require every j, step in steps { join.has_landed(aligned, j, step) }
+  claim @moves_only_respellings(aligned, steps)
+  claim if alignment.are_merged(aligned) { @keeps_one_of_each_pair(aligned, steps) }
+
+  prove every i in 0..aligned.size {
+    every j in 0..aligned.size {
+      if alignment.are_merged(aligned) and @is_respelling(aligned, i, j) {
+        i == j - 1 or i == j + 1
+      }
+    }
+  } by {
+    alignment.nearest_are_neighbors(aligned, i, j)
+  }
 }
 
 proof fn Work.describes(
@@ -16,13 +34,17 @@ proof fn Work.describes(
   join: Join,
   reach: Span,
   nearby: [Entry],
+  aligned: [Step],
   steps: [Step],
   joined: [Entry],
 ) {
   require @is_done_by(join, reach), every entry in nearby { reach.has(entry.at) }
-  require alignment.line_up(steps, nearby, join.submission.words, join.overlaps())
+  require alignment.line_up(aligned, nearby, join.submission.words, join.overlaps())
+  require alignment.are_made_of(steps, nearby, join.submission.words)
+  require @moves_only_respellings(aligned, steps)
+  require if alignment.are_merged(aligned) { @keeps_one_of_each_pair(aligned, steps) }
   require joined == steps.filter_map(step => join.entry_for(step))
-  claim @joins(steps, steps, nearby, join.submission.words, joined)
+  claim @joins(aligned, steps, nearby, join.submission.words, joined)
 
   prove every step in steps { join.entry_for(step) == @written_for(step) }
   prove every time: Int { covers(join.overlaps(), time) == covers(@overlaps(), time) }
@@ -38,7 +60,7 @@ proof fn Work.keeps_order(self, steps: [Step]) {
 }
 
 proof fn Work.invents_nothing(self, steps: [Step], nearby: [Entry], sent: [Word], joined: [Entry]) {
-  require @joins(steps, steps, nearby, sent, joined)
+  require alignment.are_made_of(steps, nearby, sent), joined == @written(steps)
   claim every kept in joined {
     (any entry in nearby { entry.at == kept.at and entry.text == kept.text })
       or any word in sent { was_sent_as(kept, word) }
@@ -59,8 +81,44 @@ proof fn Work.doubles_nothing(self, steps: [Step]) {
   }
 }
 
-proof fn Work.keeps_sent_words(self, steps: [Step], nearby: [Entry], sent: [Word]) {
-  require alignment.line_up(steps, nearby, sent, @overlaps())
+proof fn Work.moves_for_a_reason(
+  self,
+  j: Int,
+  aligned: [Step],
+  steps: [Step],
+  nearby: [Entry],
+  sent: [Word],
+) {
+  require alignment.entries_of(aligned) == nearby, 0 <= j < steps.size
+  require alignment.move_only_for_matches(aligned, nearby, sent)
+  require @moves_only_respellings(aligned, steps)
+  claim if steps[j] is :word_only(word, at) and at != word.at {
+    any entry in nearby { entry.at == at and @may_land_on(entry, word, nearby, sent) }
+  }
+
+  prove every step in aligned {
+    if step is :entry_only(entry) { nearby.has(entry) }
+  }
+
+  if aligned[j] is :word_only(word, at) {
+    prove at == word.at or alignment.may_move(word, at, nearby, sent)
+    if steps[j] != aligned[j] {
+      prove any entry in nearby {
+        steps[j] == :word_only(word, entry.at) and @may_respell(entry, word, at)
+      }
+    }
+  }
+}
+
+proof fn Work.keeps_sent_words(
+  self,
+  aligned: [Step],
+  steps: [Step],
+  nearby: [Entry],
+  sent: [Word],
+) {
+  require alignment.line_up(aligned, nearby, sent, @overlaps())
+  require @moves_only_respellings(aligned, steps), alignment.are_made_of(steps, nearby, sent)
   claim every kept in @written(steps) {
     if @has_last_word(kept.at) {
       not kept.is_disputed and any word in sent { was_sent_as(kept, word) }
@@ -79,6 +137,12 @@ proof fn Work.keeps_sent_words(self, steps: [Step], nearby: [Entry], sent: [Word
 
   prove every step in steps {
     if step is :word_only(word, at) { @has_landed(word, at, @written(steps)) }
+  }
+
+  prove every j, step in steps {
+    if step is :word_only(word, _) { @accounts_for(word, sent, nearby, @written(steps)) }
+  } by {
+    @moves_for_a_reason(j, aligned, steps, nearby, sent)
   }
 
   prove every step in steps {
@@ -137,7 +201,7 @@ proof fn Work.raises_doubts_for_a_reason(
   disputes: [Span],
 ) {
   require @is_done_by(join, reach), every entry in nearby { reach.has(entry.at) }
-  require alignment.line_up(steps, nearby, join.submission.words, join.overlaps())
+  require alignment.are_made_of(steps, nearby, join.submission.words)
   require spans.are_apart(join.covered)
   require join.are_near_new_marks(disputes, steps)
   claim every span in disputes {

@@ -148,3 +148,27 @@ spec fn come_before(steps: [Step], i: Int, j: Int, entries: [Entry], fresh: [Wor
         or (0 < i <= entries.size and time_of(step) <= entries[i - 1].at))
   }
 }
+
+// The last step is a match, or is no later than what's left of each side, unless that's kept back
+// to be matched.
+spec fn waits_only_for_match(
+  steps: [Step],
+  i: Int,
+  j: Int,
+  best: [List<Int>],
+  entries: [Entry],
+  fresh: [Word],
+) -> Bool {
+  last = steps.last() else return true
+  match last {
+    :both(_, _) => true
+    :entry_only(entry) => entries.get(i - 1) == entry
+      and (not (0 <= j < fresh.size)
+        or entry.at <= fresh[j].at
+        or score_at(i, j, best) > score_at(i, j + 1, best))
+    :word_only(word, _) => fresh.get(j - 1) == word
+      and (not (0 <= i < entries.size)
+        or word.at <= entries[i].at
+        or score_at(i, j, best) > score_at(i + 1, j, best))
+  }
+}

@@ -83,7 +83,7 @@ proof fn Work.disputes_only_unsettled(
   disputes: [Span],
 ) {
   require @is_done_by(join, reach), every entry in nearby { reach.has(entry.at) }
-  require alignment.line_up(steps, nearby, join.submission.words, join.overlaps())
+  require alignment.are_made_of(steps, nearby, join.submission.words)
   require join.begin_at_new_marks(disputes, steps)
   claim if @task.kind is :review and @heard == @task.stretch and @interview.has_covered(@heard) {
     every span in disputes {
