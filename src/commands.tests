@@ -600,6 +600,59 @@ test "a word that's respelled across a doubt's edge in time that isn't settled i
   expect server.transcript().contains(" \{cy: bold}\n")
 }
 
+// ## Beside untranscribed time
+
+// Bo stops at 61000, and Cy sends `work` for a review that reaches past that, far from its doubt.
+fn server_after_review_past_stop(bos: Str, work: Str) -> Server {
+  var server = server_with("130000 pauses=56900,65000 private=120000-130000")
+  expect server.ask("ann", "TAKE") == "OK 1 rosa transcribe 0-56900"
+  expect server.ask("bo", "TAKE") == "OK 2 rosa transcribe 53900-120000"
+  expect server.ask("ann", "ACK 1 0-56900 56000:ship") == "OK"
+  expect server.ask("bo", "ACK 2 53900-61000 {bos}") == "OK"
+  server.work("cy", "review 52000-65000 55000-57001", work)
+  server
+}
+
+test "a word that a reviewer times just before a transcriber's stop is marked" {
+  var server = server_after_review_past_stop("56000:sheep", "52000-65000 56000:ship 60900:sailed")
+  expect server.transcript().contains("\n59900-61000 doubt bo,cy \{cy: sailed}\n")
+  expect server.ask("di", "TAKE") == "OK 4 rosa review 56900-65000 59900-61901"
+}
+
+test "a word that's over a second before the stop is only context" {
+  (at, words, next) = each(
+    (60_000, "ship sailed", "review 56900-65000 59000-61001"),
+    (59_999, "ship", "transcribe 62000-120000"),
+  )
+  var server = server_after_review_past_stop("56000:sheep", "52000-65000 56000:ship {at}:sailed")
+  expect server.stored_words() == words
+  expect server.ask("di", "TAKE") == "OK 4 rosa {next}"
+}
+
+test "two spellings of a word on each side of the stop are in doubt" {
+  var server =
+    server_after_review_past_stop("56000:sheep 60900:sailed", "52000-65000 56000:ship 61100:failed")
+  expect server.transcript()
+    .contains("\n59900-61000 doubt bo,cy \{bo: sailed}\n61000-61901 doubt cy failed\n")
+  expect server.ask("di", "TAKE") == "OK 4 rosa review 56900-65000 59900-61901"
+}
+
+test "untranscribed time only counts if the reviewer sends some of it back" {
+  (end, words) = each((61_000, "ship"), (61_001, "ship sailed"))
+  server = server_after_review_past_stop("56000:sheep", "52000-{end} 56000:ship 60900:sailed")
+  expect server.stored_words() == words
+}
+
+test "a disagreement in the second after untranscribed time is marked too" {
+  (at, words) = each((3_999, "we ship"), (4_000, "ship"))
+  var server = server_with("20000 pauses=2000,9000 private=none")
+  server.work("ann", "transcribe 0-20000", "3000-20000 8000:ship")
+  server.work("bo", "transcribe 0-9000", "5000-9000 8000:sheep")
+  server.work("cy", "review 2000-12001 7000-9001", "2000-12001 {at}:we 8000:ship")
+  expect server.stored_words() == words
+  expect server.transcript().contains("\{cy: we}") == (at == 3_999)
+}
+
 // ## Removing
 
 test "a removed interview's tasks and words don't carry over to one with the same name" {
