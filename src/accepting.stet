@@ -166,13 +166,13 @@ pub fn Interview.accept(
   // are added were sent for time that nobody had transcribed.
   claim if succeeds and task.kind is :review {
     every entry in nearby {
-      if is_context(entry.at, task.target, old @settled) { result.has(entry) }
+      if work.is_only_context(entry.at) { result.has(entry) }
     }
   }
 
   claim if succeeds and task.kind is :review {
     every kept in result {
-      if is_context(kept.at, task.target, old @settled) {
+      if work.is_only_context(kept.at) {
         nearby.has(kept) or any word in submission.words {
           word.text == kept.text and not (old self).is_covered(word.at)
         }
@@ -186,7 +186,7 @@ pub fn Interview.accept(
     every entry in nearby {
       if submission.span.has(entry.at)
           and not task.target.has(entry.at)
-          and not is_context(entry.at, task.target, old @settled)
+          and not work.is_only_context(entry.at)
           and not any word in submission.words { are_alike(entry, word) } {
         joining.is_kept(entry, result, true)
       }
@@ -311,8 +311,21 @@ spec fn Work.has_last_word(self, time: Int) -> Bool {
     and (@heard.end == @task.stretch.end or time < @heard.end - 1000)
 }
 
+// Time outside a review's doubt is only context if it has been settled, or is over a second from
+// both the doubt and any time that this review is the first to transcribe.
 spec fn Work.is_only_context(self, time: Int) -> Bool {
-  @task.kind is :review and is_context(time, @task.target, @interview.settled)
+  doubt = @task.target
+  is_near = doubt.start - 1000 <= time < doubt.end + 1000 or @is_by_new_time(time)
+  @task.kind is :review
+    and not doubt.has(time)
+    and (covers(@interview.settled, time) or not is_near)
+}
+
+spec fn Work.is_by_new_time(self, time: Int) -> Bool {
+  opaque
+  any other in @heard.start..@heard.end {
+    not @interview.is_covered(other) and -1000 <= time - other <= 1000
+  }
 }
 
 // Returns what the transcript has for a step afterward. README.md has this as a table.
@@ -482,12 +495,6 @@ spec fn is_newly_marked(kept: Entry, before: [Entry], after: [Entry]) -> Bool {
 
 spec fn was_sent_as(kept: Entry, word: Word) -> Bool {
   kept.text == word.text and -1000 <= kept.at - word.at <= 1000
-}
-
-// Time outside a review's doubt is only context if it's over a second away, or has been settled.
-spec fn is_context(time: Int, doubt: Span, settled: [Span]) -> Bool {
-  not doubt.has(time)
-    and (covers(settled, time) or not (doubt.start - 1000 <= time < doubt.end + 1000))
 }
 
 fn is_within(entries: [Entry], span: Span) -> Bool { entries.all(entry => span.has(entry.at)) }

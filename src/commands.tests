@@ -711,8 +711,6 @@ type Project {
   private: List<(Int, Int)>,
   sent: List<Sent> = [],
   has_mistakes: Bool = false,
-  // Says of each word that was sent whether it ever counted, or was only a review's context.
-  has_counted: Map<Int, Bool> = Map(),
 }
 
 fn Project.new(pauses: [Second], private_seconds: [(Second, Second)]) -> Project {
@@ -755,21 +753,11 @@ fn Project.take_task(edit self, who: Volunteer) -> Offer? {
   Offer { id, start, end, doubt: fields.get(5).map(doubt => bounds_of(doubt)) }
 }
 
-// A reviewer's word doesn't count in time that's already covered, over a second from their doubt.
-fn Project.counts(self, offer: Offer, at: Int) -> Bool {
-  (start, end) = offer.doubt else return true
-  start - 1_000 <= at < end + 1_000 or not @sent.any(it => it.start <= at < it.end)
-}
-
 fn Project.send(edit self, who: Volunteer, part: Offer, suffix: Str = "") {
   if part.start >= part.end { return }
   heard = @spoken().filter(at => part.start <= at + who.offset < part.end)
   text = heard.map(at => " {at + who.offset}:w{at}{suffix}").join("")
   expect @server.ask(Name(who.name), "ACK {part.id} {part.start}-{part.end}{text}") == "OK"
-  for at in heard {
-    @has_counted[at] = @has_counted.get(at) == true or @counts(part, at + who.offset)
-  }
-
   @sent.push(Sent { by: who.name, start: part.start, end: part.end })
 }
 
@@ -878,8 +866,16 @@ test "however a project goes, it can be finished, and careful work gives each wo
   for _ in 0..200 { project.send(:ida, project.take_task(:ida) else break) }
 
   text = project.check_transcript() else panic("the interview isn't finished")
-  expected = project.spoken().filter(at => project.has_counted.get(at) != false)
-  if not project.has_mistakes { expect text == expected.map(at => "w{at}") }
+  if not project.has_mistakes { expect text == project.spoken().map(at => "w{at}") }
+}
+
+test "a word just before the end of a review that was cut short isn't lost by the next" {
+  var project = Project([0], [])
+  project.play(:finish_part(:ida, 1, 2))
+  project.play(:take_task(:ida))
+  for move in [Move.finish(:cy), :finish_part(:di, 0, 1), :wait_an_hour] { project.play(move) }
+  for _ in 0..200 { project.send(:ida, project.take_task(:ida) else break) }
+  expect project.check_transcript() == project.spoken().map(at => "w{at}")
 }
 
 // Returns a copy of the server in which every word outside `visible` is a different one.
