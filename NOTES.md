@@ -1,21 +1,19 @@
 # Notes
 
 ## Open questions about the spec
-- **Should a reviewer's word count within 1 s of untranscribed time?** Here it doesn't, if it's far
-  from the doubt. So if a transcriber stops just before a word by their clock, and a reviewer times it
-  just before that stop, nobody's copy is kept. The word is then missing unless another task overlaps it.
-  The alternative is to mark it, at the cost of more reviews.
-- **Should one person be able to use up an interview's 10,000 submissions?** Here a volunteer who sends
-  that many scraps leaves everyone else able to send only whole tasks. The alternative is a quota for
-  each person, which would let an interview's record grow with the number of people.
+- **Do the rules for a respelled word, and for the second beside new time, apply to a review that's cut
+  short?** Here they do, since they speak of where the reviewer has the last word and of the span that
+  was sent back. What stays for such a review is that it settles nothing within 1 s of the cut. The
+  alternative is to apply them only to whole reviews, which would let the others lose those words.
 
 ## Rules that must always hold
 1. Nobody is asked to listen to a private passage, and no word is kept for one.
 2. A word that two neighbors both wrote in their overlap appears once, and no word that I send is
-   lost unless a reviewer overrules it, or I sent it as a review's context. That's time outside my
-   doubt that was already transcribed, and is over 1 s away or was settled by an earlier review.
-   A word that I respell across the edge of my doubt counts at the old word's time, if the rule in
-   README.md pairs the two, and the transcript then has exactly one of them.
+   lost unless a reviewer overrules it, or it lands in a review's context. That's time outside my doubt
+   that was already transcribed, and was settled by an earlier review or is over 1 s from both my doubt
+   and any time that I'm the first to transcribe. When I respell a word across the edge of my doubt, and
+   the rule in README.md pairs the two, mine lands at the old word's time, and the transcript has exactly
+   one of them.
 3. A disagreement between two transcription tasks stays marked until it's reviewed, and so does any
    other word that's marked.
 4. An interview is finished only when every permitted moment is covered and no doubt is open.
@@ -56,8 +54,8 @@
 - A task that has expired can't be acknowledged, even if nobody else has taken it.
 - A word has at most 100 bytes, and no spaces, control characters or braces.
 - The quotas are 10,000 interviews, each of up to 24 hours, 100,000 pauses and 1,000 private passages;
-  1,000 words in an `ACK`; and 1 MiB in a line. After 10,000 submissions, an interview accepts only
-  whole tasks.
+  1,000 words in an `ACK`; and 1 MiB in a line. After 10,000 submissions, whoever sent them, an
+  interview accepts only whole tasks.
 - Each person may be the first to write 2,000 of a minute's words. All of an `ACK`'s words count against
   each minute within 1 s of its task, even those that match.
 - A removed interview's words may stay in the data folder's files for up to a day.

@@ -5,8 +5,9 @@ part of interview
 // been sent back in crumbs can still be finished.
 const max_credits = 10_000
 
-// A doubt reaches this far beyond the words in question, as a reviewer may time them differently.
-const doubt_margin = alignment.tolerance
+// A doubt reaches this far beyond the words in question, and a review this far beyond its doubt and
+// its new time, as a reviewer may time a word differently.
+const margin = alignment.tolerance
 
 // Returns the time in which the transcript's words could match those sent for a task.
 pub fn Interview.reach_of(self, task: Task) -> Span {
@@ -222,7 +223,7 @@ pub fn Interview.accept(
   reviewed = task.settled_by(heard)
   covered = spans.merged(@credited_spans())
   settled = spans.all_without(@settled, [task.target])
-  join = Join { by, submission, covered, reviewed, fixed: @fixed_for(task), settled }
+  join = Join { by, submission, covered, reviewed, fixed: @fixed_for(task, heard), settled }
   joined = join.apply(nearby)
 
   spec aligned = join.align(nearby)
@@ -285,17 +286,32 @@ fn Task.settled_by(self, heard: Span) -> Span? {
 }
 
 // Returns the time in which it changes nothing if the work for this task disagrees. Outside its
-// doubt, a review can only question a word that may belong inside by another clock, and only in
-// time that no review has settled. That time runs out, so reviews can't go round in a circle.
-fn Interview.fixed_for(self, task: Task) -> List<Span> {
-  if task.kind is not :review { return [] }
-  reach = @reach_of(task)
-  near = Span {
-    start: max(reach.start, task.target.start - alignment.tolerance),
-    end: min(reach.end, task.target.end + alignment.tolerance),
+// doubt, a review can only question a word that by another clock may belong inside, or in the time
+// that it's the first to transcribe, and only where no review has settled. Both kinds of time run
+// out, so reviews can't go round in a circle.
+fn Interview.fixed_for(self, task: Task, heard: Span) -> List<Span> {
+  claim every time: Int {
+    covers(result, time)
+      == (task.kind is :review
+        and @reach_of(task).has(time)
+        and @is_context(time, task.target, heard))
   }
 
-  spans.without(reach, [task.target] + spans.without(near, @settled))
+  if task.kind is not :review { return [] }
+  reach = @reach_of(task)
+  new_time = spans.without(heard, @credited_spans())
+  proof @finds_time_by_new_time(heard, new_time)
+  near = with_margins([task.target] + new_time, reach)
+  spans.without(reach, [task.target] + spans.all_without(near, @settled))
+}
+
+// Adds the second on each side of each span, as far as that's inside `region`.
+fn with_margins(parts: [Span], region: Span) -> List<Span> {
+  claim every time: Int {
+    covers(result, time) == (region.has(time) and is_within_a_second(time, parts))
+  }
+
+  parts.filter_map(span => region.clip(span.start - margin, span.end + margin))
 }
 
 // ## The words that claims use
@@ -311,21 +327,24 @@ spec fn Work.has_last_word(self, time: Int) -> Bool {
     and (@heard.end == @task.stretch.end or time < @heard.end - 1000)
 }
 
-// Time outside a review's doubt is only context if it has been settled, or is over a second from
-// both the doubt and any time that this review is the first to transcribe.
 spec fn Work.is_only_context(self, time: Int) -> Bool {
-  doubt = @task.target
-  is_near = doubt.start - 1000 <= time < doubt.end + 1000 or @is_by_new_time(time)
-  @task.kind is :review
-    and not doubt.has(time)
-    and (covers(@interview.settled, time) or not is_near)
+  @task.kind is :review and @interview.is_context(time, @task.target, @heard)
 }
 
-spec fn Work.is_by_new_time(self, time: Int) -> Bool {
+// Time outside a review's doubt is only context if it has been settled, or is over a second from
+// both the doubt and any time in `heard` that nobody had transcribed.
+spec fn Interview.is_context(self, time: Int, doubt: Span, heard: Span) -> Bool {
+  is_near = doubt.start - 1000 <= time < doubt.end + 1000 or @is_by_new_time(time, heard)
+  not doubt.has(time) and (covers(@settled, time) or not is_near)
+}
+
+spec fn Interview.is_by_new_time(self, time: Int, heard: Span) -> Bool {
   opaque
-  any other in @heard.start..@heard.end {
-    not @interview.is_covered(other) and -1000 <= time - other <= 1000
-  }
+  any other in heard.start..heard.end { not @is_covered(other) and -1000 <= time - other <= 1000 }
+}
+
+spec fn is_within_a_second(time: Int, parts: [Span]) -> Bool {
+  any span in parts { span.start - 1000 <= time < span.end + 1000 }
 }
 
 // Returns what the transcript has for a step afterward. README.md has this as a table.
@@ -532,7 +551,5 @@ fn updated_doubts(doubts: [Span], reviewed: Span?, raised: [Span], region: Span)
   }
 
   left = if reviewed is some(span) { spans.all_without(doubts, [span]) } else { copy doubts }
-  padded =
-    raised.filter_map(span => region.clip(span.start - doubt_margin, span.end + doubt_margin))
-  spans.merged(left + padded)
+  spans.merged(left + with_margins(raised, region))
 }

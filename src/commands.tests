@@ -434,12 +434,13 @@ test "a word sent for untranscribed time is marked, not lost, if it comes before
   expect server.transcript().contains(" \{cy: back} home\n")
 }
 
-test "far from the doubt, a reviewer's word isn't added to time that was sent as silence" {
+test "far from the doubt, a reviewer's word is marked at the end of what was sent as silence" {
   var server = server_with_gap_after("57100:ship", "57100:sheep")
 
   // By Ann's and Bo's clocks, "home" begins just after they stopped.
   server.work("cy", "review 53100-61101 56100-58101", "53100-61101 57100:ship 59900:home")
-  expect server.stored_words() == "ship"
+  expect server.stored_words() == "ship home"
+  expect server.transcript().contains(" \{cy: home}\n")
 }
 
 test "a marked word in a review's context stays marked until its own review" {

@@ -12,6 +12,22 @@ spec fn Work.is_done_by(self, join: Join, reach: Span) -> Bool {
     and every time in reach.start..reach.end { covers(join.fixed, time) == @is_only_context(time) }
 }
 
+proof fn Interview.finds_time_by_new_time(self, heard: Span, new_time: [Span]) {
+  require every time: Int {
+    covers(new_time, time) == (heard.has(time) and not @is_covered(time))
+  }
+
+  claim every time: Int {
+    is_within_a_second(time, new_time) == @is_by_new_time(time, heard)
+  }
+
+  prove every span in new_time {
+    every time in span.start - 1000..span.end + 1000 { @is_by_new_time(time, heard) }
+  } by {
+    prove covers(new_time, max(span.start, min(time, span.end - 1)))
+  }
+}
+
 proof fn Work.pairs_respellings(self, join: Join, reach: Span, aligned: [Step], steps: [Step]) {
   require @is_done_by(join, reach), steps.size == aligned.size
   require every j, step in steps { join.has_landed(aligned, j, step) }
