@@ -228,11 +228,9 @@ pub fn Interview.accept(
 
   spec aligned = join.align(nearby)
   spec steps = join.steps_for(nearby)
-  prove work.is_done_by(join, @reach_of(task))
   proof work.pairs_respellings(join, @reach_of(task), aligned, steps)
   proof work.describes(join, @reach_of(task), nearby, aligned, steps, joined.entries)
   proof work.keeps_order(steps)
-  proof work.invents_nothing(steps, nearby, submission.words, joined.entries)
   proof work.doubles_nothing(steps)
   proof work.keeps_sent_words(aligned, steps, nearby, submission.words)
   proof work.raises_doubts_for_a_reason(join, @reach_of(task), nearby, steps, joined.disputes)

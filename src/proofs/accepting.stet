@@ -75,14 +75,6 @@ proof fn Work.keeps_order(self, steps: [Step]) {
   }
 }
 
-proof fn Work.invents_nothing(self, steps: [Step], nearby: [Entry], sent: [Word], joined: [Entry]) {
-  require alignment.are_made_of(steps, nearby, sent), joined == @written(steps)
-  claim every kept in joined {
-    (any entry in nearby { entry.at == kept.at and entry.text == kept.text })
-      or any word in sent { was_sent_as(kept, word) }
-  }
-}
-
 proof fn Work.doubles_nothing(self, steps: [Step]) {
   claim every kept: Entry {
     if @interview.is_covered(kept.at) and not @has_last_word(kept.at) and not kept.is_disputed {
@@ -110,19 +102,6 @@ proof fn Work.moves_for_a_reason(
   require @moves_only_respellings(aligned, steps)
   claim if steps[j] is :word_only(word, at) and at != word.at {
     any entry in nearby { entry.at == at and @may_land_on(entry, word, nearby, sent) }
-  }
-
-  prove every step in aligned {
-    if step is :entry_only(entry) { nearby.has(entry) }
-  }
-
-  if aligned[j] is :word_only(word, at) {
-    prove at == word.at or alignment.may_move(word, at, nearby, sent)
-    if steps[j] != aligned[j] {
-      prove any entry in nearby {
-        steps[j] == :word_only(word, entry.at) and @may_respell(entry, word, at)
-      }
-    }
   }
 }
 

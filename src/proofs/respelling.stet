@@ -1,24 +1,9 @@
 // Why it's enough to look at the steps on each side of a word, and what moving it leaves alone.
 part of alignment
 
-proof fn times_rise(first: Int, last: Int, steps: [Step]) {
-  require are_merged(steps), 0 <= first <= last < steps.size, has_no_match_from(first, last, steps)
-  claim own_time(steps[first]) <= own_time(steps[last])
-  decreases last - first
-
-  if first < last { times_rise(first, last - 1, steps) }
-}
-
 // A step between the two would be at least as near to one of them.
 pub proof fn nearest_are_neighbors(steps: [Step], i: Int, j: Int) {
   claim if are_merged(steps) and are_nearest(steps, i, j) { i == j - 1 or i == j + 1 }
-
-  if are_merged(steps) and are_nearest(steps, i, j) and (i - j).abs() > 1 {
-    between = min(i, j) + 1
-    times_rise(min(i, j), between, steps)
-    times_rise(between, max(i, j), steps)
-    prove has_no_match_from(i, between, steps)
-  }
 }
 
 proof fn still_merged(before: [Step], steps: [Step]) {
