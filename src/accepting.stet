@@ -52,9 +52,9 @@ pub fn Interview.accept(
 
   claim @recording == old @recording
 
-  // **Matched words appear once.** The two sides are lined up with no match missed, and the result
-  // is what each step is written as, which is one word at most. So does a word that's respelled
-  // across the edge of a review's doubt.
+  // **Matched words appear once,** and so does one that's respelled across the edge of a review's
+  // doubt. The two sides are lined up with no match missed, and the result is what each step is
+  // written as, which is one word at most.
   claim if succeeds {
     any aligned: List<Step> {
       any steps: List<Step> { work.joins(aligned, steps, nearby, submission.words, result) }

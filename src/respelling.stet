@@ -27,6 +27,7 @@ fn Join.landed(self, aligned: [Step], j: Int) -> Step {
   aligned[j]
 }
 
+// Whether `step` is `aligned[j]`, moved just if it respells the step before or after it.
 pub spec fn Join.has_landed(self, aligned: [Step], j: Int, step: Step) -> Bool {
   if @moved_to(j - 1, j, aligned) is some(moved) { return step == moved }
   if @moved_to(j + 1, j, aligned) is some(moved) { return step == moved }
