@@ -1,35 +1,35 @@
 # Notes
 
 ## Open questions about the spec
-- **Do the rules for a respelled word, and for the second beside new time, apply to a review that's cut
-  short?** Here they do, since they speak of where the reviewer has the last word and of the span that
-  was sent back. What stays for such a review is that it settles nothing within 1 s of the cut. The
-  alternative is to apply them only to whole reviews, which would let the others lose those words.
+- **Is a span that ends after 24 hours `outside` or `bad`?** For `WORDS`, `RESTRICT` and `PERMIT` it's
+  `outside` here, since it runs past the end of any recording. `ADD` and `ACK` call such a time `bad`.
 
 ## Rules that must always hold
-1. Nobody is asked to listen to a private passage, and no word is kept for one.
+1. Nobody is asked to listen to a private passage, and no word is kept for one. Once `RESTRICT` has said
+   OK, and until that time is permitted again, no task includes any of it and no word is kept or shown
+   for it.
 2. A word that two neighbors both wrote in their overlap appears once, and no word that I send is
-   lost unless a reviewer overrules it, or it lands in a review's context. That's time outside my doubt
-   that was already transcribed, and was settled by an earlier review or is over 1 s from both my doubt
-   and any time that I'm the first to transcribe. When I respell a word across the edge of my doubt, and
-   the rule in README.md pairs the two, mine lands at the old word's time, and the transcript has exactly
-   one of them.
+   lost unless a reviewer overrules it, its time is restricted, or it lands in a review's context.
+   That's time outside my doubt that was already transcribed, and was settled by an earlier review or is
+   over 1 s from both my doubt and any time that I'm the first to transcribe. When I respell a word
+   across the edge of my doubt, and the rule in README.md pairs the two, mine lands at the old word's
+   time, and the transcript has exactly one of them.
 3. A disagreement between two transcription tasks stays marked until it's reviewed, and so does any
-   other word that's marked.
-4. An interview is finished only when every permitted moment is covered and no doubt is open.
+   other word that's marked, unless its time is restricted.
+4. An interview is finished only when every moment that's permitted now is covered, and no doubt is open.
 5. Work that's left undone is always offered again, and two people aren't given the same work at
    once, apart from the overlap.
-6. I'm credited for just the time that I transcribed.
-7. Once the server has said OK, my work is kept, and sending it again doesn't count it twice.
+6. I'm credited for just the time that I transcribed, less any that has been restricted since.
+7. Once the server has said OK, my work is kept, except in time that's later restricted, and sending it
+   again doesn't count it twice.
 8. Reviews never go round in a circle. If every task is sent back whole and accepted, the interview
    gets finished, whatever the words are.
 9. A review never removes, respells or unmarks a word outside its own doubt.
 10. A volunteer is shown no words but those in the stretch of a review that they hold.
 11. My work is never refused because of the words that someone else wrote.
+12. Neither `RESTRICT` nor `PERMIT` changes any word, mark, credit, doubt or settled time outside its span.
 
 ## Other rules
-- Private passages are fixed at `ADD`. To change them, remove the interview, which discards its
-  transcript, and add it again.
 - A doubt is reviewed by a volunteer who hasn't transcribed that moment, or by any archivist. One
   review settles it, even against words that both neighbors wrote.
 - The oldest unfinished interview goes first. Within one, reviews go before gaps, and earlier before
@@ -46,7 +46,8 @@
 - A word that matches nothing is moved, if it has to be, to keep its place among the matched words. A
   reviewer's word counts by where it lands. But one that was sent for untranscribed time is never
   dropped, and is marked if it had to move.
-- A review that's cut short settles nothing within 1 s of the cut.
+- A review that's cut short settles nothing within 1 s of the cut. The rules for a respelled word, and
+  for the second beside new time, apply to it too.
 - Reviews that were saved before the server kept track of settled time count as having settled nothing.
 - A span sent with no words counts as silence, and is covered.
 - A passage credits everyone who transcribed its time, even if a review overruled their words. A
@@ -55,10 +56,13 @@
 - A word has at most 100 bytes, and no spaces, control characters or braces.
 - The quotas are 10,000 interviews, each of up to 24 hours, 100,000 pauses and 1,000 private passages;
   1,000 words in an `ACK`; and 1 MiB in a line. After 10,000 submissions, whoever sent them, an
-  interview accepts only whole tasks.
+  interview accepts only whole tasks. A submission still counts, and just once, after `RESTRICT` has cut
+  or deleted its work.
 - Each person may be the first to write 2,000 of a minute's words. All of an `ACK`'s words count against
   each minute within 1 s of its task, even those that match.
-- A removed interview's words may stay in the data folder's files for up to a day.
+- Words that `REMOVE` or `RESTRICT` deletes may stay in the data folder's files for up to a day.
+- A reply shows the interview as it was when the request was read, so a long one that's already being
+  sent isn't changed by a `RESTRICT`.
 - The server closes a connection after `ERR unknown`, `token`, `busy`, `long` or `down`, and after
   30 s of silence before `AUTH` or an hour of it afterward.
 - Tokens are read at startup. Both lists are required, and they can't share a name or a token.
