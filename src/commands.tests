@@ -27,9 +27,9 @@ fn respond(edit state: State, person: Person, line: Str, now: Moment) -> Text {
   match protocol.parse(line) {
     :command(command) => run(edit state, person, command, now)
     :query(query) => {
-      var lines = List<Text>()
-      queries.run(state, person, query, now, text => lines.push(text))
-      lines.join("\n")
+      var reply = ""
+      queries.run(state, person, query, now, text => reply.add(text))
+      reply.strip_suffix("\n") else panic("a reply ends its last line")
     }
   }
 }
@@ -671,6 +671,63 @@ test "a removed interview's tasks and words don't carry over to one with the sam
   expect server.transcript() == "OK 2 unfinished\n0-50000 gap\n50000-100000 private"
   expect server.ask("ann", "ACK 4 0-1000 0:hello") == "OK"
   expect server.ask("ida", "TRANSCRIPT rosa2") == "OK 1 finished\n0-1000 text ann hello"
+}
+
+// ## Changing what's private
+
+// Ann holds task 1, and Bo holds task 2.
+fn server_with_two_tasks() -> Server {
+  var server = server_with("130000 pauses=55000,58000 private=110000-130000")
+  expect server.ask("ann", "TAKE") == "OK 1 rosa transcribe 0-58000"
+  expect server.ask("bo", "TAKE") == "OK 2 rosa transcribe 55000-110000"
+  server
+}
+
+const anns_work = "ACK 1 0-58000 900:We 20000:met 20400:Karl 21000:there 56400:ship"
+
+// Both tasks have come back, with `word` where Ann wrote "ship".
+fn server_where_bo_wrote(word: Str) -> Server {
+  var server = server_with_two_tasks()
+  expect server.ask("ann", anns_work) == "OK"
+  expect server.ask("bo", "ACK 2 55000-110000 56500:{word} 58200:leave.") == "OK"
+  server
+}
+
+test "an archivist can see the time and the mark of each word in a span" {
+  var server = server_where_bo_wrote("sheep")
+  for (span, reply) in [
+    ("20000-21001", "OK 20000:met 20400:Karl 21000:there"),
+    ("20001-21000", "OK 20400:Karl"),
+    ("55000-60000", "OK 56400:\{ann:ship} 56500:\{bo:sheep} 58200:leave."),
+    ("110000-130000", "OK"),
+  ] {
+    expect server.ask("ida", "WORDS rosa {span}") == reply
+  }
+}
+
+test "the words of a span of several minutes make one line" {
+  var server = server_with("130000 pauses=none private=0-50000")
+  server.work("ann", "transcribe 50000-130000", "50000-130000 59999:a 60000:c 60000:b 129999:d")
+  expect server.ask("ida", "WORDS rosa 0-130000") == "OK 59999:a 60000:c 60000:b 129999:d"
+  expect server.ask("ida", "WORDS rosa 59999-60000") == "OK 59999:a"
+  expect server.ask("ida", "WORDS rosa 60000-120000") == "OK 60000:c 60000:b"
+}
+
+test "a request about a span needs an interview that has all of it" {
+  var server = server_with_two_tasks()
+  command = "WORDS"
+  for (arguments, reply) in [
+    ("sam 0-1000", "ERR missing"),
+    ("rosa 0-130001", "ERR outside"),
+    ("rosa 0-86400001", "ERR outside"),
+    ("rosa 5-5", "ERR bad"),
+    ("rosa 86400001-86400001", "ERR bad"),
+    ("rosa 6-5", "ERR bad"),
+    ("rosa 5", "ERR bad"),
+    ("rosa", "ERR args"),
+  ] {
+    expect server.ask("ida", "{command} {arguments}") == reply
+  }
 }
 
 // ## Whole projects

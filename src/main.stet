@@ -14,10 +14,11 @@ import ./queue
 import ./state { database }
 import ./talk
 
-// Only these three read a transcript's words, and each claims what it does with them.
+// Only these read a transcript's words, and each claims what it does with them.
 claim never uses state.State.entries_of_minute except [
   queries.draft,
   queries.send_transcript,
+  queries.send_words,
   queue.acknowledge,
 ]
 

@@ -35,7 +35,9 @@ test "a token says who the client is, and only an archivist may add, read or rem
   with_server(() => {
     expect send("first", "AUTH {token_of("ann")}") == "OK ann volunteer"
     expect send("first", "ADD rosa 9000 pauses=none private=none") == "ERR denied"
-    for request in ["STATUS", "STATUS rosa", "TRANSCRIPT rosa", "REMOVE rosa"] {
+    for request in [
+      "STATUS", "STATUS rosa", "TRANSCRIPT rosa", "WORDS rosa 0-1000", "REMOVE rosa",
+    ] {
       expect send("first", request) == "ERR denied"
     }
 

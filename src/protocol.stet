@@ -9,7 +9,11 @@ import ./words { Spelling, Word }
 
 pub type Request = query(Query) | command(Command)
 
-pub type Query = status(name: Name?) | transcript(name: Name) | draft(id: TaskId)
+pub type Query =
+  | status(name: Name?)
+  | transcript(name: Name)
+  | words(name: Name, span: Span)
+  | draft(id: TaskId)
 
 pub type Command =
   | add(name: Name, recording: Recording)
@@ -20,7 +24,7 @@ pub type Command =
 
 pub fn Request.is_for_archivists(self) -> Bool {
   match self {
-    :query(:status(_) | :transcript(_)) | :command(:add(_, _) | :remove(_)) => true
+    :query(:status(_) | :transcript(_) | :words(_, _)) | :command(:add(_, _) | :remove(_)) => true
     :query(:draft(_)) | :command(:take_task(_) | :acknowledge(_, _) | :release(_)) => false
   }
 }
@@ -48,8 +52,10 @@ pub fn parse(line: [u8]) -> Request {
     ["STATUS"] => :query(:status(none))
     ["STATUS", name] => :query(:status(parse_name(name)))
     ["TRANSCRIPT", name] => :query(:transcript(parse_name(name)))
+    ["WORDS", name, span] => :query(:words(parse_name(name), parse_passage(span)))
     ["ADD" | "REMOVE" | "TAKE" | "ACK" | "RELEASE" | "DRAFT" | "STATUS" | "TRANSCRIPT", ..] =>
       fail Rejection.args
+    ["WORDS", ..] => fail Rejection.args
     else => fail Rejection.unknown
   }
 }
@@ -77,6 +83,13 @@ fn parse_time(text: Str) -> Millis { Millis.of(parse_number(text)) else fail Rej
 fn parse_span(text: Str) -> Span {
   (start, some(end)) = text.cut('-') else fail Rejection.bad
   spans.between(parse_time(start), parse_time(end)) else fail Rejection.bad
+}
+
+// A span that ends too late for any recording runs past the end of this one, and isn't malformed.
+fn parse_passage(text: Str) -> Span {
+  (start, some(end)) = text.cut('-') else fail Rejection.bad
+  if parse_number(end) > max(parse_number(start), spans.max_duration) { fail Rejection.outside }
+  parse_span(text)
 }
 
 fn parse_word(text: Str) -> Word {

@@ -1,4 +1,4 @@
-// Answers the requests that only read. A long answer is sent a line at a time.
+// Answers the requests that only read. A long answer is sent a piece at a time.
 import ./interview { Interview }
 import ./names { Name }
 import ./passages { Passage }
@@ -6,21 +6,22 @@ import ./people { Person }
 import ./protocol { Query }
 import ./queue
 import ./rejection { Rejection }
-import ./state { State, TaskId }
+import ./spans { Span }
+import ./state { State, TaskId, minutes_of }
 import ./words { Entry }
-import ./spans
 
-// If the query is rejected, that's before any line is sent.
-pub fn run<E>(state: State, person: Person, query: Query, now: Moment, send_line: fn(Str) fails E)
+// If the query is rejected, that's before anything is sent.
+pub fn run<E>(state: State, person: Person, query: Query, now: Moment, send: fn(Str) fails E)
     fails Rejection | E {
   match query {
-    :draft(id) => send_line(draft(state, person, id, now))
-    :status(some(name)) => send_line("OK 1\n{status_line(name, state.interview(name))}")
+    :draft(id) => send("{draft(state, person, id, now)}\n")
+    :status(some(name)) => send("OK 1\n{status_line(name, state.interview(name))}\n")
     :status(none) => {
-      send_line("OK {state.interviews.size()}")
-      for row in state.interviews.all() { send_line(status_line(row.key(), row.value())) }
+      send("OK {state.interviews.size()}\n")
+      for row in state.interviews.all() { send("{status_line(row.key(), row.value())}\n") }
     }
-    :transcript(name) => send_transcript(state, name, send_line)
+    :transcript(name) => send_transcript(state, name, send)
+    :words(name, span) => send_words(state, name, span, send)
   }
 }
 
@@ -44,7 +45,7 @@ fn draft(state: State, person: Person, id: TaskId, now: Moment) -> Text {
   draft_line(state.entries_in(lease.interview, lease.task.stretch))
 }
 
-fn send_transcript<E>(state: State, name: Name, send_line: fn(Str) fails E) fails Rejection | E {
+fn send_transcript<E>(state: State, name: Name, send: fn(Str) fails E) fails Rejection | E {
   // There's one line for each passage, in order, and it's made from just that passage's words.
   claim before passage_line(passage, entries) {
     state.interviews.row(name) is some(saved)
@@ -59,10 +60,17 @@ fn send_transcript<E>(state: State, name: Name, send_line: fn(Str) fails E) fail
 
   interview = state.interview(name)
   all = passages.of(interview)
-  send_line("OK {all.size} {progress(interview)}")
+  send("OK {all.size} {progress(interview)}\n")
   for passage in all {
-    send_line(passage_line(passage, state.entries_in(name, passage.span)))
+    send("{passage_line(passage, state.entries_in(name, passage.span))}\n")
   }
+}
+
+fn send_words<E>(state: State, name: Name, span: Span, send: fn(Str) fails E) fails Rejection | E {
+  if not state.interview(name).recording.whole.contains(span) { fail Rejection.outside }
+  send("OK")
+  for part in minutes_of(span) { send(timed_words(state.entries_in(name, part))) }
+  send("\n")
 }
 
 fn progress(interview: Interview) -> Str {
@@ -96,9 +104,9 @@ fn passage_line(passage: Passage, entries: [Entry]) -> Text {
 
 fn plain_text(entries: [Entry]) -> Text { entries.map(entry => entry.text).join(" ") }
 
-fn draft_line(entries: [Entry]) -> Text {
-  "OK{entries.map(entry => " {timed_text(entry)}").join("")}"
-}
+fn draft_line(entries: [Entry]) -> Text { "OK{timed_words(entries)}" }
+
+fn timed_words(entries: [Entry]) -> Text { entries.map(entry => " {timed_text(entry)}").join("") }
 
 // This is the form that ACK takes, except that a marked word can't be sent back with its mark.
 fn timed_text(entry: Entry) -> Text {

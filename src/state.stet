@@ -154,6 +154,15 @@ pub fn State.entries_in(self, name: Name, span: Span) -> List<Entry> {
   found
 }
 
+// Cuts a span into minutes, so that its words needn't all be held at once.
+pub fn minutes_of(span: Span) -> List<Span> {
+  first = span.start / minute
+  List.filled_by(span.end.ceil_div(minute) - first, i => Span {
+    start: max(span.start, (first + i) * minute),
+    end: min(span.end, (first + i + 1) * minute),
+  })
+}
+
 // Whether this person could add `count` words to any one of the minutes that `span` is in.
 pub fn State.has_room_for(self, by: Name, name: Name, span: Span, count: Size) -> Bool {
   claim result == every number in span.start / 60_000..=(span.end - 1) / 60_000 {

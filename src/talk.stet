@@ -57,6 +57,7 @@ fn respond(edit connection: listener.Connection, person: Person, line: [u8]) {
   claim before queries.draft(_, asker, _, _) { asker == person }
   claim before queries.run(_, _, query, _, _) { person.role is :archivist or query is :draft(_) }
   claim before queries.send_transcript(_, _, _) { person.role is :archivist }
+  claim before queries.send_words(_, _, _, _) { person.role is :archivist }
   claim before commands.run(_, asker, command, _) {
     asker == person
       and (person.role is :archivist or command is :take_task(_) | :acknowledge(_, _) | :release(_))
@@ -66,7 +67,7 @@ fn respond(edit connection: listener.Connection, person: Person, line: [u8]) {
   if request.is_for_archivists() and person.role is not :archivist { fail Rejection.denied }
   match request {
     :query(query) => {
-      queries.run(database.state(), person, query, Clock.now(), text => connection.send("{text}\n"))
+      queries.run(database.state(), person, query, Clock.now(), text => connection.send(text))
     }
     :command(command) => {
       reply = database.change(rules.no_caller(), (state, tx) => {
