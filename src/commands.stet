@@ -14,6 +14,7 @@ pub fn run(edit state: State, person: Person, command: Command, now: Moment) -> 
   match command {
     :add(name, recording) => queue.add_interview(edit state, name, recording)
     :remove(name) => queue.remove_interview(edit state, name)
+    :permit(name, span) => queue.permit(edit state, name, span)
     :take_task(wanted) => {
       lease = queue.take_task(edit state, person, wanted, now) else return "OK none"
       return "OK {Int(lease.id)} {lease.interview} {describe(lease.task)}"

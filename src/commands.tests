@@ -715,7 +715,7 @@ test "the words of a span of several minutes make one line" {
 
 test "a request about a span needs an interview that has all of it" {
   var server = server_with_two_tasks()
-  command = "WORDS"
+  command = each("WORDS", "PERMIT")
   for (arguments, reply) in [
     ("sam 0-1000", "ERR missing"),
     ("rosa 0-130001", "ERR outside"),
@@ -728,6 +728,52 @@ test "a request about a span needs an interview that has all of it" {
   ] {
     expect server.ask("ida", "{command} {arguments}") == reply
   }
+}
+
+fn Server.status(edit self) -> Text { @ask("ida", "STATUS rosa").trim_prefix("OK 1\nrosa ") }
+
+test "time that's permitted is a gap, and its interview is back at its old place in the queue" {
+  var server = server_where_bo_wrote("ship")
+  expect server.ask("ida", "ADD sam 9000 pauses=none private=none") == "OK"
+  for _ in 0..each(1, 2) {
+    expect server.ask("ida", "PERMIT rosa 105000-120000") == "OK"
+  }
+
+  expect server.status() == "unfinished covered=110000/120000 doubts=0"
+  expect server.transcript()
+    .ends_with("\n58000-110000 text bo leave.\n110000-120000 gap\n120000-130000 private")
+  expect server.ask("cy", "TAKE") == "OK 3 rosa transcribe 107000-120000"
+}
+
+test "a held task stays as it was when the time beside it is permitted" {
+  var server = server_with_two_tasks()
+  expect server.ask("ida", "PERMIT rosa 110000-130000") == "OK"
+  expect server.ask("bo", "TAKE") == "OK 2 rosa transcribe 55000-110000"
+  expect server.ask("cy", "TAKE") == "OK 3 rosa transcribe 107000-130000"
+}
+
+// Adds sam, with the 1,000 private passages 0-5, 10-15 and so on to 9990-9995.
+fn server_with_most_passages() -> Server {
+  var server = server_with_two_tasks()
+  private = List.filled_by(1_000, i => "{i * 10}-{i * 10 + 5}").join(",")
+  expect server.ask("ida", "ADD sam 20000 pauses=none private={private}") == "OK"
+  server
+}
+
+test "a private passage can't be cut in two if there are 1,000" {
+  var server = server_with_most_passages()
+  expect server.ask("ida", "PERMIT sam 1-2") == "ERR full"
+  expect server.ask("ida", "PERMIT sam 0-1") == "OK"
+  expect server.ask("ida", "PERMIT sam 10-15") == "OK"
+  expect server.ask("ida", "PERMIT sam 2-3") == "OK"
+}
+
+test "private passages that touch or overlap count as one" {
+  length = each(10, 15)
+  private = List.filled_by(1_000, i => "{i * 10}-{i * 10 + length}").join(",")
+  var server = server_with("20000 pauses=none private={private}")
+  expect server.ask("ida", "PERMIT rosa 11-12") == "OK"
+  expect server.transcript().contains("\n0-11 private\n11-12 gap\n12-")
 }
 
 // ## Whole projects

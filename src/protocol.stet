@@ -18,13 +18,15 @@ pub type Query =
 pub type Command =
   | add(name: Name, recording: Recording)
   | remove(name: Name)
+  | permit(name: Name, span: Span)
   | take_task(wanted: Name?)
   | acknowledge(id: TaskId, submission: Submission)
   | release(id: TaskId)
 
 pub fn Request.is_for_archivists(self) -> Bool {
   match self {
-    :query(:status(_) | :transcript(_) | :words(_, _)) | :command(:add(_, _) | :remove(_)) => true
+    :query(:status(_) | :transcript(_) | :words(_, _)) => true
+    :command(:add(_, _) | :remove(_) | :permit(_, _)) => true
     :query(:draft(_)) | :command(:take_task(_) | :acknowledge(_, _) | :release(_)) => false
   }
 }
@@ -43,6 +45,7 @@ pub fn parse(line: [u8]) -> Request {
     ["ADD", name, duration, pauses, private] =>
       :command(:add(parse_name(name), parse_recording(duration, pauses, private)))
     ["REMOVE", name] => :command(:remove(parse_name(name)))
+    ["PERMIT", name, span] => :command(:permit(parse_name(name), parse_passage(span)))
     ["TAKE"] => :command(:take_task(none))
     ["TAKE", name] => :command(:take_task(parse_name(name)))
     ["ACK", id, span, ..] =>
@@ -55,7 +58,7 @@ pub fn parse(line: [u8]) -> Request {
     ["WORDS", name, span] => :query(:words(parse_name(name), parse_passage(span)))
     ["ADD" | "REMOVE" | "TAKE" | "ACK" | "RELEASE" | "DRAFT" | "STATUS" | "TRANSCRIPT", ..] =>
       fail Rejection.args
-    ["WORDS", ..] => fail Rejection.args
+    ["WORDS" | "PERMIT", ..] => fail Rejection.args
     else => fail Rejection.unknown
   }
 }

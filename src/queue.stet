@@ -5,7 +5,7 @@ import ./names { Name }
 import ./people { Person }
 import ./recording { Recording }
 import ./rejection { Rejection }
-import ./spans { Millis }
+import ./spans { Millis, Span }
 import ./state { Lease, State, TaskId, those_at }
 import ./submission { Submission }
 import ./words { Entry }
@@ -46,6 +46,14 @@ pub fn remove_interview(edit state: State, name: Name) {
   for (holder, lease) in state.leases.all().to_list() {
     if lease.interview == name { state.leases.remove(holder) }
   }
+}
+
+// ## Changing what's private
+
+pub fn permit(edit state: State, name: Name, span: Span) {
+  var interview = state.interview(name)
+  interview.permit(span)
+  state.interviews.put(name, interview)
 }
 
 // ## Leases

@@ -58,6 +58,16 @@ pub proof fn Recording.permits_each(self, spans: [Span]) {
   claim every span in spans { @permits(span) }
 }
 
+pub fn Recording.permit(edit self, span: Span) {
+  if not @whole.contains(span) { fail Rejection.outside }
+  @set_private(spans.all_without(@private, [span]))
+}
+
+fn Recording.set_private(edit self, take private: List<Span>) {
+  if private.size > max_private_passages { fail Rejection.full }
+  @private = private
+}
+
 // Widens a span to reach from `start` to `end`, but stops short at a private passage or at an end
 // of the recording. Every span that's grown from another comes from here.
 pub fn Recording.widen(self, span: Span, start: Int, end: Int) -> Span {

@@ -5,6 +5,7 @@ import server/saved_state
 import server/store
 import ./interview { Interview, Task, marks_are_in }
 import ./names { Name }
+import ./recording { Recording }
 import ./rejection { Rejection }
 import ./joining
 import ./spans { Millis, Span, covers }
@@ -72,15 +73,19 @@ pub State is saved_state.Stored {
     tx.guard_rule("no word is kept for a private passage", words_are_permitted)
 
     // The rules above look only at the tasks and words that changed, so they rely on this one.
-    recordings_are_fixed = after.interviews.all_changes(before.interviews, (name, was, now) => {
-      if now is some(interview) { return was is none or was?.recording == interview.recording }
+    nothing_is_left = after.interviews.all_changes(before.interviews, (name, was, now) => {
+      if now is some(interview) {
+        earlier = was else return true
+        return after.may_change_recording(name, earlier.recording, interview.recording)
+      }
+
       after.minutes.count_under(name) == 0
         and not after.leases.all().values().any(lease => lease.interview == name)
     })
 
     tx.guard_rule(
-      "a recording never changes, and its tasks and words go when it does",
-      recordings_are_fixed,
+      "only a recording's privacy changes, and tasks and words go when their time does",
+      nothing_is_left,
     )
 
     // These are proved for every change, including any that's added later. They never run.
@@ -88,6 +93,20 @@ pub State is saved_state.Stored {
       proved require after.may_follow(before)
     }
   }
+}
+
+// Only the private passages may differ, and no task or word may be left in time that has just
+// become private.
+fn State.may_change_recording(self, name: Name, was: Recording, now: Recording) -> Bool {
+  if now == was { return true }
+  if now.whole != was.whole or now.pauses != was.pauses { return false }
+  leases = @leases.all().values().filter(lease => lease.interview == name)
+  spans.all_without(now.private, was.private).all(span => {
+    not leases.any(lease => lease.task.stretch.overlaps(span)) and minutes_of(span).all(part => {
+      row = @minutes.get((name, part.start / minute)) else return true
+      not row.entries.any(entry => part.has(entry.at))
+    })
+  })
 }
 
 pub fn State.interview(self, name: Name) -> Interview {

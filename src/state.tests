@@ -1,6 +1,5 @@
 // These tests break each rule in `State.rules` on purpose, which the commands never do.
 import ./helpers { span, written_by }
-import ./recording { Recording }
 
 // Returns whether the rules allow this edit, starting from an interview whose second half is
 // private.
@@ -34,10 +33,28 @@ test "a word can't be kept for a private passage" {
   expect not is_allowed(state => state.replace_entries("rosa", whole, written_by("ann", "1000:a")))
 }
 
-test "a recording can't change" {
-  expect not is_allowed(
-    state => state.interviews.put("rosa", Interview(1, Recording(2_000, [], [])))
-  )
+fn set_recording(edit state: State, recording: Recording) {
+  state.interviews.put("rosa", Interview(1, recording))
+}
+
+test "only a recording's private passages can change" {
+  private = [span(1_000, 2_000)]
+  expect is_allowed(state => set_recording(edit state, Recording(2_000, [], [])))
+  expect not is_allowed(state => set_recording(edit state, Recording(2_001, [], private)))
+  expect not is_allowed(state => set_recording(edit state, Recording(2_000, [500], private)))
+}
+
+test "time can't become private while a task or a word is left in it" {
+  start = each(0, 1)
+  removes_task = each(false, true)
+  removes_words = each(false, true)
+  allowed = is_allowed(has_work: true, make_edit: state => {
+    set_recording(edit state, Recording(2_000, [], [span(start, 2_000)]))
+    if removes_task { state.leases.remove("ann") }
+    if removes_words { state.remove_transcript("rosa") }
+  })
+
+  expect allowed == (removes_task and (removes_words or start == 1))
 }
 
 test "an interview can't be removed without its tasks and words" {
