@@ -3,7 +3,7 @@ part of interview
 
 // Past this, only whole tasks are accepted. They always make progress, so an interview that has
 // been sent back in crumbs can still be finished.
-const max_credits = 10_000
+const max_submissions = 10_000
 
 // A doubt reaches this far beyond the words in question, and a review this far beyond its doubt and
 // its new time, as a reviewer may time a word differently.
@@ -45,7 +45,7 @@ pub fn Interview.accept(
   // **Credit.** It's for just the time that was sent back, which has to be part of the task.
   claim succeeds
     == (task.stretch.contains(submission.span)
-      and (submission.span == task.stretch or old @credits.size < max_credits))
+      and (submission.span == task.stretch or (old self).submission_count() < max_submissions))
   claim if succeeds {
     @credits == old @credits + [Credit { by, span: submission.span }]
   }
@@ -218,7 +218,7 @@ pub fn Interview.accept(
 
   heard = submission.span
   if not task.stretch.contains(heard) { fail Rejection.outside }
-  if heard != task.stretch and @credits.size >= max_credits { fail Rejection.full }
+  if heard != task.stretch and @submission_count() >= max_submissions { fail Rejection.full }
 
   reviewed = task.settled_by(heard)
   covered = spans.merged(@credited_spans())

@@ -2,18 +2,23 @@
 import ./interview { Task }
 import ./people { Person }
 import ./protocol { Command }
-import ./queue
+import ./queue { Restricted }
 import ./state { State }
 
 pub fn run(edit state: State, person: Person, command: Command, now: Moment) -> Text {
   claim if succeeds { state.may_follow(old state) }
 
   // What `acknowledge` has read stays out of the reply.
-  claim if succeeds and command is not :take_task(_) { result == "OK" }
+  claim if succeeds and command is not :take_task(_) | :restrict(_, _) { result == "OK" }
 
   match command {
     :add(name, recording) => queue.add_interview(edit state, name, recording)
     :remove(name) => queue.remove_interview(edit state, name)
+    :restrict(name, span) => {
+      Restricted { deleted, withdrawn } = queue.restrict(edit state, name, span, now)
+      names = if withdrawn.is_empty() { "none" } else { withdrawn.join(",") }
+      return "OK deleted={deleted} withdrawn={names}"
+    }
     :permit(name, span) => queue.permit(edit state, name, span)
     :take_task(wanted) => {
       lease = queue.take_task(edit state, person, wanted, now) else return "OK none"

@@ -5,6 +5,7 @@ import ./names { Name }
 import ./people { Role }
 import ./spans
 import ./queries
+import ./submission { Submission }
 import ./words { Entry, Spelling, Word }
 
 // Handles requests as talk.stet does, but without a disk or a network. Ida is the archivist.
@@ -715,7 +716,7 @@ test "the words of a span of several minutes make one line" {
 
 test "a request about a span needs an interview that has all of it" {
   var server = server_with_two_tasks()
-  command = each("WORDS", "PERMIT")
+  command = each("WORDS", "RESTRICT", "PERMIT")
   for (arguments, reply) in [
     ("sam 0-1000", "ERR missing"),
     ("rosa 0-130001", "ERR outside"),
@@ -768,12 +769,155 @@ test "a private passage can't be cut in two if there are 1,000" {
   expect server.ask("ida", "PERMIT sam 2-3") == "OK"
 }
 
+test "a new private passage has to touch another if there are 1,000" {
+  var server = server_with_most_passages()
+  expect server.ask("ida", "RESTRICT sam 15000-16000") == "ERR full"
+  expect server.ask("ida", "RESTRICT sam 9996-16000") == "ERR full"
+  expect server.ask("ida", "RESTRICT sam 9995-16000") == "OK deleted=0 withdrawn=none"
+}
+
 test "private passages that touch or overlap count as one" {
   length = each(10, 15)
   private = List.filled_by(1_000, i => "{i * 10}-{i * 10 + length}").join(",")
   var server = server_with("20000 pauses=none private={private}")
   expect server.ask("ida", "PERMIT rosa 11-12") == "OK"
   expect server.transcript().contains("\n0-11 private\n11-12 gap\n12-")
+}
+
+fn Server.restrict(edit self, span: Str) -> Text { @ask("ida", "RESTRICT rosa {span}") }
+
+fn server_without_karl() -> Server {
+  var server = server_where_bo_wrote("ship")
+  expect server.restrict("20400-21000") == "OK deleted=1 withdrawn=none"
+  server
+}
+
+const transcript_without_karl = """
+  OK 6 finished
+  0-20400 text ann We met
+  20400-21000 private
+  21000-55000 text ann there
+  55000-58000 text ann,bo ship
+  58000-110000 text bo leave.
+  110000-130000 private
+  """
+
+test "a restricted span loses its words and its credit, and a repeat does no more" {
+  var server = server_without_karl()
+  expect server.restrict("20400-21000") == "OK deleted=0 withdrawn=none"
+  expect server.ask("ida", "WORDS rosa 20000-21001") == "OK 20000:met 21000:there"
+  expect server.status() == "finished covered=109400/109400 doubts=0"
+  expect server.transcript() == transcript_without_karl
+}
+
+test "time that's permitted again has to be transcribed again" {
+  var server = server_without_karl()
+  expect server.ask("ida", "PERMIT rosa 10000-30000") == "OK"
+  expect server.transcript() == transcript_without_karl
+    .replace("finished", "unfinished")
+    .replace("21000 private", "21000 gap")
+  server.work("cy", "transcribe 17400-24000", "17400-24000 20000:met 20400:Carl 21000:there")
+  expect server.transcript().starts_with("""
+    OK 8 finished
+    0-17400 text ann We
+    17400-20400 text ann,cy met
+    20400-21000 text cy Carl
+    21000-24000 text ann,cy there
+    """)
+}
+
+test "a doubt that's cut in two needs two reviews, and the one that was held is withdrawn" {
+  var server = server_where_bo_wrote("sheep")
+  expect server.ask("cy", "TAKE") == "OK 3 rosa review 52400-60501 55400-57501"
+  expect server.restrict("56450-57000") == "OK deleted=1 withdrawn=cy"
+  expect server.ask("cy", "DRAFT 3") == "ERR unheld"
+  expect server.status() == "unfinished covered=109450/109450 doubts=2"
+  expect server.transcript().contains("""
+    55400-56450 doubt ann,bo \{ann: ship}
+    56450-57000 private
+    57000-57501 doubt ann,bo
+    """)
+  expect server.ask("cy", "TAKE") == "OK 4 rosa review 52400-56450 55400-56450"
+  expect server.ask("cy", "DRAFT 4") == "OK 56400:\{ann:ship}"
+  expect server.ask("di", "TAKE") == "OK 5 rosa review 57000-60501 57000-57501"
+}
+
+test "restricting the last doubt finishes an interview, and its work still counts as done" {
+  var server = server_where_bo_wrote("sheep")
+  expect server.restrict("50000-110000") == "OK deleted=3 withdrawn=none"
+  expect server.transcript()
+    == "OK 2 finished\n0-50000 text ann We met Karl there\n50000-130000 private"
+  expect server.ask("ann", anns_work) == "ERR done"
+}
+
+test "a task that includes restricted time is withdrawn and offered again, and others go on" {
+  var server = server_with_two_tasks()
+  expect server.restrict("54000-55000") == "OK deleted=0 withdrawn=ann"
+  expect server.ask("ann", "ACK 1 0-54000") == "ERR unheld"
+  expect server.ask("ann", "TAKE") == "OK 3 rosa transcribe 0-54000"
+  expect server.ask("bo", "ACK 2 55000-110000") == "OK"
+}
+
+test "a task is withdrawn even if just its overlap is restricted" {
+  var server = server_with_two_tasks()
+  expect server.restrict("54000-55001") == "OK deleted=0 withdrawn=ann,bo"
+  expect server.ask("bo", "RELEASE 2") == "ERR unheld"
+}
+
+test "those whose tasks are withdrawn are named in the order of a passage's credit" {
+  var server = server_with("200000 pauses=none private=none")
+  for name in ["ida", "Zoe", "ann"] { _ = server.ask(Name(name), "TAKE") }
+  expect server.restrict("0-200000") == "OK deleted=0 withdrawn=Zoe,ann,ida"
+}
+
+test "an expired task isn't named, and doesn't come back if the clock is set back" {
+  var server = server_with_two_tasks()
+  server.now += 30m
+  expect server.ask("bo", "TAKE") == "OK 2 rosa transcribe 55000-110000"
+  server.now += 30m
+  expect server.restrict("56000-57000") == "OK deleted=0 withdrawn=bo"
+  server.now = Moment.epoch()
+  expect server.ask("ann", anns_work) == "ERR unheld"
+}
+
+test "another interview keeps its words and its tasks" {
+  var server = server_where_bo_wrote("sheep")
+  expect server.ask("cy", "TAKE") == "OK 3 rosa review 52400-60501 55400-57501"
+  expect server.ask("ida", "ADD sam 130000 pauses=none private=none") == "OK"
+  expect server.ask("ida", "RESTRICT sam 0-130000") == "OK deleted=0 withdrawn=none"
+  expect server.ask("cy", "DRAFT 3") == "OK 56400:\{ann:ship} 56500:\{bo:sheep} 58200:leave."
+}
+
+test "a restricted span is no longer settled, and the time beside it still is" {
+  var server = server_with_second_doubt()
+  expect server.restrict("58500-58600") == "OK deleted=0 withdrawn=none"
+  expect server.ask("ida", "PERMIT rosa 58500-58600") == "OK"
+  expect server.state.interview("rosa").settled == [span(57_000, 58_500), span(58_600, 59_001)]
+}
+
+test "a submission counts once toward the 10,000, whether its credit is cut in two or deleted" {
+  set_time_limit(120s)
+  var server = server_with("20000 pauses=none private=none")
+  var rosa = server.state.interview("rosa")
+  whole = Task { kind: :transcribe, target: span(0, 20_000), stretch: span(0, 20_000) }
+  for count in 1..10_000 {
+    _ = rosa.accept("ann", whole, Submission(span(0, 1_000), []), [])
+
+    // This only keeps the list of credits short, and so the test quick.
+    if count % 100 == 0 {
+      rosa.restrict(span(500, 501))
+      rosa.permit(span(500, 501))
+    }
+  }
+
+  server.state.interviews.put("rosa", rosa)
+  restricted = each("100-200", "0-1000")
+  expect server.restrict(restricted) == "OK deleted=0 withdrawn=none"
+  expect server.ask("ida", "PERMIT rosa {restricted}") == "OK"
+  expect server.ask("bo", "TAKE").starts_with("OK 1 rosa transcribe 0-")
+  expect server.ask("bo", "ACK 1 0-10") == "OK"
+  expect server.ask("bo", "TAKE").starts_with("OK 2 rosa transcribe 0-")
+  expect server.ask("bo", "ACK 2 0-10") == "ERR full"
 }
 
 // ## Whole projects

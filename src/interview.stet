@@ -19,8 +19,17 @@ pub type TaskKind = transcribe | review
 // overlaps.
 pub data Task { kind: TaskKind, target: Span, stretch: Span } where stretch.contains(target)
 
-// The time that a person transcribed in one submission.
+// Time that a person transcribed. Each submission adds one.
 pub data Credit { by: Name, span: Span }
+
+pub fn grouped_by_name(credits: [Credit]) -> Map<Name, List<Credit>> {
+  claim every credit in credits { result.get(credit.by) is some(own) and own.has(credit) }
+  claim every name, own in result {
+    every credit in own { credit.by == name and credits.has(credit) }
+  }
+
+  credits.sorted_by(credit => credit.by).group_by(credit => credit.by)
+}
 
 pub type Interview {
   pub readonly position: Int,  // Its place in the queue. The lowest goes first.
@@ -28,6 +37,9 @@ pub type Interview {
   pub readonly credits: List<Credit> = [],
   pub readonly doubts: List<Span> = [],   // The time that's waiting for a review, in order.
   pub readonly settled: List<Span> = [],  // The time in which a review has had the last word.
+
+  // How many more submissions there have been than there are credits, which `restrict` rearranges.
+  pub readonly extra_submissions: Int = 0,
 }
   claim every doubt in @doubts { @recording.permits(doubt) }
 
@@ -36,6 +48,8 @@ pub Interview is store.Row
 pub fn Interview.new(position: Int, recording: Recording) -> Interview {
   Interview { position, recording }
 }
+
+pub fn Interview.submission_count(self) -> Int { @credits.size + @extra_submissions }
 
 // ## Progress
 

@@ -20,6 +20,7 @@ claim never uses state.State.entries_of_minute except [
   queries.send_transcript,
   queries.send_words,
   queue.acknowledge,
+  queue.restrict,
 ]
 
 data Options is cli.Cli {

@@ -41,6 +41,7 @@ test "a token says who the client is, and only an archivist may add, read or rem
       expect send("first", request) == "ERR denied"
     }
 
+    expect send("first", "RESTRICT rosa 0-1000") == "ERR denied"
     expect send("first", "PERMIT rosa 0-1000") == "ERR denied"
     expect send("second", "AUTH {token_of("ida")}") == "OK ida archivist"
     expect send("second", "ADD rosa 9000 pauses=none private=none") == "OK"

@@ -1,7 +1,7 @@
 // Divides an interview into passages, each with one state and one list of people to credit.
 part proofs/passages
 
-import ./interview { Credit, Interview }
+import ./interview { Credit, Interview, grouped_by_name }
 import ./names { Name }
 import ./spans { Millis, Span, covers }
 
@@ -172,15 +172,6 @@ fn credit_at_each(times: [Millis], credits: [Credit]) -> List<List<Name>> {
   }
 
   names
-}
-
-fn grouped_by_name(credits: [Credit]) -> Map<Name, List<Credit>> {
-  claim every credit in credits { result.get(credit.by) is some(own) and own.has(credit) }
-  claim every name, own in result {
-    every credit in own { credit.by == name and credits.has(credit) }
-  }
-
-  credits.sorted_by(credit => credit.by).group_by(credit => credit.by)
 }
 
 // Returns the position of each time that the spans cover.

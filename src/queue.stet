@@ -6,7 +6,7 @@ import ./people { Person }
 import ./recording { Recording }
 import ./rejection { Rejection }
 import ./spans { Millis, Span }
-import ./state { Lease, State, TaskId, those_at }
+import ./state { Lease, State, TaskId, minutes_of, those_at }
 import ./submission { Submission }
 import ./words { Entry }
 
@@ -49,6 +49,33 @@ pub fn remove_interview(edit state: State, name: Name) {
 }
 
 // ## Changing what's private
+
+// How many words were deleted, and whose tasks were withdrawn, in order of name.
+pub data Restricted { deleted: Int, withdrawn: List<Name> }
+
+pub fn restrict(edit state: State, name: Name, span: Span, now: Moment) -> Restricted {
+  var interview = state.interview(name)
+  interview.restrict(span)
+  state.interviews.put(name, interview)
+
+  deleted = minutes_of(span).sum(part => state.entries_in(name, part).size)
+  state.replace_entries(name, span, [])
+  Restricted { deleted, withdrawn: withdraw_tasks(edit state, name, span, now) }
+}
+
+// An expired lease goes too, or it could come back to life if the clock is set back. But its holder
+// isn't named.
+fn withdraw_tasks(edit state: State, name: Name, span: Span, now: Moment) -> List<Name> {
+  var holders = List<Name>()
+  for (holder, lease) in state.leases.all().to_list() {
+    if lease.interview == name and lease.task.stretch.overlaps(span) {
+      state.leases.remove(holder)
+      if not lease.has_expired(now) { holders.push(holder) }
+    }
+  }
+
+  holders.sorted()
+}
 
 pub fn permit(edit state: State, name: Name, span: Span) {
   var interview = state.interview(name)
@@ -282,7 +309,7 @@ pub fn acknowledge(
 spec fn is_over_quota(state: State, lease: Lease, by: Name, sent: Submission) -> Bool {
   interview = state.interviews.row(lease.interview) else return false
   reach = interview.reach_of(lease.task)
-  (sent.span != lease.task.stretch and interview.credits.size >= 10_000)
+  (sent.span != lease.task.stretch and interview.submission_count() >= 10_000)
     or any number in reach.start / 60_000..=(reach.end - 1) / 60_000 {
       state.words_by(by, lease.interview, number) + sent.words.size > 2_000
     }

@@ -58,6 +58,11 @@ pub proof fn Recording.permits_each(self, spans: [Span]) {
   claim every span in spans { @permits(span) }
 }
 
+pub fn Recording.restrict(edit self, span: Span) {
+  if not @whole.contains(span) { fail Rejection.outside }
+  @set_private(spans.merged(@private + [span]))
+}
+
 pub fn Recording.permit(edit self, span: Span) {
   if not @whole.contains(span) { fail Rejection.outside }
   @set_private(spans.all_without(@private, [span]))
