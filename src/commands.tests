@@ -3,7 +3,7 @@ import server/saved_state
 import ./helpers { span, timed, written_by }
 import ./names { Name }
 import ./people { Role }
-import ./spans
+import ./spans { Span }
 import ./queries
 import ./submission { Submission }
 import ./words { Entry, Spelling, Word }
@@ -1124,6 +1124,103 @@ test "a word just before the end of a review that was cut short isn't lost by th
   for move in [Move.finish(:cy), :finish_part(:di, 0, 1), :wait_an_hour] { project.play(move) }
   for _ in 0..200 { project.send(:ida, project.take_task(:ida) else break) }
   expect project.check_transcript() == project.spoken().map(at => "w{at}")
+}
+
+// A span's edges are given as the gaps between spoken words, and a shift that moves them off those.
+type WordGap = Int where 0 <= it <= 99
+type Shift = Int where -650 <= it <= 650
+
+type Turn = work(Move) | restrict(WordGap, WordGap) | permit(WordGap, WordGap)
+
+// Who has credit for a moment, and whether it's in doubt and whether it's settled.
+fn Server.work_at(self, time: Int) -> (Set<Name>, Bool, Bool) {
+  rosa = @state.interview("rosa")
+  (
+    Set.of(rosa.credits.filter(it => it.span.has(time)).map(it => it.by)),
+    rosa.doubts.any(it => it.has(time)),
+    rosa.settled.any(it => it.has(time)),
+  )
+}
+
+// Only the work in `erased` is gone. Any difference would begin at the edge of some span.
+fn Server.expect_same_work(self, before: Server, erased: Span?) {
+  var all: List<Span> = if erased is some(it) { [it] } else { [] }
+  for rosa in [@state.interview("rosa"), before.state.interview("rosa")] {
+    all += rosa.credits.map(it => it.span) + rosa.doubts + rosa.settled
+  }
+
+  for time in all.map(it => it.start) + all.map(it => it.end) {
+    is_erased = erased?.has(time) else false
+    expect @work_at(time) == if is_erased { (Set(), false, false) } else { before.work_at(time) }
+  }
+
+  expect @state.entries_in("rosa", spans.all_time)
+    == before.state.entries_in("rosa", spans.all_time)
+      .filter(it => not (erased?.has(it.at) else false))
+}
+
+// Returns the pieces that are left of `start..end`.
+fn outside_of(cut: Span, start: Int, end: Int) -> List<(Int, Int)> {
+  [(start, min(end, cut.start)), (max(start, cut.end), end)].filter(((from, to)) => from < to)
+}
+
+fn Project.restrict(edit self, cut: Span) {
+  before = copy @server
+  leases = before.state.leases.all().to_list()
+  deleted = before.state.entries_in("rosa", spans.all_time).count(it => cut.has(it.at))
+  withdrawn = leases
+    .filter(((_, it)) => it.task.stretch.overlaps(cut) and before.now < it.expires)
+    .map(((holder, _)) => Text(holder))
+  expect @server.restrict(cut.text())
+    == "OK deleted={deleted} withdrawn={listed(withdrawn.sorted())}"
+  @server.expect_same_work(before, cut)
+  expect @server.state.leases.all().to_list()
+    == leases.filter(((_, it)) => not it.task.stretch.overlaps(cut))
+
+  @private.push((cut.start, cut.end))
+  @sent = @sent.flat_map(it => {
+    outside_of(cut, it.start, it.end).map(((start, end)) => Sent { ..it, start, end })
+  })
+}
+
+fn Project.permit(edit self, lifted: Span) {
+  before = copy @server
+  expect @server.ask("ida", "PERMIT rosa {lifted.text()}") == "OK"
+  @server.expect_same_work(before, none)
+  expect @server.state.leases.all().to_list() == before.state.leases.all().to_list()
+  @private = @private.flat_map(((start, end)) => outside_of(lifted, start, end))
+}
+
+fn span_between(first: WordGap, second: WordGap, shift: Shift) -> Span? {
+  edge = word_spacing / 2 + shift
+  spans.between(min(first, second) * word_spacing + edge, max(first, second) * word_spacing + edge)
+}
+
+test "however privacy changes, only its span does, and careful work gives each permitted word once" (
+  pauses: List<Second>,
+  turns: List<Turn>,
+  shift: Shift?,
+) {
+  set_time_limit(120s)
+  var project = Project(pauses, [])
+  for turn in turns {
+    match turn {
+      :work(move) => project.play(move)
+      :restrict(from, to) => project.restrict(span_between(from, to, shift else 0) else continue)
+      :permit(from, to) => project.permit(span_between(from, to, shift else 0) else continue)
+    }
+
+    _ = project.check_transcript()
+  }
+
+  project.play(:wait_an_hour)
+  for _ in 0..200 { project.send(:ida, project.take_task(:ida) else break) }
+  text = project.check_transcript() else panic("the interview isn't finished")
+
+  // If an edge is beside a word, it's the clocks that decide which side the word is on.
+  if not project.has_mistakes and shift is none {
+    expect text == project.spoken().map(at => "w{at}")
+  }
 }
 
 // Returns a copy of the server in which every word outside `visible` is a different one.

@@ -145,7 +145,76 @@ test "what a review settled is remembered across a restart" {
   })
 }
 
+// ## Changing what's private
+
+// Ann has sent back her task, with the word "Karl", and Bo still holds his.
+fn add_interview_with_karl() {
+  expect ask("ida", "ADD rosa 130000 pauses=55000,58000 private=110000-130000") == "OK"
+  expect ask("ann", "TAKE") == "OK 1 rosa transcribe 0-58000"
+  expect ask("bo", "TAKE") == "OK 2 rosa transcribe 55000-110000"
+  expect ask("ann", "ACK 1 0-58000 900:We 20000:met 20400:Karl 21000:there 56400:ship") == "OK"
+}
+
+test "a change to what's private survives a power failure" {
+  with_server(() => {
+    add_interview_with_karl()
+    expect ask("bo", "ACK 2 55000-110000 56500:ship 58200:leave.") == "OK"
+    expect ask("ida", "RESTRICT rosa 20400-21000") == "OK deleted=1 withdrawn=none"
+    power_loss()
+    start([])
+    expect ask("ida", "WORDS rosa 20000-21001") == "OK 20000:met 21000:there"
+    expect ask("ida", "STATUS") == "OK 1\nrosa finished covered=109400/109400 doubts=0"
+
+    expect ask("ida", "PERMIT rosa 10000-30000") == "OK"
+    power_loss()
+    start([])
+    expect ask("cy", "TAKE") == "OK 3 rosa transcribe 17400-24000"
+  })
+}
+
+test "a deleted word is gone from the data folder within a day" {
+  with_server(() => {
+    add_interview_with_karl()
+    expect scenarios.count_files_containing("Karl") > 0
+    expect ask("ida", "RESTRICT rosa 20400-21000") == "OK deleted=1 withdrawn=none"
+    scenarios.wait(24h)
+    expect scenarios.count_files_containing("Karl") == 0
+  })
+}
+
+test "whatever fails, a restriction is saved whole or not at all, and a confirmed one is kept" {
+  with_server(() => {
+    add_interview_with_karl()
+    expect send("first try", "AUTH {token_of("ida")}") == "OK ida archivist"
+    request = "RESTRICT rosa 20400-56000"
+    done = "OK deleted=2 withdrawn=bo"
+    reply = simulate(() => send("first try", request))
+
+    // If the connection was lost, the write may still be on its way to the disk.
+    if reply == "" { scenarios.wait(10s) }
+
+    was_saved = ask("ida", "TRANSCRIPT rosa").contains("\n20400-56000 private\n")
+    expect was_saved or reply != done
+    expect ask("ida", request) == if was_saved { "OK deleted=0 withdrawn=none" } else { done }
+    expect ask("ida", "WORDS rosa 0-130000") == "OK 900:We 20000:met 56400:ship"
+  })
+}
+
 // ## Several clients at once
+
+test "work that's sent while its time is being restricted is either refused or deleted" {
+  with_server(() => {
+    add_interview_with_karl()
+    requests = [
+      ("bo", "ACK 2 55000-110000 56400:ship 70000:secret"),
+      ("ida", "RESTRICT rosa 69000-71000"),
+    ]
+    replies = simulate(only: [], () => tasks.map(requests, ((name, request)) => ask(name, request)))
+    expect replies == ["OK", "OK deleted=1 withdrawn=none"]
+      or replies == ["ERR unheld", "OK deleted=0 withdrawn=bo"]
+    expect ask("ida", "WORDS rosa 55000-110000") == "OK 56400:ship"
+  })
+}
 
 test "volunteers who ask at once get different tasks" {
   with_server(() => {

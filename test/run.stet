@@ -1,5 +1,6 @@
 // Takes the longest interview through the built server: 24 hours, with a pause every 2 seconds and
 // 1,000 private passages. Eight volunteers work at once, and the server is killed partway through.
+// Then all of it is restricted, and permitted again.
 //
 // PROGRAM is the server's path, and PORT is a free port.
 import exec
@@ -45,7 +46,7 @@ fn signed_in(
 }
 
 fn read_fields(edit connection: listener.Connection) -> List<Text> {
-  connection.read_line(1 << 20).utf8_lossy().words().map(field => Text(field))
+  connection.read_line(1 << 23).utf8_lossy().words().map(field => Text(field))
 }
 
 // Returns the fields after "OK".
@@ -95,6 +96,22 @@ fn check_transcript(edit connection: listener.Connection) {
   if words != expected { panic("the transcript isn't what was spoken") }
 }
 
+fn change_privacy(edit connection: listener.Connection) {
+  whole = "long 0-{duration}"
+  spoken = spoken_in(0, duration).filter(at => not is_private(at))
+  if ask(edit connection, "WORDS {whole}") != spoken.map(at => "{at}:w{at}") {
+    panic("the timed words aren't what was spoken")
+  }
+
+  if ask(edit connection, "RESTRICT {whole}") != ["deleted={spoken.size}", "withdrawn=none"] {
+    panic("the wrong number of words was deleted")
+  }
+
+  _ = ask(edit connection, "PERMIT {whole}")
+  if not ask(edit connection, "WORDS {whole}").is_empty() { panic("a deleted word came back") }
+  if ask(edit connection, "TAKE")[3] != "0-60000" { panic("the interview didn't start again") }
+}
+
 fn main() {
   port = settings.port("PORT") else panic("PORT isn't set")
   first_server = start_server(port)
@@ -111,6 +128,7 @@ fn main() {
   signed_in(port, "ida", connection => {
     volunteer(edit connection, max_tasks: 100)
     check_transcript(edit connection)
+    change_privacy(edit connection)
   })
 
   if exec.stop(server, :term, 10s) is not :exited(0) { panic("the server didn't stop cleanly") }
