@@ -51,6 +51,7 @@ pub fn Interview.accept(
   }
 
   claim @recording == old @recording
+  claim @extra_submissions == old @extra_submissions
 
   // **Matched words appear once,** and so does one that's respelled across the edge of a review's
   // doubt. The two sides are lined up with no match missed, and the result is what each step is

@@ -8,6 +8,11 @@ import ./state { State }
 pub fn run(edit state: State, person: Person, command: Command, now: Moment) -> Text {
   claim if succeeds { state.may_follow(old state) }
 
+  // Only these two commands change what's private.
+  claim if succeeds and command is not :restrict(_, _) | :permit(_, _) {
+    state.keeps_recordings_of(old state)
+  }
+
   // What `acknowledge` has read stays out of the reply.
   claim if succeeds and command is not :take_task(_) | :restrict(_, _) { result == "OK" }
 

@@ -22,6 +22,12 @@ pub data Task { kind: TaskKind, target: Span, stretch: Span } where stretch.cont
 // Time that a person transcribed. Each submission adds one.
 pub data Credit { by: Name, span: Span }
 
+pub spec fn has_credit(name: Name, time: Int, credits: [Credit]) -> Bool {
+  any credit in credits {
+    credit.by == name and credit.span.start <= time < credit.span.end
+  }
+}
+
 pub fn grouped_by_name(credits: [Credit]) -> Map<Name, List<Credit>> {
   claim every credit in credits { result.get(credit.by) is some(own) and own.has(credit) }
   claim every name, own in result {

@@ -2,7 +2,11 @@
 part of state
 
 pub spec fn State.is_valid(self) -> Bool {
-  @are_minutes_in_order() and @are_marks_in_doubts() and @are_doubts_apart() and @are_leases_sound()
+  @are_minutes_in_order()
+    and @are_marks_in_doubts()
+    and @are_doubts_apart()
+    and @is_private_time_blank()
+    and @are_leases_sound()
 }
 
 pub proof fn new_state_is_valid() { claim State {}.is_valid() }
@@ -24,6 +28,17 @@ pub spec fn State.are_marks_in_doubts(self) -> Bool {
 pub spec fn State.are_doubts_apart(self) -> Bool {
   every name: Name {
     if @interviews.row(name) is some(interview) { spans.are_apart(interview.doubts) }
+  }
+}
+
+// Private time has no credit, doubt or settled time, so it's a gap if it's ever permitted.
+pub spec fn State.is_private_time_blank(self) -> Bool {
+  every name: Name {
+    if @interviews.row(name) is some(interview) {
+      every time: Int {
+        interview.recording.is_permitted(time) or interview.is_blank(time)
+      }
+    }
   }
 }
 
@@ -52,18 +67,22 @@ pub spec fn State.holds_same_work(self, holder: Name, name: Name, task: Task) ->
     and task.target.start < lease.task.target.end
 }
 
-// No word is lost, respelled or unmarked, unless its interview is removed, or it's in the doubt of
-// a review that has just come back.
+// No word is lost, respelled or unmarked, unless its interview is removed, its time is now private,
+// or it's in the doubt of a review that has just come back.
 pub spec fn State.keeps_words_of(self, before: State) -> Bool {
   every name: Name {
     every time: Millis {
-      @interviews.row(name) is none
+      not @is_permitted(name, time)
         or @has_ended_review(before, name, time)
         or every entry in before.entries_at(name, time) {
           joining.is_kept(entry, @entries_at(name, time), entry.is_disputed)
         }
     }
   }
+}
+
+pub spec fn State.is_permitted(self, name: Name, time: Int) -> Bool {
+  @interviews.row(name) is some(interview) and interview.recording.is_permitted(time)
 }
 
 pub spec fn State.has_ended_review(self, before: State, name: Name, time: Millis) -> Bool {
@@ -78,17 +97,33 @@ pub spec fn State.has_ended_review(self, before: State, name: Name, time: Millis
 }
 
 // While an interview is there, its recording stays the same. So does its credit, except that the
-// holder of a lease can be credited with time inside it.
+// holder of a lease can be credited with time inside it. The only other change is to its privacy.
 pub spec fn State.keeps_credit_of(self, before: State) -> Bool {
   every name: Name {
     if before.interviews.row(name) is some(was) and @interviews.row(name) is some(now) {
+      differs_only_in_privacy(now, was)
+        or (now.recording == was.recording
+          and (now.credits == was.credits
+            or (now.credits.last() is some(credit)
+              and now.credits == was.credits + [credit]
+              and before.leases.row(credit.by) is some(lease)
+              and lease.interview == name
+              and lease.task.stretch.contains(credit.span))))
+    }
+  }
+}
+
+// Each moment that's permitted now has the same credit, doubt and settled time as it had.
+pub spec fn differs_only_in_privacy(now: Interview, was: Interview) -> Bool {
+  now.has_details_of(was) and every time: Int {
+    if now.recording.is_permitted(time) { now.has_work_of(was, time) }
+  }
+}
+
+pub spec fn State.keeps_recordings_of(self, before: State) -> Bool {
+  every name: Name {
+    if before.interviews.row(name) is some(was) and @interviews.row(name) is some(now) {
       now.recording == was.recording
-        and (now.credits == was.credits
-          or (now.credits.last() is some(credit)
-            and now.credits == was.credits + [credit]
-            and before.leases.row(credit.by) is some(lease)
-            and lease.interview == name
-            and lease.task.stretch.contains(credit.span)))
     }
   }
 }

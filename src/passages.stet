@@ -1,7 +1,7 @@
 // Divides an interview into passages, each with one state and one list of people to credit.
 part proofs/passages
 
-import ./interview { Credit, Interview, grouped_by_name }
+import ./interview { Credit, Interview, grouped_by_name, has_credit }
 import ./names { Name }
 import ./spans { Millis, Span, covers }
 
@@ -68,12 +68,6 @@ spec fn kind_at(time: Int, interview: Interview) -> Kind {
 spec fn is_credit_at(time: Int, by: [Name], credits: [Credit]) -> Bool {
   every name: Name {
     by.count_of(name) == if has_credit(name, time, credits) { 1 } else { 0 }
-  }
-}
-
-spec fn has_credit(name: Name, time: Int, credits: [Credit]) -> Bool {
-  any credit in credits {
-    credit.by == name and credit.span.start <= time < credit.span.end
   }
 }
 

@@ -67,6 +67,17 @@ fn send_transcript<E>(state: State, name: Name, send: fn(Str) fails E) fails Rej
 }
 
 fn send_words<E>(state: State, name: Name, span: Span, send: fn(Str) fails E) fails Rejection | E {
+  // The reply is made from the span's saved words, a minute after another.
+  claim before timed_words(entries) {
+    last minutes_of(span) returned parts
+      and parts.get(timed_words.calls.size) is some(part)
+      and entries == state.entries_in(name, part)
+  }
+
+  claim if succeeds {
+    last minutes_of returned parts and timed_words.calls.size == parts.size
+  }
+
   if not state.interview(name).recording.whole.contains(span) { fail Rejection.outside }
   send("OK")
   for part in minutes_of(span) { send(timed_words(state.entries_in(name, part))) }

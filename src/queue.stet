@@ -54,6 +54,31 @@ pub fn remove_interview(edit state: State, name: Name) {
 pub data Restricted { deleted: Int, withdrawn: List<Name> }
 
 pub fn restrict(edit state: State, name: Name, span: Span, now: Moment) -> Restricted {
+  claim if succeeds { state.may_follow(old state) }
+  claim succeeds
+    == ((old state).interviews.row(name) is some(was) and was.recording.may_restrict(span))
+
+  // **The span is emptied, and nothing else changes.**
+  claim if succeeds {
+    state.interviews.differs_only_at(old state.interviews, name)
+      and (old state).interviews.row(name) is some(was)
+      and state.interviews.row(name) is some(interview)
+      and interview.is_restriction_of(was, span)
+  }
+
+  claim if succeeds {
+    every other: Name {
+      every time: Millis {
+        state.entries_at(other, time)
+          == if other == name and span.has(time) { [] } else { (old state).entries_at(other, time) }
+      }
+    }
+  }
+
+  claim if succeeds {
+    has_withdrawn(state, old state, name, span, now, result.withdrawn)
+  }
+
   var interview = state.interview(name)
   interview.restrict(span)
   state.interviews.put(name, interview)
@@ -66,18 +91,62 @@ pub fn restrict(edit state: State, name: Name, span: Span, now: Moment) -> Restr
 // An expired lease goes too, or it could come back to life if the clock is set back. But its holder
 // isn't named.
 fn withdraw_tasks(edit state: State, name: Name, span: Span, now: Moment) -> List<Name> {
-  var holders = List<Name>()
-  for (holder, lease) in state.leases.all().to_list() {
-    if lease.interview == name and lease.task.stretch.overlaps(span) {
-      state.leases.remove(holder)
-      if not lease.has_expired(now) { holders.push(holder) }
+  claim has_withdrawn(state, old state, name, span, now, result)
+
+  holders = state.leases.all().keys().filter(holder => {
+    state.leases.get(holder) is some(lease)
+      and lease.interview == name
+      and lease.task.stretch.overlaps(span)
+  })
+
+  named =
+    holders.filter(holder => state.leases.get(holder) is some(lease) and not lease.has_expired(now))
+  for done, holder in holders {
+    invariant every other: Name {
+      state.leases.row(other)
+        == if holders[..done].has(other) { none } else { (old state).leases.row(other) }
     }
+
+    state.leases.remove(holder)
   }
 
-  holders.sorted()
+  named.sorted()
+}
+
+// Just the tasks that include any of the span are gone, and `named` has those who still held one.
+spec fn has_withdrawn(
+  after: State,
+  before: State,
+  name: Name,
+  span: Span,
+  now: Moment,
+  named: [Name],
+) -> Bool {
+  every holder: Name {
+    if before.leases.row(holder) is some(lease)
+        and lease.interview == name
+        and lease.task.stretch.overlaps(span) {
+      after.leases.row(holder) is none and named.has(holder) == (now < lease.expires)
+    } else {
+      after.leases.row(holder) == before.leases.row(holder) and not named.has(holder)
+    }
+  }
 }
 
 pub fn permit(edit state: State, name: Name, span: Span) {
+  claim if succeeds { state.may_follow(old state) }
+  claim succeeds
+    == ((old state).interviews.row(name) is some(was) and was.recording.may_permit(span))
+
+  // **The span is permitted, and nothing else changes,** not even a task.
+  claim state.has_all_but_interviews_of(old state)
+  claim if succeeds {
+    state.interviews.differs_only_at(old state.interviews, name)
+      and (old state).interviews.row(name) is some(was)
+      and state.interviews.row(name) is some(interview)
+      and interview.is_opening_of(was, span)
+  }
+
   var interview = state.interview(name)
   interview.permit(span)
   state.interviews.put(name, interview)

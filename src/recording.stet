@@ -59,13 +59,39 @@ pub proof fn Recording.permits_each(self, spans: [Span]) {
 }
 
 pub fn Recording.restrict(edit self, span: Span) {
+  claim @whole == old @whole and @pauses == old @pauses
+  claim if fails { self == old self }
+  claim succeeds == (old self).may_restrict(span)
+  claim if succeeds {
+    every time: Int {
+      @is_permitted(time) == ((old self).is_permitted(time) and not span.has(time))
+    }
+  }
+
   if not @whole.contains(span) { fail Rejection.outside }
   @set_private(spans.merged(@private + [span]))
 }
 
 pub fn Recording.permit(edit self, span: Span) {
+  claim @whole == old @whole and @pauses == old @pauses
+  claim if fails { self == old self }
+  claim succeeds == (old self).may_permit(span)
+  claim if succeeds {
+    every time: Int {
+      @is_permitted(time) == ((old self).is_permitted(time) or span.has(time))
+    }
+  }
+
   if not @whole.contains(span) { fail Rejection.outside }
   @set_private(spans.all_without(@private, [span]))
+}
+
+pub spec fn Recording.may_restrict(self, span: Span) -> Bool {
+  @whole.contains(span) and spans.merged(@private + [span]).size <= 1_000
+}
+
+pub spec fn Recording.may_permit(self, span: Span) -> Bool {
+  @whole.contains(span) and spans.all_without(@private, [span]).size <= 1_000
 }
 
 fn Recording.set_private(edit self, take private: List<Span>) {

@@ -175,6 +175,12 @@ pub fn State.entries_in(self, name: Name, span: Span) -> List<Entry> {
 
 // Cuts a span into minutes, so that its words needn't all be held at once.
 pub fn minutes_of(span: Span) -> List<Span> {
+  claim every part in result { span.contains(part) }
+  claim result.size > 0
+    and result[0].start == span.start
+    and result[result.size - 1].end == span.end
+  claim every i in 1..result.size { result[i - 1].end == result[i].start }
+
   first = span.start / minute
   List.filled_by(span.end.ceil_div(minute) - first, i => Span {
     start: max(span.start, (first + i) * minute),
@@ -280,4 +286,8 @@ fn State.entries_of_minute(self, name: Name, number: Int) -> List<Entry> {
 // Whether the two differ in nothing but their transcripts.
 pub spec fn State.has_all_but_words_of(self, other: State) -> Bool {
   identical(self, State { ..other, minutes: @minutes })
+}
+
+pub spec fn State.has_all_but_interviews_of(self, other: State) -> Bool {
+  identical(self, State { ..other, interviews: @interviews })
 }
