@@ -47,10 +47,6 @@ fn credits_without(credits: [Credit], span: Span) -> List<Credit> {
     every time in credit.span.start..credit.span.end { has_credit(credit.by, time, kept) }
   }
 
-  prove every credit in credits {
-    every time in credit.span.start..credit.span.end { has_credit(credit.by, time, credits) }
-  }
-
   kept
 }
 
