@@ -96,8 +96,8 @@ pub spec fn State.has_ended_review(self, before: State, name: Name, time: Millis
   }
 }
 
-// While an interview is there, its recording stays the same. So does its credit, except that the
-// holder of a lease can be credited with time inside it. The only other change is to its privacy.
+// Unless just its privacy changes, an interview's recording stays the same. So does its credit,
+// except that the holder of a lease can be credited with time inside it.
 pub spec fn State.keeps_credit_of(self, before: State) -> Bool {
   every name: Name {
     if before.interviews.row(name) is some(was) and @interviews.row(name) is some(now) {
