@@ -1,8 +1,10 @@
 # Notes
 
 ## Open questions about the spec
-- **Is a span that ends after 24 hours `outside` or `bad`?** For `WORDS`, `RESTRICT` and `PERMIT` it's
-  `outside` here, since it runs past the end of any recording. `ADD` and `ACK` call such a time `bad`.
+- **What does `REOPEN` do with the private time and the gaps in its span?** The ticket doesn't say. Here it
+  passes over both, and the reply is `OK` even if nothing else is left. A review of private time would
+  break rule 1. A gap has no text to doubt, and a review of one that someone is transcribing would break
+  rule 5. So text that arrives later isn't in doubt, and has to be reopened then.
 
 ## Rules that must always hold
 1. Nobody is asked to listen to a private passage, and no word is kept for one. Once `RESTRICT` has said
@@ -22,12 +24,14 @@
 6. I'm credited for just the time that I transcribed, less any that has been restricted since.
 7. Once the server has said OK, my work is kept, except in time that's later restricted, and sending it
    again doesn't count it twice.
-8. Reviews never go round in a circle. If every task is sent back whole and accepted, the interview
-   gets finished, whatever the words are.
+8. Reviews never go round in a circle. If every task is sent back whole and accepted, and nothing more
+   is reopened, the interview gets finished, whatever the words are.
 9. A review never removes, respells or unmarks a word outside its own doubt.
 10. A volunteer is shown no words but those in the stretch of a review that they hold.
 11. My work is never refused because of the words that someone else wrote.
 12. Neither `RESTRICT` nor `PERMIT` changes any word, mark, credit, doubt or settled time outside its span.
+13. An interview isn't finished until the text that I reopened has been reviewed or restricted.
+14. `REOPEN` changes no word, mark or credit, and puts no time outside its span in doubt.
 
 ## Other rules
 - A doubt is reviewed by a volunteer who hasn't transcribed that moment, or by any archivist. One
@@ -40,7 +44,12 @@
   them. A hyphen, a square bracket, a sign such as `%` and the point in `.5` are part of the word. The
   first to arrive keeps its time and spelling. Words never match across a private passage.
 - A join that overlaps by less than 2 s is in doubt, even if no words differ.
-- A doubt reaches 1 s beyond its words. One submission's disagreements within 8 s make one doubt.
+- A doubt reaches 1 s beyond its words, unless `REOPEN` raised it. One submission's disagreements within
+  8 s make one doubt.
+- A long doubt is handed out from its start. A volunteer who transcribed any of its first piece is only
+  offered the next once someone else has taken that one.
+- A review that's already held counts for any reopened time in its own doubt. Reopened time elsewhere in
+  its stretch needs another review.
 - A new doubt has its usual reach, even over settled time, and its reviewer has the last word in all
   of it. A transcription that disagrees with settled time is marked as usual.
 - A word that matches nothing is moved, if it has to be, to keep its place among the matched words. A
@@ -53,6 +62,8 @@
 - A passage credits everyone who transcribed its time, even if a review overruled their words. A
   passage of over 90 s with credit is broken at pauses.
 - A task that has expired can't be acknowledged, even if nobody else has taken it.
+- A span that ends after 24 hours is `outside` for `WORDS`, `RESTRICT`, `PERMIT` and `REOPEN`. `ADD` and
+  `ACK` call such a time `bad`, and so does every command if the number doesn't fit in 63 bits.
 - A word has at most 100 bytes, and no spaces, control characters or braces.
 - The quotas are 10,000 interviews, each of up to 24 hours, 100,000 pauses and 1,000 private passages;
   1,000 words in an `ACK`; and 1 MiB in a line. After 10,000 submissions, whoever sent them, an
