@@ -25,6 +25,7 @@ pub fn run(edit state: State, person: Person, command: Command, now: Moment) -> 
       return "OK deleted={deleted} withdrawn={names}"
     }
     :permit(name, span) => queue.permit(edit state, name, span)
+    :reopen(name, span) => queue.reopen(edit state, name, span)
     :take_task(wanted) => {
       lease = queue.take_task(edit state, person, wanted, now) else return "OK none"
       return "OK {Int(lease.id)} {lease.interview} {describe(lease.task)}"

@@ -90,6 +90,16 @@ pub fn Interview.is_finished(self) -> Bool {
   @doubts.is_empty() and gaps.is_empty()
 }
 
+// ## Reopening
+
+// Puts the span's transcribed time in doubt. Nobody may listen to its private time, and a gap is
+// already work for a transcriber, which a review would give out twice.
+pub fn Interview.reopen(edit self, span: Span) {
+  if not @recording.whole.contains(span) { fail Rejection.outside }
+  transcribed = spans.without(span, @recording.private + @gaps())
+  @doubts = spans.merged(@doubts + transcribed)
+}
+
 // ## Handing out tasks
 
 // Returns the earliest review that this person may do, or else the earliest gap. `held` is the

@@ -43,6 +43,7 @@ test "a token says who the client is, and only an archivist may add, read or rem
 
     expect send("first", "RESTRICT rosa 0-1000") == "ERR denied"
     expect send("first", "PERMIT rosa 0-1000") == "ERR denied"
+    expect send("first", "REOPEN rosa 0-1000") == "ERR denied"
     expect send("second", "AUTH {token_of("ida")}") == "OK ida archivist"
     expect send("second", "ADD rosa 9000 pauses=none private=none") == "OK"
     expect send("second", "TRANSCRIPT rosa") == "OK 1 unfinished\n0-9000 gap"
@@ -197,6 +198,52 @@ test "whatever fails, a restriction is saved whole or not at all, and a confirme
     expect was_saved or reply != done
     expect ask("ida", request) == if was_saved { "OK deleted=0 withdrawn=none" } else { done }
     expect ask("ida", "WORDS rosa 0-130000") == "OK 900:We 20000:met 56400:ship"
+  })
+}
+
+// ## Reopening
+
+fn add_finished_interview() {
+  expect ask("ida", "ADD rosa 110000 pauses=55000,58000 private=none") == "OK"
+  expect ask("ann", "TAKE") == "OK 1 rosa transcribe 0-58000"
+  expect ask("bo", "TAKE") == "OK 2 rosa transcribe 55000-110000"
+  expect ask("ann", "ACK 1 0-58000 900:We 20000:met 20400:Karl 21000:there 56400:ship") == "OK"
+  expect ask("bo", "ACK 2 55000-110000 56500:ship 58200:leave.") == "OK"
+}
+
+test "a reopened passage survives a power failure, and a repeat does no more" {
+  with_server(() => {
+    add_finished_interview()
+    for _ in 0..each(1, 2) { expect ask("ida", "REOPEN rosa 20400-21000") == "OK" }
+    power_loss()
+    start([])
+    expect ask("ida", "STATUS") == "OK 1\nrosa unfinished covered=110000/110000 doubts=1"
+    expect ask("ida", "TRANSCRIPT rosa") == """
+      OK 5 unfinished
+      0-20400 text ann We met
+      20400-21000 doubt ann Karl
+      21000-55000 text ann there
+      55000-58000 text ann,bo ship
+      58000-110000 text bo leave.
+      """
+    expect ask("cy", "TAKE") == "OK 3 rosa review 17400-24000 20400-21000"
+  })
+}
+
+test "a rejected REOPEN leaves an interview finished" {
+  with_server(() => {
+    add_finished_interview()
+    for (name, arguments, reply) in [
+      ("ann", "rosa 0-1000", "ERR denied"),
+      ("ida", "sam 0-1000", "ERR missing"),
+      ("ida", "rosa 0-110001", "ERR outside"),
+      ("ida", "rosa 0-86400001", "ERR outside"),
+      ("ida", "rosa 5-5", "ERR bad"),
+    ] {
+      expect ask(name, "REOPEN {arguments}") == reply
+    }
+
+    expect ask("ida", "STATUS") == "OK 1\nrosa finished covered=110000/110000 doubts=0"
   })
 }
 

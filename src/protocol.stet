@@ -20,6 +20,7 @@ pub type Command =
   | remove(name: Name)
   | restrict(name: Name, span: Span)
   | permit(name: Name, span: Span)
+  | reopen(name: Name, span: Span)
   | take_task(wanted: Name?)
   | acknowledge(id: TaskId, submission: Submission)
   | release(id: TaskId)
@@ -27,7 +28,7 @@ pub type Command =
 pub fn Request.is_for_archivists(self) -> Bool {
   match self {
     :query(:status(_) | :transcript(_) | :words(_, _)) => true
-    :command(:add(_, _) | :remove(_) | :restrict(_, _) | :permit(_, _)) => true
+    :command(:add(_, _) | :remove(_) | :restrict(_, _) | :permit(_, _) | :reopen(_, _)) => true
     :query(:draft(_)) | :command(:take_task(_) | :acknowledge(_, _) | :release(_)) => false
   }
 }
@@ -48,6 +49,7 @@ pub fn parse(line: [u8]) -> Request {
     ["REMOVE", name] => :command(:remove(parse_name(name)))
     ["RESTRICT", name, span] => :command(:restrict(parse_name(name), parse_passage(span)))
     ["PERMIT", name, span] => :command(:permit(parse_name(name), parse_passage(span)))
+    ["REOPEN", name, span] => :command(:reopen(parse_name(name), parse_passage(span)))
     ["TAKE"] => :command(:take_task(none))
     ["TAKE", name] => :command(:take_task(parse_name(name)))
     ["ACK", id, span, ..] =>
@@ -60,7 +62,7 @@ pub fn parse(line: [u8]) -> Request {
     ["WORDS", name, span] => :query(:words(parse_name(name), parse_passage(span)))
     ["ADD" | "REMOVE" | "TAKE" | "ACK" | "RELEASE" | "DRAFT" | "STATUS" | "TRANSCRIPT", ..] =>
       fail Rejection.args
-    ["WORDS" | "RESTRICT" | "PERMIT", ..] => fail Rejection.args
+    ["WORDS" | "RESTRICT" | "PERMIT" | "REOPEN", ..] => fail Rejection.args
     else => fail Rejection.unknown
   }
 }

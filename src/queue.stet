@@ -152,6 +152,16 @@ pub fn permit(edit state: State, name: Name, span: Span) {
   state.interviews.put(name, interview)
 }
 
+// ## Reopening
+
+pub fn reopen(edit state: State, name: Name, span: Span) {
+  claim if succeeds { state.may_follow(old state) }
+
+  var interview = state.interview(name)
+  interview.reopen(span)
+  state.interviews.put(name, interview)
+}
+
 // ## Leases
 
 // Hands out the next task, from the `wanted` interview if one is named. A person who already holds

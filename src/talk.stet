@@ -53,7 +53,7 @@ pub fn handle_connection(edit connection: listener.Connection, roster: Roster) {
 
 fn respond(edit connection: listener.Connection, person: Person, line: [u8]) {
   // **Roles.** Each request is made as the person who signed in. A volunteer's only query is DRAFT,
-  // and they can't add or remove an interview, or change what's private.
+  // and they can't add or remove an interview, change what's private, or reopen a passage.
   claim before queries.draft(_, asker, _, _) { asker == person }
   claim before queries.run(_, _, query, _, _) { person.role is :archivist or query is :draft(_) }
   claim before queries.send_transcript(_, _, _) { person.role is :archivist }
