@@ -1041,6 +1041,20 @@ test "a reopened word that its reviewer times just outside the span is marked, n
   expect server.transcript().contains("\n19399-21400 doubt ann,cy met \{cy: Carl} there\n")
 }
 
+test "two reviews may each keep a reading of one word, and reopening both readings mends that" {
+  var server = server_after("59950:Karl", "59950:Karl")
+  server.reopen("0-120000")
+  expect server.ask("cy", "TAKE") == "OK 3 rosa review 0-63000 0-60000"
+  server.work("di", "review 57000-120000 60000-120000", "57000-120000 60050:Carl")
+  expect server.ask("cy", "ACK 3 0-63000 59950:Karl") == "OK"
+  server.work("ed", "review 57000-63951 60000-60951", "57000-63951 60050:Carl")
+  expect server.is_finished() and server.stored_words() == "Karl Carl"
+
+  server.reopen("59000-61000")
+  server.work("ida", "review 56000-64000 59000-61000", "56000-64000 60050:Carl")
+  expect server.is_finished() and server.stored_words() == "Carl"
+}
+
 test "reopened text keeps its interview unfinished until all of it is restricted" {
   var server = public_server()
   server.reopen("20400-21000")
@@ -1088,6 +1102,7 @@ type Project {
   server: Server,
   private: List<(Int, Int)>,
   sent: List<Sent> = [],
+  reopened: List<(Int, Int)> = [],  // The reopened text that no reviewer has sent back yet.
   has_mistakes: Bool = false,
 }
 
@@ -1137,6 +1152,10 @@ fn Project.send(edit self, who: Volunteer, part: Offer, suffix: Str = "") {
   text = heard.map(at => " {at + who.offset}:w{at}{suffix}").join("")
   expect @server.ask(Name(who.name), "ACK {part.id} {part.start}-{part.end}{text}") == "OK"
   @sent.push(Sent { by: who.name, start: part.start, end: part.end })
+  if part.doubt is some((from, to))
+      and span(part.start, part.end).clip(from, to) is some(reviewed) {
+    @reopened = @reopened.flat_map(((start, end)) => outside_of(reviewed, start, end))
+  }
 }
 
 fn Project.play(edit self, move: Move) {
@@ -1218,6 +1237,7 @@ fn Project.check_transcript(edit self) -> List<Text>? {
     }
 
     expect kind == "doubt" or not line.contains("\{")
+    expect kind == "doubt" or not @reopened.any(((from, to)) => from < end and start < to)
     expect_printed(fields[min(3, fields.size)..], saved.filter(it => start <= it.at < end))
     if kind is "gap" | "doubt" { is_finished = false }
     if fields.size > 3 { text.append(fields[3..].map(word => Text(word))) }
@@ -1260,7 +1280,11 @@ test "a word just before the end of a review that was cut short isn't lost by th
 type WordGap = Int where 0 <= it <= 99
 type Shift = Int where -650 <= it <= 650
 
-type Turn = work(Move) | restrict(WordGap, WordGap) | permit(WordGap, WordGap)
+type Turn =
+  | work(Move)
+  | restrict(WordGap, WordGap)
+  | permit(WordGap, WordGap)
+  | reopen(WordGap, WordGap, Shift)
 
 // Who has credit for a moment, and whether it's in doubt and whether it's settled.
 fn Server.work_at(self, time: Int) -> (Set<Name>, Bool, Bool) {
@@ -1308,6 +1332,7 @@ fn Project.restrict(edit self, cut: Span) {
     == leases.filter(((_, it)) => not it.task.stretch.overlaps(cut))
 
   @private.push((cut.start, cut.end))
+  @reopened = @reopened.flat_map(((start, end)) => outside_of(cut, start, end))
   @sent = @sent.flat_map(it => {
     outside_of(cut, it.start, it.end).map(((start, end)) => Sent { ..it, start, end })
   })
@@ -1321,12 +1346,31 @@ fn Project.permit(edit self, lifted: Span) {
   @private = @private.flat_map(((start, end)) => outside_of(lifted, start, end))
 }
 
+fn Project.reopen(edit self, doubted: Span) {
+  before = copy @server
+  @server.reopen(doubted.text())
+  text = @sent.filter_map(it => doubted.clip(it.start, it.end))
+  was = before.state.interview("rosa")
+  now = @server.state.interview("rosa")
+  expect now.credits == was.credits and now.settled == was.settled
+  for edges in text + was.doubts + now.doubts {
+    for time in [edges.start, edges.end] {
+      expect now.doubts.any(it => it.has(time)) == (was.doubts + text).any(it => it.has(time))
+    }
+  }
+
+  expect @server.state.entries_in("rosa", spans.all_time)
+    == before.state.entries_in("rosa", spans.all_time)
+  expect @server.state.leases.all().to_list() == before.state.leases.all().to_list()
+  @reopened += text.map(it => (it.start, it.end))
+}
+
 fn span_between(first: WordGap, second: WordGap, shift: Shift) -> Span? {
   edge = word_spacing / 2 + shift
   spans.between(min(first, second) * word_spacing + edge, max(first, second) * word_spacing + edge)
 }
 
-test "however privacy changes, only its span does, and careful work gives each permitted word once" (
+test "an archivist changes only the span that they name, and careful work gives each word once" (
   pauses: List<Second>,
   turns: List<Turn>,
   shift: Shift?,
@@ -1338,6 +1382,7 @@ test "however privacy changes, only its span does, and careful work gives each p
       :work(move) => project.play(move)
       :restrict(from, to) => project.restrict(span_between(from, to, shift else 0) else continue)
       :permit(from, to) => project.permit(span_between(from, to, shift else 0) else continue)
+      :reopen(from, to, by) => project.reopen(span_between(from, to, by) else continue)
     }
 
     _ = project.check_transcript()
@@ -1450,6 +1495,38 @@ test "however words are respelled, a finished transcript has one for each that w
   expect project.server.is_finished()
   expect project.server.stored_words().words().map(word => word.cut('-').0.to_int())
     == spoken.map(at => some(at))
+}
+
+test "however an interview is reopened and respelled, it's finished again with every word" (
+  pauses: List<Second>,
+  is_side_by_side: Bool,
+  seed: u64,
+) {
+  set_time_limit(120s)
+  var project = Project(pauses, []), rng = random.new(seed)
+  spoken = project.spoken()
+  for round in 0..4 {
+    // A span may be a millisecond or minutes long, and its edges fall anywhere among the words.
+    for _ in 0..round {
+      start = rng.below(duration)
+      end = min(start + 1 + rng.below(1 << rng.below(19)), duration)
+      project.server.reopen("{start}-{end}")
+    }
+
+    for _ in 0..2_000 {
+      if project.server.is_finished() { break }
+      who = Volunteer.all[rng.below(Volunteer.all.size)]
+      if is_side_by_side and (project.take_task(who) is none or rng.chance(0.5)) { continue }
+      _ = project.server.work_whole(Name(who.name), respelled_by(edit rng, who.name, spoken))
+    }
+
+    expect project.server.is_finished()
+    var kept = project.server.stored_words().words().map(word => word.cut('-').0.to_int())
+
+    // Reviews that are held side by side may each keep a reading of one word, as README.md says.
+    if is_side_by_side { kept.dedup() }
+    expect kept == spoken.map(at => some(at))
+  }
 }
 
 // An hour of speech has about 140 words a minute, and a pause every 5 seconds or so.

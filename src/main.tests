@@ -247,7 +247,39 @@ test "a rejected REOPEN leaves an interview finished" {
   })
 }
 
+test "whatever fails, a passage whose reopening was confirmed stays in doubt" {
+  with_server(() => {
+    add_finished_interview()
+    expect send("first try", "AUTH {token_of("ida")}") == "OK ida archivist"
+    reply = simulate(() => send("first try", "REOPEN rosa 20400-21000"))
+
+    // If the connection was lost, the write may still be on its way to the disk.
+    if reply == "" { scenarios.wait(10s) }
+
+    next = ask("cy", "TAKE")
+    expect next == "OK 3 rosa review 17400-24000 20400-21000"
+      or (next == "OK none" and reply != "OK")
+  })
+}
+
 // ## Several clients at once
+
+test "a passage that's reopened as its review comes back is either reviewed or still in doubt" {
+  with_server(() => {
+    add_finished_interview()
+    expect ask("ida", "REOPEN rosa 20400-21000") == "OK"
+    expect ask("cy", "TAKE") == "OK 3 rosa review 17400-24000 20400-21000"
+    requests = [
+      ("cy", "ACK 3 17400-24000 20000:met 20400:Carl 21000:there"),
+      ("ida", "REOPEN rosa 20400-22000"),
+    ]
+    replies = simulate(only: [], () => tasks.map(requests, ((name, request)) => ask(name, request)))
+    expect replies == ["OK", "OK"]
+    expect ask("ida", "WORDS rosa 20000-22000") == "OK 20000:met 20400:Carl 21000:there"
+    expect ask("di", "TAKE") is "OK 4 rosa review 18000-25000 21000-22000"
+      | "OK 4 rosa review 17400-25000 20400-22000"
+  })
+}
 
 test "work that's sent while its time is being restricted is either refused or deleted" {
   with_server(() => {

@@ -1,6 +1,6 @@
 // Takes the longest interview through the built server: 24 hours, with a pause every 2 seconds and
 // 1,000 private passages. Eight volunteers work at once, and the server is killed partway through.
-// Then all of it is restricted, and permitted again.
+// Then all of it is reopened, restricted, and permitted again.
 //
 // PROGRAM is the server's path, and PORT is a free port.
 import exec
@@ -96,6 +96,18 @@ fn check_transcript(edit connection: listener.Connection) {
   if words != expected { panic("the transcript isn't what was spoken") }
 }
 
+// The last two hours are reviewed again, which changes no word. Then there's a doubt after each
+// private passage.
+fn reopen(edit connection: listener.Connection) {
+  _ = ask(edit connection, "REOPEN long {duration - 7_200_000}-{duration}")
+  volunteer(edit connection, max_tasks: 500)
+  check_transcript(edit connection)
+
+  _ = ask(edit connection, "REOPEN long 0-{duration}")
+  _ = ask(edit connection, "STATUS long")
+  if read_fields(edit connection)[3] != "doubts=1000" { panic("the wrong time is in doubt") }
+}
+
 fn change_privacy(edit connection: listener.Connection) {
   whole = "long 0-{duration}"
   spoken = spoken_in(0, duration).filter(at => not is_private(at))
@@ -128,6 +140,7 @@ fn main() {
   signed_in(port, "ida", connection => {
     volunteer(edit connection, max_tasks: 100)
     check_transcript(edit connection)
+    reopen(edit connection)
     change_privacy(edit connection)
   })
 
