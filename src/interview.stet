@@ -95,9 +95,28 @@ pub fn Interview.is_finished(self) -> Bool {
 // Puts the span's transcribed time in doubt. Nobody may listen to its private time, and a gap is
 // already work for a transcriber, which a review would give out twice.
 pub fn Interview.reopen(edit self, span: Span) {
+  claim succeeds == (old @recording).whole.contains(span)
+  claim if succeeds { @is_reopening_of(old self, span) }
+
   if not @recording.whole.contains(span) { fail Rejection.outside }
   transcribed = spans.without(span, @recording.private + @gaps())
-  @doubts = spans.merged(@doubts + transcribed)
+  doubts = spans.merged(@doubts + transcribed)
+  proof @recording.permits_each(doubts)
+  @doubts = doubts
+}
+
+// The span's transcribed time has joined the doubts, no two of which touch. Nothing else has
+// changed.
+pub spec fn Interview.is_reopening_of(self, was: Interview, span: Span) -> Bool {
+  @has_details_of(was)
+    and @recording == was.recording
+    and @credits == was.credits
+    and @settled == was.settled
+    and spans.are_apart(@doubts)
+    and every time: Int {
+      is_text = was.recording.is_permitted(time) and was.is_covered(time)
+      covers(@doubts, time) == (covers(was.doubts, time) or (span.has(time) and is_text))
+    }
 }
 
 // ## Handing out tasks

@@ -81,6 +81,20 @@ pub spec fn State.keeps_words_of(self, before: State) -> Bool {
   }
 }
 
+// Time stays in doubt, and so keeps its interview unfinished, until the interview is removed, the
+// time is private, or a review of it comes back.
+pub spec fn State.keeps_doubts_of(self, before: State) -> Bool {
+  every name: Name {
+    if before.interviews.row(name) is some(was) and @interviews.row(name) is some(now) {
+      every time: Millis {
+        if covers(was.doubts, time) and now.recording.is_permitted(time) {
+          covers(now.doubts, time) or @has_ended_review(before, name, time)
+        }
+      }
+    }
+  }
+}
+
 pub spec fn State.is_permitted(self, name: Name, time: Int) -> Bool {
   @interviews.row(name) is some(interview) and interview.recording.is_permitted(time)
 }
@@ -131,6 +145,9 @@ pub spec fn State.keeps_recordings_of(self, before: State) -> Bool {
 // What each command claims, for `State.rules` to rely on.
 pub spec fn State.may_follow(self, before: State) -> Bool {
   if before.is_valid() {
-    @is_valid() and @keeps_words_of(before) and @keeps_credit_of(before)
+    @is_valid()
+      and @keeps_words_of(before)
+      and @keeps_doubts_of(before)
+      and @keeps_credit_of(before)
   }
 }

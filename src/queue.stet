@@ -156,6 +156,17 @@ pub fn permit(edit state: State, name: Name, span: Span) {
 
 pub fn reopen(edit state: State, name: Name, span: Span) {
   claim if succeeds { state.may_follow(old state) }
+  claim succeeds
+    == ((old state).interviews.row(name) is some(was) and was.recording.whole.contains(span))
+
+  // **The span's text is in doubt, and nothing else changes,** not even a task.
+  claim state.has_all_but_interviews_of(old state)
+  claim if succeeds {
+    state.interviews.differs_only_at(old state.interviews, name)
+      and (old state).interviews.row(name) is some(was)
+      and state.interviews.row(name) is some(interview)
+      and interview.is_reopening_of(was, span)
+  }
 
   var interview = state.interview(name)
   interview.reopen(span)
