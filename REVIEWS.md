@@ -89,3 +89,94 @@ I saw each of these. They follow the written rules or their known limits, but co
   clean stop it refuses such a file.
 - **Some different words match with no mark:** `5'` and `5"`, `,5` and `5`, `US` and `us`, and `Maße` and
   `Masse`.
+
+## 2027-01-07, of f72bbf2
+
+### What I tried
+All of it was against the built server, and in places that the review above doesn't mention. I didn't wait
+for a task to expire.
+
+- 24,000 random projects in which nobody mishears, half of them from just eight words, so that words
+  repeat. Some had times in whole seconds, partial `ACK`s or `REOPEN`. Five lost a word (bug 1).
+- 43 more pairs of spellings, direction marks, no-break spaces, and a line that isn't UTF-8.
+- A disk that refuses writes and then recovers, and a data folder that's moved, deleted or replaced in use.
+  30 kills and stops while eight people worked lost none of 9,907 confirmed `ACK`s.
+- Odd names and tokens, a change of role while a task is held, and a team of three.
+- 10,000 partial `ACK`s and 5,000 `REOPEN`s on one interview (22 ms and 6 ms each), 300 hours of text
+  (280 MB, and under 1 s to restart), and seven people who each fill the same minute.
+
+### Bugs
+ida is an archivist. Each case has a fresh server, begins with
+`ADD rosa 110000 pauses=55000,58000 private=none`, and has each `ACK` follow its sender's `TAKE`.
+
+**1. A word that's said more than once can be lost or doubled by a review that agrees with it.** The
+interview is then finished, with no mark. Here cy's clock is 700 ms late:
+
+    ann> ACK 1 0-58000 56400:dial 57400:nine
+    bo>  ACK 2 55000-110000 56500:dialed 57400:nine 58100:nine 58800:nine
+    cy>  ACK 3 52400-60501 57100:dial 58100:nine 58800:nine 59500:nine
+    ida> TRANSCRIPT rosa
+
+- **It gave** `OK 5 finished`, with the words `dial nine nine`.
+- **It should give** `dial nine nine nine`, or mark a difference. bo and cy both wrote three, each within
+  the 1 s that a match allows, and none was marked before the review. SPEC.md has each matched word appear
+  once, and by rule 2 in NOTES.md bo's word stays unless a reviewer overrules it. README.md's limits don't
+  cover this: there's one whole review, and no `nine` is respelled.
+- If cy is 700 ms early, with `55700:dial 56700:nine 57400:nine 58100:nine`, it gives
+  `dial nine nine nine nine`, which nobody wrote.
+
+Saying a word twice is enough. Here bo's clock is 700 ms earlier than ann's and cy's:
+
+    ann> ACK 1 0-58000 57600:no
+    bo>  ACK 2 55000-110000 56900:no 58250:no
+    cy>  ACK 3 52900-60901 57600:no 58950:no
+    ida> WORDS rosa 0-110000
+
+That gave `OK 57600:no`, finished, though both people who heard all of it wrote two.
+
+A longer run needs less of a difference. With six `no`s 400 ms apart and the first of them reopened, a
+reviewer who sent all six left five if their clock was 400 ms late, and seven if it was 400 ms early.
+
+It's rare in random speech. It happened in 5 of the 4,500 projects with eight words and clocks up to 450 ms
+off either way, and in none of the others.
+
+**2. A decimal point is ignored before a digit that isn't ASCII (minor).**
+
+    ann> ACK 1 0-58000 56000:५
+    bo>  ACK 2 55000-110000 56100:.५
+    ida> TRANSCRIPT rosa
+
+- **It gave** `OK 3 finished`, with `55000-58000 text ann,bo ५`.
+- **It should** mark both, as it does for `5` and `.5`. These are the same two amounts in Devanagari, and
+  NOTES.md says that the point is part of the word.
+- The same goes for the Arabic `.٥` and the full-width `.５`.
+
+**3. Turkish words that differ only in case make a false disagreement (minor).**
+
+    ann> ACK 1 0-58000 56000:İyi
+    bo>  ACK 2 55000-110000 56100:iyi
+    ida> TRANSCRIPT rosa
+
+- **It gave** `OK 4 unfinished`, with `{ann: İyi} {bo: iyi}`, which needs a review.
+- **It should give** `İyi`, finished. NOTES.md says that words match if they differ only in case.
+- The same goes for `Işık` and `ışık`.
+
+### For the owner to decide
+I saw each of these. They follow the written rules or fall between them, but could hurt someone.
+
+- **A small team stalls on a long `REOPEN`.** ann and bo took turns to transcribe an hour, and ida reopened
+  all of it. cy reviewed the first minute, and then all three got `OK none`, though cy had heard only 3 s
+  of the other 59 minutes. That overlap bars cy from the next piece, and the later ones wait behind it.
+- **A volunteer's own sign of doubt is dropped.** If ann sends `Karl` and then bo `Karl(?)`, the result is
+  `Karl`, finished. Words that are all punctuation match each other too, so `—` swallows `???`.
+- **A volunteer can't pass over a task.** After `RELEASE`, their `TAKE` gives them the same one. And an
+  archivist can't see who holds a task, which its holder can renew for ever.
+- **`ERR done` doesn't mean that these words were saved.** After `ACK 1 0-30000 …`, the rest of the task,
+  sent as `ACK 1 30000-58000 …`, gets `ERR done` and isn't kept. The other way round, a true repeat gets
+  `ERR unheld` once its sender has acknowledged another task, though README.md promises `ERR done`.
+- **One invisible character refuses a whole `ACK`,** with an `ERR bad` that doesn't say which word. I tried
+  the direction marks that are common in Hebrew and Arabic text, and the no-break space in French `oui !`.
+  NOTES.md doesn't name direction marks. One Latin-1 `é` gets `ERR unknown`, and closes the connection.
+- **An archivist who's made a volunteer keeps a review of their own work,** and can still settle it.
+- **The server starts with some tokens that can never sign in,** such as one with a space or of 600 bytes.
+- **A volunteer named `none` is hidden in `RESTRICT`'s reply.** It said `withdrawn=none` for their task.
