@@ -1,10 +1,7 @@
 # Notes
 
 ## Open questions about the spec
-- **What does `REOPEN` do with the private time and the gaps in its span?** The ticket doesn't say. Here it
-  passes over both, and the reply is `OK` even if nothing else is left. A review of private time would
-  break rule 1. A gap has no text to doubt, and a review of one that someone is transcribing would break
-  rule 5. So text that arrives later isn't in doubt, and has to be reopened then.
+None.
 
 ## Rules that must always hold
 1. Nobody is asked to listen to a private passage, and no word is kept for one. Once `RESTRICT` has said
