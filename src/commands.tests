@@ -1041,20 +1041,6 @@ test "a reopened word that its reviewer times just outside the span is marked, n
   expect server.transcript().contains("\n19399-21400 doubt ann,cy met \{cy: Carl} there\n")
 }
 
-test "two reviews may each keep a reading of one word, and reopening both readings mends that" {
-  var server = server_after("59950:Karl", "59950:Karl")
-  server.reopen("0-120000")
-  expect server.ask("cy", "TAKE") == "OK 3 rosa review 0-63000 0-60000"
-  server.work("di", "review 57000-120000 60000-120000", "57000-120000 60050:Carl")
-  expect server.ask("cy", "ACK 3 0-63000 59950:Karl") == "OK"
-  server.work("ed", "review 57000-63951 60000-60951", "57000-63951 60050:Carl")
-  expect server.is_finished() and server.stored_words() == "Karl Carl"
-
-  server.reopen("59000-61000")
-  server.work("ida", "review 56000-64000 59000-61000", "56000-64000 60050:Carl")
-  expect server.is_finished() and server.stored_words() == "Carl"
-}
-
 test "reopened text keeps its interview unfinished until all of it is restricted" {
   var server = public_server()
   server.reopen("20400-21000")
@@ -1062,6 +1048,77 @@ test "reopened text keeps its interview unfinished until all of it is restricted
   expect not server.is_finished()
   expect server.restrict("20999-21000") == "OK deleted=0 withdrawn=none"
   expect server.is_finished()
+}
+
+// ## Two readings of one word
+
+fn Server.timed_words(edit self) -> Text {
+  @ask("ida", "WORDS rosa {@state.interview("rosa").recording.whole.text()}")
+}
+
+// Ann and Bo send these words, and overlap in 55000-58000.
+fn server_after_join(anns: Str, bos: Str) -> Server {
+  var server = server_with("110000 pauses=55000,58000 private=none")
+  server.work("ann", "transcribe 0-58000", "0-58000 {anns}")
+  server.work("bo", "transcribe 55000-110000", "55000-110000 {bos}")
+  server
+}
+
+// Cy stops early, and so settles "ship" but not "sheep".
+fn server_with_half_a_review() -> Server {
+  var server = server_after_join("56400:ship", "56500:sheep")
+  server.work("cy", "review 52400-60501 55400-57501", "52400-57450 56400:ship")
+  server
+}
+
+const other_half = "review 53450-60501 56450-57501"
+
+test "if two reviewers each keep their own reading, a third is asked about both" {
+  var server = server_with_half_a_review()
+  server.work("di", other_half, "53450-60501 56500:sheep")
+  expect server.timed_words() == "OK 56400:ship 56500:sheep"
+  expect server.status() == "unfinished covered=110000/110000 doubts=1"
+  server.work("ed", "review 52400-60401 55400-57401", "52400-60401 56500:sheep")
+  expect server.is_finished() and server.timed_words() == "OK 56500:sheep"
+}
+
+test "a reviewer who agrees with the settled reading finishes the interview" {
+  var server = server_with_half_a_review()
+  server.work("di", other_half, "53450-60501 56400:ship")
+  expect server.is_finished() and server.timed_words() == "OK 56400:ship"
+}
+
+test "a reading that the first reviewer brought in gets another listen too" {
+  var server = server_after_join("56400:ship", "56500:sheep")
+  server.work("cy", "review 52400-60501 55400-57501", "52400-57350 56300:shop")
+  server.work("di", "review 53350-60501 56350-57501", "53350-60501 56400:ship")
+  expect not server.is_finished()
+  expect server.ask("ed", "TAKE") == "OK 5 rosa review 52300-60301 55300-57301"
+}
+
+test "two readings get another listen if a long doubt was cut between them" {
+  var server = server_with("200000 pauses=none private=none")
+  server.work("ann", "transcribe 0-60000", "0-60000")
+  server.work("bo", "transcribe 57000-120000", "57000-120000 117900:ship")
+  server.work("cy", "transcribe 117000-200000", "117000-200000 118100:sheep")
+  server.reopen("58000-200000")
+  server.work("di", "review 55000-121000 58000-118000", "55000-121000 117900:ship")
+  server.work("ed", "review 115000-200000 118000-200000", "115000-200000 118100:sheep")
+  expect not server.is_finished()
+  server.work("flo", "review 113900-121901 116900-118901", "113900-121901 117900:ship")
+  expect server.is_finished() and server.timed_words() == "OK 117900:ship"
+}
+
+test "two readings get another listen if their reviews were held side by side" {
+  var server = server_with("120000 pauses=none private=none")
+  server.work("ann", "transcribe 0-60000", "0-60000 59950:Karl")
+  server.work("bo", "transcribe 57000-120000", "57000-120000 59950:Karl")
+  server.reopen("0-120000")
+  expect server.ask("cy", "TAKE") == "OK 3 rosa review 0-63000 0-60000"
+  server.work("di", "review 57000-120000 60000-120000", "57000-120000 60050:Carl")
+  expect server.ask("cy", "ACK 3 0-63000 59950:Karl") == "OK"
+  server.work("ed", "review 56050-64051 59050-61051", "56050-64051 60050:Carl")
+  expect server.is_finished() and server.timed_words() == "OK 60050:Carl"
 }
 
 // ## Whole projects

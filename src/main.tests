@@ -11,7 +11,7 @@ fn tokens(names: [Str]) -> Text { names.map(name => "{name}:{token_of(name)}").j
 // Ida is the archivist.
 fn with_server(scenario: fn()) {
   archivists = "ARCHIVISTS={tokens(["ida"])}"
-  volunteers = "VOLUNTEERS={tokens(["ann", "bo", "cy", "di"])}"
+  volunteers = "VOLUNTEERS={tokens(["ann", "bo", "cy", "di", "ed"])}"
   scenarios.run(main, settings: ["--listen", "127.0.0.1:8090", archivists, volunteers], scenario)
 }
 
@@ -143,6 +143,28 @@ test "what a review settled is remembered across a restart" {
       62001-120000 text bo
       120000-130000 private
       """
+  })
+}
+
+test "a doubt over two readings survives a restart, though neither is marked" {
+  with_server(() => {
+    expect ask("ida", "ADD rosa 110000 pauses=55000,58000 private=none") == "OK"
+    for (name, ack) in [
+      ("ann", "ACK 1 0-58000 56400:ship"),
+      ("bo", "ACK 2 55000-110000 56500:sheep"),
+      ("cy", "ACK 3 52400-57450 56400:ship"),
+      ("di", "ACK 4 53450-60501 56500:sheep"),
+    ] {
+      _ = ask(name, "TAKE")
+      expect ask(name, ack) == "OK"
+    }
+
+    power_loss()
+    start([])
+    expect ask("ed", "TAKE") == "OK 5 rosa review 52400-60401 55400-57401"
+    expect ask("ed", "ACK 5 52400-60401 56500:sheep") == "OK"
+    expect ask("ida", "STATUS") == "OK 1\nrosa finished covered=110000/110000 doubts=0"
+    expect ask("ida", "WORDS rosa 0-110000") == "OK 56500:sheep"
   })
 }
 
