@@ -131,13 +131,27 @@ pub fn Interview.accept(
     every word in submission.words { work.accounts_for(word, submission.words, nearby, result) }
   }
 
-  // **A review ends its doubt.** Time that a reviewer settles is only in doubt again, and other
-  // time only comes into doubt, beside a word that has just been marked or a join with too little
-  // overlap.
+  // **A review ends its doubt,** except that the second on each side of a rival reading is in
+  // doubt. Otherwise time that a reviewer settles is only in doubt again, and other time only comes
+  // into doubt, beside a word that has just been marked or a join with too little overlap.
   claim if succeeds {
-    every time: Int {
-      if covers(@doubts, time) and (work.has_last_word(time) or not covers(old @doubts, time)) {
-        work.is_by_thin_join(time) or is_by_new_mark(time, nearby, result)
+    any aligned: List<Step> {
+      any steps: List<Step> {
+        work.joins(aligned, steps, nearby, submission.words, result)
+          and work.leaves_in_doubt(@doubts, steps, nearby, result)
+      }
+    }
+  }
+
+  // **No disagreement is half settled.** If a reviewer decides a marked word, and didn't write one
+  // that's kept within a second of it, that one is left in doubt, however the reviews were cut.
+  claim if succeeds and marks_are_in(nearby, old @doubts) {
+    every entry in nearby {
+      if submission.span.has(entry.at)
+          and not work.has_last_word(entry.at)
+          and work.decides_mark_near(entry.at, nearby)
+          and not any word in submission.words { are_alike(entry, word) } {
+        covers(@doubts, entry.at)
       }
     }
   }
@@ -485,6 +499,41 @@ spec fn Work.has_landed(self, word: Word, at: Int, joined: [Entry]) -> Bool {
       and kept.text == word.text
       and kept.by == @by
       and if was_covered { kept.is_disputed != @has_last_word(at) }
+  }
+}
+
+spec fn Work.leaves_in_doubt(
+  self,
+  doubts: [Span],
+  steps: [Step],
+  nearby: [Entry],
+  joined: [Entry],
+) -> Bool {
+  every time: Int {
+    if @is_by_rival(time, steps, nearby) {
+      covers(doubts, time)
+    } else if covers(doubts, time)
+        and (@has_last_word(time) or not covers(@interview.doubts, time)) {
+      @is_by_thin_join(time) or is_by_new_mark(time, nearby, joined)
+    }
+  }
+}
+
+// The task's reach stops at private time and at the recording's ends.
+spec fn Work.is_by_rival(self, time: Int, steps: [Step], nearby: [Entry]) -> Bool {
+  @interview.reach_of(@task).has(time) and any step in steps {
+    step is :entry_only(entry) and @is_rival(entry, nearby) and -1000 <= time - entry.at <= 1000
+  }
+}
+
+// Whether an entry that wasn't matched may be another reading of a word that the reviewer decides.
+spec fn Work.is_rival(self, entry: Entry, nearby: [Entry]) -> Bool {
+  @heard.has(entry.at) and @is_settled_outside(entry.at) and @decides_mark_near(entry.at, nearby)
+}
+
+spec fn Work.decides_mark_near(self, time: Int, nearby: [Entry]) -> Bool {
+  any marked in nearby {
+    marked.is_disputed and @has_last_word(marked.at) and -1000 <= time - marked.at <= 1000
   }
 }
 

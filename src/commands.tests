@@ -1554,6 +1554,50 @@ test "however words are respelled, a finished transcript has one for each that w
     == spoken.map(at => some(at))
 }
 
+fn spoken_time(reading: Str) -> Int { reading.cut('-').0.to_int() else panic("not a reading") }
+
+fn is_tied(word: Word, saved: [Entry]) -> Bool {
+  distances = saved.map(entry => (entry.at - word.at).abs()).filter(distance => distance <= 1_000)
+  distances.count(distance => distance == distances.min()) > 1
+}
+
+test "however reviews are cut short, a finished transcript has one reading of each word" (
+  pauses: List<Second>,
+  seed: u64,
+) {
+  set_time_limit(120s)
+  var project = Project(pauses, []), rng = random.new(seed)
+  spoken = project.spoken()
+  var tied = Set<Int>()
+  for _ in 0..2_000 {
+    if project.server.is_finished() { break }
+    who = Volunteer.all[rng.below(Volunteer.all.size)]
+    var part = project.take_task(who) else continue
+
+    // The reviewer's last word begins or ends anywhere in their doubt.
+    if part.doubt is some((from, to)) and rng.chance(0.5) {
+      edge = rng.between(from, to)
+      if rng.chance(0.5) {
+        part.start = max(part.start, edge - 1_000)
+      } else {
+        part.end = min(part.end, edge + 1_000)
+      }
+    }
+
+    sent = respelled_by(edit rng, who.name, spoken).filter(word => part.start <= word.at < part.end)
+    saved = project.server.state.entries_in("rosa", spans.all_time)
+    tied.extend(sent.filter(word => is_tied(word, saved)).map(word => spoken_time(word.text)))
+    text = sent.map(word => " {word.at}:{word.text}").join("")
+    expect project.server.ask(Name(who.name), "ACK {part.id} {part.start}-{part.end}{text}") == "OK"
+  }
+
+  // A respelling that's as near to one word as to another can be lost or doubled, as README.md
+  // says.
+  expect project.server.is_finished()
+  kept = project.server.stored_words().words().map(word => spoken_time(word))
+  expect kept.filter(at => not tied.has(at)) == spoken.filter(at => not tied.has(at))
+}
+
 test "however an interview is reopened and respelled, it's finished again with every word" (
   pauses: List<Second>,
   is_side_by_side: Bool,
