@@ -41,8 +41,8 @@ None.
   them. A hyphen, a square bracket, a sign such as `%` and the point in `.5` are part of the word. The
   first to arrive keeps its time and spelling. Words never match across a private passage.
 - A join that overlaps by less than 2 s is in doubt, even if no words differ.
-- A doubt reaches 1 s beyond its words, unless `REOPEN` raised it. One submission's disagreements within
-  8 s make one doubt.
+- A doubt reaches 1 s beyond its words, unless `REOPEN` raised it. The words that one submission marks
+  within 8 s of each other make one doubt.
 - A long doubt is handed out from its start. A volunteer who transcribed any of its first piece is only
   offered the next once someone else has taken that one.
 - A review that's already held counts for any reopened time in its own doubt. Reopened time elsewhere in
@@ -52,8 +52,9 @@ None.
 - A word that matches nothing is moved, if it has to be, to keep its place among the matched words. A
   reviewer's word counts by where it lands. But one that was sent for untranscribed time is never
   dropped, and is marked if it had to move.
-- A review that's cut short settles nothing within 1 s of the cut. The rules for a respelled word, and
-  for the second beside new time, apply to it too.
+- A review that's cut short settles nothing within 1 s of the cut. The rules for a respelled word, for a
+  rival and for the second beside new time, apply to it too.
+- A rival raises its doubt even if the reviewer removes the marked word, or respells the rival itself.
 - Reviews that were saved before the server kept track of settled time count as having settled nothing.
 - A span sent with no words counts as silence, and is covered.
 - A passage credits everyone who transcribed its time, even if a review overruled their words. A

@@ -209,14 +209,11 @@ pub fn Interview.accept(
     }
   }
 
-  // **Reviews come to an end.** A whole review covers new time, or else it only raises a doubt that
-  // has unsettled time in it. So if a task was due, there's less work left, whatever its words are.
-  claim if succeeds and task.kind is :review and submission.span == task.stretch {
-    not (old self).has_covered(task.stretch) or @has_moved_on(old self, task.target)
-  }
-
-  claim if succeeds and submission.span == task.stretch and (old self).is_due(task) {
-    @work_left() < (old self).work_left()
+  // **Reviews come to an end.** A whole review covers new time, or else it marks no word in settled
+  // time, and either clears a mark or only raises doubts that have unsettled time in them. So if a
+  // task was due, there's less work left, whatever its words are, as `acknowledge` claims.
+  claim if succeeds and submission.span == task.stretch {
+    @has_taken_whole(old self, task, nearby, result)
   }
 
   claim if succeeds { spans.are_apart(@doubts) }
@@ -252,8 +249,9 @@ pub fn Interview.accept(
 
   region = @recording.widen(@reach_of(task), @recording.whole.start, @recording.whole.end)
   proof work.disputes_only_unsettled(join, @reach_of(task), nearby, steps, joined.disputes)
+  proof work.finds_rivals(join, @reach_of(task), nearby, steps, joined.rivals)
   spec disputes = joined.disputes
-  raised = joined.disputes + join.thin_joins()
+  raised = joined.disputes + joined.rivals + join.thin_joins()
 
   doubts = updated_doubts(@doubts, reviewed, raised, region)
   proof @recording.permits_each(doubts)
@@ -261,7 +259,10 @@ pub fn Interview.accept(
   @doubts = doubts
   if reviewed is some(span) { @settled = spans.merged(@settled + [span]) }
   @credits.push(Credit { by, span: heard })
-  prove if task.kind is :review and heard == task.stretch and work.interview.has_covered(heard) {
+  prove if task.kind is :review
+      and heard == task.stretch
+      and work.interview.has_covered(heard)
+      and not has_mark_in(task.target, nearby) {
     @has_moved_on(work.interview, task.target)
   } by {
     prove every span in disputes {
@@ -273,7 +274,7 @@ pub fn Interview.accept(
     }
   }
 
-  proof @has_less_left(work.interview, task)
+  proof work.doubts_words_by_marks(@doubts, steps, nearby)
   joined.entries
 }
 

@@ -1056,6 +1056,10 @@ fn Server.timed_words(edit self) -> Text {
   @ask("ida", "WORDS rosa {@state.interview("rosa").recording.whole.text()}")
 }
 
+fn Server.doubts(self) -> Text {
+  @state.interview("rosa").doubts.map(it => it.text()).join(",")
+}
+
 // Ann and Bo send these words, and overlap in 55000-58000.
 fn server_after_join(anns: Str, bos: Str) -> Server {
   var server = server_with("110000 pauses=55000,58000 private=none")
@@ -1119,6 +1123,59 @@ test "two readings get another listen if their reviews were held side by side" {
   expect server.ask("cy", "ACK 3 0-63000 59950:Karl") == "OK"
   server.work("ed", "review 56050-64051 59050-61051", "56050-64051 60050:Carl")
   expect server.is_finished() and server.timed_words() == "OK 60050:Carl"
+}
+
+test "a settled word is a rival of a marked one up to a second after it" {
+  (at, doubts) = each((57_400, "55400-57401"), (57_401, ""))
+  var server = server_after_join("56400:ship", "{at}:sheep")
+  end = at + 4_001
+  server.work("cy", "review 52400-{end} 55400-{at + 1_001}", "52400-57450 56400:ship")
+  server.work("di", "review 53450-{end} 56450-{at + 1_001}", "53450-{end} {each("", "{at}:sheep")}")
+  expect server.doubts() == doubts
+}
+
+test "a settled word is a rival of a marked one up to a second before it" {
+  (at, doubts) = each((57_400, "56400-58401"), (57_401, ""))
+  var server = server_after_join("56400:ship", "{at}:sheep")
+  end = at + 4_001
+  server.work("cy", "review 52400-{end} 55400-{at + 1_001}", "56000-{end} {at}:sheep")
+  server.work("di", "review 52400-60000 55400-57000", "52400-60000 56400:ship")
+  expect server.doubts() == doubts
+}
+
+test "a rival needs its reviewer to have the last word on the marked one" {
+  (end, doubts) = each((57_501, "55400-57501"), (57_500, "56500-57501"))
+  var server = server_with_half_a_review()
+  server.work("di", other_half, "53450-{end} 56500:sheep")
+  expect server.doubts() == doubts
+}
+
+test "a rival's doubt stops at private time and at the recording's start" {
+  var server = server_with("20000 pauses=none private=1500-20000")
+  server.work("ann", "transcribe 0-1500", "0-1400 400:ship")
+  server.work("bo", "transcribe 0-1500", "0-1500 1200:sheep")
+  (cys, rest, dis, doubts) = each(
+    ("0-1450 400:ship", "450-1500", "1200:sheep", "0-1401"),
+    ("100-1500 1200:sheep", "0-1100", "400:ship", "200-1500"),
+  )
+  server.work("cy", "review 0-1500 0-1500", cys)
+  server.work("di", "review 0-1500 {rest}", "0-1500 {dis}")
+  expect server.doubts() == doubts
+}
+
+test "a review that's already held can split two readings again, and reopening both mends that" {
+  var server = server_with_half_a_review()
+  expect server.ask("di", "TAKE") == "OK 4 rosa {other_half}"
+  server.reopen("55400-56450")
+  expect server.ask("ed", "TAKE") == "OK 5 rosa review 52400-59450 55400-56450"
+  expect server.ask("di", "ACK 4 53450-60501 56500:sheep") == "OK"
+  expect server.ask("ed", "ACK 5 52400-59450 56400:ship") == "OK"
+  server.work("flo", "review 53450-60401 56450-57401", "53450-60401 56500:sheep")
+  expect server.is_finished() and server.stored_words() == "ship sheep"
+
+  server.reopen("56000-57000")
+  server.work("ida", "review 53000-60000 56000-57000", "53000-60000 56500:sheep")
+  expect server.is_finished() and server.stored_words() == "sheep"
 }
 
 // ## Whole projects

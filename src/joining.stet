@@ -35,8 +35,9 @@ fn Join.drops(self, word: Word, at: Millis) -> Bool {
   @is_fixed(at) and @covered.any(run => run.has(word.at))
 }
 
-// `disputes` covers each entry that has just been marked.
-pub data Joined { entries: List<Entry>, disputes: List<Span> }
+// `disputes` covers each entry that has just been marked, and `rivals` each one that needs another
+// listen without a mark.
+pub data Joined { entries: List<Entry>, disputes: List<Span>, rivals: List<Span> }
 
 pub spec fn is_kept(entry: Entry, entries: [Entry], must_be_marked: Bool) -> Bool {
   any kept in entries {
@@ -109,6 +110,7 @@ pub fn Join.apply(self, nearby: [Entry]) -> Joined {
 
   claim @are_near_new_marks(result.disputes, @steps_for(nearby))
   claim @begin_at_new_marks(result.disputes, @steps_for(nearby))
+  claim @are_rivals(result.rivals, @steps_for(nearby), nearby)
 
   steps = @steps_for(nearby)
   prove every word in @submission.words {
@@ -136,7 +138,47 @@ pub fn Join.apply(self, nearby: [Entry]) -> Joined {
     if @entry_for(step) is some(kept) { entries.has(kept) }
   }
 
-  Joined { entries, disputes: @disputes_in(steps) }
+  Joined { entries, disputes: @disputes_in(steps), rivals: @rivals_in(steps, nearby) }
+}
+
+// Returns the moment of each settled entry that the reviewer left out, within a second of a marked
+// word that they decide. Times can't tell whether those are two words, or two readings of one.
+fn Join.rivals_in(self, steps: [Step], nearby: [Entry]) -> List<Span> {
+  claim @are_rivals(result, steps, nearby)
+
+  // A rival is outside the doubt, so the mark that's nearest to it is the first or the last.
+  marks = nearby.filter(entry => entry.is_disputed and @reviews(entry.at)).map(entry => entry.at)
+  first = marks.min() else return []
+  last = marks.max() else return []
+  steps.filter_map(step => {
+    :entry_only(entry) = step else return none
+    is_near = first - alignment.tolerance <= entry.at <= last + alignment.tolerance
+    if not (is_near and @submission.span.has(entry.at) and @is_settled(entry.at)) { return none }
+    Span { start: entry.at, end: entry.at + 1 }
+  })
+}
+
+pub spec fn Join.are_rivals(self, rivals: [Span], steps: [Step], nearby: [Entry]) -> Bool {
+  opaque
+  (every span in rivals {
+    span.end == span.start + 1 and any step in steps {
+      step is :entry_only(entry) and entry.at == span.start and @is_rival(entry, nearby)
+    }
+  })
+    and every step in steps {
+      if step is :entry_only(entry) and @is_rival(entry, nearby) { covers(rivals, entry.at) }
+    }
+}
+
+spec fn Join.is_rival(self, entry: Entry, nearby: [Entry]) -> Bool {
+  @submission.span.has(entry.at)
+    and covers(@settled, entry.at)
+    and (any it in nearby {
+      it.is_disputed and @reviews(it.at) and it.at - 1000 <= entry.at
+    })
+    and any it in nearby {
+      it.is_disputed and @reviews(it.at) and entry.at <= it.at + 1000
+    }
 }
 
 fn Join.disputes_in(self, steps: [Step]) -> List<Span> {

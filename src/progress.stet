@@ -2,27 +2,34 @@
 // is never negative, and an archivist is given such a task until the interview is finished.
 part of interview
 
-// A task lowers one of these three amounts, and raises none that's before it. Each is less than
-// `scale`, so it outweighs all that follow.
-pub spec fn Interview.work_left(self) -> Int {
+// A task lowers one of these four amounts, and raises none that's before it. Each is less than
+// `scale`, so it outweighs all that follow. `is_marked` says whether a moment has a marked word.
+pub spec fn Interview.work_left(self, is_marked: fn(Int) -> Bool) -> Int {
   opaque
 
   claim result >= 0
 
   scale = 100_000_000
-  (@uncovered_time() * scale + @unsettled_time()) * scale + @idle_time()
+  ((@uncovered_time() * scale + @unsettled_time()) * scale + @settled_marks(is_marked)) * scale
+    + @idle_time()
 }
 
 spec fn Interview.uncovered_time(self) -> Int { time_where(time => not @is_covered(time)) }
 
 spec fn Interview.unsettled_time(self) -> Int { time_where(time => not covers(@settled, time)) }
 
+// A rival's doubt may lie entirely in settled time, but the review that raises it clears a mark.
+spec fn Interview.settled_marks(self, is_marked: fn(Int) -> Bool) -> Int {
+  time_where(time => covers(@settled, time) and is_marked(time))
+}
+
 spec fn Interview.idle_time(self) -> Int { time_where(time => @is_idle(time)) }
 
 spec fn time_where(test: fn(Int) -> Bool) -> Int { range_list(0, spans.max_duration).count(test) }
 
-// A doubt may begin with settled time, and a review of just that settles nothing new. It still
-// makes progress, since it ends idle time, and a doubt that it raises has none.
+// A doubt may begin with settled time, and a review of just that settles nothing new. If it
+// clears no mark, it still makes progress, since it ends idle time, and a doubt that it raises has
+// none.
 spec fn Interview.is_idle(self, time: Int) -> Bool {
   covers(@doubts, time) and not @shares_doubt_with_unsettled(time)
 }
@@ -48,6 +55,50 @@ pub spec fn Interview.is_due(self, task: Task) -> Bool {
       not covers(@doubts, target.start - 1)
         and (target.length() > 1000 or not covers(@doubts, target.end))
     }
+}
+
+// What `accept` does to an interview and to the words in reach, for a task that comes back whole.
+pub spec fn Interview.has_taken_whole(
+  self,
+  before: Interview,
+  task: Task,
+  nearby: [Entry],
+  joined: [Entry],
+) -> Bool {
+  opaque
+  is_review = task.kind is :review
+  (every time: Int {
+    @is_covered(time) == (before.is_covered(time) or task.stretch.has(time))
+  })
+    and (every time: Int {
+      covers(@settled, time)
+        == (covers(before.settled, time) or (is_review and task.target.has(time)))
+    })
+    and (every time: Int {
+      if covers(before.doubts, time) { covers(@doubts, time) or task.target.has(time) }
+    })
+    and if is_review and before.has_covered(task.stretch) {
+      @marks_only_unsettled(task.target, nearby, joined)
+        and (has_mark_in(task.target, nearby) or @has_moved_on(before, task.target))
+    }
+}
+
+spec fn has_mark_in(span: Span, entries: [Entry]) -> Bool {
+  any entry in entries { entry.is_disputed and span.has(entry.at) }
+}
+
+// Each word that's marked in settled time already was, outside the review.
+spec fn Interview.marks_only_unsettled(
+  self,
+  reviewed: Span,
+  nearby: [Entry],
+  joined: [Entry],
+) -> Bool {
+  every kept in joined {
+    if kept.is_disputed and covers(@settled, kept.at) {
+      nearby.has(kept) and not reviewed.has(kept.at)
+    }
+  }
 }
 
 // Whether all of the task's time had been transcribed before it came back.

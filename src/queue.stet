@@ -353,6 +353,16 @@ pub fn acknowledge(
       and state.last_acknowledged.row(person.name) == id
   }
 
+  // **Reviews come to an end.** A task that was due and comes back whole leaves less work to do.
+  claim if succeeds
+      and (old state).are_minutes_in_order()
+      and (old state).leases.row(person.name) is some(lease)
+      and (old state).interviews.row(lease.interview) is some(was)
+      and was.is_due(lease.task)
+      and submission.span == lease.task.stretch {
+    state.work_left(lease.interview) < (old state).work_left(lease.interview)
+  }
+
   // The holder's work is only refused if it's outside their task, or over a quota. No quota depends
   // on how the words that are sent are spelled, or counts the words that anyone else wrote.
   claim if (old state).last_acknowledged.row(person.name) == id {
@@ -394,6 +404,7 @@ pub fn acknowledge(
   state.leases.remove(person.name)
   state.last_acknowledged.put(person.name, id)
   proof state.follows_by_joining(old state, person.name, nearby, reach, saved)
+  proof state.has_less_left(old state, lease, nearby, reach, saved)
 }
 
 spec fn is_over_quota(state: State, lease: Lease, by: Name, sent: Submission) -> Bool {

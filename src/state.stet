@@ -134,6 +134,20 @@ pub spec fn State.words_by(self, by: Name, name: Name, number: Int) -> Int {
   @saved_minute(name, number).count(entry => entry.by == by)
 }
 
+// How far an interview is from being finished, as progress.stet measures it.
+pub spec fn State.work_left(self, name: Name) -> Int {
+  opaque
+
+  claim result >= 0
+
+  interview = @interviews.row(name) else return 0
+  interview.work_left(time => @is_marked(name, time))
+}
+
+spec fn State.is_marked(self, name: Name, time: Int) -> Bool {
+  any entry in @entries_at(name, time) { entry.is_disputed }
+}
+
 // Each row has just the words of its own minute, in order.
 pub spec fn State.are_minutes_in_order(self) -> Bool {
   every name: Name {

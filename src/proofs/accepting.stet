@@ -225,3 +225,60 @@ proof fn Work.raises_doubts_for_a_reason(
 
   spans.edges_are_uncovered(join.covered)
 }
+
+proof fn Work.finds_rivals(
+  self,
+  join: Join,
+  reach: Span,
+  nearby: [Entry],
+  steps: [Step],
+  rivals: [Span],
+) {
+  require @is_done_by(join, reach), join.are_rivals(rivals, steps, nearby)
+  claim every span in rivals {
+    span.end == span.start + 1 and any step in steps {
+      step is :entry_only(entry) and entry.at == span.start and @is_rival(entry, nearby)
+    }
+  }
+
+  claim every step in steps {
+    if step is :entry_only(entry) and @is_rival(entry, nearby) { covers(rivals, entry.at) }
+  }
+}
+
+// An unmatched entry beside a mark that the reviewer decides is either a rival or marked itself.
+proof fn Work.doubts_words_by_marks(self, doubts: [Span], steps: [Step], nearby: [Entry]) {
+  require alignment.entries_of(steps) == nearby, @task.stretch.contains(@heard)
+  require @leaves_in_doubt(doubts, steps, nearby, @written(steps))
+  claim if marks_are_in(@written(steps), doubts) {
+    every entry in nearby {
+      if @heard.has(entry.at)
+          and not @has_last_word(entry.at)
+          and @decides_mark_near(entry.at, nearby) {
+        covers(doubts, entry.at) or any step in steps {
+          step is :both(other, word) and other == entry and alignment.words_of(steps).has(word)
+        }
+      }
+    }
+  }
+
+  prove every step in steps {
+    if @written_for(step) is some(kept) { @written(steps).has(kept) }
+  }
+
+  prove every step in steps {
+    if step is :entry_only(entry)
+        and marks_are_in(@written(steps), doubts)
+        and @heard.has(entry.at)
+        and not @has_last_word(entry.at)
+        and @decides_mark_near(entry.at, nearby) {
+      covers(doubts, entry.at)
+    }
+  }
+
+  prove every entry in nearby {
+    any step in steps {
+      step is :entry_only(other) | :both(other, _) and other == entry
+    }
+  }
+}

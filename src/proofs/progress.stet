@@ -15,42 +15,56 @@ proof fn count_falls(end: Int, now: fn(Int) -> Bool, was: fn(Int) -> Bool) {
   if end > 0 { count_falls(end - 1, now, was) }
 }
 
-// What `accept` does to an interview, for a task that comes back whole.
-spec fn Interview.has_taken_whole(self, before: Interview, task: Task) -> Bool {
-  is_review = task.kind is :review
-  (every time: Int {
-    @is_covered(time) == (before.is_covered(time) or task.stretch.has(time))
-  })
-    and (every time: Int {
-      covers(@settled, time)
-        == (covers(before.settled, time) or (is_review and task.target.has(time)))
-    })
-    and (every time: Int {
-      if covers(before.doubts, time) { covers(@doubts, time) or task.target.has(time) }
-    })
-    and if is_review and before.has_covered(task.stretch) { @has_moved_on(before, task.target) }
-}
-
-proof fn Interview.has_less_left(self, before: Interview, task: Task) {
-  claim if @has_taken_whole(before, task) and before.is_due(task) {
-    @work_left() < before.work_left()
+// The marks have changed just as `nearby` did in becoming `joined`.
+pub proof fn Interview.has_less_left(
+  self,
+  before: Interview,
+  task: Task,
+  nearby: [Entry],
+  joined: [Entry],
+  was_marked: fn(Int) -> Bool,
+  is_marked: fn(Int) -> Bool,
+) {
+  require @has_taken_whole(before, task, nearby, joined), before.is_due(task)
+  require every entry in nearby {
+    if entry.is_disputed { was_marked(entry.at) }
   }
 
-  if @has_taken_whole(before, task) and before.is_due(task) {
-    if not before.has_covered(task.stretch) {
-      prove @uncovered_time() < before.uncovered_time()
+  require every time in 0..spans.max_duration {
+    if is_marked(time) {
+      (was_marked(time) and not task.target.has(time))
+        or any kept in joined { kept.is_disputed and kept.at == time }
+    }
+  }
+
+  claim @work_left(is_marked) < before.work_left(was_marked)
+
+  if not before.has_covered(task.stretch) {
+    prove @uncovered_time() < before.uncovered_time()
+  } else if not is_all_in(before.settled, task.target.start, task.target.end - 1) {
+    prove @unsettled_time() < before.unsettled_time()
+  } else {
+    count_falls(
+      spans.max_duration,
+      time => covers(@settled, time) and is_marked(time),
+      time => covers(before.settled, time) and was_marked(time),
+    )
+    if has_mark_in(task.target, nearby) {
+      prove @settled_marks(is_marked) < before.settled_marks(was_marked)
     } else {
-      if is_all_in(before.settled, task.target.start, task.target.end - 1) {
-        @has_less_idle_time(before, task)
-      } else {
-        prove @unsettled_time() < before.unsettled_time()
-      }
+      @has_less_idle_time(before, task, nearby, joined)
     }
   }
 }
 
-proof fn Interview.has_less_idle_time(self, before: Interview, task: Task) {
-  require @has_taken_whole(before, task), before.is_due(task), task.kind is :review
+proof fn Interview.has_less_idle_time(
+  self,
+  before: Interview,
+  task: Task,
+  nearby: [Entry],
+  joined: [Entry],
+) {
+  require @has_taken_whole(before, task, nearby, joined), before.is_due(task), task.kind is :review
   require @has_moved_on(before, task.target)
   require is_all_in(before.settled, task.target.start, task.target.end - 1)
   claim @idle_time() < before.idle_time()

@@ -103,3 +103,52 @@ pub proof fn State.follows_by_joining(
     prove marks_are_in(nearby, was.doubts)
   }
 }
+
+// The marks outside a task's reach stay as they were, so only those inside it decide its progress.
+pub proof fn State.has_less_left(
+  self,
+  before: State,
+  lease: Lease,
+  nearby: [Entry],
+  reach: Span,
+  joined: [Entry],
+) {
+  require reach.contains(lease.task.stretch), every entry in nearby { reach.has(entry.at) }
+  require if before.are_minutes_in_order() {
+    every time in reach.start..reach.end {
+      those_at(time, nearby) == before.entries_at(lease.interview, time)
+    }
+  }
+
+  require every time: Millis {
+    @entries_at(lease.interview, time)
+      == if reach.has(time) {
+        those_at(time, joined)
+      } else {
+        before.entries_at(lease.interview, time)
+      }
+  }
+
+  claim if before.are_minutes_in_order()
+      and before.interviews.row(lease.interview) is some(was)
+      and @interviews.row(lease.interview) is some(now)
+      and was.is_due(lease.task)
+      and now.has_taken_whole(was, lease.task, nearby, joined) {
+    @work_left(lease.interview) < before.work_left(lease.interview)
+  }
+
+  if before.are_minutes_in_order()
+      and before.interviews.row(lease.interview) is some(was)
+      and @interviews.row(lease.interview) is some(now)
+      and was.is_due(lease.task)
+      and now.has_taken_whole(was, lease.task, nearby, joined) {
+    now.has_less_left(
+      was,
+      lease.task,
+      nearby,
+      joined,
+      time => before.is_marked(lease.interview, time),
+      time => @is_marked(lease.interview, time),
+    )
+  }
+}
