@@ -1178,6 +1178,46 @@ test "a review that's already held can split two readings again, and reopening b
   expect server.is_finished() and server.stored_words() == "sheep"
 }
 
+// ## Repeated words
+
+test "a reviewer whose clock is off neither loses nor doubles a repeated word" {
+  var server =
+    server_after_join("56400:dial 57400:nine", "56500:dialed 57400:nine 58100:nine 58800:nine")
+  cys = each(
+    "57100:dial 58100:nine 58800:nine 59500:nine",
+    "55700:dial 56700:nine 57400:nine 58100:nine",
+  )
+  server.work("cy", "review 52400-60501 55400-57501", "52400-{each(60_501, 60_000)} {cys}")
+  expect server.is_finished()
+  expect server.timed_words() == "OK 56400:dial 57400:nine 58100:nine 58800:nine"
+}
+
+fn six_noes(start: Int) -> Text { List.filled_by(6, i => "{start + i * 400}:no").join(" ") }
+
+test "a run keeps its length, though its reviewer times each word like its neighbor" {
+  var server = server_after_join(six_noes(20_000), "")
+  server.reopen("20000-20400")
+  server.work(
+    "cy",
+    "review 17000-23400 20000-20400",
+    "17000-23400 {six_noes(each(20_400, 19_600))}",
+  )
+  expect server.is_finished() and server.timed_words() == "OK {six_noes(20_000)}"
+}
+
+test "a review that's too short to have the last word is still lined up as a review" {
+  var server = server_after_join(six_noes(20_000), "")
+  server.reopen("20000-20400")
+  server.work("cy", "review 17000-23400 20000-20400", "20000-23400 {six_noes(20_400)}")
+  expect server.timed_words() == "OK {six_noes(20_000)}"
+}
+
+test "a repeated word can still be lost where two transcribers' clocks differ" {
+  var server = server_after_join("57600:no", "56900:no 58250:no")
+  server.work("cy", "review 52900-60901 55900-57901", "52900-60901 57600:no 58950:no")
+  expect server.is_finished() and server.timed_words() == "OK 57600:no"
+}
+
 // ## Whole projects
 //
 // These play out a project at random, and judge it by the replies, by what was sent and by what's
