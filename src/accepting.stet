@@ -125,6 +125,11 @@ pub fn Interview.accept(
     }
   }
 
+  // **A review that agrees with its draft adds and removes no word,** even one that's repeated.
+  claim if succeeds and work.repeats_draft(nearby, submission.words) {
+    are_same_words(result, nearby)
+  }
+
   // Each word that's sent is matched or else lands somewhere. Unless that's in a review's context,
   // it's kept, and in transcribed time it's marked unless its reviewer has the last word there.
   claim if succeeds {
@@ -501,6 +506,26 @@ spec fn Work.has_landed(self, word: Word, at: Int, joined: [Entry]) -> Bool {
       and kept.by == @by
       and if was_covered { kept.is_disputed != @has_last_word(at) }
   }
+}
+
+// Whether this is a whole review of transcribed time that sends just the entries in its stretch, in
+// order and each within a second.
+spec fn Work.repeats_draft(self, nearby: [Entry], sent: [Word]) -> Bool {
+  @task.kind is :review
+    and @heard == @task.stretch
+    and @interview.has_covered(@heard)
+    and nearby.count(entry => @heard.has(entry.at)) == sent.size
+    and any first in 0..=nearby.size {
+      every k, word in sent {
+        nearby.get(first + k) is some(entry) and @heard.has(entry.at) and are_alike(entry, word)
+      }
+    }
+}
+
+// A word that's matched may take its reviewer's case and punctuation, and lose its mark.
+spec fn are_same_words(after: [Entry], before: [Entry]) -> Bool {
+  after.size == before.size
+    and every i, entry in before { after[i].at == entry.at and after[i].by == entry.by }
 }
 
 spec fn Work.leaves_in_doubt(

@@ -1218,6 +1218,32 @@ test "a repeated word can still be lost where two transcribers' clocks differ" {
   expect server.is_finished() and server.timed_words() == "OK 57600:no"
 }
 
+test "a whole review that sends back its draft, up to a second off, adds and removes no word" (
+  seed: u64,
+) {
+  var rng = random.new(seed)
+  spoken = made_up_words(edit rng, Offer { id: "", start: 15_000, end: 27_000, doubt: none }, 900)
+  var server = server_after_join(spoken.map(word => "{word.at}:{word.text}").join(" "), "")
+  before = server.timed_words()
+
+  // The later reviews also meet settled time.
+  for _ in 0..3 {
+    start = rng.between(19_000, 21_000)
+    doubt = span(start, start + rng.between(1, 2_000))
+    stretch = span(doubt.start - 3_000, doubt.end + 3_000)
+    server.reopen(doubt.text())
+    offset = rng.between(-900, 900)
+    var text = "", at = stretch.start
+    for word in spoken.filter(word => stretch.has(word.at)) {
+      at = (word.at + offset + rng.between(-100, 100)).clamp(at, stretch.end - 1)
+      text.add(" {at}:{word.text}")
+    }
+
+    server.work("ida", "review {stretch.text()} {doubt.text()}", "{stretch.text()}{text}")
+    expect server.is_finished() and server.timed_words() == before
+  }
+}
+
 // ## Whole projects
 //
 // These play out a project at random, and judge it by the replies, by what was sent and by what's
