@@ -29,6 +29,8 @@ None.
 12. Neither `RESTRICT` nor `PERMIT` changes any word, mark, credit, doubt or settled time outside its span.
 13. An interview isn't finished until the text that I reopened has been reviewed or restricted.
 14. `REOPEN` changes no word, mark or credit, and puts no time outside its span in doubt.
+15. A whole review of transcribed time that sends back just its draft's words, in order and each within
+    1 s of its time there, adds and removes none.
 
 ## Other rules
 - A doubt is reviewed by a volunteer who hasn't transcribed that moment, or by any archivist. One

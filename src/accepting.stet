@@ -54,8 +54,8 @@ pub fn Interview.accept(
   claim @extra_submissions == old @extra_submissions
 
   // **Matched words appear once,** and so does one that's respelled across the edge of a review's
-  // doubt. The two sides are lined up with no match missed, and the result is what each step is
-  // written as, which is one word at most.
+  // doubt. The two sides are lined up with no match missed, and for a review with the most in its
+  // overlap. The result is what each step is written as, which is one word at most.
   claim if succeeds {
     any aligned: List<Step> {
       any steps: List<Step> { work.joins(aligned, steps, nearby, submission.words, result) }
@@ -240,7 +240,16 @@ pub fn Interview.accept(
   reviewed = task.settled_by(heard)
   covered = spans.merged(@credited_spans())
   settled = spans.all_without(@settled, [task.target])
-  join = Join { by, submission, covered, reviewed, fixed: @fixed_for(task, heard), settled }
+  join = Join {
+    by,
+    submission,
+    covered,
+    is_review: task.kind is :review,
+    reviewed,
+    fixed: @fixed_for(task, heard),
+    settled,
+  }
+
   joined = join.apply(nearby)
 
   spec aligned = join.align(nearby)
@@ -248,6 +257,7 @@ pub fn Interview.accept(
   proof work.pairs_respellings(join, @reach_of(task), aligned, steps)
   proof work.describes(join, @reach_of(task), nearby, aligned, steps, joined.entries)
   proof work.keeps_order(steps)
+  proof work.keeps_repeated_draft(aligned, steps, nearby, submission.words)
   proof work.doubles_nothing(steps)
   proof work.keeps_sent_words(aligned, steps, nearby, submission.words)
   proof work.raises_doubts_for_a_reason(join, @reach_of(task), nearby, steps, joined.disputes)
@@ -410,6 +420,7 @@ spec fn Work.joins(
   joined: [Entry],
 ) -> Bool {
   alignment.line_up(aligned, nearby, sent, @overlaps())
+    and (if @task.kind is :review { alignment.match_most(aligned, nearby, sent, @overlaps()) })
     and @moves_only_respellings(aligned, steps)
     and (if are_in_order(nearby) { @keeps_one_of_each_pair(aligned, steps) })
     and joined == @written(steps)
@@ -514,12 +525,17 @@ spec fn Work.repeats_draft(self, nearby: [Entry], sent: [Word]) -> Bool {
   @task.kind is :review
     and @heard == @task.stretch
     and @interview.has_covered(@heard)
-    and nearby.count(entry => @heard.has(entry.at)) == sent.size
-    and any first in 0..=nearby.size {
-      every k, word in sent {
-        nearby.get(first + k) is some(entry) and @heard.has(entry.at) and are_alike(entry, word)
-      }
-    }
+    and count_in(@heard, nearby) == sent.size
+    and any first in 0..=nearby.size { @is_draft_at(first, nearby, sent) }
+}
+
+spec fn count_in(span: Span, entries: [Entry]) -> Int { entries.count(entry => span.has(entry.at)) }
+
+spec fn Work.is_draft_at(self, first: Int, nearby: [Entry], sent: [Word]) -> Bool {
+  opaque
+  every k, word in sent {
+    nearby.get(first + k) is some(entry) and @heard.has(entry.at) and are_alike(entry, word)
+  }
 }
 
 // A word that's matched may take its reviewer's case and punctuation, and lose its mark.

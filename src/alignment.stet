@@ -2,10 +2,14 @@
 part proofs/alignment, proofs/respelling
 
 import ./spans { Millis, Span, covers, second }
+import ./submission
 import ./words { Entry, Word, are_alike, are_in_order, are_sent_in_order }
 
 // How far apart two people's times for the same word may be.
 pub const tolerance = second
+
+// A favored match outweighs the closeness of all of a submission's words.
+const favored_bonus = 2 * tolerance * submission.max_words + 1
 
 pub type Step =
   | both(entry: Entry, word: Word)
@@ -91,6 +95,35 @@ pub spec fn can_match(entry: Entry, word: Word, overlaps: [Span]) -> Bool {
   are_alike(entry, word) and (covers(overlaps, entry.at) or covers(overlaps, word.at))
 }
 
+// No way of pairing the two sides has more matches that lie wholly in `overlaps`.
+pub spec fn match_most(steps: [Step], entries: [Entry], fresh: [Word], overlaps: [Span]) -> Bool {
+  opaque
+  every pairs: List<(Int, Int)> {
+    if is_pairing(pairs, entries, fresh, overlaps) { pairs.size <= matches_in(overlaps, steps) }
+  }
+}
+
+// Each pair has the positions of an entry and a word that could match in `overlaps`, in order.
+spec fn is_pairing(pairs: [(Int, Int)], entries: [Entry], fresh: [Word], overlaps: [Span]) -> Bool {
+  are_rising(pairs) and every (i, j) in pairs {
+    entries.get(i) is some(entry)
+      and fresh.get(j) is some(word)
+      and covers(overlaps, entry.at)
+      and covers(overlaps, word.at)
+      and are_alike(entry, word)
+  }
+}
+
+spec fn are_rising(pairs: [(Int, Int)]) -> Bool {
+  every k in 1..pairs.size { pairs[k - 1].0 < pairs[k].0 and pairs[k - 1].1 < pairs[k].1 }
+}
+
+pub spec fn matches_in(overlaps: [Span], steps: [Step]) -> Int {
+  steps.count(
+    step => step is :both(entry, word) and covers(overlaps, entry.at) and covers(overlaps, word.at)
+  )
+}
+
 // Whether `steps[i]` is an unmatched entry and `steps[j]` an unmatched word, and each is the
 // other's nearest between the same two matches, with no tie. A word's time is the one that was
 // sent.
@@ -139,8 +172,9 @@ pub spec fn are_made_of(steps: [Step], entries: [Entry], fresh: [Word]) -> Bool 
 }
 
 // Both lists are in order of time. A pair can match only if one of the two is in an overlap, which
-// is time that both the volunteer and the transcript have covered.
-pub fn align(entries: [Entry], fresh: [Word], overlaps: [Span]) -> List<Step> {
+// is time that both the volunteer and the transcript have covered. The best line-up has the most
+// matches with both sides in `favored`, and after that the closest.
+pub fn align(entries: [Entry], fresh: [Word], overlaps: [Span], favored: [Span]) -> List<Step> {
   // Each entry and each word is in exactly one step, and they keep their order.
   claim entries_of(result) == entries
   claim words_of(result) == fresh
@@ -149,6 +183,9 @@ pub fn align(entries: [Entry], fresh: [Word], overlaps: [Span]) -> List<Step> {
   }
 
   claim miss_no_match(result, overlaps)
+  claim if fresh.size <= submission.max_words and favored == overlaps {
+    match_most(result, entries, fresh, overlaps)
+  }
 
   claim every step in result {
     if step is :word_only(word, at) {
@@ -161,8 +198,8 @@ pub fn align(entries: [Entry], fresh: [Word], overlaps: [Span]) -> List<Step> {
   claim if are_sent_in_order(fresh) { move_only_for_matches(result, entries, fresh) }
   claim if are_in_order(entries) and are_sent_in_order(fresh) { are_merged(result) }
 
-  entry_clues = entries.map(entry => Clue(entry.at, entry.text, overlaps))
-  word_clues = fresh.map(word => Clue(word.at, word.text, overlaps))
+  entry_clues = entries.map(entry => Clue(entry.at, entry.text, overlaps, favored))
+  word_clues = fresh.map(word => Clue(word.at, word.text, overlaps, favored))
   best = best_scores(entry_clues, word_clues)
   var steps = List<Step>(), i = 0, j = 0
   prove are_clues_for(entry_clues, word_clues, entries, fresh, overlaps)
@@ -175,6 +212,8 @@ pub fn align(entries: [Entry], fresh: [Word], overlaps: [Span]) -> List<Step> {
     invariant score_at(last_i, last_j, best) == score_at(i, j, best)
     invariant are_unmatched_from(last_step, steps, entries[last_i..i], fresh[last_j..j])
     invariant miss_no_match(steps, overlaps)
+    invariant score_at(0, 0, best) - score_at(i, j, best)
+      <= favored_bonus * matches_in(favored, steps) + 2 * tolerance * j
     invariant if are_in_order(entries) and are_sent_in_order(fresh) {
       never_go_back(steps) and come_before(steps, i, j, entries, fresh)
     }
@@ -239,6 +278,14 @@ pub fn align(entries: [Entry], fresh: [Word], overlaps: [Span]) -> List<Step> {
     )
   }
 
+  prove every pairs: List<(Int, Int)> {
+    if favored == overlaps and is_pairing(pairs, entries, fresh, overlaps) {
+      favored_bonus * pairs.size <= score_at(0, 0, best)
+    }
+  } by {
+    scores_each_pair(pairs, 0, 0, best, entry_clues, word_clues)
+  }
+
   steps
 }
 
@@ -265,18 +312,23 @@ pub fn have_no_rival(steps: [Step], i: Int, j: Int) -> Bool {
 }
 
 // What a match is judged by.
-data Clue { at: Millis, key: Text, is_in_overlap: Bool }
+data Clue { at: Millis, key: Text, is_in_overlap: Bool, is_favored: Bool }
 
-fn Clue.new(at: Millis, text: Str, overlaps: [Span]) -> Clue {
-  Clue { at, key: words.key(text), is_in_overlap: overlaps.any(overlap => overlap.has(at)) }
+fn Clue.new(at: Millis, text: Str, overlaps: [Span], favored: [Span]) -> Clue {
+  Clue {
+    at,
+    key: words.key(text),
+    is_in_overlap: overlaps.any(overlap => overlap.has(at)),
+    is_favored: favored.any(span => span.has(at)),
+  }
 }
 
-// A closer pair scores more. Otherwise a run of "no no no" could be shifted by a word to gain one
-// more match, which would lose that word.
+// A closer pair scores more. Otherwise a run of "no no no" that crosses the overlap's edge could be
+// shifted by a word to gain one more match, which would lose that word.
 fn match_score(a: Clue, b: Clue) -> Int? {
   distance = (a.at - b.at).abs()
   if distance <= tolerance and (a.is_in_overlap or b.is_in_overlap) and a.key == b.key {
-    2 * tolerance - distance
+    2 * tolerance - distance + if a.is_favored and b.is_favored { favored_bonus } else { 0 }
   } else {
     none
   }

@@ -2,7 +2,7 @@ import ./helpers { span, timed, written_by }
 
 // Shows a match as "=", an entry alone as "-", and a word alone as "+" with its time.
 fn aligned(entries: Str, fresh: Str, overlap: Span = spans.all_time) -> Text {
-  align(written_by("ann", entries), timed(fresh), [overlap])
+  align(written_by("ann", entries), timed(fresh), [overlap], [])
     .map(step => match step {
       :both(entry, _) => "={entry.text}"
       :entry_only(entry) => "-{entry.text}"
@@ -52,13 +52,17 @@ fn line_of(samples: [(Tick, Sample)]) -> Text {
     .join(" ")
 }
 
-// Tries every way to pair the words.
-fn best_total(entries: [Entry], fresh: [Word]) -> Int {
-  if entries.is_empty() or fresh.is_empty() { return 0 }
-  skipped = max(best_total(entries[1..], fresh), best_total(entries, fresh[1..]))
+// Tries every way to pair the words. Returns the most favored matches, and with those the best
+// total for closeness.
+fn best_totals(entries: [Entry], fresh: [Word], favored: [Span]) -> (Int, Int) {
+  if entries.is_empty() or fresh.is_empty() { return (0, 0) }
+  skipped =
+    max(best_totals(entries[1..], fresh, favored), best_totals(entries, fresh[1..], favored))
   distance = (entries[0].at - fresh[0].at).abs()
   if entries[0].text != fresh[0].text or distance > 1000 { return skipped }
-  max(skipped, 2000 - distance + best_total(entries[1..], fresh[1..]))
+  (count, total) = best_totals(entries[1..], fresh[1..], favored)
+  gain = favored.count(it => it.has(entries[0].at) and it.has(fresh[0].at))
+  max(skipped, (count + gain, total + 2000 - distance))
 }
 
 test "no pairing is better, and times never go back" (
@@ -67,10 +71,12 @@ test "no pairing is better, and times never go back" (
 ) {
   entries = written_by("ann", line_of(first))
   fresh = timed(line_of(later))
-  var total = 0, times = List<Int>()
-  for step in align(entries, fresh, [spans.all_time]) {
+  favored: List<Span> = each([], [spans.all_time], [span(400, 2_800)])
+  var count = 0, total = 0, times = List<Int>()
+  for step in align(entries, fresh, [spans.all_time], favored) {
     match step {
       :both(entry, word) => {
+        count += favored.count(it => it.has(entry.at) and it.has(word.at))
         total += 2000 - (entry.at - word.at).abs()
         times.push(entry.at)
       }
@@ -82,6 +88,6 @@ test "no pairing is better, and times never go back" (
     }
   }
 
-  expect total == best_total(entries, fresh)
+  expect (count, total) == best_totals(entries, fresh, favored)
   expect times.is_sorted()
 }

@@ -1212,6 +1212,20 @@ test "a review that's too short to have the last word is still lined up as a rev
   expect server.timed_words() == "OK {six_noes(20_000)}"
 }
 
+test "a review doesn't shift a run to gain a match that's partly outside its overlap" {
+  var server = server_with_gap_after(
+    "58000:ship 58500:no 59200:no 59900:no",
+    "58000:sheep 58500:no 59200:no 59900:no",
+  )
+  server.work("cy", ship_review, "54000-62001 58000:ship 59200:no 59900:no 60600:no")
+  expect server.timed_words() == "OK 58000:ship 59200:no 59900:no 60600:no"
+}
+
+test "two transcribers who time a run differently get a review" {
+  var server = server_after_join("55400:no 56100:no 56800:no", "56100:no 56800:no 57500:no")
+  expect server.timed_words() == "OK 55400:\{ann:no} 56100:no 56800:no 57500:\{bo:no}"
+}
+
 test "a repeated word can still be lost where two transcribers' clocks differ" {
   var server = server_after_join("57600:no", "56900:no 58250:no")
   server.work("cy", "review 52900-60901 55900-57901", "52900-60901 57600:no 58950:no")

@@ -20,6 +20,7 @@ pub data Join {
   by: Name,
   submission: Submission,
   covered: List<Span>,
+  is_review: Bool = false,
   reviewed: Span? = none,
   fixed: List<Span> = [],
   settled: List<Span> = [],
@@ -232,10 +233,16 @@ pub fn Join.steps_for(self, nearby: [Entry]) -> List<Step> {
   steps
 }
 
+// A reviewer has the draft, so a run of one word is taken to be the draft's, even if their clock is
+// off.
 pub fn Join.align(self, nearby: [Entry]) -> List<Step> {
   claim alignment.line_up(result, nearby, @submission.words, @overlaps())
+  claim if @is_review {
+    alignment.match_most(result, nearby, @submission.words, @overlaps())
+  }
 
-  alignment.align(nearby, @submission.words, @overlaps())
+  overlaps = @overlaps()
+  alignment.align(nearby, @submission.words, overlaps, if @is_review { overlaps } else { [] })
 }
 
 pub fn Join.overlaps(self) -> List<Span> {

@@ -56,6 +56,10 @@ proof fn Work.describes(
 ) {
   require @is_done_by(join, reach), every entry in nearby { reach.has(entry.at) }
   require alignment.line_up(aligned, nearby, join.submission.words, join.overlaps())
+  require if @task.kind is :review {
+    alignment.match_most(aligned, nearby, join.submission.words, join.overlaps())
+  }
+
   require alignment.are_made_of(steps, nearby, join.submission.words)
   require @moves_only_respellings(aligned, steps)
   require if alignment.are_merged(aligned) { @keeps_one_of_each_pair(aligned, steps) }
@@ -64,6 +68,7 @@ proof fn Work.describes(
 
   prove every step in steps { join.entry_for(step) == @written_for(step) }
   prove every time: Int { covers(join.overlaps(), time) == covers(@overlaps(), time) }
+  prove alignment.matches_in(join.overlaps(), aligned) == alignment.matches_in(@overlaps(), aligned)
 }
 
 proof fn Work.keeps_order(self, steps: [Step]) {
@@ -86,6 +91,58 @@ proof fn Work.doubles_nothing(self, steps: [Step]) {
     earlier = steps[..steps.size - 1]
     @doubles_nothing(earlier)
     prove @written(steps) == @written(earlier) + @written([last])
+  }
+}
+
+// The draft can be paired with all of the words, so the best line-up matches them all.
+proof fn Work.keeps_repeated_draft(
+  self,
+  aligned: [Step],
+  steps: [Step],
+  nearby: [Entry],
+  sent: [Word],
+) {
+  require @joins(aligned, steps, nearby, sent, @written(steps))
+  require every word in sent { @heard.has(word.at) }
+  claim if @repeats_draft(nearby, sent) { are_same_words(@written(steps), nearby) }
+
+  if @repeats_draft(nearby, sent) {
+    prove every time: Int { covers(@overlaps(), time) == @heard.has(time) }
+    prove every first in 0..=nearby.size {
+      if @is_draft_at(first, nearby, sent) {
+        sent.size <= alignment.matches_in(@overlaps(), aligned)
+      }
+    } by {
+      alignment.match_a_run(first, aligned, nearby, sent, @overlaps())
+    }
+
+    @keeps_matched_words(aligned)
+    prove sent.size <= alignment.matches_in(@overlaps(), aligned)
+    prove count_in(@heard, alignment.entries_of(aligned)) == sent.size
+    prove every step in aligned { step is not :word_only(_, _) }
+    prove steps == aligned
+  }
+}
+
+proof fn Work.keeps_matched_words(self, steps: [Step]) {
+  require every time: Int { covers(@overlaps(), time) == @heard.has(time) }
+
+  spec matched = alignment.matches_in(@overlaps(), steps)
+  spec drafted = count_in(@heard, alignment.entries_of(steps))
+
+  claim matched <= drafted and matched <= alignment.words_of(steps).size
+  claim if matched == drafted and matched == alignment.words_of(steps).size {
+    are_same_words(@written(steps), alignment.entries_of(steps))
+      and every step in steps { step is not :word_only(_, _) }
+  }
+
+  if steps.last() is some(last) {
+    earlier = steps[..steps.size - 1]
+    @keeps_matched_words(earlier)
+    prove @written(steps) == @written(earlier) + @written([last])
+    prove alignment.entries_of(steps)
+      == alignment.entries_of(earlier) + alignment.entries_of([last])
+    prove alignment.words_of(steps) == alignment.words_of(earlier) + alignment.words_of([last])
   }
 }
 

@@ -81,6 +81,36 @@ proof fn no_match_without_gain(
   }
 }
 
+// The best score has a bonus for each of these pairs.
+proof fn scores_each_pair(
+  pairs: [(Int, Int)],
+  i: Int,
+  j: Int,
+  best: [List<Int>],
+  entries: [Clue],
+  fresh: [Clue],
+) {
+  require is_filled_from(0, best, entries, fresh), are_rising(pairs)
+  require 0 <= i <= entries.size and 0 <= j <= fresh.size
+  require if pairs.first() is some((a, b)) { i <= a and j <= b }
+  require every (a, b) in pairs {
+    0 <= a < entries.size
+      and 0 <= b < fresh.size
+      and match_score(entries[a], fresh[b]) is some(score)
+      and score >= favored_bonus
+  }
+
+  claim favored_bonus * pairs.size <= score_at(i, j, best)
+  decreases pairs.size
+
+  if pairs.first() is some((a, b)) {
+    scores_never_rise(i, j, a, b, best, entries, fresh)
+    scores_each_pair(pairs[1..], a + 1, b + 1, best, entries, fresh)
+  } else {
+    scores_never_rise(i, j, entries.size, fresh.size, best, entries, fresh)
+  }
+}
+
 // If skipping `entries[i]` would lower the score, it matches one of the words after `fresh[j]`.
 proof fn has_match_if_needed(i: Int, j: Int, best: [List<Int>], entries: [Clue], fresh: [Clue]) {
   require is_filled_from(0, best, entries, fresh)
@@ -171,4 +201,26 @@ spec fn waits_only_for_match(
         or word.at <= entries[i].at
         or score_at(i, j, best) > score_at(i + 1, j, best))
   }
+}
+
+// If the words are like the entries from `first` on, one for one, there are as many matches as
+// words.
+pub proof fn match_a_run(
+  first: Int,
+  steps: [Step],
+  entries: [Entry],
+  fresh: [Word],
+  overlaps: [Span],
+) {
+  require match_most(steps, entries, fresh, overlaps)
+  require every k, word in fresh {
+    entries.get(first + k) is some(entry)
+      and covers(overlaps, entry.at)
+      and covers(overlaps, word.at)
+      and are_alike(entry, word)
+  }
+
+  claim fresh.size <= matches_in(overlaps, steps)
+
+  prove is_pairing(range_list(0, fresh.size).map(k => (first + k, k)), entries, fresh, overlaps)
 }
