@@ -354,6 +354,21 @@ test "an interview that was added survives a power failure" {
   })
 }
 
+test "only the span that was saved is called done, even after a restart" {
+  with_server(() => {
+    expect ask("ida", "ADD rosa 110000 pauses=55000,58000 private=none") == "OK"
+    expect ask("ann", "TAKE") == "OK 1 rosa transcribe 0-58000"
+    expect ask("ann", "ACK 1 0-30000 900:We") == "OK"
+    power_loss()
+    start([])
+    expect ask("ann", "ACK 1 30000-58000 31000:met") == "ERR unheld"
+    expect ask("ann", "ACK 1 0-58000 900:We 31000:met") == "ERR unheld"
+    expect ask("ann", "ACK 1 0-30000 900:We") == "ERR done"
+    expect ask("ann", "ACK 1 0-30000 900:He") == "ERR done"
+    expect ask("ida", "WORDS rosa 0-110000") == "OK 900:We"
+  })
+}
+
 test "work that's still being saved when its connection drops is unseen, and then counts once" {
   with_server(() => {
     expect ask("ida", "ADD rosa 9000 pauses=none private=none") == "OK"
