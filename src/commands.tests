@@ -142,6 +142,27 @@ test "only the holder can acknowledge a task, within its stretch, in time, and o
   expect server.stored_words() == "hello"
 }
 
+type Few = Int where 0 <= it <= 4
+
+// `from` and `to` are quarters of the interview.
+data Attempt { is_ann: Bool, takes_first: Bool, tasks_back: Few, from: Few, to: Few }
+
+test "an ACK is called done just if it has the task and span of its sender's last accepted one" (
+  attempts: List<Attempt>,
+) {
+  var server = server_with("2000 pauses=none private=none"), accepted = Map<Name, Text>()
+  for attempt in attempts {
+    Attempt { is_ann, takes_first, tasks_back, from, to } = attempt
+    name: Name = if is_ann { "ann" } else { "ida" }
+    if takes_first { _ = server.ask(name, "TAKE") }
+    part = spans.between(min(from, to) * 500, max(from, to) * 500) else continue
+    ack = "ACK {max(server.state.tasks_handed_out - tasks_back, 1)} {part.text()}"
+    reply = server.ask(name, ack)
+    expect (reply == "ERR done") == (accepted.get(name) == ack)
+    if reply == "OK" { accepted[name] = ack }
+  }
+}
+
 test "words on the two sides of a short private passage aren't taken for one" {
   var server = server_with("20000 pauses=none private=10000-10100")
   server.work("ann", "transcribe 0-10000", "0-10000 9900:no")
