@@ -13,6 +13,11 @@ pub fn run(edit state: State, person: Person, command: Command, now: Moment) -> 
     state.keeps_recordings_of(old state)
   }
 
+  // Only an ACK changes what counts as a repeat.
+  claim if succeeds and command is not :acknowledge(_, _) {
+    identical(state.last_acknowledged, old state.last_acknowledged)
+  }
+
   // What `acknowledge` has read stays out of the reply.
   claim if succeeds and command is not :take_task(_) | :restrict(_, _) { result == "OK" }
 

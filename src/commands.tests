@@ -5,6 +5,7 @@ import ./names { Name }
 import ./people { Role }
 import ./spans { Span }
 import ./queries
+import ./state { Receipt, TaskId }
 import ./submission { Submission }
 import ./words { Entry, Spelling, Word }
 
@@ -140,6 +141,16 @@ test "only the holder can acknowledge a task, within its stretch, in time, and o
   server.work("ann", "transcribe 0-10000", "0-5000 100:hello")
   expect server.ask("ann", "ACK 2 0-5000 100:hello") == "ERR done"
   expect server.stored_words() == "hello"
+}
+
+test "any span is called done if an earlier version saved the last ACK" {
+  var server = server_with("2000 pauses=none private=none")
+  server.work("ann", "transcribe 0-2000", "0-1000")
+  server.state.last_acknowledged.put("ann", Receipt.upgrade(TaskId(1)))
+  expect server.ask("ann", "ACK 1 {each("0-1000", "1000-2000")}") == "ERR done"
+  expect server.ask("ann", "ACK 2 0-1000") == "ERR unheld"
+  server.work("ann", "transcribe 0-2000", "0-1500")
+  expect server.ask("ann", "ACK 2 1500-2000") == "ERR unheld"
 }
 
 type Few = Int where 0 <= it <= 4

@@ -46,12 +46,12 @@ pub spec fn State.is_private_time_blank(self) -> Bool {
 // hasn't acknowledged, so their work isn't taken for a repeat.
 pub spec fn State.are_leases_sound(self) -> Bool {
   every holder: Name {
-    (if @last_acknowledged.row(holder) is some(id) { Int(id) <= @tasks_handed_out })
+    (if @last_acknowledged.row(holder) is some(receipt) { Int(receipt.id) <= @tasks_handed_out })
       and if @leases.row(holder) is some(lease) {
         @interviews.row(lease.interview) is some(interview)
           and interview.recording.permits(lease.task.stretch)
           and Int(lease.id) <= @tasks_handed_out
-          and @last_acknowledged.row(holder) != lease.id
+          and @last_acknowledged.row(holder)?.id != lease.id
           and every other: Name {
             other == holder or not @holds_same_work(other, lease.interview, lease.task)
           }
@@ -106,7 +106,7 @@ pub spec fn State.has_ended_review(self, before: State, name: Name, time: Millis
       and lease.task.kind is :review
       and lease.task.target.has(time)
       and @leases.row(reviewer) is none
-      and @last_acknowledged.row(reviewer) == lease.id
+      and @last_acknowledged.row(reviewer)?.id == lease.id
   }
 }
 

@@ -6,7 +6,7 @@ import ./people { Person }
 import ./recording { Recording }
 import ./rejection { Rejection }
 import ./spans { Millis, Span }
-import ./state { Lease, State, TaskId, minutes_of, those_at }
+import ./state { Lease, Receipt, State, TaskId, minutes_of, those_at }
 import ./submission { Submission }
 import ./words { Entry }
 
@@ -350,7 +350,7 @@ pub fn acknowledge(
     holds(old state, person, id, now)
       and state.leases.row(person.name) is none
       and state.leases.differs_only_at(old state.leases, person.name)
-      and state.last_acknowledged.row(person.name) == id
+      and state.last_acknowledged.row(person.name) == Receipt { id, span: submission.span }
   }
 
   // **Reviews come to an end.** A task that was due and comes back whole leaves less work to do.
@@ -365,7 +365,9 @@ pub fn acknowledge(
 
   // The holder's work is only refused if it's outside their task, or over a quota. No quota depends
   // on how the words that are sent are spelled, or counts the words that anyone else wrote.
-  claim if (old state).last_acknowledged.row(person.name) == id {
+  claim if (old state).last_acknowledged.row(person.name) is some(receipt)
+      and receipt.id == id
+      and (receipt.span is none or receipt.span == submission.span) {
     fails Rejection.done
   } else if (old state).leases.row(person.name) is some(lease)
       and lease.id == id
@@ -383,7 +385,11 @@ pub fn acknowledge(
     fails Rejection.unheld
   }
 
-  if state.last_acknowledged.get(person.name) == id { fail Rejection.done }
+  if state.last_acknowledged.get(person.name) is some(receipt)
+      and receipt.is_for(id, submission.span) {
+    fail Rejection.done
+  }
+
   lease = held_lease(state, person, id, now)
   var interview = state.interview(lease.interview)
   reach = interview.reach_of(lease.task)
@@ -402,7 +408,7 @@ pub fn acknowledge(
   state.replace_entries(lease.interview, reach, joined)
   state.interviews.put(lease.interview, interview)
   state.leases.remove(person.name)
-  state.last_acknowledged.put(person.name, id)
+  state.last_acknowledged.put(person.name, Receipt { id, span: submission.span })
   proof state.follows_by_joining(old state, person.name, nearby, reach, saved)
   proof state.has_less_left(old state, lease, nearby, reach, saved)
 }

@@ -10,6 +10,6 @@ pub type Rejection =
   | order    // A word's time is before that of the word before it.
   | exists   // An interview already has that name.
   | missing  // There's no such interview.
-  | unheld   // The task isn't yours, or it has expired.
-  | done     // You have already acknowledged that task.
+  | unheld   // The task isn't yours, or it has expired or come back.
+  | done     // Your last accepted ACK had that task and that span.
   | full     // A quota has been reached.

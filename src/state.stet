@@ -18,6 +18,18 @@ pub data Lease { id: TaskId, interview: Name, task: Task, expires: Moment }
 
 pub fn Lease.has_expired(self, now: Moment) -> Bool { now >= @expires }
 
+// What a person's last accepted ACK was for. An earlier version saved no span.
+pub data Receipt { id: TaskId, span: Span? }
+
+pub Receipt is store.Row {
+  version = 2
+  fn upgrade(take id: TaskId) -> Receipt { Receipt { id, span: none } }
+}
+
+pub fn Receipt.is_for(self, id: TaskId, span: Span) -> Bool {
+  @id == id and (@span is none or @span == span)
+}
+
 // A transcript is stored a minute to a row, so that a change rewrites little of it.
 data Minute { entries: List<Entry> }
 
@@ -38,7 +50,7 @@ pub InterviewIndexes is store.Indexes<Name, Interview> {
 pub type State {
   pub interviews: store.Table<Name, Interview, store.InMemory, InterviewIndexes> = store.Table(),
   pub leases: store.Table<Name, Lease> = store.Table(),  // by volunteer, who holds one at most
-  pub last_acknowledged: store.Table<Name, TaskId> = store.Table(),  // by volunteer
+  pub last_acknowledged: store.Table<Name, Receipt> = store.Table(),  // by volunteer
   minutes: store.Table<(Name, Int), Minute> = store.Table(),
   pub interviews_added: Int = 0,
   pub tasks_handed_out: Int = 0,

@@ -67,7 +67,7 @@ pub proof fn State.follows_by_joining(
     and @interviews.row(lease.interview) is some(now)
     and @interviews.differs_only_at(before.interviews, lease.interview)
     and @leases.row(by) is none
-    and @last_acknowledged.row(by) == lease.id
+    and @last_acknowledged.row(by)?.id == lease.id
     and now.recording == was.recording
     and (every entry in nearby { reach.has(entry.at) })
     and (every entry in joined { was.recording.is_permitted(entry.at) })
