@@ -1290,6 +1290,22 @@ test "a whole review that sends back its draft, up to a second off, adds and rem
   }
 }
 
+// ## Other scripts
+
+// Returns whether Ann's word and Bo's are joined as one. If not, both have to be marked.
+fn are_joined(anns: Str, bos: Str) -> Bool {
+  var server = server_after_join("56000:{anns}", "56100:{bos}")
+  if server.timed_words() == "OK 56000:{anns}" { return true }
+  expect server.timed_words() == "OK 56000:\{ann:{anns}} 56100:\{bo:{bos}}"
+  false
+}
+
+test "a decimal point counts before a digit of any script, and an ellipsis doesn't" {
+  five = each("5", "५", "٥", "５")
+  expect not are_joined(five, ".{five}")
+  expect are_joined(five, "...{five}")
+}
+
 // ## Whole projects
 //
 // These play out a project at random, and judge it by the replies, by what was sent and by what's
