@@ -39,9 +39,8 @@ None.
   later. Someone who holds a task gets it again from `TAKE`, whichever interview they name.
 - Work of over 90 s is cut at the pause that's nearest to 60 s in, from 30 s to 90 s, or else at 60 s.
 - An overlap reaches to a pause 2 s to 8 s away, or else is 3 s. It stops at a private passage.
-- Two words match if they're at most 1 s apart, and differ only in case or in the punctuation around
-  them. A hyphen, a square bracket, a sign such as `%` and the point in `.5` are part of the word. The
-  first to arrive keeps its time and spelling. Words never match across a private passage.
+- Of two words that match, the first to arrive keeps its time and spelling. Words never match across a
+  private passage.
 - A join that overlaps by less than 2 s is in doubt, even if no words differ.
 - A doubt reaches 1 s beyond its words, unless `REOPEN` raised it. The words that one submission marks
   within 8 s of each other make one doubt.

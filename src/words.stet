@@ -45,7 +45,9 @@ pub fn key(text: Str) -> Text {
 
 // The point in ".5" is part of the number, but the dots in "...5" aren't.
 fn has_decimal_point_before(word: Str, text: Str) -> Bool {
-  word.get(0) is some('0'..='9') and text.contains(".{word}") and not text.contains("..{word}")
+  word.first_chars(1).chars.any(c => unicode.is_digit(c))
+    and text.contains(".{word}")
+    and not text.contains("..{word}")
 }
 
 // This leaves out signs that change what a word means, such as % and $.

@@ -23,7 +23,11 @@ test "whatever changes a word's meaning counts" {
 }
 
 // Each of these is a different amount.
-const numbers: List<Text> = ["5", ".5", "0.05", "-5", "-.5", "$5", "$.5", "5%", ".5%", "5.5"]
+const numbers: List<Text> = [
+  "5", ".5", "0.05", "-5", "-.5", "$5", "$.5", "5%", ".5%", "5.5", "५", ".५", "٥", ".٥", "٫٥", "５",
+  ".５", "．５", "·5", "・５",
+]
+
 const openers: List<Text> = ["", "(", "“", "¿", "—", "…", "...", "(..."]
 const closers: List<Text> = ["", ".", ",", "?”", ").", "..."]
 
