@@ -1306,6 +1306,25 @@ test "a decimal point counts before a digit of any script, and an ellipsis doesn
   expect are_joined(five, "...{five}")
 }
 
+test "another script's punctuation around a word makes no disagreement" {
+  (punctuated, bare) = each(
+    ("「はい」", "はい"),
+    ("はい：", "はい"),
+    ("‹oui›", "oui"),
+    ("‚ja‘", "ja"),
+    ("ہاں\u{6d4}", "ہاں"),
+    ("نعم\u{61b}", "نعم"),
+    ("ναι\u{387}", "ναι"),
+    ("ναι\u{b7}", "ναι"),
+  )
+  expect are_joined(punctuated, bare) and are_joined(bare, punctuated)
+}
+
+test "a sign, a hyphen or a square bracket makes a disagreement" {
+  (signed, bare) = each(("5%", "5"), ("th-", "th"), ("[laughs]", "laughs"))
+  expect not are_joined(signed, bare)
+}
+
 // ## Whole projects
 //
 // These play out a project at random, and judge it by the replies, by what was sent and by what's
