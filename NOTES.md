@@ -41,6 +41,9 @@ None.
 - An overlap reaches to a pause 2 s to 8 s away, or else is 3 s. It stops at a private passage.
 - Of two words that match, the first to arrive keeps its time and spelling. Words never match across a
   private passage.
+- A full-width or raised point before a digit, as in `．５` or `·5`, is a decimal point too, and only
+  matches the same kind of point. An en dash counts as a hyphen, `【】` and `〔〕` as square brackets, and
+  `《》` and `〈〉` as quotation marks.
 - A join that overlaps by less than 2 s is in doubt, even if no words differ.
 - A doubt reaches 1 s beyond its words, unless `REOPEN` raised it. The words that one submission marks
   within 8 s of each other make one doubt.

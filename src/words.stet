@@ -38,20 +38,57 @@ pub spec fn are_alike(entry: Entry, word: Word) -> Bool {
 // Two spellings are the same word if they have the same key. Case and the punctuation around a word
 // are a matter of style, and depend on where a volunteer's stretch happened to begin.
 pub fn key(text: Str) -> Text {
-  word = unicode.trim_where(text, c => is_sentence_punctuation(c))
-  point = if has_decimal_point_before(word, text) { "." } else { "" }
-  unicode.name_key("{point}{word}".replace("’", "'"))
+  (opening, rest) = unicode.split_prefix_where(text, c => punctuation.has(c))
+  (word, _) = unicode.split_suffix_where(rest, c => punctuation.has(c))
+  unicode.name_key("{decimal_point(opening, word)}{word}".replace("’", "'"))
 }
 
-// The point in ".5" is part of the number, but the dots in "...5" aren't.
-fn has_decimal_point_before(word: Str, text: Str) -> Bool {
-  word.first_chars(1).chars.any(c => unicode.is_digit(c))
-    and text.contains(".{word}")
-    and not text.contains("..{word}")
+// These are the full stop and the raised point, in each of their forms.
+const decimal_points: List<Text> = [".", "．", "﹒", "․", "\u{b7}", "\u{387}", "・", "･"]
+
+// The point in ".5" is part of the number, but the dots in "...5" aren't. Returns "" if there's
+// none.
+fn decimal_point(opening: Str, word: Str) -> Text {
+  if not word.first_chars(1).chars.any(c => unicode.is_digit(c)) { return "" }
+  decimal_points.first_where(point => {
+    opening.strip_suffix(point) is some(before) and not before.ends_with(point)
+  }) else ""
 }
 
-// This leaves out signs that change what a word means, such as % and $.
-fn is_sentence_punctuation(c: Char) -> Bool {
-  c is '.' | ',' | ';' | ':' | '!' | '?' | '"' | '\'' | '(' | ')' | '“' | '”' | '„' | '‘' | '’'
-    | '«' | '»' | '…' | '—' | '¿' | '¡' | '。' | '、' | '，' | '！' | '？' | '،' | '؟' | '।'
+// The quotation marks and sentence punctuation of every script. This leaves out whatever changes a
+// word's meaning, such as hyphens, square brackets, % and $.
+const punctuation: Set<Char> = with_other_forms(
+  Set.of(
+    chars_with("Quotation_Mark")
+      + chars_with("Terminal_Punctuation")
+      + unlisted_punctuation.join("").char_list()
+  )
+)
+
+// Those two Unicode properties leave these out.
+const unlisted_punctuation: List<Text> = [
+  "()﴾﴿",  // parentheses
+  "〈〉《》⸜⸝❮❯\u{275b}\u{275c}\u{275d}\u{275e}\u{5f3}\u{5f4}",  // quotation marks
+  "¿¡⸘\u{1e95e}\u{1e95f}",  // marks that open a sentence
+  "՛՜՝՞",  // Armenian's comma and marks of tone
+  "…⋯᠁·・",  // ellipses and raised points
+  "—―⸺⸻",  // long dashes
+]
+
+// Adds the full-width, small and vertical forms of these marks.
+fn with_other_forms(marks: Set<Char>) -> Set<Char> {
+  forms = chars_with("Punctuation").filter(c => unicode.nfkc("{c}").chars.all(it => marks.has(it)))
+  marks.union(Set.of(forms))
+}
+
+fn chars_with(property: Str) -> List<Char> {
+  ranges = unicode.property_ranges(property) else panic("it's one of Unicode's properties")
+  var chars = List<Char>()
+  for range in ranges.chunks(2) {
+    for code in range[0]..=range[1] {
+      chars.push(Char.of(u32(code)) else panic("it's a character"))
+    }
+  }
+
+  chars
 }
