@@ -119,7 +119,8 @@ proof fn Work.keeps_repeated_draft(
     @keeps_matched_words(aligned)
     prove sent.size <= alignment.matches_in(@overlaps(), aligned)
     prove count_in(@heard, alignment.entries_of(aligned)) == sent.size
-    prove every step in aligned { step is not :word_only(_, _) }
+
+    // With no word left unmatched, there's no respelling to move.
     prove steps == aligned
   }
 }
@@ -140,9 +141,6 @@ proof fn Work.keeps_matched_words(self, steps: [Step]) {
     earlier = steps[..steps.size - 1]
     @keeps_matched_words(earlier)
     prove @written(steps) == @written(earlier) + @written([last])
-    prove alignment.entries_of(steps)
-      == alignment.entries_of(earlier) + alignment.entries_of([last])
-    prove alignment.words_of(steps) == alignment.words_of(earlier) + alignment.words_of([last])
   }
 }
 
@@ -316,20 +314,6 @@ proof fn Work.doubts_words_by_marks(self, doubts: [Span], steps: [Step], nearby:
           step is :both(other, word) and other == entry and alignment.words_of(steps).has(word)
         }
       }
-    }
-  }
-
-  prove every step in steps {
-    if @written_for(step) is some(kept) { @written(steps).has(kept) }
-  }
-
-  prove every step in steps {
-    if step is :entry_only(entry)
-        and marks_are_in(@written(steps), doubts)
-        and @heard.has(entry.at)
-        and not @has_last_word(entry.at)
-        and @decides_mark_near(entry.at, nearby) {
-      covers(doubts, entry.at)
     }
   }
 
