@@ -4,32 +4,28 @@
 None.
 
 ## Rules that must always hold
-1. Nobody is asked to listen to a private passage, and no word is kept for one. Once `RESTRICT` has said
-   OK, and until that time is permitted again, no task includes any of it and no word is kept or shown
-   for it.
-2. A word that two neighbors both wrote in their overlap appears once, and no word that I send is
-   lost unless a reviewer overrules it, its time is restricted, or it lands in a review's context.
-   That's time outside my doubt that was already transcribed, and was settled by an earlier review or is
-   over 1 s from both my doubt and any time that I'm the first to transcribe. When I respell a word
-   across the edge of my doubt, and the rule in README.md pairs the two, mine lands at the old word's
-   time, and the transcript has exactly one of them.
-3. A disagreement between two transcription tasks stays marked until it's reviewed, and so does any
-   other word that's marked, unless its time is restricted.
-4. An interview is finished only when every moment that's permitted now is covered, and no doubt is open.
-5. Work that's left undone is always offered again, and two people aren't given the same work at
-   once, apart from the overlap.
-6. I'm credited for just the time that I transcribed, less any that has been restricted since.
-7. Once the server has said OK, my work is kept, except in time that's later restricted, and sending it
+1. Nobody is asked to listen to a private passage, and no word is kept or shown for one. For a
+   `RESTRICT`, that holds from its `OK` until the time is permitted again.
+2. A word that two neighbors both wrote in their overlap appears once. So does a word that a reviewer
+   respells across the edge of their doubt, at the old word's time, if README.md's rule pairs the two.
+3. No word that's sent is lost, unless a reviewer overrules it, its time is restricted, or it lands in
+   its own review's context.
+4. A disagreement between two transcriptions is marked, and every mark stays until it's reviewed or its
+   time is restricted. A review never removes, respells or unmarks a word outside its own doubt.
+5. An interview is finished only when every moment that's permitted now is covered, and every doubt has
+   been reviewed or restricted, including those that `REOPEN` raised.
+6. Work that's left undone is always offered again, and two people aren't given the same work at once,
+   apart from the overlap.
+7. Each person is credited for just the time that they transcribed, less any that has been restricted since.
+8. Once the server has said `OK`, the work is kept, except in time that's later restricted, and sending it
    again doesn't count it twice.
-8. Reviews never go round in a circle. If every task is sent back whole and accepted, and nothing more
+9. Reviews never go round in a circle. If every task is sent back whole and accepted, and nothing more
    is reopened, the interview gets finished, whatever the words are.
-9. A review never removes, respells or unmarks a word outside its own doubt.
 10. A volunteer is shown no words but those in the stretch of a review that they hold.
-11. My work is never refused because of the words that someone else wrote.
-12. Neither `RESTRICT` nor `PERMIT` changes any word, mark, credit, doubt or settled time outside its span.
-13. An interview isn't finished until the text that I reopened has been reviewed or restricted.
-14. `REOPEN` changes no word, mark or credit, and puts no time outside its span in doubt.
-15. A whole review of transcribed time that sends back just its draft's words, in order and each within
+11. Nobody's work is refused because of the words that someone else wrote.
+12. `RESTRICT`, `PERMIT` and `REOPEN` change no word, mark, credit, doubt or settled time outside their
+    span, and `REOPEN` changes no word, mark or credit inside it either.
+13. A whole review of transcribed time that sends back just its draft's words, in order and each within
     1 s of its time there, adds and removes none.
 
 ## Other rules
