@@ -1,47 +1,11 @@
 import random
-import server/saved_state
 import ./helpers { span, timed, written_by }
 import ./names { Name }
-import ./people { Role }
 import ./spans { Span }
-import ./queries
 import ./state { Receipt, TaskId }
 import ./submission { Submission }
+import ./tests/fake_server { Server, server_with }
 import ./words { Entry, Spelling, Word }
-
-// Handles requests as talk.stet does, but without a disk or a network. Ida is the archivist.
-type Server { state: State = State.new(), now: Moment = Moment.epoch() }
-
-fn Server.ask(edit self, name: Name, line: Str) -> Text {
-  role: Role = if name == "ida" { :archivist } else { :volunteer }
-  var draft = copy @state, tx = saved_state.fake_tx("", @now)
-  reply = respond(edit draft, Person { name, role }, line, @now) catch reason {
-    return "ERR {reason.name}"
-  }
-
-  saved_state.run_rules(@state, draft, edit tx)
-  expect tx.broken_rule is none
-  @state = draft
-  reply
-}
-
-fn respond(edit state: State, person: Person, line: Str, now: Moment) -> Text {
-  match protocol.parse(line) {
-    :command(command) => run(edit state, person, command, now)
-    :query(query) => {
-      var reply = ""
-      queries.run(state, person, query, now, text => reply.add(text))
-      reply.strip_suffix("\n") else panic("a reply ends its last line")
-    }
-  }
-}
-
-// Returns a server with one interview, called rosa.
-fn server_with(interview: Str) -> Server {
-  var server = Server {}
-  expect server.ask("ida", "ADD rosa {interview}") == "OK"
-  server
-}
 
 // ## Handing out tasks
 
@@ -92,17 +56,6 @@ test "a task is held for an hour from the last time that it was asked for" {
 
 // ## Acknowledging
 
-// Takes the next task, which has to be `task`, and sends back `work` for it.
-fn Server.work(edit self, name: Name, task: Str, work: Str) {
-  reply = @ask(name, "TAKE")
-  expect reply == "OK {@state.tasks_handed_out} rosa {task}"
-  expect @ask(name, "ACK {@state.tasks_handed_out} {work}") == "OK"
-}
-
-fn Server.stored_words(self) -> Text {
-  @state.entries_in("rosa", spans.all_time).map(entry => entry.text).join(" ")
-}
-
 test "neighbors are joined across a minute's end, whichever comes back first" {
   var server = server_with("100000 pauses=62000 private=none")
   expect server.ask("ann", "TAKE") == "OK 1 rosa transcribe 0-62000"
@@ -113,12 +66,12 @@ test "neighbors are joined across a minute's end, whichever comes back first" {
   ]
   first = each(0, 1)
   for (name, line) in [acks[first], acks[1 - first]] {
-    expect not server.state.interview("rosa").is_finished()
+    expect not server.is_finished()
     expect server.ask(Name(name), line) == "OK"
   }
 
   expect server.stored_words() == "so we sailed home again"
-  expect server.state.interview("rosa").is_finished()
+  expect server.is_finished()
   expect server.ask("cy", "TAKE") == "OK none"
 }
 
@@ -126,9 +79,9 @@ test "what a volunteer leaves at either end is queued again, with overlaps" {
   var server = server_with("60000 pauses=none private=none")
   server.work("ann", "transcribe 0-60000", "20000-59999")
   server.work("bo", "transcribe 0-23000", "0-23000")
-  expect not server.state.interview("rosa").is_finished()
+  expect not server.is_finished()
   server.work("bo", "transcribe 56999-60000", "56999-60000")
-  expect server.state.interview("rosa").is_finished()
+  expect server.is_finished()
 }
 
 test "only the holder can acknowledge a task, within its stretch, in time, and once" {
@@ -230,8 +183,6 @@ test "someone who is near their quota can't use it to guess at a neighbor's word
 
 // ## Transcripts
 
-fn Server.transcript(edit self) -> Text { @ask("ida", "TRANSCRIPT rosa") }
-
 test "a transcript runs from start to end, with credit, marks, gaps and private passages" {
   var server = server_with("200000 pauses=55000,60000 private=130000-140000,135000-150000")
   server.work(
@@ -290,7 +241,7 @@ const review = "review 54000-62101 57000-59101"
 test "a disagreement is queued for a third person, whose reading settles it" {
   var server = server_with_doubt()
   expect server.ask(Name(each("ann", "bo")), "TAKE") == "OK none"
-  expect not server.state.interview("rosa").is_finished()
+  expect not server.is_finished()
 
   reading = each("ship", "Sheep", "shop")
   server.work("cy", review, "54000-62101 55000:saw 57500:the 58050:{reading} 59500:go")
@@ -321,7 +272,7 @@ test "what a reviewer doesn't get to stays marked, and is queued again" {
   expect server.transcript().contains("58000-59000 doubt ann,bo,cy \{ann: ship} \{bo: sheep}\n")
   server.work("di", "review 55000-62101 58000-59101", "57000-60101 57500:the 58000:ship 59500:go")
   expect server.stored_words() == "saw the ship go"
-  expect server.state.interview("rosa").is_finished()
+  expect server.is_finished()
 }
 
 test "a reviewer who stops early can't drop a word that they may have timed after their stop" {
@@ -332,7 +283,7 @@ test "a reviewer who stops early can't drop a word that they may have timed afte
   // By Cy's clock, "go" begins at 9200.
   server.work("cy", "review 4000-12001 7000-9001", "4000-9100 8300:ship")
   expect server.stored_words().ends_with("go")
-  expect not server.state.interview("rosa").is_finished()
+  expect not server.is_finished()
 }
 
 test "a reviewer who disagrees just outside the doubt raises a new one" {
@@ -348,7 +299,7 @@ test "a join with no overlap is reviewed, which removes a word that both wrote" 
   server.work("bo", "transcribe 7000-20000", "10000-20000 10050:home")
   server.work("cy", "review 5999-14001 8999-11001", "5999-14001 10000:home")
   expect server.stored_words() == "home"
-  expect server.state.interview("rosa").is_finished()
+  expect server.is_finished()
 }
 
 test "a review stops at a private passage" {
@@ -388,8 +339,6 @@ fn server_after(anns: Str, bos: Str) -> Server {
 }
 
 const ship_review = "review 54000-62001 57000-59001"
-
-fn Server.is_finished(self) -> Bool { @state.interview("rosa").is_finished() }
 
 // Takes a task and sends it back whole, with the words of `heard` that are in its stretch. Returns
 // the task's kind, or none if there was no task.
@@ -763,8 +712,6 @@ test "a request about a span needs an interview that has all of it" {
   }
 }
 
-fn Server.status(edit self) -> Text { @ask("ida", "STATUS rosa").trim_prefix("OK 1\nrosa ") }
-
 test "time that's permitted is a gap, and its interview is back at its old place in the queue" {
   var server = server_where_bo_wrote("ship")
   expect server.ask("ida", "ADD sam 9000 pauses=none private=none") == "OK"
@@ -815,8 +762,6 @@ test "private passages that touch or overlap count as one" {
   expect server.ask("ida", "PERMIT rosa 11-12") == "OK"
   expect server.transcript().contains("\n0-11 private\n11-12 gap\n12-")
 }
-
-fn Server.restrict(edit self, span: Str) -> Text { @ask("ida", "RESTRICT rosa {span}") }
 
 fn server_without_karl() -> Server {
   var server = server_where_bo_wrote("ship")
@@ -964,8 +909,6 @@ fn public_server(word: Str = "ship") -> Server {
   server
 }
 
-fn Server.reopen(edit self, span: Str) { expect @ask("ida", "REOPEN rosa {span}") == "OK" }
-
 test "a reopened word is reviewed by someone new, and can be reopened once that has settled it" {
   var server = public_server()
   server.reopen("20400-21000")
@@ -1083,14 +1026,6 @@ test "reopened text keeps its interview unfinished until all of it is restricted
 }
 
 // ## Two readings of one word
-
-fn Server.timed_words(edit self) -> Text {
-  @ask("ida", "WORDS rosa {@state.interview("rosa").recording.whole.text()}")
-}
-
-fn Server.doubts(self) -> Text {
-  @state.interview("rosa").doubts.map(it => it.text()).join(",")
-}
 
 // Ann and Bo send these words, and overlap in 55000-58000.
 fn server_after_join(anns: Str, bos: Str) -> Server {
