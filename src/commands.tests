@@ -5,6 +5,10 @@ import ./spans { Span }
 import ./state { Receipt, TaskId }
 import ./submission { Submission }
 import ./tests/fake_server { Server, server_with }
+import ./tests/setups {
+  ann_names_karl, bo_agrees, bo_disagrees, server_with_second_doubt, server_with_two_tasks,
+  ship_review, transcribed, transcribed_up_to_gap,
+}
 import ./words { Entry, Spelling, Word }
 
 // ## Handing out tasks
@@ -229,17 +233,12 @@ test "an interview that's all private is finished at once" {
 // ## Reviews
 
 // Ann and Bo disagree at 58 seconds, so that 57000-59101 is in doubt.
-fn server_with_doubt() -> Server {
-  var server = server_with("100000 pauses=none private=none")
-  server.work("ann", "transcribe 0-60000", "0-60000 55000:saw 57500:the 58000:ship 59500:go")
-  server.work("bo", "transcribe 57000-100000", "57000-100000 57500:the 58100:sheep 59500:go")
-  server
-}
-
+const ann_hears_ship = "55000:saw 57500:the 58000:ship 59500:go"
+const bo_hears_sheep = "57500:the 58100:sheep 59500:go"
 const review = "review 54000-62101 57000-59101"
 
 test "a disagreement is queued for a third person, whose reading settles it" {
-  var server = server_with_doubt()
+  var server = transcribed(:plain, ann_hears_ship, bo_hears_sheep)
   expect server.ask(Name(each("ann", "bo")), "TAKE") == "OK none"
   expect not server.is_finished()
 
@@ -267,7 +266,7 @@ test "a review goes to one person at a time, and an archivist may review their o
 }
 
 test "what a reviewer doesn't get to stays marked, and is queued again" {
-  var server = server_with_doubt()
+  var server = transcribed(:plain, ann_hears_ship, bo_hears_sheep)
   server.work("cy", review, "54000-59000 55000:saw 57500:the 58000:ship")
   expect server.transcript().contains("58000-59000 doubt ann,bo,cy \{ann: ship} \{bo: sheep}\n")
   server.work("di", "review 55000-62101 58000-59101", "57000-60101 57500:the 58000:ship 59500:go")
@@ -287,7 +286,7 @@ test "a reviewer who stops early can't drop a word that they may have timed afte
 }
 
 test "a reviewer who disagrees just outside the doubt raises a new one" {
-  var server = server_after("55500:saw 57100:ship", "57100:sheep")
+  var server = transcribed(:private_end, "55500:saw 57100:ship", "57100:sheep")
   server.work("cy", "review 53100-61101 56100-58101", "53100-61101 55500:sew 57100:ship")
   expect server.transcript().contains("54500-56501 doubt ann,cy \{ann: saw} \{cy: sew}\n")
   expect server.ask("bo", "TAKE") == "OK 4 rosa review 51500-59501 54500-56501"
@@ -310,7 +309,7 @@ test "a review stops at a private passage" {
 }
 
 test "a reviewer sees the words in their own stretch, and nobody else does" {
-  var server = server_with_doubt()
+  var server = transcribed(:plain, ann_hears_ship, bo_hears_sheep)
   expect server.ask("cy", "TAKE") == "OK 3 rosa {review}"
   expect server.ask("cy", "DRAFT 3")
     == "OK 55000:saw 57500:the 58000:\{ann:ship} 58100:\{bo:sheep} 59500:go"
@@ -328,18 +327,6 @@ test "a transcriber doesn't see a neighbor's words" {
 
 // ## Around a doubt
 
-// Ann and Bo send these words. If they differ only at 58000, the next task is `ship_review`.
-fn server_after(anns: Str, bos: Str) -> Server {
-  var server = server_with("130000 pauses=none private=120000-130000")
-  expect server.ask("ann", "TAKE") == "OK 1 rosa transcribe 0-60000"
-  expect server.ask("bo", "TAKE") == "OK 2 rosa transcribe 57000-120000"
-  expect server.ask("ann", "ACK 1 0-60000 {anns}") == "OK"
-  expect server.ask("bo", "ACK 2 57000-120000 {bos}") == "OK"
-  server
-}
-
-const ship_review = "review 54000-62001 57000-59001"
-
 // Takes a task and sends it back whole, with the words of `heard` that are in its stretch. Returns
 // the task's kind, or none if there was no task.
 fn Server.work_whole(edit self, name: Name, heard: [Word]) -> Text? {
@@ -353,7 +340,7 @@ fn Server.work_whole(edit self, name: Name, heard: [Word]) -> Text? {
 }
 
 test "a word that a reviewer times just past their stretch isn't put in doubt" {
-  var server = server_after("58000:ship", "58000:sheep 61900:sailed")
+  var server = transcribed(:private_end, "58000:ship", "58000:sheep 61900:sailed")
   server.work("ida", ship_review, "54000-62001 57800:ship")
   expect server.ask("ida", "TAKE") == "OK none"
   expect server.transcript() == """
@@ -368,14 +355,14 @@ test "a word that a reviewer times just past their stretch isn't put in doubt" {
 }
 
 test "far from the doubt, the transcript's words stay, and the reviewer's aren't added" {
-  var server = server_after("55000:um 58000:ship", "58000:sheep 61000:gonna")
+  var server = transcribed(:private_end, "55000:um 58000:ship", "58000:sheep 61000:gonna")
   server.work("cy", ship_review, "54000-62001 58000:ship 61000:going 61200:to")
   expect server.is_finished()
   expect server.stored_words() == "um ship gonna"
 }
 
 test "a disagreement just over a second from the doubt changes nothing" {
-  var server = server_after("55999:the 58000:ship", "58000:sheep 60001:sailed")
+  var server = transcribed(:private_end, "55999:the 58000:ship", "58000:sheep 60001:sailed")
   server.work(
     "cy",
     ship_review,
@@ -386,28 +373,20 @@ test "a disagreement just over a second from the doubt changes nothing" {
 }
 
 test "a disagreement within a second of the doubt raises a new one" {
-  var server = server_after("56000:the 58000:ship", "58000:sheep 60000:sailed")
+  var server = transcribed(:private_end, "56000:the 58000:ship", "58000:sheep 60000:sailed")
   server.work("cy", ship_review, "54000-62001 58000:ship")
   expect server.ask("di", "TAKE") == "OK 4 rosa review 52000-64001 55000-61001"
   expect server.ask("di", "DRAFT 4") == "OK 56000:\{ann:the} 58000:ship 60000:\{bo:sailed}"
 }
 
-// Bo stops where Ann did, so that the review reaches time that nobody has transcribed.
-fn server_with_gap_after(anns: Str, bos: Str) -> Server {
-  var server = server_with("130000 pauses=none private=120000-130000")
-  server.work("ann", "transcribe 0-60000", "0-60000 {anns}")
-  server.work("bo", "transcribe 57000-120000", "57000-60000 {bos}")
-  server
-}
-
 test "a reviewer's words are kept where nobody had transcribed" {
-  var server = server_with_gap_after("58000:ship", "58000:sheep")
+  var server = transcribed_up_to_gap("58000:ship", "58000:sheep")
   server.work("cy", ship_review, "54000-62001 58000:ship 61000:sailed")
   expect server.transcript().contains("\n60000-62001 text cy sailed\n62001-120000 gap\n")
 }
 
 test "a word sent for untranscribed time is marked, not lost, if it comes before a match" {
-  var server = server_with_gap_after("57100:ship 59900:home", "57100:sheep 59900:home")
+  var server = transcribed_up_to_gap("57100:ship 59900:home", "57100:sheep 59900:home")
   server.work(
     "cy",
     "review 53100-61101 56100-58101",
@@ -417,7 +396,7 @@ test "a word sent for untranscribed time is marked, not lost, if it comes before
 }
 
 test "far from the doubt, a reviewer's word is marked at the end of what was sent as silence" {
-  var server = server_with_gap_after("57100:ship", "57100:sheep")
+  var server = transcribed_up_to_gap("57100:ship", "57100:sheep")
 
   // By Ann's and Bo's clocks, "home" begins just after they stopped.
   server.work("cy", "review 53100-61101 56100-58101", "53100-61101 57100:ship 59900:home")
@@ -438,21 +417,13 @@ test "a marked word in a review's context stays marked until its own review" {
 }
 
 test "two words that a reviewer times differently don't put each other in doubt for ever" {
-  var server = server_after("58000:ship", "58000:sheep 61900:sailed")
+  var server = transcribed(:private_end, "58000:ship", "58000:sheep 61900:sailed")
   for _ in 0..20 {
     _ = server.work_whole("ida", timed("57800:ship 62100:sailed"))
   }
 
   expect server.is_finished()
   expect server.stored_words() == "ship sailed"
-}
-
-// Cy settles "ship", and puts the word before it in doubt.
-fn server_with_second_doubt() -> Server {
-  var server = server_after("56500:the 58000:ship", "58000:sheep")
-  server.work("cy", ship_review, "54000-62001 56500:a 58000:ship")
-  expect server.transcript().contains("\n55500-57000 doubt ann,cy \{ann: the} \{cy: a}\n")
-  server
 }
 
 const second_review = "review 52500-60501 55500-57501"
@@ -498,7 +469,7 @@ test "a transcription that disagrees with settled time is marked" {
 // Ann, Bo and Cy all write the `agreed` words. Cy settles 57000-59001 and puts 55100-57101 in
 // doubt, and Di sends `work` for that.
 fn server_after_review_of_end(agreed: Str, work: Str) -> Server {
-  var server = server_after("56100:the {agreed} 58000:ship", "{agreed} 58000:sheep")
+  var server = transcribed(:private_end, "56100:the {agreed} 58000:ship", "{agreed} 58000:sheep")
   server.work("cy", ship_review, "54000-62001 56100:a {agreed} 58000:ship")
   server.work("di", "review 52100-60101 55100-57101", work)
   server
@@ -523,7 +494,11 @@ test "a word that's respelled across the start of a doubt counts at the old word
   (old_at, bold_at, words) =
     each((58_950, 58_850, "ship bold sailed"), (58_850, 58_950, "ship old sailed"))
   agreed = "{old_at}:old"
-  var server = server_after("58000:ship {agreed} 59900:sailed", "58000:sheep {agreed} 59900:sailed")
+  var server = transcribed(
+    :private_end,
+    "58000:ship {agreed} 59900:sailed",
+    "58000:sheep {agreed} 59900:sailed",
+  )
   server.work("cy", ship_review, "54000-62001 58000:ship {agreed} 59900:failed")
   server.work(
     "di",
@@ -577,7 +552,7 @@ test "in a review that's cut short, a respelling only moves if the reviewer has 
 }
 
 test "a word that's respelled across a doubt's edge in time that isn't settled is marked" {
-  var server = server_after("57050:old 58000:ship", "57050:old 58000:sheep")
+  var server = transcribed(:private_end, "57050:old 58000:ship", "57050:old 58000:sheep")
   server.work("cy", ship_review, "54000-62001 56950:bold 58000:ship")
   expect server.stored_words() == "bold ship"
   expect server.transcript().contains(" \{cy: bold}\n")
@@ -639,7 +614,7 @@ test "a disagreement in the second after untranscribed time is marked too" {
 // ## Removing
 
 test "a removed interview's tasks and words don't carry over to one with the same name" {
-  var server = server_with_doubt()
+  var server = transcribed(:plain, ann_hears_ship, bo_hears_sheep)
   expect server.ask("ida", "ADD rosa2 1000 pauses=none private=none") == "OK"
   expect server.ask("ann", "TAKE") == "OK 3 rosa2 transcribe 0-1000"
   expect server.ask("ann", "ACK 3 0-500 0:hello") == "OK"
@@ -657,26 +632,8 @@ test "a removed interview's tasks and words don't carry over to one with the sam
 
 // ## Changing what's private
 
-// Ann holds task 1, and Bo holds task 2.
-fn server_with_two_tasks() -> Server {
-  var server = server_with("130000 pauses=55000,58000 private=110000-130000")
-  expect server.ask("ann", "TAKE") == "OK 1 rosa transcribe 0-58000"
-  expect server.ask("bo", "TAKE") == "OK 2 rosa transcribe 55000-110000"
-  server
-}
-
-const anns_work = "ACK 1 0-58000 900:We 20000:met 20400:Karl 21000:there 56400:ship"
-
-// Both tasks have come back, with `word` where Ann wrote "ship".
-fn server_where_bo_wrote(word: Str) -> Server {
-  var server = server_with_two_tasks()
-  expect server.ask("ann", anns_work) == "OK"
-  expect server.ask("bo", "ACK 2 55000-110000 56500:{word} 58200:leave.") == "OK"
-  server
-}
-
 test "an archivist can see the time and the mark of each word in a span" {
-  var server = server_where_bo_wrote("sheep")
+  var server = transcribed(:pauses_and_private_end, ann_names_karl, bo_disagrees)
   for (span, reply) in [
     ("20000-21001", "OK 20000:met 20400:Karl 21000:there"),
     ("20001-21000", "OK 20400:Karl"),
@@ -696,7 +653,7 @@ test "the words of a span of several minutes make one line" {
 }
 
 test "a request about a span needs an interview that has all of it" {
-  var server = server_with_two_tasks()
+  var server = server_with_two_tasks(:pauses_and_private_end)
   command = each("WORDS", "RESTRICT", "PERMIT", "REOPEN")
   for (arguments, reply) in [
     ("sam 0-1000", "ERR missing"),
@@ -713,7 +670,7 @@ test "a request about a span needs an interview that has all of it" {
 }
 
 test "time that's permitted is a gap, and its interview is back at its old place in the queue" {
-  var server = server_where_bo_wrote("ship")
+  var server = transcribed(:pauses_and_private_end, ann_names_karl, bo_agrees)
   expect server.ask("ida", "ADD sam 9000 pauses=none private=none") == "OK"
   for _ in 0..each(1, 2) {
     expect server.ask("ida", "PERMIT rosa 105000-120000") == "OK"
@@ -726,7 +683,7 @@ test "time that's permitted is a gap, and its interview is back at its old place
 }
 
 test "a held task stays as it was when the time beside it is permitted" {
-  var server = server_with_two_tasks()
+  var server = server_with_two_tasks(:pauses_and_private_end)
   expect server.ask("ida", "PERMIT rosa 110000-130000") == "OK"
   expect server.ask("bo", "TAKE") == "OK 2 rosa transcribe 55000-110000"
   expect server.ask("cy", "TAKE") == "OK 3 rosa transcribe 107000-130000"
@@ -734,7 +691,7 @@ test "a held task stays as it was when the time beside it is permitted" {
 
 // Adds sam, with the 1,000 private passages 0-5, 10-15 and so on to 9990-9995.
 fn server_with_most_passages() -> Server {
-  var server = server_with_two_tasks()
+  var server = server_with_two_tasks(:pauses_and_private_end)
   private = List.filled_by(1_000, i => "{i * 10}-{i * 10 + 5}").join(",")
   expect server.ask("ida", "ADD sam 20000 pauses=none private={private}") == "OK"
   server
@@ -764,7 +721,7 @@ test "private passages that touch or overlap count as one" {
 }
 
 fn server_without_karl() -> Server {
-  var server = server_where_bo_wrote("ship")
+  var server = transcribed(:pauses_and_private_end, ann_names_karl, bo_agrees)
   expect server.restrict("20400-21000") == "OK deleted=1 withdrawn=none"
   server
 }
@@ -804,7 +761,7 @@ test "time that's permitted again has to be transcribed again" {
 }
 
 test "a doubt that's cut in two needs two reviews, and the one that was held is withdrawn" {
-  var server = server_where_bo_wrote("sheep")
+  var server = transcribed(:pauses_and_private_end, ann_names_karl, bo_disagrees)
   expect server.ask("cy", "TAKE") == "OK 3 rosa review 52400-60501 55400-57501"
   expect server.restrict("56450-57000") == "OK deleted=1 withdrawn=cy"
   expect server.ask("cy", "DRAFT 3") == "ERR unheld"
@@ -820,15 +777,15 @@ test "a doubt that's cut in two needs two reviews, and the one that was held is 
 }
 
 test "restricting the last doubt finishes an interview, and its work still counts as done" {
-  var server = server_where_bo_wrote("sheep")
+  var server = transcribed(:pauses_and_private_end, ann_names_karl, bo_disagrees)
   expect server.restrict("50000-110000") == "OK deleted=3 withdrawn=none"
   expect server.transcript()
     == "OK 2 finished\n0-50000 text ann We met Karl there\n50000-130000 private"
-  expect server.ask("ann", anns_work) == "ERR done"
+  expect server.ask("ann", "ACK 1 0-58000 {ann_names_karl}") == "ERR done"
 }
 
 test "a task that includes restricted time is withdrawn and offered again, and others go on" {
-  var server = server_with_two_tasks()
+  var server = server_with_two_tasks(:pauses_and_private_end)
   expect server.restrict("54000-55000") == "OK deleted=0 withdrawn=ann"
   expect server.ask("ann", "ACK 1 0-54000") == "ERR unheld"
   expect server.ask("ann", "TAKE") == "OK 3 rosa transcribe 0-54000"
@@ -836,7 +793,7 @@ test "a task that includes restricted time is withdrawn and offered again, and o
 }
 
 test "a task is withdrawn even if just its overlap is restricted" {
-  var server = server_with_two_tasks()
+  var server = server_with_two_tasks(:pauses_and_private_end)
   expect server.restrict("54000-55001") == "OK deleted=0 withdrawn=ann,bo"
   expect server.ask("bo", "RELEASE 2") == "ERR unheld"
 }
@@ -848,17 +805,17 @@ test "those whose tasks are withdrawn are named in the order of a passage's cred
 }
 
 test "an expired task isn't named, and doesn't come back if the clock is set back" {
-  var server = server_with_two_tasks()
+  var server = server_with_two_tasks(:pauses_and_private_end)
   server.now += 30m
   expect server.ask("bo", "TAKE") == "OK 2 rosa transcribe 55000-110000"
   server.now += 30m
   expect server.restrict("56000-57000") == "OK deleted=0 withdrawn=bo"
   server.now = Moment.epoch()
-  expect server.ask("ann", anns_work) == "ERR unheld"
+  expect server.ask("ann", "ACK 1 0-58000 {ann_names_karl}") == "ERR unheld"
 }
 
 test "another interview keeps its words and its tasks" {
-  var server = server_where_bo_wrote("sheep")
+  var server = transcribed(:pauses_and_private_end, ann_names_karl, bo_disagrees)
   expect server.ask("cy", "TAKE") == "OK 3 rosa review 52400-60501 55400-57501"
   expect server.ask("ida", "ADD sam 130000 pauses=none private=none") == "OK"
   expect server.ask("ida", "RESTRICT sam 0-130000") == "OK deleted=0 withdrawn=none"
@@ -899,18 +856,8 @@ test "a submission counts once toward the 10,000, whether its credit is cut in t
 
 // ## Reopening
 
-// Nothing is private, and Bo has written `word` where Ann wrote "ship".
-fn public_server(word: Str = "ship") -> Server {
-  var server = server_with("110000 pauses=55000,58000 private=none")
-  expect server.ask("ann", "TAKE") == "OK 1 rosa transcribe 0-58000"
-  expect server.ask("bo", "TAKE") == "OK 2 rosa transcribe 55000-110000"
-  expect server.ask("ann", anns_work) == "OK"
-  expect server.ask("bo", "ACK 2 55000-110000 56500:{word} 58200:leave.") == "OK"
-  server
-}
-
 test "a reopened word is reviewed by someone new, and can be reopened once that has settled it" {
-  var server = public_server()
+  var server = transcribed(:pauses, ann_names_karl, bo_agrees)
   server.reopen("20400-21000")
   expect server.ask("ann", "TAKE") == "OK none"
   expect server.ask("cy", "TAKE") == "OK 3 rosa review 17400-24000 20400-21000"
@@ -928,7 +875,7 @@ test "a reopened word is reviewed by someone new, and can be reopened once that 
 }
 
 test "a reopened span becomes one with a doubt that it touches" {
-  var server = public_server("sheep")
+  var server = transcribed(:pauses, ann_names_karl, bo_disagrees)
   server.reopen("57501-59000")
   expect server.status() == "unfinished covered=110000/110000 doubts=1"
   expect server.transcript()
@@ -937,7 +884,7 @@ test "a reopened span becomes one with a doubt that it touches" {
 }
 
 test "a whole interview that's reopened is cut into reviews" {
-  var server = public_server()
+  var server = transcribed(:pauses, ann_names_karl, bo_agrees)
   server.reopen("0-110000")
   expect server.transcript() == """
     OK 3 unfinished
@@ -951,7 +898,7 @@ test "a whole interview that's reopened is cut into reviews" {
 }
 
 test "a long doubt's second piece waits for its first to be taken" {
-  var server = public_server()
+  var server = transcribed(:pauses, ann_names_karl, bo_agrees)
   server.reopen("0-110000")
   expect server.ask("ann", "TAKE") == "OK none"
   expect server.ask("cy", "TAKE") == "OK 3 rosa review 0-61000 0-58000"
@@ -959,7 +906,7 @@ test "a long doubt's second piece waits for its first to be taken" {
 }
 
 test "silence can be reopened, and its interview is back at its old place in the queue" {
-  var server = public_server()
+  var server = transcribed(:pauses, ann_names_karl, bo_agrees)
   expect server.ask("ida", "ADD sam 9000 pauses=none private=none") == "OK"
   server.reopen("30000-32000")
   expect server.ask("cy", "TAKE") == "OK 3 rosa review 27000-35000 30000-32000"
@@ -980,12 +927,12 @@ test "the private time in a reopened span isn't put in doubt" {
 }
 
 test "a gap in a reopened span is left to its transcriber" {
-  var server = server_with_two_tasks()
+  var server = server_with_two_tasks(:pauses_and_private_end)
   server.reopen("0-130000")
   expect server.status() == "unfinished covered=0/110000 doubts=0"
   expect server.ask("cy", "TAKE") == "OK none"
 
-  expect server.ask("ann", anns_work) == "OK"
+  expect server.ask("ann", "ACK 1 0-58000 {ann_names_karl}") == "OK"
   server.reopen("56000-130000")
   expect server.ask("cy", "TAKE") == "OK 3 rosa review 53000-61000 56000-58000"
   expect server.ask("di", "TAKE") == "OK none"
@@ -996,7 +943,7 @@ test "a gap in a reopened span is left to its transcriber" {
 }
 
 test "a review that's already held settles just its own doubt" {
-  var server = public_server("sheep")
+  var server = transcribed(:pauses, ann_names_karl, bo_disagrees)
   expect server.ask("cy", "TAKE") == "OK 3 rosa review 52400-60501 55400-57501"
   server.reopen("56000-59000")
   expect server.ask("cy", "TAKE") == "OK 3 rosa review 52400-60501 55400-57501"
@@ -1006,7 +953,7 @@ test "a review that's already held settles just its own doubt" {
 }
 
 test "a reopened word that its reviewer times just outside the span is marked, not lost" {
-  var server = public_server()
+  var server = transcribed(:pauses, ann_names_karl, bo_agrees)
   server.reopen("20400-21000")
   server.work(
     "cy",
@@ -1017,7 +964,7 @@ test "a reopened word that its reviewer times just outside the span is marked, n
 }
 
 test "reopened text keeps its interview unfinished until all of it is restricted" {
-  var server = public_server()
+  var server = transcribed(:pauses, ann_names_karl, bo_agrees)
   server.reopen("20400-21000")
   expect server.restrict("20400-20999") == "OK deleted=1 withdrawn=none"
   expect not server.is_finished()
@@ -1027,17 +974,9 @@ test "reopened text keeps its interview unfinished until all of it is restricted
 
 // ## Two readings of one word
 
-// Ann and Bo send these words, and overlap in 55000-58000.
-fn server_after_join(anns: Str, bos: Str) -> Server {
-  var server = server_with("110000 pauses=55000,58000 private=none")
-  server.work("ann", "transcribe 0-58000", "0-58000 {anns}")
-  server.work("bo", "transcribe 55000-110000", "55000-110000 {bos}")
-  server
-}
-
 // Cy stops early, and so settles "ship" but not "sheep".
 fn server_with_half_a_review() -> Server {
-  var server = server_after_join("56400:ship", "56500:sheep")
+  var server = transcribed(:pauses, "56400:ship", "56500:sheep")
   server.work("cy", "review 52400-60501 55400-57501", "52400-57450 56400:ship")
   server
 }
@@ -1060,7 +999,7 @@ test "a reviewer who agrees with the settled reading finishes the interview" {
 }
 
 test "a reading that the first reviewer brought in gets another listen too" {
-  var server = server_after_join("56400:ship", "56500:sheep")
+  var server = transcribed(:pauses, "56400:ship", "56500:sheep")
   server.work("cy", "review 52400-60501 55400-57501", "52400-57350 56300:shop")
   server.work("di", "review 53350-60501 56350-57501", "53350-60501 56400:ship")
   expect not server.is_finished()
@@ -1094,7 +1033,7 @@ test "two readings get another listen if their reviews were held side by side" {
 
 test "a settled word is a rival of a marked one up to a second after it" {
   (at, doubts) = each((57_400, "55400-57401"), (57_401, ""))
-  var server = server_after_join("56400:ship", "{at}:sheep")
+  var server = transcribed(:pauses, "56400:ship", "{at}:sheep")
   end = at + 4_001
   server.work("cy", "review 52400-{end} 55400-{at + 1_001}", "52400-57450 56400:ship")
   server.work("di", "review 53450-{end} 56450-{at + 1_001}", "53450-{end} {each("", "{at}:sheep")}")
@@ -1103,7 +1042,7 @@ test "a settled word is a rival of a marked one up to a second after it" {
 
 test "a settled word is a rival of a marked one up to a second before it" {
   (at, doubts) = each((57_400, "56400-58401"), (57_401, ""))
-  var server = server_after_join("56400:ship", "{at}:sheep")
+  var server = transcribed(:pauses, "56400:ship", "{at}:sheep")
   end = at + 4_001
   server.work("cy", "review 52400-{end} 55400-{at + 1_001}", "56000-{end} {at}:sheep")
   server.work("di", "review 52400-60000 55400-57000", "52400-60000 56400:ship")
@@ -1149,7 +1088,7 @@ test "a review that's already held can split two readings again, and reopening b
 
 test "a reviewer whose clock is off neither loses nor doubles a repeated word" {
   var server =
-    server_after_join("56400:dial 57400:nine", "56500:dialed 57400:nine 58100:nine 58800:nine")
+    transcribed(:pauses, "56400:dial 57400:nine", "56500:dialed 57400:nine 58100:nine 58800:nine")
   cys = each(
     "57100:dial 58100:nine 58800:nine 59500:nine",
     "55700:dial 56700:nine 57400:nine 58100:nine",
@@ -1162,7 +1101,7 @@ test "a reviewer whose clock is off neither loses nor doubles a repeated word" {
 fn six_noes(start: Int) -> Text { List.filled_by(6, i => "{start + i * 400}:no").join(" ") }
 
 test "a run keeps its length, though its reviewer times each word like its neighbor" {
-  var server = server_after_join(six_noes(20_000), "")
+  var server = transcribed(:pauses, six_noes(20_000), "")
   server.reopen("20000-20400")
   server.work(
     "cy",
@@ -1173,14 +1112,14 @@ test "a run keeps its length, though its reviewer times each word like its neigh
 }
 
 test "a review that's too short to have the last word is still lined up as a review" {
-  var server = server_after_join(six_noes(20_000), "")
+  var server = transcribed(:pauses, six_noes(20_000), "")
   server.reopen("20000-20400")
   server.work("cy", "review 17000-23400 20000-20400", "20000-23400 {six_noes(20_400)}")
   expect server.timed_words() == "OK {six_noes(20_000)}"
 }
 
 test "a review doesn't shift a run to gain a match that's partly outside its overlap" {
-  var server = server_with_gap_after(
+  var server = transcribed_up_to_gap(
     "58000:ship 58500:no 59200:no 59900:no",
     "58000:sheep 58500:no 59200:no 59900:no",
   )
@@ -1189,12 +1128,12 @@ test "a review doesn't shift a run to gain a match that's partly outside its ove
 }
 
 test "two transcribers who time a run differently get a review" {
-  var server = server_after_join("55400:no 56100:no 56800:no", "56100:no 56800:no 57500:no")
+  var server = transcribed(:pauses, "55400:no 56100:no 56800:no", "56100:no 56800:no 57500:no")
   expect server.timed_words() == "OK 55400:\{ann:no} 56100:no 56800:no 57500:\{bo:no}"
 }
 
 test "a repeated word can still be lost where two transcribers' clocks differ" {
-  var server = server_after_join("57600:no", "56900:no 58250:no")
+  var server = transcribed(:pauses, "57600:no", "56900:no 58250:no")
   server.work("cy", "review 52900-60901 55900-57901", "52900-60901 57600:no 58950:no")
   expect server.is_finished() and server.timed_words() == "OK 57600:no"
 }
@@ -1204,7 +1143,7 @@ test "a whole review that sends back its draft, up to a second off, adds and rem
 ) {
   var rng = random.new(seed)
   spoken = made_up_words(edit rng, Offer { id: "", start: 15_000, end: 27_000, doubt: none }, 900)
-  var server = server_after_join(spoken.map(word => "{word.at}:{word.text}").join(" "), "")
+  var server = transcribed(:pauses, spoken.map(word => "{word.at}:{word.text}").join(" "), "")
   before = server.timed_words()
 
   // The later reviews also meet settled time.
@@ -1229,7 +1168,7 @@ test "a whole review that sends back its draft, up to a second off, adds and rem
 
 // Returns whether Ann's word and Bo's are joined as one. If not, both have to be marked.
 fn are_joined(anns: Str, bos: Str) -> Bool {
-  var server = server_after_join("56000:{anns}", "56100:{bos}")
+  var server = transcribed(:pauses, "56000:{anns}", "56100:{bos}")
   if server.timed_words() == "OK 56000:{anns}" { return true }
   expect server.timed_words() == "OK 56000:\{ann:{anns}} 56100:\{bo:{bos}}"
   false

@@ -1,6 +1,7 @@
 // These tests run the real main on a simulated network, disk and clock.
 import tasks
 import server/scenarios { checkpoint, power_loss, send_sigterm, start, write_bytes }
+import ./tests/setups { Layout, ann_names_karl, bo_agrees }
 
 with scenarios
 
@@ -27,6 +28,20 @@ fn ask(name: Str, request: Str) -> Text {
   reply = send(name, request)
   scenarios.close(name)
   reply
+}
+
+// Adds rosa. Ann sends back her task, with the word "Karl", and Bo still holds his.
+fn add_half_finished(layout: Layout) {
+  expect ask("ida", "ADD rosa {layout.interview}") == "OK"
+  expect ask("ann", "TAKE") == "OK 1 rosa transcribe {layout.anns_stretch}"
+  expect ask("bo", "TAKE") == "OK 2 rosa transcribe {layout.bos_stretch}"
+  expect ask("ann", "ACK 1 {layout.anns_stretch} {ann_names_karl}") == "OK"
+}
+
+// Bo sends back his task too, and agrees with Ann.
+fn add_finished(layout: Layout) {
+  add_half_finished(layout)
+  expect ask("bo", "ACK 2 {layout.bos_stretch} {bo_agrees}") == "OK"
 }
 
 // ## Signing in
@@ -170,18 +185,9 @@ test "a doubt over two readings survives a restart, though neither is marked" {
 
 // ## Changing what's private
 
-// Ann has sent back her task, with the word "Karl", and Bo still holds his.
-fn add_interview_with_karl() {
-  expect ask("ida", "ADD rosa 130000 pauses=55000,58000 private=110000-130000") == "OK"
-  expect ask("ann", "TAKE") == "OK 1 rosa transcribe 0-58000"
-  expect ask("bo", "TAKE") == "OK 2 rosa transcribe 55000-110000"
-  expect ask("ann", "ACK 1 0-58000 900:We 20000:met 20400:Karl 21000:there 56400:ship") == "OK"
-}
-
 test "a change to what's private survives a power failure" {
   with_server(() => {
-    add_interview_with_karl()
-    expect ask("bo", "ACK 2 55000-110000 56500:ship 58200:leave.") == "OK"
+    add_finished(:pauses_and_private_end)
     expect ask("ida", "RESTRICT rosa 20400-21000") == "OK deleted=1 withdrawn=none"
     power_loss()
     start([])
@@ -197,7 +203,7 @@ test "a change to what's private survives a power failure" {
 
 test "a deleted word is gone from the data folder within a day" {
   with_server(() => {
-    add_interview_with_karl()
+    add_half_finished(:pauses_and_private_end)
     expect scenarios.count_files_containing("Karl") > 0
     expect ask("ida", "RESTRICT rosa 20400-21000") == "OK deleted=1 withdrawn=none"
     scenarios.wait(24h)
@@ -207,7 +213,7 @@ test "a deleted word is gone from the data folder within a day" {
 
 test "whatever fails, a restriction is saved whole or not at all, and a confirmed one is kept" {
   with_server(() => {
-    add_interview_with_karl()
+    add_half_finished(:pauses_and_private_end)
     expect send("first try", "AUTH {token_of("ida")}") == "OK ida archivist"
     request = "RESTRICT rosa 20400-56000"
     done = "OK deleted=2 withdrawn=bo"
@@ -225,17 +231,9 @@ test "whatever fails, a restriction is saved whole or not at all, and a confirme
 
 // ## Reopening
 
-fn add_finished_interview() {
-  expect ask("ida", "ADD rosa 110000 pauses=55000,58000 private=none") == "OK"
-  expect ask("ann", "TAKE") == "OK 1 rosa transcribe 0-58000"
-  expect ask("bo", "TAKE") == "OK 2 rosa transcribe 55000-110000"
-  expect ask("ann", "ACK 1 0-58000 900:We 20000:met 20400:Karl 21000:there 56400:ship") == "OK"
-  expect ask("bo", "ACK 2 55000-110000 56500:ship 58200:leave.") == "OK"
-}
-
 test "a reopened passage survives a power failure, and a repeat does no more" {
   with_server(() => {
-    add_finished_interview()
+    add_finished(:pauses)
     for _ in 0..each(1, 2) { expect ask("ida", "REOPEN rosa 20400-21000") == "OK" }
     power_loss()
     start([])
@@ -254,7 +252,7 @@ test "a reopened passage survives a power failure, and a repeat does no more" {
 
 test "a rejected REOPEN leaves an interview finished" {
   with_server(() => {
-    add_finished_interview()
+    add_finished(:pauses)
     for (name, arguments, reply) in [
       ("ann", "rosa 0-1000", "ERR denied"),
       ("ida", "sam 0-1000", "ERR missing"),
@@ -271,7 +269,7 @@ test "a rejected REOPEN leaves an interview finished" {
 
 test "whatever fails, a passage whose reopening was confirmed stays in doubt" {
   with_server(() => {
-    add_finished_interview()
+    add_finished(:pauses)
     expect send("first try", "AUTH {token_of("ida")}") == "OK ida archivist"
     reply = simulate(() => send("first try", "REOPEN rosa 20400-21000"))
 
@@ -288,7 +286,7 @@ test "whatever fails, a passage whose reopening was confirmed stays in doubt" {
 
 test "a passage that's reopened as its review comes back is either reviewed or still in doubt" {
   with_server(() => {
-    add_finished_interview()
+    add_finished(:pauses)
     expect ask("ida", "REOPEN rosa 20400-21000") == "OK"
     expect ask("cy", "TAKE") == "OK 3 rosa review 17400-24000 20400-21000"
     requests = [
@@ -305,7 +303,7 @@ test "a passage that's reopened as its review comes back is either reviewed or s
 
 test "work that's sent while its time is being restricted is either refused or deleted" {
   with_server(() => {
-    add_interview_with_karl()
+    add_half_finished(:pauses_and_private_end)
     requests = [
       ("bo", "ACK 2 55000-110000 56400:ship 70000:secret"),
       ("ida", "RESTRICT rosa 69000-71000"),
