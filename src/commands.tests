@@ -9,6 +9,9 @@ import ./tests/setups {
   ann_names_karl, bo_agrees, bo_disagrees, server_with_second_doubt, server_with_two_tasks,
   ship_review, transcribed, transcribed_up_to_gap,
 }
+import ./tests/span_model {
+  common_part, is_in, is_in_any, outside_of, overlaps_any, read_span, span_if_any, span_text,
+}
 import ./words { Entry, Spelling, Word }
 
 // ## Handing out tasks
@@ -333,8 +336,8 @@ fn Server.work_whole(edit self, name: Name, heard: [Word]) -> Text? {
   reply = @ask(name, "TAKE")
   if reply == "OK none" { return none }
   ["OK", id, "rosa", kind, stretch, ..] = reply.words().list()[..] else panic("not a task")
-  (start, end) = bounds_of(stretch)
-  text = heard.filter(word => start <= word.at < end).map(word => " {word.at}:{word.text}")
+  text =
+    heard.filter(word => is_in(word.at, read_span(stretch))).map(word => " {word.at}:{word.text}")
   expect @ask(name, "ACK {id} {stretch}{text.join("")}") == "OK"
   Text(kind)
 }
@@ -1142,7 +1145,7 @@ test "a whole review that sends back its draft, up to a second off, adds and rem
   seed: u64,
 ) {
   var rng = random.new(seed)
-  spoken = made_up_words(edit rng, Offer { id: "", start: 15_000, end: 27_000, doubt: none }, 900)
+  spoken = made_up_words(edit rng, span(15_000, 27_000), 900)
   var server = transcribed(:pauses, spoken.map(word => "{word.at}:{word.text}").join(" "), "")
   before = server.timed_words()
 
@@ -1230,23 +1233,23 @@ type Move =
   | release(Volunteer)
   | wait_an_hour
 
-data Offer { id: Text, start: Int, end: Int, doubt: (Int, Int)? }
-data Sent { by: Text, start: Int, end: Int }
+data Offer { id: Text, stretch: Span, doubt: Span? }
+data Sent { by: Text, span: Span }
 
 type Project {
   server: Server,
-  private: List<(Int, Int)>,
+  private: List<Span>,
   sent: List<Sent> = [],
-  reopened: List<(Int, Int)> = [],  // The reopened text that no reviewer has sent back yet.
+  reopened: List<Span> = [],  // The reopened text that no reviewer has sent back yet.
   has_mistakes: Bool = false,
 }
 
 fn Project.new(pauses: [Second], private_seconds: [(Second, Second)]) -> Project {
   private = private_seconds.first_items(3)
     .filter(((start, end)) => start < end)
-    .map(((start, end)) => (start * 1_000, end * 1_000))
+    .map(((start, end)) => span(start * 1_000, end * 1_000))
   pause_list = listed(pauses.map(pause => "{pause * 1_000}"))
-  private_list = listed(private.map(((start, end)) => "{start}-{end}"))
+  private_list = listed(private.map(passage => span_text(passage)))
   Project { server: server_with("{duration} pauses={pause_list} private={private_list}"), private }
 }
 
@@ -1254,21 +1257,12 @@ fn listed(items: [Text]) -> Text {
   if items.is_empty() { "none" } else { items.join(",") }
 }
 
-fn bounds_of(text: Str) -> (Int, Int) {
-  [start, end] = text.split('-').filter_map(number => number.to_int()) else panic("not a span")
-  (start, end)
-}
-
-fn Project.touches_private(self, start: Int, end: Int) -> Bool {
-  @private.any(((from, to)) => from < end and start < to)
-}
-
 // A word on the very edge of what's permitted is left unspoken, as some clocks would put it
 // outside.
 fn Project.spoken(self) -> List<Int> {
   List
     .filled_by(99, i => (i + 1) * word_spacing)
-    .filter(at => not @touches_private(at - 400, at + 401))
+    .filter(at => not overlaps_any(span(at - 400, at + 401), @private))
 }
 
 fn Project.take_task(edit self, who: Volunteer) -> Offer? {
@@ -1276,46 +1270,38 @@ fn Project.take_task(edit self, who: Volunteer) -> Offer? {
   if reply == "OK none" { return none }
   fields = reply.words().list()
   ["OK", id, "rosa", _, stretch, ..] = fields[..] else panic("not a task")
-  (start, end) = bounds_of(stretch)
-  expect end <= duration and not @touches_private(start, end)
-  Offer { id, start, end, doubt: fields.get(5).map(doubt => bounds_of(doubt)) }
+  offer = Offer { id, stretch: read_span(stretch), doubt: fields.get(5).map(it => read_span(it)) }
+  expect offer.stretch.end <= duration and not overlaps_any(offer.stretch, @private)
+  offer
 }
 
-fn Project.send(edit self, who: Volunteer, part: Offer, suffix: Str = "") {
-  if part.start >= part.end { return }
-  heard = @spoken().filter(at => part.start <= at + who.offset < part.end)
+// Takes a task, and sends back the part of its stretch that `choose` returns, if there is any.
+fn Project.work(edit self, who: Volunteer, choose: fn(Span) -> Span?, suffix: Str = "") {
+  offer = @take_task(who) else return
+  part = choose(offer.stretch) else return
+  heard = @spoken().filter(at => is_in(at + who.offset, part))
   text = heard.map(at => " {at + who.offset}:w{at}{suffix}").join("")
-  expect @server.ask(Name(who.name), "ACK {part.id} {part.start}-{part.end}{text}") == "OK"
-  @sent.push(Sent { by: who.name, start: part.start, end: part.end })
-  if part.doubt is some((from, to))
-      and span(part.start, part.end).clip(from, to) is some(reviewed) {
-    @reopened = @reopened.flat_map(((start, end)) => outside_of(reviewed, start, end))
+  expect @server.ask(Name(who.name), "ACK {offer.id} {span_text(part)}{text}") == "OK"
+  @sent.push(Sent { by: who.name, span: part })
+  if offer.doubt is some(doubt) and common_part(part, doubt) is some(reviewed) {
+    @reopened = outside_of(reviewed, @reopened)
   }
 }
 
 fn Project.play(edit self, move: Move) {
   match move {
     :take_task(who) => _ = @take_task(who)
-    :finish(who) => @send(who, @take_task(who) else return)
-    :finish_part(who, from, to) => {
-      offer = @take_task(who) else return
-      length = offer.end - offer.start
-      @send(who, Offer {
-        ..offer,
-        start: offer.start + length * from / 10,
-        end: offer.start + length * to / 10,
-      })
-    }
-    :finish_but(who, skips_start_ms, skips_end_ms) => {
-      offer = @take_task(who) else return
-      @send(who, Offer {
-        ..offer,
-        start: offer.start + skips_start_ms % 5_000,
-        end: offer.end - skips_end_ms % 5_000,
-      })
-    }
+    :finish(who) => @work(who, stretch => stretch)
+    :finish_part(who, from, to) => @work(who, stretch => {
+      length = stretch.end - stretch.start
+      span_if_any(stretch.start + length * from / 10, stretch.start + length * to / 10)
+    })
+    :finish_but(who, skips_start_ms, skips_end_ms) => @work(who, stretch => {
+      span_if_any(stretch.start + skips_start_ms % 5_000, stretch.end - skips_end_ms % 5_000)
+    })
     :mishear(who) => {
-      @send(who, @take_task(who) else return, "x")
+      if @take_task(who) is none { return }
+      @work(who, stretch => stretch, "x")
       @has_mistakes = true
     }
     :release(who) => {
@@ -1358,22 +1344,21 @@ fn Project.check_transcript(edit self) -> List<Text>? {
   var reached = 0, is_finished = true, text = List<Text>()
   for line in lines[1..] {
     fields = line.words().list()
-    (start, end) = bounds_of(fields[0])
+    passage = read_span(fields[0])
     kind = fields[1]
-    expect start == reached and start < end
-    reached = end
+    expect passage.start == reached
+    reached = passage.end
 
-    for at in [start, (start + end) / 2, end - 1] {
-      credited =
-        Set.of(@sent.filter(it => it.start <= at < it.end).map(it => it.by)).keys().sorted()
+    for at in [passage.start, (passage.start + passage.end) / 2, passage.end - 1] {
+      credited = Set.of(@sent.filter(it => is_in(at, it.span)).map(it => it.by)).keys().sorted()
       expect (fields.get(2) else "") == credited.join(",")
-      expect (kind == "private") == @touches_private(at, at + 1)
+      expect (kind == "private") == is_in_any(at, @private)
       expect credited.is_empty() == (kind is "gap" | "private")
     }
 
     expect kind == "doubt" or not line.contains("\{")
-    expect kind == "doubt" or not @reopened.any(((from, to)) => from < end and start < to)
-    expect_printed(fields[min(3, fields.size)..], saved.filter(it => start <= it.at < end))
+    expect kind == "doubt" or not overlaps_any(passage, @reopened)
+    expect_printed(fields[min(3, fields.size)..], saved.filter(it => is_in(it.at, passage)))
     if kind is "gap" | "doubt" { is_finished = false }
     if fields.size > 3 { text.append(fields[3..].map(word => Text(word))) }
   }
@@ -1396,7 +1381,7 @@ test "however a project goes, it can be finished, and careful work gives each wo
   }
 
   project.play(:wait_an_hour)
-  for _ in 0..200 { project.send(:ida, project.take_task(:ida) else break) }
+  for _ in 0..200 { project.play(:finish(:ida)) }
 
   text = project.check_transcript() else panic("the interview isn't finished")
   if not project.has_mistakes { expect text == project.spoken().map(at => "w{at}") }
@@ -1407,7 +1392,7 @@ test "a word just before the end of a review that was cut short isn't lost by th
   project.play(:finish_part(:ida, 1, 2))
   project.play(:take_task(:ida))
   for move in [Move.finish(:cy), :finish_part(:di, 0, 1), :wait_an_hour] { project.play(move) }
-  for _ in 0..200 { project.send(:ida, project.take_task(:ida) else break) }
+  for _ in 0..200 { project.play(:finish(:ida)) }
   expect project.check_transcript() == project.spoken().map(at => "w{at}")
 }
 
@@ -1425,79 +1410,71 @@ type Turn =
 fn Server.work_at(self, time: Int) -> (Set<Name>, Bool, Bool) {
   rosa = @state.interview("rosa")
   (
-    Set.of(rosa.credits.filter(it => it.span.has(time)).map(it => it.by)),
-    rosa.doubts.any(it => it.has(time)),
-    rosa.settled.any(it => it.has(time)),
+    Set.of(rosa.credits.filter(it => is_in(time, it.span)).map(it => it.by)),
+    is_in_any(time, rosa.doubts),
+    is_in_any(time, rosa.settled),
   )
 }
 
 // Only the work in `erased` is gone. Any difference would begin at the edge of some span.
-fn Server.expect_same_work(self, before: Server, erased: Span?) {
-  var all: List<Span> = if erased is some(it) { [it] } else { [] }
+fn Server.expect_same_work(self, before: Server, erased: [Span]) {
+  var all = copy erased
   for rosa in [@state.interview("rosa"), before.state.interview("rosa")] {
     all += rosa.credits.map(it => it.span) + rosa.doubts + rosa.settled
   }
 
   for time in all.map(it => it.start) + all.map(it => it.end) {
-    is_erased = erased?.has(time) else false
+    is_erased = is_in_any(time, erased)
     expect @work_at(time) == if is_erased { (Set(), false, false) } else { before.work_at(time) }
   }
 
   expect @state.entries_in("rosa", spans.all_time)
-    == before.state.entries_in("rosa", spans.all_time)
-      .filter(it => not (erased?.has(it.at) else false))
-}
-
-// Returns the pieces that are left of `start..end`.
-fn outside_of(cut: Span, start: Int, end: Int) -> List<(Int, Int)> {
-  [(start, min(end, cut.start)), (max(start, cut.end), end)].filter(((from, to)) => from < to)
+    == before.state.entries_in("rosa", spans.all_time).filter(it => not is_in_any(it.at, erased))
 }
 
 fn Project.restrict(edit self, cut: Span) {
   before = copy @server
   leases = before.state.leases.all().to_list()
-  deleted = before.state.entries_in("rosa", spans.all_time).count(it => cut.has(it.at))
+  deleted = before.state.entries_in("rosa", spans.all_time).count(it => is_in(it.at, cut))
   withdrawn = leases
-    .filter(((_, it)) => it.task.stretch.overlaps(cut) and before.now < it.expires)
+    .filter(((_, it)) => overlaps_any(it.task.stretch, [cut]) and before.now < it.expires)
     .map(((holder, _)) => Text(holder))
   expect @server.restrict(cut.text())
     == "OK deleted={deleted} withdrawn={listed(withdrawn.sorted())}"
-  @server.expect_same_work(before, cut)
+  @server.expect_same_work(before, [cut])
   expect @server.state.leases.all().to_list()
-    == leases.filter(((_, it)) => not it.task.stretch.overlaps(cut))
+    == leases.filter(((_, it)) => not overlaps_any(it.task.stretch, [cut]))
 
-  @private.push((cut.start, cut.end))
-  @reopened = @reopened.flat_map(((start, end)) => outside_of(cut, start, end))
-  @sent = @sent.flat_map(it => {
-    outside_of(cut, it.start, it.end).map(((start, end)) => Sent { ..it, start, end })
-  })
+  @private.push(cut)
+  @reopened = outside_of(cut, @reopened)
+  @sent = @sent.flat_map(it => outside_of(cut, [it.span]).map(part => Sent { ..it, span: part }))
 }
 
 fn Project.permit(edit self, lifted: Span) {
   before = copy @server
   expect @server.ask("ida", "PERMIT rosa {lifted.text()}") == "OK"
-  @server.expect_same_work(before, none)
+  @server.expect_same_work(before, [])
   expect @server.state.leases.all().to_list() == before.state.leases.all().to_list()
-  @private = @private.flat_map(((start, end)) => outside_of(lifted, start, end))
+  @private = outside_of(lifted, @private)
 }
 
 fn Project.reopen(edit self, doubted: Span) {
   before = copy @server
   @server.reopen(doubted.text())
-  text = @sent.filter_map(it => doubted.clip(it.start, it.end))
+  text = @sent.filter_map(it => common_part(doubted, it.span))
   was = before.state.interview("rosa")
   now = @server.state.interview("rosa")
   expect now.credits == was.credits and now.settled == was.settled
   for edges in text + was.doubts + now.doubts {
     for time in [edges.start, edges.end] {
-      expect now.doubts.any(it => it.has(time)) == (was.doubts + text).any(it => it.has(time))
+      expect is_in_any(time, now.doubts) == is_in_any(time, was.doubts + text)
     }
   }
 
   expect @server.state.entries_in("rosa", spans.all_time)
     == before.state.entries_in("rosa", spans.all_time)
   expect @server.state.leases.all().to_list() == before.state.leases.all().to_list()
-  @reopened += text.map(it => (it.start, it.end))
+  @reopened += text
 }
 
 fn span_between(first: WordGap, second: WordGap, shift: Shift) -> Span? {
@@ -1524,7 +1501,7 @@ test "an archivist changes only the span that they name, and careful work gives 
   }
 
   project.play(:wait_an_hour)
-  for _ in 0..200 { project.send(:ida, project.take_task(:ida) else break) }
+  for _ in 0..200 { project.play(:finish(:ida)) }
   text = project.check_transcript() else panic("the interview isn't finished")
 
   // If an edge is beside a word, it's the clocks that decide which side the word is on.
@@ -1534,14 +1511,10 @@ test "an archivist changes only the span that they name, and careful work gives 
 }
 
 // Returns a copy of the server in which every word outside `visible` is a different one.
-fn Server.with_other_words(self, visible: (Int, Int)) -> Server {
+fn Server.with_other_words(self, visible: [Span]) -> Server {
   var other = copy self
   entries = @state.entries_in("rosa", spans.all_time).map(entry => {
-    if visible.0 <= entry.at < visible.1 {
-      entry
-    } else {
-      Entry { ..entry, text: "secret", by: "zed" }
-    }
+    if is_in_any(entry.at, visible) { entry } else { Entry { ..entry, text: "secret", by: "zed" } }
   })
 
   other.state.replace_entries("rosa", spans.all_time, entries)
@@ -1556,14 +1529,14 @@ test "no reply to a volunteer depends on a word outside the review that they hol
   var project = Project([], [])
   for move in [Move.finish(:ann), :mishear(:bo)] + moves { project.play(move) }
   for who in [Volunteer.cy, :di, :ann, :bo] {
-    offer = project.take_task(who) else Offer { id: "1", start: 0, end: 1, doubt: none }
+    offer = project.take_task(who) else Offer { id: "1", stretch: span(0, 1), doubt: none }
     var server = copy project.server
     if is_late { server.now += 1h }
     holds_review = offer.doubt is not none and not is_late
-    var other =
-      server.with_other_words(if holds_review { (offer.start, offer.end) } else { (0, 0) })
+    var other = server.with_other_words(if holds_review { [offer.stretch] } else { [] })
     drafts = List.filled_by(server.state.tasks_handed_out + 1, id => "DRAFT {id}")
-    for request in drafts + ["ACK {offer.id} {offer.start}-{offer.end} {offer.start}:secret"] {
+    for request in drafts
+        + ["ACK {offer.id} {span_text(offer.stretch)} {offer.stretch.start}:secret"] {
       expect server.ask(Name(who.name), request) == other.ask(Name(who.name), request)
     }
   }
@@ -1571,9 +1544,9 @@ test "no reply to a volunteer depends on a word outside the review that they hol
 
 // Returns words that have nothing to do with what was spoken. There are only three spellings, so
 // some match by chance.
-fn made_up_words(edit rng: random.Rng, offer: Offer, max_spacing: Int) -> List<Word> {
-  var made_up = List<Word>(), at = offer.start + rng.below(max_spacing)
-  while at < offer.end {
+fn made_up_words(edit rng: random.Rng, stretch: Span, max_spacing: Int) -> List<Word> {
+  var made_up = List<Word>(), at = stretch.start + rng.below(max_spacing)
+  while at < stretch.end {
     made_up.push(Word { at, text: Spelling("x{rng.below(3)}") })
     at += rng.below(max_spacing)
   }
@@ -1599,7 +1572,10 @@ test "whatever the words are, an interview is finished if its tasks come back wh
     who = Volunteer.all[rng.below(Volunteer.all.size)]
     offer = project.take_task(who) else continue
     if rng.chance(0.5) { continue }
-    _ = project.server.work_whole(Name(who.name), made_up_words(edit rng, offer, max_spacing))
+    _ = project.server.work_whole(
+      Name(who.name),
+      made_up_words(edit rng, offer.stretch, max_spacing),
+    )
   }
 
   expect project.server.is_finished()
@@ -1650,23 +1626,24 @@ test "however reviews are cut short, a finished transcript has one reading of ea
   for _ in 0..2_000 {
     if project.server.is_finished() { break }
     who = Volunteer.all[rng.below(Volunteer.all.size)]
-    var part = project.take_task(who) else continue
+    offer = project.take_task(who) else continue
 
     // The reviewer's last word begins or ends anywhere in their doubt.
-    if part.doubt is some((from, to)) and rng.chance(0.5) {
-      edge = rng.between(from, to)
+    var part = offer.stretch
+    if offer.doubt is some(doubt) and rng.chance(0.5) {
+      edge = rng.between(doubt.start, doubt.end)
       if rng.chance(0.5) {
-        part.start = max(part.start, edge - 1_000)
+        part = span(max(part.start, edge - 1_000), part.end)
       } else {
-        part.end = min(part.end, edge + 1_000)
+        part = span(part.start, min(part.end, edge + 1_000))
       }
     }
 
-    sent = respelled_by(edit rng, who.name, spoken).filter(word => part.start <= word.at < part.end)
+    sent = respelled_by(edit rng, who.name, spoken).filter(word => is_in(word.at, part))
     saved = project.server.state.entries_in("rosa", spans.all_time)
     tied.extend(sent.filter(word => is_tied(word, saved)).map(word => spoken_time(word.text)))
     text = sent.map(word => " {word.at}:{word.text}").join("")
-    expect project.server.ask(Name(who.name), "ACK {part.id} {part.start}-{part.end}{text}") == "OK"
+    expect project.server.ask(Name(who.name), "ACK {offer.id} {span_text(part)}{text}") == "OK"
   }
 
   // A respelling that's as near to one word as to another can be lost or doubled, as README.md
