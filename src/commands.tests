@@ -1,10 +1,10 @@
 import random
-import ./helpers { span, timed, written_by }
+import ./helpers { made_up_words, span, timed, timed_text, written_by }
 import ./names { Name }
 import ./spans { Span }
 import ./state { Receipt, TaskId }
 import ./submission { Submission }
-import ./tests/fake_server { Server, server_with }
+import ./tests/fake_server { Offer, Server, ack_line, server_with }
 import ./tests/setups {
   ann_names_karl, bo_agrees, bo_disagrees, server_with_second_doubt, server_with_two_tasks,
   ship_review, transcribed, transcribed_up_to_gap,
@@ -330,18 +330,6 @@ test "a transcriber doesn't see a neighbor's words" {
 
 // ## Around a doubt
 
-// Takes a task and sends it back whole, with the words of `heard` that are in its stretch. Returns
-// the task's kind, or none if there was no task.
-fn Server.work_whole(edit self, name: Name, heard: [Word]) -> Text? {
-  reply = @ask(name, "TAKE")
-  if reply == "OK none" { return none }
-  ["OK", id, "rosa", kind, stretch, ..] = reply.words().list()[..] else panic("not a task")
-  text =
-    heard.filter(word => is_in(word.at, read_span(stretch))).map(word => " {word.at}:{word.text}")
-  expect @ask(name, "ACK {id} {stretch}{text.join("")}") == "OK"
-  Text(kind)
-}
-
 test "a word that a reviewer times just past their stretch isn't put in doubt" {
   var server = transcribed(:private_end, "58000:ship", "58000:sheep 61900:sailed")
   server.work("ida", ship_review, "54000-62001 57800:ship")
@@ -421,9 +409,7 @@ test "a marked word in a review's context stays marked until its own review" {
 
 test "two words that a reviewer times differently don't put each other in doubt for ever" {
   var server = transcribed(:private_end, "58000:ship", "58000:sheep 61900:sailed")
-  for _ in 0..20 {
-    _ = server.work_whole("ida", timed("57800:ship 62100:sailed"))
-  }
+  for _ in 0..20 { server.work_whole("ida", timed("57800:ship 62100:sailed")) }
 
   expect server.is_finished()
   expect server.stored_words() == "ship sailed"
@@ -1146,7 +1132,7 @@ test "a whole review that sends back its draft, up to a second off, adds and rem
 ) {
   var rng = random.new(seed)
   spoken = made_up_words(edit rng, span(15_000, 27_000), 900)
-  var server = transcribed(:pauses, spoken.map(word => "{word.at}:{word.text}").join(" "), "")
+  var server = transcribed(:pauses, timed_text(spoken), "")
   before = server.timed_words()
 
   // The later reviews also meet settled time.
@@ -1156,13 +1142,17 @@ test "a whole review that sends back its draft, up to a second off, adds and rem
     stretch = span(doubt.start - 3_000, doubt.end + 3_000)
     server.reopen(doubt.text())
     offset = rng.between(-900, 900)
-    var text = "", at = stretch.start
+    var sent = List<Word>(), at = stretch.start
     for word in spoken.filter(word => stretch.has(word.at)) {
       at = (word.at + offset + rng.between(-100, 100)).clamp(at, stretch.end - 1)
-      text.add(" {at}:{word.text}")
+      sent.push(Word { ..word, at })
     }
 
-    server.work("ida", "review {stretch.text()} {doubt.text()}", "{stretch.text()}{text}")
+    server.work(
+      "ida",
+      "review {stretch.text()} {doubt.text()}",
+      "{stretch.text()} {timed_text(sent)}",
+    )
     expect server.is_finished() and server.timed_words() == before
   }
 }
@@ -1233,24 +1223,25 @@ type Move =
   | release(Volunteer)
   | wait_an_hour
 
-data Offer { id: Text, stretch: Span, doubt: Span? }
 data Sent { by: Text, span: Span }
 
 type Project {
   server: Server,
+  rng: random.Rng,
   private: List<Span>,
   sent: List<Sent> = [],
   reopened: List<Span> = [],  // The reopened text that no reviewer has sent back yet.
   has_mistakes: Bool = false,
 }
 
-fn Project.new(pauses: [Second], private_seconds: [(Second, Second)]) -> Project {
+fn Project.new(pauses: [Second], private_seconds: [(Second, Second)], seed: u64 = 0) -> Project {
   private = private_seconds.first_items(3)
     .filter(((start, end)) => start < end)
     .map(((start, end)) => span(start * 1_000, end * 1_000))
   pause_list = listed(pauses.map(pause => "{pause * 1_000}"))
   private_list = listed(private.map(passage => span_text(passage)))
-  Project { server: server_with("{duration} pauses={pause_list} private={private_list}"), private }
+  server = server_with("{duration} pauses={pause_list} private={private_list}")
+  Project { server, rng: random.new(seed), private }
 }
 
 fn listed(items: [Text]) -> Text {
@@ -1266,22 +1257,18 @@ fn Project.spoken(self) -> List<Int> {
 }
 
 fn Project.take_task(edit self, who: Volunteer) -> Offer? {
-  reply = @server.ask(Name(who.name), "TAKE")
-  if reply == "OK none" { return none }
-  fields = reply.words().list()
-  ["OK", id, "rosa", _, stretch, ..] = fields[..] else panic("not a task")
-  offer = Offer { id, stretch: read_span(stretch), doubt: fields.get(5).map(it => read_span(it)) }
+  offer = try @server.take_task(Name(who.name))
   expect offer.stretch.end <= duration and not overlaps_any(offer.stretch, @private)
   offer
 }
 
-// Takes a task, and sends back the part of its stretch that `choose` returns, if there is any.
+// Takes a task, and sends back the part of its stretch that `choose` returns, if there is any. The
+// word that's spoken at 1300 is written as "w1300", and then the suffix.
 fn Project.work(edit self, who: Volunteer, choose: fn(Span) -> Span?, suffix: Str = "") {
   offer = @take_task(who) else return
   part = choose(offer.stretch) else return
-  heard = @spoken().filter(at => is_in(at + who.offset, part))
-  text = heard.map(at => " {at + who.offset}:w{at}{suffix}").join("")
-  expect @server.ask(Name(who.name), "ACK {offer.id} {span_text(part)}{text}") == "OK"
+  heard = @spoken().map(at => Word { at: at + who.offset, text: Spelling("w{at}{suffix}") })
+  @server.send_back(Name(who.name), offer, part, heard)
   @sent.push(Sent { by: who.name, span: part })
   if offer.doubt is some(doubt) and common_part(part, doubt) is some(reviewed) {
     @reopened = outside_of(reviewed, @reopened)
@@ -1340,7 +1327,7 @@ fn expect_printed(fields: [Str], saved: [Entry]) {
 fn Project.check_transcript(edit self) -> List<Text>? {
   transcript = @server.transcript()
   lines = transcript.lines()
-  saved = @server.state.entries_in("rosa", spans.all_time)
+  saved = @server.entries()
   var reached = 0, is_finished = true, text = List<Text>()
   for line in lines[1..] {
     fields = line.words().list()
@@ -1368,6 +1355,32 @@ fn Project.check_transcript(edit self) -> List<Text>? {
   if is_finished { text } else { none }
 }
 
+// Lets the held tasks expire, and has the archivist do all that's left. Returns the transcript's
+// words.
+fn Project.finish_alone(edit self) -> List<Text> {
+  @play(:wait_an_hour)
+  for _ in 0..200 {
+    if @take_task(:ida) is none { break }
+    @play(:finish(:ida))
+  }
+
+  @check_transcript() else panic("the interview isn't finished")
+}
+
+// The words of a transcript with no mistakes.
+fn Project.true_words(self) -> List<Text> { @spoken().map(at => "w{at}") }
+
+// Gives turns to people at random, who have to finish the interview within `max_turns`.
+fn Project.play_until_finished(edit self, max_turns: Int, take_turn: fn(edit Project, Volunteer)) {
+  for _ in 0..max_turns {
+    if @server.is_finished() { break }
+    who = Volunteer.all[@rng.below(Volunteer.all.size)]
+    take_turn(edit self, who)
+  }
+
+  expect @server.is_finished()
+}
+
 test "however a project goes, it can be finished, and careful work gives each word once" (
   pauses: List<Second>,
   private: List<(Second, Second)>,
@@ -1380,20 +1393,17 @@ test "however a project goes, it can be finished, and careful work gives each wo
     _ = project.check_transcript()
   }
 
-  project.play(:wait_an_hour)
-  for _ in 0..200 { project.play(:finish(:ida)) }
-
-  text = project.check_transcript() else panic("the interview isn't finished")
-  if not project.has_mistakes { expect text == project.spoken().map(at => "w{at}") }
+  text = project.finish_alone()
+  if not project.has_mistakes { expect text == project.true_words() }
 }
 
 test "a word just before the end of a review that was cut short isn't lost by the next" {
   var project = Project([0], [])
   project.play(:finish_part(:ida, 1, 2))
   project.play(:take_task(:ida))
-  for move in [Move.finish(:cy), :finish_part(:di, 0, 1), :wait_an_hour] { project.play(move) }
-  for _ in 0..200 { project.play(:finish(:ida)) }
-  expect project.check_transcript() == project.spoken().map(at => "w{at}")
+  project.play(:finish(:cy))
+  project.play(:finish_part(:di, 0, 1))
+  expect project.finish_alone() == project.true_words()
 }
 
 // A span's edges are given as the gaps between spoken words, and a shift that moves them off those.
@@ -1428,14 +1438,13 @@ fn Server.expect_same_work(self, before: Server, erased: [Span]) {
     expect @work_at(time) == if is_erased { (Set(), false, false) } else { before.work_at(time) }
   }
 
-  expect @state.entries_in("rosa", spans.all_time)
-    == before.state.entries_in("rosa", spans.all_time).filter(it => not is_in_any(it.at, erased))
+  expect @entries() == before.entries().filter(it => not is_in_any(it.at, erased))
 }
 
 fn Project.restrict(edit self, cut: Span) {
   before = copy @server
   leases = before.state.leases.all().to_list()
-  deleted = before.state.entries_in("rosa", spans.all_time).count(it => is_in(it.at, cut))
+  deleted = before.entries().count(it => is_in(it.at, cut))
   withdrawn = leases
     .filter(((_, it)) => overlaps_any(it.task.stretch, [cut]) and before.now < it.expires)
     .map(((holder, _)) => Text(holder))
@@ -1471,8 +1480,7 @@ fn Project.reopen(edit self, doubted: Span) {
     }
   }
 
-  expect @server.state.entries_in("rosa", spans.all_time)
-    == before.state.entries_in("rosa", spans.all_time)
+  expect @server.entries() == before.entries()
   expect @server.state.leases.all().to_list() == before.state.leases.all().to_list()
   @reopened += text
 }
@@ -1500,20 +1508,16 @@ test "an archivist changes only the span that they name, and careful work gives 
     _ = project.check_transcript()
   }
 
-  project.play(:wait_an_hour)
-  for _ in 0..200 { project.play(:finish(:ida)) }
-  text = project.check_transcript() else panic("the interview isn't finished")
+  text = project.finish_alone()
 
   // If an edge is beside a word, it's the clocks that decide which side the word is on.
-  if not project.has_mistakes and shift is none {
-    expect text == project.spoken().map(at => "w{at}")
-  }
+  if not project.has_mistakes and shift is none { expect text == project.true_words() }
 }
 
 // Returns a copy of the server in which every word outside `visible` is a different one.
 fn Server.with_other_words(self, visible: [Span]) -> Server {
   var other = copy self
-  entries = @state.entries_in("rosa", spans.all_time).map(entry => {
+  entries = @entries().map(entry => {
     if is_in_any(entry.at, visible) { entry } else { Entry { ..entry, text: "secret", by: "zed" } }
   })
 
@@ -1542,18 +1546,6 @@ test "no reply to a volunteer depends on a word outside the review that they hol
   }
 }
 
-// Returns words that have nothing to do with what was spoken. There are only three spellings, so
-// some match by chance.
-fn made_up_words(edit rng: random.Rng, stretch: Span, max_spacing: Int) -> List<Word> {
-  var made_up = List<Word>(), at = stretch.start + rng.below(max_spacing)
-  while at < stretch.end {
-    made_up.push(Word { at, text: Spelling("x{rng.below(3)}") })
-    at += rng.below(max_spacing)
-  }
-
-  made_up
-}
-
 test "whatever the words are, an interview is finished if its tasks come back whole" (
   pauses: List<Second>,
   private: List<(Second, Second)>,
@@ -1561,58 +1553,64 @@ test "whatever the words are, an interview is finished if its tasks come back wh
   seed: u64,
 ) {
   set_time_limit(120s)
-  var project = Project(pauses, private), rng = random.new(seed)
+  var project = Project(pauses, private, seed)
   for move in moves { project.play(move) }
 
   // A task is kept for a while half of the time, so that reviews are held side by side. This leaves
   // the archivist about three reviews for each second of the interview.
-  max_spacing = rng.between(1_000, 5_000)
-  for _ in 0..4_000 {
-    if project.server.is_finished() { break }
-    who = Volunteer.all[rng.below(Volunteer.all.size)]
-    offer = project.take_task(who) else continue
-    if rng.chance(0.5) { continue }
-    _ = project.server.work_whole(
-      Name(who.name),
-      made_up_words(edit rng, offer.stretch, max_spacing),
-    )
-  }
-
-  expect project.server.is_finished()
-}
-
-// Returns what one person makes of the `spoken` words. They respell half of them, and time each up
-// to 300 ms off, so that it's still nearer to the same word by another clock than to the next.
-fn respelled_by(edit rng: random.Rng, name: Str, spoken: [Int]) -> List<Word> {
-  spoken.map(at => Word {
-    at: at + rng.between(-300, 300),
-    text: Spelling(if rng.chance(0.5) { "{at}-{name}" } else { "{at}" }),
+  max_spacing = project.rng.between(1_000, 5_000)
+  project.play_until_finished(4_000, (it, who) => {
+    offer = it.take_task(who) else return
+    if it.rng.chance(0.5) { return }
+    it.server.work_whole(Name(who.name), made_up_words(edit it.rng, offer.stretch, max_spacing))
   })
 }
+
+// Returns what one person makes of the spoken words. They respell half of them, and time each up to
+// 300 ms off, so that it's still nearer to the same word by another clock than to the next.
+fn Project.respelled_by(edit self, who: Volunteer) -> List<Word> {
+  @spoken().map(at => Word {
+    at: at + @rng.between(-300, 300),
+    text: Spelling(if @rng.chance(0.5) { "{at}-{who.name}" } else { "{at}" }),
+  })
+}
+
+// Returns when a word from `respelled_by` was spoken.
+fn spoken_time(reading: Str) -> Int { reading.cut('-').0.to_int() else panic("not a reading") }
+
+// Returns the same for each of the transcript's words.
+fn Project.kept_times(self) -> List<Int> { @server.entries().map(entry => spoken_time(entry.text)) }
 
 test "however words are respelled, a finished transcript has one for each that was spoken" (
   pauses: List<Second>,
   seed: u64,
 ) {
   set_time_limit(120s)
-  var project = Project(pauses, []), rng = random.new(seed)
-  spoken = project.spoken()
-  for _ in 0..1_000 {
-    if project.server.is_finished() { break }
-    who = Volunteer.all[rng.below(Volunteer.all.size)]
-    _ = project.server.work_whole(Name(who.name), respelled_by(edit rng, who.name, spoken))
-  }
+  var project = Project(pauses, [], seed)
+  project.play_until_finished(1_000, (it, who) => {
+    it.server.work_whole(Name(who.name), it.respelled_by(who))
+  })
 
-  expect project.server.is_finished()
-  expect project.server.stored_words().words().map(word => word.cut('-').0.to_int())
-    == spoken.map(at => some(at))
+  expect project.kept_times() == project.spoken()
 }
-
-fn spoken_time(reading: Str) -> Int { reading.cut('-').0.to_int() else panic("not a reading") }
 
 fn is_tied(word: Word, saved: [Entry]) -> Bool {
   distances = saved.map(entry => (entry.at - word.at).abs()).filter(distance => distance <= 1_000)
   distances.count(distance => distance == distances.min()) > 1
+}
+
+// Cuts half of all reviews, so that the reviewer's last word begins or ends anywhere in their
+// doubt.
+fn maybe_cut_short(edit rng: random.Rng, offer: Offer) -> Span {
+  doubt = offer.doubt else return offer.stretch
+  if not rng.chance(0.5) { return offer.stretch }
+  Span { start, end } = offer.stretch
+  edge = rng.between(doubt.start, doubt.end)
+  if rng.chance(0.5) {
+    span(max(start, edge - 1_000), end)
+  } else {
+    span(start, min(end, edge + 1_000))
+  }
 }
 
 test "however reviews are cut short, a finished transcript has one reading of each word" (
@@ -1620,37 +1618,21 @@ test "however reviews are cut short, a finished transcript has one reading of ea
   seed: u64,
 ) {
   set_time_limit(120s)
-  var project = Project(pauses, []), rng = random.new(seed)
-  spoken = project.spoken()
+  var project = Project(pauses, [], seed)
   var tied = Set<Int>()
-  for _ in 0..2_000 {
-    if project.server.is_finished() { break }
-    who = Volunteer.all[rng.below(Volunteer.all.size)]
-    offer = project.take_task(who) else continue
-
-    // The reviewer's last word begins or ends anywhere in their doubt.
-    var part = offer.stretch
-    if offer.doubt is some(doubt) and rng.chance(0.5) {
-      edge = rng.between(doubt.start, doubt.end)
-      if rng.chance(0.5) {
-        part = span(max(part.start, edge - 1_000), part.end)
-      } else {
-        part = span(part.start, min(part.end, edge + 1_000))
-      }
-    }
-
-    sent = respelled_by(edit rng, who.name, spoken).filter(word => is_in(word.at, part))
-    saved = project.server.state.entries_in("rosa", spans.all_time)
+  project.play_until_finished(2_000, (it, who) => {
+    offer = it.take_task(who) else return
+    part = maybe_cut_short(edit it.rng, offer)
+    sent = it.respelled_by(who).filter(word => is_in(word.at, part))
+    saved = it.server.entries()
     tied.extend(sent.filter(word => is_tied(word, saved)).map(word => spoken_time(word.text)))
-    text = sent.map(word => " {word.at}:{word.text}").join("")
-    expect project.server.ask(Name(who.name), "ACK {offer.id} {span_text(part)}{text}") == "OK"
-  }
+    it.server.send_back(Name(who.name), offer, part, sent)
+  })
 
   // A respelling that's as near to one word as to another can be lost or doubled, as README.md
   // says.
-  expect project.server.is_finished()
-  kept = project.server.stored_words().words().map(word => spoken_time(word))
-  expect kept.filter(at => not tied.has(at)) == spoken.filter(at => not tied.has(at))
+  expect project.kept_times().filter(at => not tied.has(at))
+    == project.spoken().filter(at => not tied.has(at))
 }
 
 test "however an interview is reopened and respelled, it's finished again with every word" (
@@ -1659,29 +1641,25 @@ test "however an interview is reopened and respelled, it's finished again with e
   seed: u64,
 ) {
   set_time_limit(120s)
-  var project = Project(pauses, []), rng = random.new(seed)
-  spoken = project.spoken()
+  var project = Project(pauses, [], seed)
   for round in 0..4 {
     // A span may be a millisecond or minutes long, and its edges fall anywhere among the words.
     for _ in 0..round {
-      start = rng.below(duration)
-      end = min(start + 1 + rng.below(1 << rng.below(19)), duration)
+      start = project.rng.below(duration)
+      end = min(start + 1 + project.rng.below(1 << project.rng.below(19)), duration)
       project.server.reopen("{start}-{end}")
     }
 
-    for _ in 0..2_000 {
-      if project.server.is_finished() { break }
-      who = Volunteer.all[rng.below(Volunteer.all.size)]
-      if is_side_by_side and (project.take_task(who) is none or rng.chance(0.5)) { continue }
-      _ = project.server.work_whole(Name(who.name), respelled_by(edit rng, who.name, spoken))
-    }
+    project.play_until_finished(2_000, (it, who) => {
+      if is_side_by_side and (it.take_task(who) is none or it.rng.chance(0.5)) { return }
+      it.server.work_whole(Name(who.name), it.respelled_by(who))
+    })
 
-    expect project.server.is_finished()
-    var kept = project.server.stored_words().words().map(word => word.cut('-').0.to_int())
+    var kept = project.kept_times()
 
     // Reviews that are held side by side may each keep a reading of one word, as README.md says.
     if is_side_by_side { kept.dedup() }
-    expect kept == spoken.map(at => some(at))
+    expect kept == project.spoken()
   }
 }
 
@@ -1722,7 +1700,9 @@ test "an hour that's shared among people who mishear takes fewer than 150 review
   var reviews = 0
   while not server.is_finished() {
     who = rng.below(names.size)
-    if server.work_whole(names[who], hearings[who]) is some("review") { reviews += 1 }
+    offer = server.take_task(names[who]) else continue
+    server.send_back(names[who], offer, offer.stretch, hearings[who])
+    if offer.doubt is not none { reviews += 1 }
     expect reviews < 150
   }
 }

@@ -2,12 +2,15 @@
 // Ida is the archivist, and the interview is called rosa.
 import server/saved_state
 import ../commands
+import ../helpers { timed_text }
 import ../names { Name }
 import ../people { Person, Role }
 import ../protocol
 import ../queries
-import ../spans
+import ../spans { Span }
 import ../state { State }
+import ../words { Entry, Word }
+import ./span_model { is_in, read_span, span_text }
 
 pub data Server { state: State = State.new(), now: Moment = Moment.epoch() }
 
@@ -44,6 +47,43 @@ pub fn Server.work(edit self, name: Name, task: Str, work: Str) {
   expect @ask(name, "ACK {@state.tasks_handed_out} {work}") == "OK"
 }
 
+// What TAKE replies. Only a review has a doubt.
+pub data Offer { id: Text, stretch: Span, doubt: Span? }
+
+pub fn Server.take_task(edit self, name: Name) -> Offer? {
+  reply = @ask(name, "TAKE")
+  match reply.words().list()[..] {
+    ["OK", "none"] => none
+    ["OK", id, "rosa", "transcribe", stretch] => Offer {
+      id,
+      stretch: read_span(stretch),
+      doubt: none,
+    }
+    ["OK", id, "rosa", "review", stretch, doubt] => Offer {
+      id,
+      stretch: read_span(stretch),
+      doubt: read_span(doubt),
+    }
+    else => panic("not a task")
+  }
+}
+
+// Sends back `part` of a task, with the words of `heard` that begin in it.
+pub fn Server.send_back(edit self, name: Name, offer: Offer, part: Span, heard: [Word]) {
+  sent = heard.filter(word => is_in(word.at, part))
+  expect @ask(name, ack_line(offer, part, sent)) == "OK"
+}
+
+pub fn ack_line(offer: Offer, part: Span, sent: [Word]) -> Text {
+  "ACK {offer.id} {span_text(part)} {timed_text(sent)}"
+}
+
+// Takes a task, if there is one, and sends it back whole.
+pub fn Server.work_whole(edit self, name: Name, heard: [Word]) {
+  offer = @take_task(name) else return
+  @send_back(name, offer, offer.stretch, heard)
+}
+
 pub fn Server.restrict(edit self, span: Str) -> Text { @ask("ida", "RESTRICT rosa {span}") }
 
 pub fn Server.reopen(edit self, span: Str) { expect @ask("ida", "REOPEN rosa {span}") == "OK" }
@@ -58,9 +98,9 @@ pub fn Server.timed_words(edit self) -> Text {
 
 // ## What's saved
 
-pub fn Server.stored_words(self) -> Text {
-  @state.entries_in("rosa", spans.all_time).map(entry => entry.text).join(" ")
-}
+pub fn Server.entries(self) -> List<Entry> { @state.entries_in("rosa", spans.all_time) }
+
+pub fn Server.stored_words(self) -> Text { @entries().map(entry => entry.text).join(" ") }
 
 pub fn Server.doubts(self) -> Text {
   @state.interview("rosa").doubts.map(it => it.text()).join(",")
