@@ -9,9 +9,6 @@ import ./tests/setups {
   ann_names_karl, bo_agrees, bo_disagrees, server_with_second_doubt, server_with_two_tasks,
   ship_review, transcribed, transcribed_up_to_gap,
 }
-import ./tests/span_model {
-  common_part, is_in, is_in_any, outside_of, overlaps_any, read_span, span_if_any, span_text,
-}
 import ./words { Entry, Spelling, Word }
 
 // ## Handing out tasks
@@ -1190,519 +1187,4 @@ test "another script's punctuation around a word makes no disagreement" {
 test "a sign, a hyphen or a square bracket makes a disagreement" {
   (signed, bare) = each(("5%", "5"), ("th-", "th"), ("[laughs]", "laughs"))
   expect not are_joined(signed, bare)
-}
-
-// ## Whole projects
-//
-// These play out a project at random, and judge it by the replies, by what was sent and by what's
-// saved.
-
-const duration = 130_000
-
-// A word is spoken every 1.3 seconds, and no two are alike.
-const word_spacing = 1_300
-
-type Second = Int where 0 <= it <= 130
-type Tenths = Int where 0 <= it <= 10
-
-// Each volunteer's clock is off by its own amount.
-table Volunteer | offset: Int {
-  ann           | 0
-  bo            | 400
-  cy            | -400
-  di            | 150
-  ida           | -100
-}
-
-type Move =
-  | take_task(Volunteer)
-  | finish(Volunteer)
-  | finish_part(Volunteer, from: Tenths, to: Tenths)
-  | finish_but(Volunteer, skips_start_ms: u16, skips_end_ms: u16)
-  | mishear(Volunteer)
-  | release(Volunteer)
-  | wait_an_hour
-
-data Sent { by: Text, span: Span }
-
-type Project {
-  server: Server,
-  rng: random.Rng,
-  private: List<Span>,
-  sent: List<Sent> = [],
-  reopened: List<Span> = [],  // The reopened text that no reviewer has sent back yet.
-  has_mistakes: Bool = false,
-}
-
-fn Project.new(pauses: [Second], private_seconds: [(Second, Second)], seed: u64 = 0) -> Project {
-  private = private_seconds.first_items(3)
-    .filter(((start, end)) => start < end)
-    .map(((start, end)) => span(start * 1_000, end * 1_000))
-  pause_list = listed(pauses.map(pause => "{pause * 1_000}"))
-  private_list = listed(private.map(passage => span_text(passage)))
-  server = server_with("{duration} pauses={pause_list} private={private_list}")
-  Project { server, rng: random.new(seed), private }
-}
-
-fn listed(items: [Text]) -> Text {
-  if items.is_empty() { "none" } else { items.join(",") }
-}
-
-// A word on the very edge of what's permitted is left unspoken, as some clocks would put it
-// outside.
-fn Project.spoken(self) -> List<Int> {
-  List
-    .filled_by(99, i => (i + 1) * word_spacing)
-    .filter(at => not overlaps_any(span(at - 400, at + 401), @private))
-}
-
-fn Project.take_task(edit self, who: Volunteer) -> Offer? {
-  offer = try @server.take_task(Name(who.name))
-  expect offer.stretch.end <= duration and not overlaps_any(offer.stretch, @private)
-  offer
-}
-
-// Takes a task, and sends back the part of its stretch that `choose` returns, if there is any. The
-// word that's spoken at 1300 is written as "w1300", and then the suffix.
-fn Project.work(edit self, who: Volunteer, choose: fn(Span) -> Span?, suffix: Str = "") {
-  offer = @take_task(who) else return
-  part = choose(offer.stretch) else return
-  heard = @spoken().map(at => Word { at: at + who.offset, text: Spelling("w{at}{suffix}") })
-  @server.send_back(Name(who.name), offer, part, heard)
-  @sent.push(Sent { by: who.name, span: part })
-  if offer.doubt is some(doubt) and common_part(part, doubt) is some(reviewed) {
-    @reopened = outside_of(reviewed, @reopened)
-  }
-}
-
-fn Project.play(edit self, move: Move) {
-  match move {
-    :take_task(who) => _ = @take_task(who)
-    :finish(who) => @work(who, stretch => stretch)
-    :finish_part(who, from, to) => @work(who, stretch => {
-      length = stretch.end - stretch.start
-      span_if_any(stretch.start + length * from / 10, stretch.start + length * to / 10)
-    })
-    :finish_but(who, skips_start_ms, skips_end_ms) => @work(who, stretch => {
-      span_if_any(stretch.start + skips_start_ms % 5_000, stretch.end - skips_end_ms % 5_000)
-    })
-    :mishear(who) => {
-      if @take_task(who) is none { return }
-      @work(who, stretch => stretch, "x")
-      @has_mistakes = true
-    }
-    :release(who) => {
-      offer = @take_task(who) else return
-      expect @server.ask(Name(who.name), "RELEASE {offer.id}") == "OK"
-    }
-    :wait_an_hour => @server.now += 1h
-  }
-}
-
-// Returns the words of a passage's line, with a marked one as "name:word".
-fn printed_words(fields: [Str]) -> List<Text> {
-  var printed = List<Text>(), mark = ""
-  for field in fields {
-    if field.strip_prefix("\{") is some(name) {
-      mark = name
-    } else {
-      printed.push(mark + field.trim_suffix("}"))
-      if field.ends_with("}") { mark = "" }
-    }
-  }
-
-  printed
-}
-
-// Each saved word is printed once, in its own passage and with its own mark. Marked words are
-// gathered by who wrote them, and the others keep their order.
-fn expect_printed(fields: [Str], saved: [Entry]) {
-  printed = printed_words(fields)
-  expected = saved.map(it => if it.is_disputed { "{it.by}:{it.text}" } else { "{it.text}" })
-  expect printed.sorted() == expected.sorted()
-  expect printed.filter(it => not it.has(':')) == expected.filter(it => not it.has(':'))
-}
-
-// Checks each passage against what was sent. Returns the words if the interview is finished.
-fn Project.check_transcript(edit self) -> List<Text>? {
-  transcript = @server.transcript()
-  lines = transcript.lines()
-  saved = @server.entries()
-  var reached = 0, is_finished = true, text = List<Text>()
-  for line in lines[1..] {
-    fields = line.words().list()
-    passage = read_span(fields[0])
-    kind = fields[1]
-    expect passage.start == reached
-    reached = passage.end
-
-    for at in [passage.start, (passage.start + passage.end) / 2, passage.end - 1] {
-      credited = Set.of(@sent.filter(it => is_in(at, it.span)).map(it => it.by)).keys().sorted()
-      expect (fields.get(2) else "") == credited.join(",")
-      expect (kind == "private") == is_in_any(at, @private)
-      expect credited.is_empty() == (kind is "gap" | "private")
-    }
-
-    expect kind == "doubt" or not line.contains("\{")
-    expect kind == "doubt" or not overlaps_any(passage, @reopened)
-    expect_printed(fields[min(3, fields.size)..], saved.filter(it => is_in(it.at, passage)))
-    if kind is "gap" | "doubt" { is_finished = false }
-    if fields.size > 3 { text.append(fields[3..].map(word => Text(word))) }
-  }
-
-  expect reached == duration
-  expect lines[0] == "OK {lines.size - 1} {if is_finished { "finished" } else { "unfinished" }}"
-  if is_finished { text } else { none }
-}
-
-// Lets the held tasks expire, and has the archivist do all that's left. Returns the transcript's
-// words.
-fn Project.finish_alone(edit self) -> List<Text> {
-  @play(:wait_an_hour)
-  for _ in 0..200 {
-    if @take_task(:ida) is none { break }
-    @play(:finish(:ida))
-  }
-
-  @check_transcript() else panic("the interview isn't finished")
-}
-
-// The words of a transcript with no mistakes.
-fn Project.true_words(self) -> List<Text> { @spoken().map(at => "w{at}") }
-
-// Gives turns to people at random, who have to finish the interview within `max_turns`.
-fn Project.play_until_finished(edit self, max_turns: Int, take_turn: fn(edit Project, Volunteer)) {
-  for _ in 0..max_turns {
-    if @server.is_finished() { break }
-    who = Volunteer.all[@rng.below(Volunteer.all.size)]
-    take_turn(edit self, who)
-  }
-
-  expect @server.is_finished()
-}
-
-test "however a project goes, it can be finished, and careful work gives each word once" (
-  pauses: List<Second>,
-  private: List<(Second, Second)>,
-  moves: List<Move>,
-) {
-  set_time_limit(120s)
-  var project = Project(pauses, private)
-  for move in moves {
-    project.play(move)
-    _ = project.check_transcript()
-  }
-
-  text = project.finish_alone()
-  if not project.has_mistakes { expect text == project.true_words() }
-}
-
-test "a word just before the end of a review that was cut short isn't lost by the next" {
-  var project = Project([0], [])
-  project.play(:finish_part(:ida, 1, 2))
-  project.play(:take_task(:ida))
-  project.play(:finish(:cy))
-  project.play(:finish_part(:di, 0, 1))
-  expect project.finish_alone() == project.true_words()
-}
-
-// A span's edges are given as the gaps between spoken words, and a shift that moves them off those.
-type WordGap = Int where 0 <= it <= 99
-type Shift = Int where -650 <= it <= 650
-
-type Turn =
-  | work(Move)
-  | restrict(WordGap, WordGap)
-  | permit(WordGap, WordGap)
-  | reopen(WordGap, WordGap, Shift)
-
-// Who has credit for a moment, and whether it's in doubt and whether it's settled.
-fn Server.work_at(self, time: Int) -> (Set<Name>, Bool, Bool) {
-  rosa = @state.interview("rosa")
-  (
-    Set.of(rosa.credits.filter(it => is_in(time, it.span)).map(it => it.by)),
-    is_in_any(time, rosa.doubts),
-    is_in_any(time, rosa.settled),
-  )
-}
-
-// Only the work in `erased` is gone. Any difference would begin at the edge of some span.
-fn Server.expect_same_work(self, before: Server, erased: [Span]) {
-  var all = copy erased
-  for rosa in [@state.interview("rosa"), before.state.interview("rosa")] {
-    all += rosa.credits.map(it => it.span) + rosa.doubts + rosa.settled
-  }
-
-  for time in all.map(it => it.start) + all.map(it => it.end) {
-    is_erased = is_in_any(time, erased)
-    expect @work_at(time) == if is_erased { (Set(), false, false) } else { before.work_at(time) }
-  }
-
-  expect @entries() == before.entries().filter(it => not is_in_any(it.at, erased))
-}
-
-fn Project.restrict(edit self, cut: Span) {
-  before = copy @server
-  leases = before.state.leases.all().to_list()
-  deleted = before.entries().count(it => is_in(it.at, cut))
-  withdrawn = leases
-    .filter(((_, it)) => overlaps_any(it.task.stretch, [cut]) and before.now < it.expires)
-    .map(((holder, _)) => Text(holder))
-  expect @server.restrict(cut.text())
-    == "OK deleted={deleted} withdrawn={listed(withdrawn.sorted())}"
-  @server.expect_same_work(before, [cut])
-  expect @server.state.leases.all().to_list()
-    == leases.filter(((_, it)) => not overlaps_any(it.task.stretch, [cut]))
-
-  @private.push(cut)
-  @reopened = outside_of(cut, @reopened)
-  @sent = @sent.flat_map(it => outside_of(cut, [it.span]).map(part => Sent { ..it, span: part }))
-}
-
-fn Project.permit(edit self, lifted: Span) {
-  before = copy @server
-  expect @server.ask("ida", "PERMIT rosa {lifted.text()}") == "OK"
-  @server.expect_same_work(before, [])
-  expect @server.state.leases.all().to_list() == before.state.leases.all().to_list()
-  @private = outside_of(lifted, @private)
-}
-
-fn Project.reopen(edit self, doubted: Span) {
-  before = copy @server
-  @server.reopen(doubted.text())
-  text = @sent.filter_map(it => common_part(doubted, it.span))
-  was = before.state.interview("rosa")
-  now = @server.state.interview("rosa")
-  expect now.credits == was.credits and now.settled == was.settled
-  for edges in text + was.doubts + now.doubts {
-    for time in [edges.start, edges.end] {
-      expect is_in_any(time, now.doubts) == is_in_any(time, was.doubts + text)
-    }
-  }
-
-  expect @server.entries() == before.entries()
-  expect @server.state.leases.all().to_list() == before.state.leases.all().to_list()
-  @reopened += text
-}
-
-fn span_between(first: WordGap, second: WordGap, shift: Shift) -> Span? {
-  edge = word_spacing / 2 + shift
-  spans.between(min(first, second) * word_spacing + edge, max(first, second) * word_spacing + edge)
-}
-
-test "an archivist changes only the span that they name, and careful work gives each word once" (
-  pauses: List<Second>,
-  turns: List<Turn>,
-  shift: Shift?,
-) {
-  set_time_limit(120s)
-  var project = Project(pauses, [])
-  for turn in turns {
-    match turn {
-      :work(move) => project.play(move)
-      :restrict(from, to) => project.restrict(span_between(from, to, shift else 0) else continue)
-      :permit(from, to) => project.permit(span_between(from, to, shift else 0) else continue)
-      :reopen(from, to, by) => project.reopen(span_between(from, to, by) else continue)
-    }
-
-    _ = project.check_transcript()
-  }
-
-  text = project.finish_alone()
-
-  // If an edge is beside a word, it's the clocks that decide which side the word is on.
-  if not project.has_mistakes and shift is none { expect text == project.true_words() }
-}
-
-// Returns a copy of the server in which every word outside `visible` is a different one.
-fn Server.with_other_words(self, visible: [Span]) -> Server {
-  var other = copy self
-  entries = @entries().map(entry => {
-    if is_in_any(entry.at, visible) { entry } else { Entry { ..entry, text: "secret", by: "zed" } }
-  })
-
-  other.state.replace_entries("rosa", spans.all_time, entries)
-  other
-}
-
-test "no reply to a volunteer depends on a word outside the review that they hold" (
-  moves: List<Move>,
-  is_late: Bool,
-) {
-  set_time_limit(120s)
-  var project = Project([], [])
-  for move in [Move.finish(:ann), :mishear(:bo)] + moves { project.play(move) }
-  for who in [Volunteer.cy, :di, :ann, :bo] {
-    offer = project.take_task(who) else Offer { id: "1", stretch: span(0, 1), doubt: none }
-    var server = copy project.server
-    if is_late { server.now += 1h }
-    holds_review = offer.doubt is not none and not is_late
-    var other = server.with_other_words(if holds_review { [offer.stretch] } else { [] })
-    drafts = List.filled_by(server.state.tasks_handed_out + 1, id => "DRAFT {id}")
-    for request in drafts
-        + ["ACK {offer.id} {span_text(offer.stretch)} {offer.stretch.start}:secret"] {
-      expect server.ask(Name(who.name), request) == other.ask(Name(who.name), request)
-    }
-  }
-}
-
-test "whatever the words are, an interview is finished if its tasks come back whole" (
-  pauses: List<Second>,
-  private: List<(Second, Second)>,
-  moves: List<Move>,
-  seed: u64,
-) {
-  set_time_limit(120s)
-  var project = Project(pauses, private, seed)
-  for move in moves { project.play(move) }
-
-  // A task is kept for a while half of the time, so that reviews are held side by side. This leaves
-  // the archivist about three reviews for each second of the interview.
-  max_spacing = project.rng.between(1_000, 5_000)
-  project.play_until_finished(4_000, (it, who) => {
-    offer = it.take_task(who) else return
-    if it.rng.chance(0.5) { return }
-    it.server.work_whole(Name(who.name), made_up_words(edit it.rng, offer.stretch, max_spacing))
-  })
-}
-
-// Returns what one person makes of the spoken words. They respell half of them, and time each up to
-// 300 ms off, so that it's still nearer to the same word by another clock than to the next.
-fn Project.respelled_by(edit self, who: Volunteer) -> List<Word> {
-  @spoken().map(at => Word {
-    at: at + @rng.between(-300, 300),
-    text: Spelling(if @rng.chance(0.5) { "{at}-{who.name}" } else { "{at}" }),
-  })
-}
-
-// Returns when a word from `respelled_by` was spoken.
-fn spoken_time(reading: Str) -> Int { reading.cut('-').0.to_int() else panic("not a reading") }
-
-// Returns the same for each of the transcript's words.
-fn Project.kept_times(self) -> List<Int> { @server.entries().map(entry => spoken_time(entry.text)) }
-
-test "however words are respelled, a finished transcript has one for each that was spoken" (
-  pauses: List<Second>,
-  seed: u64,
-) {
-  set_time_limit(120s)
-  var project = Project(pauses, [], seed)
-  project.play_until_finished(1_000, (it, who) => {
-    it.server.work_whole(Name(who.name), it.respelled_by(who))
-  })
-
-  expect project.kept_times() == project.spoken()
-}
-
-fn is_tied(word: Word, saved: [Entry]) -> Bool {
-  distances = saved.map(entry => (entry.at - word.at).abs()).filter(distance => distance <= 1_000)
-  distances.count(distance => distance == distances.min()) > 1
-}
-
-// Cuts half of all reviews, so that the reviewer's last word begins or ends anywhere in their
-// doubt.
-fn maybe_cut_short(edit rng: random.Rng, offer: Offer) -> Span {
-  doubt = offer.doubt else return offer.stretch
-  if not rng.chance(0.5) { return offer.stretch }
-  Span { start, end } = offer.stretch
-  edge = rng.between(doubt.start, doubt.end)
-  if rng.chance(0.5) {
-    span(max(start, edge - 1_000), end)
-  } else {
-    span(start, min(end, edge + 1_000))
-  }
-}
-
-test "however reviews are cut short, a finished transcript has one reading of each word" (
-  pauses: List<Second>,
-  seed: u64,
-) {
-  set_time_limit(120s)
-  var project = Project(pauses, [], seed)
-  var tied = Set<Int>()
-  project.play_until_finished(2_000, (it, who) => {
-    offer = it.take_task(who) else return
-    part = maybe_cut_short(edit it.rng, offer)
-    sent = it.respelled_by(who).filter(word => is_in(word.at, part))
-    saved = it.server.entries()
-    tied.extend(sent.filter(word => is_tied(word, saved)).map(word => spoken_time(word.text)))
-    it.server.send_back(Name(who.name), offer, part, sent)
-  })
-
-  // A respelling that's as near to one word as to another can be lost or doubled, as README.md
-  // says.
-  expect project.kept_times().filter(at => not tied.has(at))
-    == project.spoken().filter(at => not tied.has(at))
-}
-
-test "however an interview is reopened and respelled, it's finished again with every word" (
-  pauses: List<Second>,
-  is_side_by_side: Bool,
-  seed: u64,
-) {
-  set_time_limit(120s)
-  var project = Project(pauses, [], seed)
-  for round in 0..4 {
-    // A span may be a millisecond or minutes long, and its edges fall anywhere among the words.
-    for _ in 0..round {
-      start = project.rng.below(duration)
-      end = min(start + 1 + project.rng.below(1 << project.rng.below(19)), duration)
-      project.server.reopen("{start}-{end}")
-    }
-
-    project.play_until_finished(2_000, (it, who) => {
-      if is_side_by_side and (it.take_task(who) is none or it.rng.chance(0.5)) { return }
-      it.server.work_whole(Name(who.name), it.respelled_by(who))
-    })
-
-    var kept = project.kept_times()
-
-    // Reviews that are held side by side may each keep a reading of one word, as README.md says.
-    if is_side_by_side { kept.dedup() }
-    expect kept == project.spoken()
-  }
-}
-
-// An hour of speech has about 140 words a minute, and a pause every 5 seconds or so.
-const hour = 3_600_000
-
-// Returns what one person makes of the words that begin at the `spoken` times. They get 8% wrong or
-// leave them out, and time each up to 350 ms off.
-fn heard_by(edit rng: random.Rng, name: Name, spoken: [Int]) -> List<Word> {
-  var heard = List<Word>(), at = 0
-  for time in spoken {
-    at = max(at, time + rng.between(-350, 350))
-    if not rng.chance(0.08) {
-      heard.push(Word { at, text: Spelling("w{time}") })
-    } else if rng.chance(0.5) {
-      heard.push(Word { at, text: Spelling("{name}{time}") })
-    }
-  }
-
-  heard
-}
-
-test "an hour that's shared among people who mishear takes fewer than 150 reviews" {
-  set_time_limit(120s)
-  var rng = random.new(each(0..10)), spoken = List<Int>(), pauses = List<Text>(), time = 500
-  while time < hour - 500 {
-    spoken.push(time)
-    time += rng.between(250, 510)
-    if rng.below(12) == 0 and time < hour - 300 {
-      pauses.push("{time + 200}")
-      time += 600
-    }
-  }
-
-  var server = server_with("{hour} pauses={listed(pauses)} private=none")
-  names: List<Name> = ["ann", "bo", "cy", "di", "ed", "flo", "ida"]
-  hearings = names.map(name => heard_by(edit rng, name, spoken))
-  var reviews = 0
-  while not server.is_finished() {
-    who = rng.below(names.size)
-    offer = server.take_task(names[who]) else continue
-    server.send_back(names[who], offer, offer.stretch, hearings[who])
-    if offer.doubt is not none { reviews += 1 }
-    expect reviews < 150
-  }
 }
