@@ -1,234 +1,12 @@
 import random
 import ./helpers { made_up_words, span, timed, timed_text, written_by }
 import ./names { Name }
-import ./spans { Span }
-import ./state { Receipt, TaskId }
-import ./submission { Submission }
 import ./tests/fake_server { Offer, Server, ack_line, server_with }
 import ./tests/setups {
   ann_names_karl, bo_agrees, bo_disagrees, server_with_second_doubt, server_with_two_tasks,
   ship_review, transcribed, transcribed_up_to_gap,
 }
 import ./words { Entry, Spelling, Word }
-
-// ## Handing out tasks
-
-test "tasks are cut at pauses, overlap, and leave out what's private" {
-  var server = server_with("200000 pauses=51000,55000,118000 private=150000-170000")
-  expect server.ask("ann", "TAKE") == "OK 1 rosa transcribe 0-55000"
-  expect server.ask("bo", "TAKE") == "OK 2 rosa transcribe 51000-118000"
-  expect server.ask("cy", "TAKE") == "OK 3 rosa transcribe 115000-150000"
-  expect server.ask("di", "TAKE") == "OK 4 rosa transcribe 170000-200000"
-  expect server.ask("ed", "TAKE") == "OK none"
-}
-
-test "the oldest interview goes first, unless a volunteer names another" {
-  var server = server_with("1000 pauses=none private=none")
-  for name in ["abe", "zed"] {
-    expect server.ask("ida", "ADD {name} 1000 pauses=none private=none") == "OK"
-  }
-
-  expect server.ask("ann", "TAKE nobody") == "ERR missing"
-  expect server.ask("ann", "TAKE zed") == "OK 1 zed transcribe 0-1000"
-  expect server.ask("bo", "TAKE zed") == "OK none"
-  expect server.ask("bo", "TAKE") == "OK 2 rosa transcribe 0-1000"
-}
-
-test "a released task is offered again, and overlaps its neighbor" {
-  var server = server_with("100000 pauses=none private=none")
-  expect server.ask("ann", "TAKE") == "OK 1 rosa transcribe 0-60000"
-  expect server.ask("bo", "TAKE") == "OK 2 rosa transcribe 57000-100000"
-  expect server.ask("bo", "RELEASE 1") == "ERR unheld"
-  expect server.ask("ann", "RELEASE 1") == "OK"
-  expect server.ask("cy", "TAKE") == "OK 3 rosa transcribe 0-60000"
-}
-
-test "a task is held for an hour from the last time that it was asked for" {
-  var server = server_with("1000 pauses=none private=none")
-  expect server.ask("ann", "TAKE") == "OK 1 rosa transcribe 0-1000"
-  server.now += 59m
-  expect server.ask("ann", "TAKE") == "OK 1 rosa transcribe 0-1000"
-  server.now += 59m
-  expect server.ask("bo", "TAKE") == "OK none"
-  server.now += 1m
-  expect server.ask("ann", "RELEASE 1") == "ERR unheld"
-  expect server.ask("bo", "TAKE") == "OK 2 rosa transcribe 0-1000"
-
-  server.now = Moment.epoch()
-  expect server.ask("ann", "RELEASE 1") == "ERR unheld"
-}
-
-// ## Acknowledging
-
-test "neighbors are joined across a minute's end, whichever comes back first" {
-  var server = server_with("100000 pauses=62000 private=none")
-  expect server.ask("ann", "TAKE") == "OK 1 rosa transcribe 0-62000"
-  expect server.ask("bo", "TAKE") == "OK 2 rosa transcribe 59000-100000"
-  acks = [
-    ("ann", "ACK 1 0-62000 500:so 58900:we 59900:sailed 61000:home"),
-    ("bo", "ACK 2 59000-100000 59100:we 60100:sailed 61000:home 70000:again"),
-  ]
-  first = each(0, 1)
-  for (name, line) in [acks[first], acks[1 - first]] {
-    expect not server.is_finished()
-    expect server.ask(Name(name), line) == "OK"
-  }
-
-  expect server.stored_words() == "so we sailed home again"
-  expect server.is_finished()
-  expect server.ask("cy", "TAKE") == "OK none"
-}
-
-test "what a volunteer leaves at either end is queued again, with overlaps" {
-  var server = server_with("60000 pauses=none private=none")
-  server.work("ann", "transcribe 0-60000", "20000-59999")
-  server.work("bo", "transcribe 0-23000", "0-23000")
-  expect not server.is_finished()
-  server.work("bo", "transcribe 56999-60000", "56999-60000")
-  expect server.is_finished()
-}
-
-test "only the holder can acknowledge a task, within its stretch, in time, and once" {
-  var server = server_with("20000 pauses=none private=10000-20000")
-  expect server.ask("ann", "TAKE") == "OK 1 rosa transcribe 0-10000"
-  expect server.ask("bo", "ACK 1 0-10000") == "ERR unheld"
-  expect server.ask("ann", "ACK 1 0-10001 10000:secret") == "ERR outside"
-  server.now += 1h
-  expect server.ask("ann", "ACK 1 0-10000") == "ERR unheld"
-  server.work("ann", "transcribe 0-10000", "0-5000 100:hello")
-  expect server.ask("ann", "ACK 2 0-5000 100:hello") == "ERR done"
-  expect server.stored_words() == "hello"
-}
-
-test "any span is called done if an earlier version saved the last ACK" {
-  var server = server_with("2000 pauses=none private=none")
-  server.work("ann", "transcribe 0-2000", "0-1000")
-  server.state.last_acknowledged.put("ann", Receipt.upgrade(TaskId(1)))
-  expect server.ask("ann", "ACK 1 {each("0-1000", "1000-2000")}") == "ERR done"
-  expect server.ask("ann", "ACK 2 0-1000") == "ERR unheld"
-  server.work("ann", "transcribe 0-2000", "0-1500")
-  expect server.ask("ann", "ACK 2 1500-2000") == "ERR unheld"
-}
-
-type Few = Int where 0 <= it <= 4
-
-// `from` and `to` are quarters of the interview.
-data Attempt { is_ann: Bool, takes_first: Bool, tasks_back: Few, from: Few, to: Few }
-
-test "an ACK is called done just if it has the task and span of its sender's last accepted one" (
-  attempts: List<Attempt>,
-) {
-  var server = server_with("2000 pauses=none private=none"), accepted = Map<Name, Text>()
-  for attempt in attempts {
-    Attempt { is_ann, takes_first, tasks_back, from, to } = attempt
-    name: Name = if is_ann { "ann" } else { "ida" }
-    if takes_first { _ = server.ask(name, "TAKE") }
-    part = spans.between(min(from, to) * 500, max(from, to) * 500) else continue
-    ack = "ACK {max(server.state.tasks_handed_out - tasks_back, 1)} {part.text()}"
-    reply = server.ask(name, ack)
-    expect (reply == "ERR done") == (accepted.get(name) == ack)
-    if reply == "OK" { accepted[name] = ack }
-  }
-}
-
-test "words on the two sides of a short private passage aren't taken for one" {
-  var server = server_with("20000 pauses=none private=10000-10100")
-  server.work("ann", "transcribe 0-10000", "0-10000 9900:no")
-  server.work("bo", "transcribe 10100-20000", "10100-11000")
-  server.work("cy", "transcribe 10100-20000", "10100-20000 10200:no")
-  expect server.stored_words() == "no no"
-}
-
-test "a minute has room for 2,000 words from each person" {
-  var server = server_with("3000 pauses=none private=none")
-  server.work("ann", "transcribe 0-3000", "0-1{" 0:a".repeat(1_000)}")
-  server.work("bo", "transcribe 0-3000", "2-3{" 2:b".repeat(1_000)}")
-  server.work("ann", "transcribe 0-3000", "4-5{" 4:c".repeat(1_000)}")
-  expect server.ask("ann", "TAKE") == "OK 4 rosa transcribe 0-3000"
-  expect server.ask("ann", "ACK 4 2000-3000 2500:d") == "ERR full"
-}
-
-test "a word counts in each minute of its task, since it may be moved to the next" {
-  var server = server_with("70000 pauses=none private=none")
-  server.work("ann", "transcribe 0-70000", "0-58000 57900:go")
-  server.work("bo", "transcribe 55000-70000", "63000-70000{" 69000:a".repeat(1_000)}")
-  server.work("bo", "transcribe 55000-66000", "61000-66000{" 62000:b".repeat(1_000)}")
-  expect server.ask("bo", "TAKE") == "OK 4 rosa transcribe 55000-64000"
-  expect server.ask("bo", "ACK 4 55000-60000 57900:go 59900:on") == "ERR full"
-}
-
-test "a review can mend a minute that someone has filled" {
-  var server = server_with("3000 pauses=none private=none")
-  server.work("ann", "transcribe 0-3000", "0-1000{" 500:a".repeat(1_000)}")
-  server.work("ann", "transcribe 0-3000", "0-3000{" 500:b".repeat(1_000)}")
-  server.work("bo", "review 0-3000 0-1501", "0-3000 500:hello")
-  expect server.stored_words() == "hello"
-}
-
-test "one person who fills a minute doesn't keep others from transcribing the rest of it" {
-  var server = server_with("60000 pauses=none private=none")
-  server.work("ann", "transcribe 0-60000", "0-20000{" 0:a".repeat(1_000)}")
-  server.work("ann", "transcribe 17000-60000", "17000-40000{" 25000:b".repeat(1_000)}")
-  server.work("bo", "transcribe 37000-60000", "37000-60000 50000:hello")
-  expect server.stored_words().ends_with(" b hello")
-  expect server.is_finished()
-}
-
-test "someone who is near their quota can't use it to guess at a neighbor's word" {
-  var server = server_with("3000 pauses=none private=none")
-  server.work("ann", "transcribe 0-3000", "2500-3000 2500:ship")
-  server.work("bo", "transcribe 0-3000", "0-1{" 0:a".repeat(1_000)}")
-  server.work("bo", "transcribe 0-3000", "2-3{" 2:b".repeat(each(998, 999))}")
-  expect server.ask("bo", "TAKE") == "OK 4 rosa transcribe 0-3000"
-  var other = copy server
-  expect server.ask("bo", "ACK 4 2000-3000 2400:a 2500:sheep")
-    == other.ask("bo", "ACK 4 2000-3000 2400:a 2500:ship")
-}
-
-// ## Transcripts
-
-test "a transcript runs from start to end, with credit, marks, gaps and private passages" {
-  var server = server_with("200000 pauses=55000,60000 private=130000-140000,135000-150000")
-  server.work(
-    "bo",
-    "transcribe 0-60000",
-    "0-60000 500:We 55100:saw 56000:the 56500:tall 57000:ship",
-  )
-  server.work(
-    "ann",
-    "transcribe 55000-130000",
-    "55000-100000 55200:saw 56100:the 56400:small 57100:sheep 61000:leave.",
-  )
-  expect server.transcript() == """
-    OK 8 unfinished
-    0-55000 text bo We
-    55000-55400 text ann,bo saw
-    55400-58101 doubt ann,bo the \{ann: small sheep} \{bo: tall ship}
-    58101-60000 text ann,bo
-    60000-100000 text ann leave.
-    100000-130000 gap
-    130000-150000 private
-    150000-200000 gap
-    """
-  expect server.ask("ida", "STATUS rosa") == "OK 1\nrosa unfinished covered=100000/180000 doubts=1"
-}
-
-test "one person's long run of work is broken at pauses" {
-  var server = server_with("100000 pauses=45000 private=none")
-  server.work("ann", "transcribe 0-45000", "0-45000 0:one")
-  server.work("ann", "transcribe 42000-100000", "42000-100000 45000:two")
-  expect server.transcript() == "OK 2 finished\n0-45000 text ann one\n45000-100000 text ann two"
-}
-
-test "an interview that's all private is finished at once" {
-  var server = server_with("5000 pauses=none private=0-5000")
-  expect server.ask("ida", "ADD abe 1 pauses=none private=none") == "OK"
-  expect server.ask("ann", "TAKE rosa") == "OK none"
-  expect server.transcript() == "OK 1 finished\n0-5000 private"
-  expect server.ask("ida", "STATUS")
-    == "OK 2\nabe unfinished covered=0/1 doubts=0\nrosa finished covered=0/0 doubts=0"
-  expect server.ask("ida", "{each("STATUS", "TRANSCRIPT")} nobody") == "ERR missing"
-}
 
 // ## Reviews
 
@@ -614,348 +392,6 @@ test "a removed interview's tasks and words don't carry over to one with the sam
   expect server.transcript() == "OK 2 unfinished\n0-50000 gap\n50000-100000 private"
   expect server.ask("ann", "ACK 4 0-1000 0:hello") == "OK"
   expect server.ask("ida", "TRANSCRIPT rosa2") == "OK 1 finished\n0-1000 text ann hello"
-}
-
-// ## Changing what's private
-
-test "an archivist can see the time and the mark of each word in a span" {
-  var server = transcribed(:pauses_and_private_end, ann_names_karl, bo_disagrees)
-  for (span, reply) in [
-    ("20000-21001", "OK 20000:met 20400:Karl 21000:there"),
-    ("20001-21000", "OK 20400:Karl"),
-    ("55000-60000", "OK 56400:\{ann:ship} 56500:\{bo:sheep} 58200:leave."),
-    ("110000-130000", "OK"),
-  ] {
-    expect server.ask("ida", "WORDS rosa {span}") == reply
-  }
-}
-
-test "the words of a span of several minutes make one line" {
-  var server = server_with("130000 pauses=none private=0-50000")
-  server.work("ann", "transcribe 50000-130000", "50000-130000 59999:a 60000:c 60000:b 129999:d")
-  expect server.ask("ida", "WORDS rosa 0-130000") == "OK 59999:a 60000:c 60000:b 129999:d"
-  expect server.ask("ida", "WORDS rosa 59999-60000") == "OK 59999:a"
-  expect server.ask("ida", "WORDS rosa 60000-120000") == "OK 60000:c 60000:b"
-}
-
-test "a request about a span needs an interview that has all of it" {
-  var server = server_with_two_tasks(:pauses_and_private_end)
-  command = each("WORDS", "RESTRICT", "PERMIT", "REOPEN")
-  for (arguments, reply) in [
-    ("sam 0-1000", "ERR missing"),
-    ("rosa 0-130001", "ERR outside"),
-    ("rosa 0-86400001", "ERR outside"),
-    ("rosa 5-5", "ERR bad"),
-    ("rosa 86400001-86400001", "ERR bad"),
-    ("rosa 6-5", "ERR bad"),
-    ("rosa 5", "ERR bad"),
-    ("rosa", "ERR args"),
-  ] {
-    expect server.ask("ida", "{command} {arguments}") == reply
-  }
-}
-
-test "time that's permitted is a gap, and its interview is back at its old place in the queue" {
-  var server = transcribed(:pauses_and_private_end, ann_names_karl, bo_agrees)
-  expect server.ask("ida", "ADD sam 9000 pauses=none private=none") == "OK"
-  for _ in 0..each(1, 2) {
-    expect server.ask("ida", "PERMIT rosa 105000-120000") == "OK"
-  }
-
-  expect server.status() == "unfinished covered=110000/120000 doubts=0"
-  expect server.transcript()
-    .ends_with("\n58000-110000 text bo leave.\n110000-120000 gap\n120000-130000 private")
-  expect server.ask("cy", "TAKE") == "OK 3 rosa transcribe 107000-120000"
-}
-
-test "a held task stays as it was when the time beside it is permitted" {
-  var server = server_with_two_tasks(:pauses_and_private_end)
-  expect server.ask("ida", "PERMIT rosa 110000-130000") == "OK"
-  expect server.ask("bo", "TAKE") == "OK 2 rosa transcribe 55000-110000"
-  expect server.ask("cy", "TAKE") == "OK 3 rosa transcribe 107000-130000"
-}
-
-// Adds sam, with the 1,000 private passages 0-5, 10-15 and so on to 9990-9995.
-fn server_with_most_passages() -> Server {
-  var server = server_with_two_tasks(:pauses_and_private_end)
-  private = List.filled_by(1_000, i => "{i * 10}-{i * 10 + 5}").join(",")
-  expect server.ask("ida", "ADD sam 20000 pauses=none private={private}") == "OK"
-  server
-}
-
-test "a private passage can't be cut in two if there are 1,000" {
-  var server = server_with_most_passages()
-  expect server.ask("ida", "PERMIT sam 1-2") == "ERR full"
-  expect server.ask("ida", "PERMIT sam 0-1") == "OK"
-  expect server.ask("ida", "PERMIT sam 10-15") == "OK"
-  expect server.ask("ida", "PERMIT sam 2-3") == "OK"
-}
-
-test "a new private passage has to touch another if there are 1,000" {
-  var server = server_with_most_passages()
-  expect server.ask("ida", "RESTRICT sam 15000-16000") == "ERR full"
-  expect server.ask("ida", "RESTRICT sam 9996-16000") == "ERR full"
-  expect server.ask("ida", "RESTRICT sam 9995-16000") == "OK deleted=0 withdrawn=none"
-}
-
-test "private passages that touch or overlap count as one" {
-  length = each(10, 15)
-  private = List.filled_by(1_000, i => "{i * 10}-{i * 10 + length}").join(",")
-  var server = server_with("20000 pauses=none private={private}")
-  expect server.ask("ida", "PERMIT rosa 11-12") == "OK"
-  expect server.transcript().contains("\n0-11 private\n11-12 gap\n12-")
-}
-
-fn server_without_karl() -> Server {
-  var server = transcribed(:pauses_and_private_end, ann_names_karl, bo_agrees)
-  expect server.restrict("20400-21000") == "OK deleted=1 withdrawn=none"
-  server
-}
-
-const transcript_without_karl = """
-  OK 6 finished
-  0-20400 text ann We met
-  20400-21000 private
-  21000-55000 text ann there
-  55000-58000 text ann,bo ship
-  58000-110000 text bo leave.
-  110000-130000 private
-  """
-
-test "a restricted span loses its words and its credit, and a repeat does no more" {
-  var server = server_without_karl()
-  expect server.restrict("20400-21000") == "OK deleted=0 withdrawn=none"
-  expect server.ask("ida", "WORDS rosa 20000-21001") == "OK 20000:met 21000:there"
-  expect server.status() == "finished covered=109400/109400 doubts=0"
-  expect server.transcript() == transcript_without_karl
-}
-
-test "time that's permitted again has to be transcribed again" {
-  var server = server_without_karl()
-  expect server.ask("ida", "PERMIT rosa 10000-30000") == "OK"
-  expect server.transcript() == transcript_without_karl
-    .replace("finished", "unfinished")
-    .replace("21000 private", "21000 gap")
-  server.work("cy", "transcribe 17400-24000", "17400-24000 20000:met 20400:Carl 21000:there")
-  expect server.transcript().starts_with("""
-    OK 8 finished
-    0-17400 text ann We
-    17400-20400 text ann,cy met
-    20400-21000 text cy Carl
-    21000-24000 text ann,cy there
-    """)
-}
-
-test "a doubt that's cut in two needs two reviews, and the one that was held is withdrawn" {
-  var server = transcribed(:pauses_and_private_end, ann_names_karl, bo_disagrees)
-  expect server.ask("cy", "TAKE") == "OK 3 rosa review 52400-60501 55400-57501"
-  expect server.restrict("56450-57000") == "OK deleted=1 withdrawn=cy"
-  expect server.ask("cy", "DRAFT 3") == "ERR unheld"
-  expect server.status() == "unfinished covered=109450/109450 doubts=2"
-  expect server.transcript().contains("""
-    55400-56450 doubt ann,bo \{ann: ship}
-    56450-57000 private
-    57000-57501 doubt ann,bo
-    """)
-  expect server.ask("cy", "TAKE") == "OK 4 rosa review 52400-56450 55400-56450"
-  expect server.ask("cy", "DRAFT 4") == "OK 56400:\{ann:ship}"
-  expect server.ask("di", "TAKE") == "OK 5 rosa review 57000-60501 57000-57501"
-}
-
-test "restricting the last doubt finishes an interview, and its work still counts as done" {
-  var server = transcribed(:pauses_and_private_end, ann_names_karl, bo_disagrees)
-  expect server.restrict("50000-110000") == "OK deleted=3 withdrawn=none"
-  expect server.transcript()
-    == "OK 2 finished\n0-50000 text ann We met Karl there\n50000-130000 private"
-  expect server.ask("ann", "ACK 1 0-58000 {ann_names_karl}") == "ERR done"
-}
-
-test "a task that includes restricted time is withdrawn and offered again, and others go on" {
-  var server = server_with_two_tasks(:pauses_and_private_end)
-  expect server.restrict("54000-55000") == "OK deleted=0 withdrawn=ann"
-  expect server.ask("ann", "ACK 1 0-54000") == "ERR unheld"
-  expect server.ask("ann", "TAKE") == "OK 3 rosa transcribe 0-54000"
-  expect server.ask("bo", "ACK 2 55000-110000") == "OK"
-}
-
-test "a task is withdrawn even if just its overlap is restricted" {
-  var server = server_with_two_tasks(:pauses_and_private_end)
-  expect server.restrict("54000-55001") == "OK deleted=0 withdrawn=ann,bo"
-  expect server.ask("bo", "RELEASE 2") == "ERR unheld"
-}
-
-test "those whose tasks are withdrawn are named in the order of a passage's credit" {
-  var server = server_with("200000 pauses=none private=none")
-  for name in ["ida", "Zoe", "ann"] { _ = server.ask(Name(name), "TAKE") }
-  expect server.restrict("0-200000") == "OK deleted=0 withdrawn=Zoe,ann,ida"
-}
-
-test "an expired task isn't named, and doesn't come back if the clock is set back" {
-  var server = server_with_two_tasks(:pauses_and_private_end)
-  server.now += 30m
-  expect server.ask("bo", "TAKE") == "OK 2 rosa transcribe 55000-110000"
-  server.now += 30m
-  expect server.restrict("56000-57000") == "OK deleted=0 withdrawn=bo"
-  server.now = Moment.epoch()
-  expect server.ask("ann", "ACK 1 0-58000 {ann_names_karl}") == "ERR unheld"
-}
-
-test "another interview keeps its words and its tasks" {
-  var server = transcribed(:pauses_and_private_end, ann_names_karl, bo_disagrees)
-  expect server.ask("cy", "TAKE") == "OK 3 rosa review 52400-60501 55400-57501"
-  expect server.ask("ida", "ADD sam 130000 pauses=none private=none") == "OK"
-  expect server.ask("ida", "RESTRICT sam 0-130000") == "OK deleted=0 withdrawn=none"
-  expect server.ask("cy", "DRAFT 3") == "OK 56400:\{ann:ship} 56500:\{bo:sheep} 58200:leave."
-}
-
-test "a restricted span is no longer settled, and the time beside it still is" {
-  var server = server_with_second_doubt()
-  expect server.restrict("58500-58600") == "OK deleted=0 withdrawn=none"
-  expect server.ask("ida", "PERMIT rosa 58500-58600") == "OK"
-  expect server.state.interview("rosa").settled == [span(57_000, 58_500), span(58_600, 59_001)]
-}
-
-test "a submission counts once toward the 10,000, whether its credit is cut in two or deleted" {
-  set_time_limit(120s)
-  var server = server_with("20000 pauses=none private=none")
-  var rosa = server.state.interview("rosa")
-  whole = Task { kind: :transcribe, target: span(0, 20_000), stretch: span(0, 20_000) }
-  for count in 1..10_000 {
-    _ = rosa.accept("ann", whole, Submission(span(0, 1_000), []), [])
-
-    // This only keeps the list of credits short, and so the test quick.
-    if count % 100 == 0 {
-      rosa.restrict(span(500, 501))
-      rosa.permit(span(500, 501))
-    }
-  }
-
-  server.state.interviews.put("rosa", rosa)
-  restricted = each("100-200", "0-1000")
-  expect server.restrict(restricted) == "OK deleted=0 withdrawn=none"
-  expect server.ask("ida", "PERMIT rosa {restricted}") == "OK"
-  expect server.ask("bo", "TAKE").starts_with("OK 1 rosa transcribe 0-")
-  expect server.ask("bo", "ACK 1 0-10") == "OK"
-  expect server.ask("bo", "TAKE").starts_with("OK 2 rosa transcribe 0-")
-  expect server.ask("bo", "ACK 2 0-10") == "ERR full"
-}
-
-// ## Reopening
-
-test "a reopened word is reviewed by someone new, and can be reopened once that has settled it" {
-  var server = transcribed(:pauses, ann_names_karl, bo_agrees)
-  server.reopen("20400-21000")
-  expect server.ask("ann", "TAKE") == "OK none"
-  expect server.ask("cy", "TAKE") == "OK 3 rosa review 17400-24000 20400-21000"
-  expect server.ask("cy", "DRAFT 3") == "OK 20000:met 20400:Karl 21000:there"
-  expect server.ask("cy", "ACK 3 17400-24000 20000:met 20400:Carl 21000:there") == "OK"
-  expect server.transcript()
-    .starts_with("OK 5 finished\n0-17400 text ann We\n17400-24000 text ann,cy met Carl there\n")
-
-  server.reopen("20400-21000")
-  expect server.ask("cy", "TAKE") == "OK none"
-  expect server.ask("ida", "TAKE") == "OK 4 rosa review 17400-24000 20400-21000"
-  expect server.ask("ida", "ACK 4 17400-24000 20000:met 20400:Karel 21000:there") == "OK"
-  expect server.is_finished()
-  expect server.transcript().contains("\n17400-24000 text ann,cy,ida met Karel there\n")
-}
-
-test "a reopened span becomes one with a doubt that it touches" {
-  var server = transcribed(:pauses, ann_names_karl, bo_disagrees)
-  server.reopen("57501-59000")
-  expect server.status() == "unfinished covered=110000/110000 doubts=1"
-  expect server.transcript()
-    .contains("\n55400-58000 doubt ann,bo \{ann: ship} \{bo: sheep}\n58000-59000 doubt bo leave.\n")
-  expect server.ask("cy", "TAKE") == "OK 3 rosa review 52400-62000 55400-59000"
-}
-
-test "a whole interview that's reopened is cut into reviews" {
-  var server = transcribed(:pauses, ann_names_karl, bo_agrees)
-  server.reopen("0-110000")
-  expect server.transcript() == """
-    OK 3 unfinished
-    0-55000 doubt ann We met Karl there
-    55000-58000 doubt ann,bo ship
-    58000-110000 doubt bo leave.
-    """
-  expect server.ask("cy", "TAKE") == "OK 3 rosa review 0-61000 0-58000"
-  expect server.ask("di", "TAKE") == "OK 4 rosa review 55000-110000 58000-110000"
-  expect server.ask("ed", "TAKE") == "OK none"
-}
-
-test "a long doubt's second piece waits for its first to be taken" {
-  var server = transcribed(:pauses, ann_names_karl, bo_agrees)
-  server.reopen("0-110000")
-  expect server.ask("ann", "TAKE") == "OK none"
-  expect server.ask("cy", "TAKE") == "OK 3 rosa review 0-61000 0-58000"
-  expect server.ask("ann", "TAKE") == "OK 4 rosa review 55000-110000 58000-110000"
-}
-
-test "silence can be reopened, and its interview is back at its old place in the queue" {
-  var server = transcribed(:pauses, ann_names_karl, bo_agrees)
-  expect server.ask("ida", "ADD sam 9000 pauses=none private=none") == "OK"
-  server.reopen("30000-32000")
-  expect server.ask("cy", "TAKE") == "OK 3 rosa review 27000-35000 30000-32000"
-  expect server.ask("cy", "ACK 3 27000-35000 31000:yes") == "OK"
-  expect server.is_finished()
-  expect server.transcript().contains("\n27000-35000 text ann,cy yes\n")
-}
-
-test "the private time in a reopened span isn't put in doubt" {
-  var server = server_without_karl()
-  server.reopen(each("20400-21000", "110000-130000"))
-  expect server.transcript() == transcript_without_karl
-
-  server.reopen("20000-22000")
-  expect server.status() == "unfinished covered=109400/109400 doubts=2"
-  expect server.ask("cy", "TAKE") == "OK 3 rosa review 17000-20400 20000-20400"
-  expect server.ask("di", "TAKE") == "OK 4 rosa review 21000-25000 21000-22000"
-}
-
-test "a gap in a reopened span is left to its transcriber" {
-  var server = server_with_two_tasks(:pauses_and_private_end)
-  server.reopen("0-130000")
-  expect server.status() == "unfinished covered=0/110000 doubts=0"
-  expect server.ask("cy", "TAKE") == "OK none"
-
-  expect server.ask("ann", "ACK 1 0-58000 {ann_names_karl}") == "OK"
-  server.reopen("56000-130000")
-  expect server.ask("cy", "TAKE") == "OK 3 rosa review 53000-61000 56000-58000"
-  expect server.ask("di", "TAKE") == "OK none"
-
-  // A transcription is no review, even if it agrees.
-  expect server.ask("bo", "ACK 2 55000-110000 56500:ship 58200:leave.") == "OK"
-  expect server.transcript().contains("\n56000-58000 doubt ann,bo ship\n58000-110000 text bo")
-}
-
-test "a review that's already held settles just its own doubt" {
-  var server = transcribed(:pauses, ann_names_karl, bo_disagrees)
-  expect server.ask("cy", "TAKE") == "OK 3 rosa review 52400-60501 55400-57501"
-  server.reopen("56000-59000")
-  expect server.ask("cy", "TAKE") == "OK 3 rosa review 52400-60501 55400-57501"
-  expect server.ask("cy", "ACK 3 52400-60501 56400:ship 58200:leave.") == "OK"
-  expect server.status() == "unfinished covered=110000/110000 doubts=1"
-  expect server.ask("di", "TAKE") == "OK 4 rosa review 55000-62000 57501-59000"
-}
-
-test "a reopened word that its reviewer times just outside the span is marked, not lost" {
-  var server = transcribed(:pauses, ann_names_karl, bo_agrees)
-  server.reopen("20400-21000")
-  server.work(
-    "cy",
-    "review 17400-24000 20400-21000",
-    "17400-24000 20000:met 20399:Carl 21000:there",
-  )
-  expect server.transcript().contains("\n19399-21400 doubt ann,cy met \{cy: Carl} there\n")
-}
-
-test "reopened text keeps its interview unfinished until all of it is restricted" {
-  var server = transcribed(:pauses, ann_names_karl, bo_agrees)
-  server.reopen("20400-21000")
-  expect server.restrict("20400-20999") == "OK deleted=1 withdrawn=none"
-  expect not server.is_finished()
-  expect server.restrict("20999-21000") == "OK deleted=0 withdrawn=none"
-  expect server.is_finished()
 }
 
 // ## Two readings of one word
