@@ -33,6 +33,10 @@ pub fn transcribed_up_to_gap(anns: Str, bos: Str) -> Server {
   server
 }
 
+// With no pauses, these words leave 57000-59101 in doubt.
+pub const ann_hears_ship = "55000:saw 57500:the 58000:ship 59500:go"
+pub const bo_hears_sheep = "57500:the 58100:sheep 59500:go"
+
 // With no pauses, this is the next task if Ann and Bo differ only at 58000.
 pub const ship_review = "review 54000-62001 57000-59001"
 

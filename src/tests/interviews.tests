@@ -1,0 +1,19 @@
+// Adding and removing interviews.
+import ./setups { ann_hears_ship, bo_hears_sheep, transcribed }
+
+test "a removed interview's tasks and words don't carry over to one with the same name" {
+  var server = transcribed(:plain, ann_hears_ship, bo_hears_sheep)
+  expect server.ask("ida", "ADD rosa2 1000 pauses=none private=none") == "OK"
+  expect server.ask("ann", "TAKE") == "OK 3 rosa2 transcribe 0-1000"
+  expect server.ask("ann", "ACK 3 0-500 0:hello") == "OK"
+  expect server.ask("ann", "TAKE") == "OK 4 rosa2 transcribe 0-1000"
+  expect server.ask("cy", "TAKE") == "OK 5 rosa review 54000-62101 57000-59101"
+
+  expect server.ask("ida", "REMOVE rosa") == "OK"
+  expect server.ask("ida", "REMOVE rosa") == "ERR missing"
+  expect server.ask("ida", "ADD rosa 100000 pauses=none private=50000-100000") == "OK"
+  expect server.ask("cy", "DRAFT 5") == "ERR unheld"
+  expect server.transcript() == "OK 2 unfinished\n0-50000 gap\n50000-100000 private"
+  expect server.ask("ann", "ACK 4 0-1000 0:hello") == "OK"
+  expect server.ask("ida", "TRANSCRIPT rosa2") == "OK 1 finished\n0-1000 text ann hello"
+}
