@@ -94,6 +94,16 @@ test "the server doesn't start if a name is malformed, or a person could have ei
   })
 }
 
+test "a token that's too long for the first line is disconnected" {
+  with_server(() => {
+    reply = write_bytes("stranger", "AUTH {"a".repeat(600)}\n", 1s)
+    expect reply.bytes() == "ERR long\n"
+    expect reply.is_closed()
+  })
+}
+
+// ## Malformed lines
+
 test "a line that isn't a command closes the connection, and the lines after it aren't run" {
   with_server(() => {
     expect send("client", "AUTH {token_of("ida")}") == "OK ida archivist"
@@ -101,6 +111,33 @@ test "a line that isn't a command closes the connection, and the lines after it 
     expect reply.bytes() == "ERR unknown\n"
     expect reply.is_closed()
     expect ask("ida", "ADD rosa 9000 pauses=none private=none") == "OK"
+  })
+}
+
+test "a line of over 1 MiB closes the connection" {
+  with_server(() => {
+    expect send("client", "AUTH {token_of("ann")}") == "OK ann volunteer"
+    expect send("client", "TAKE{" ".repeat(1_000_000)}") == "OK none"
+    reply = write_bytes("client", "TAKE{" ".repeat(1_048_576)}\n", 10s)
+    expect reply.bytes() == "ERR long\n"
+    expect reply.is_closed()
+  })
+}
+
+test "a word has to be UTF-8, with no direction mark or no-break space" {
+  with_server(() => {
+    expect ask("ida", "ADD rosa 110000 pauses=55000,58000 private=none") == "OK"
+    expect send("client", "AUTH {token_of("ann")}") == "OK ann volunteer"
+    expect send("client", "TAKE") == "OK 1 rosa transcribe 0-58000"
+    for word in ["yes\u{200f}", "oui\u{a0}!"] {
+      expect send("client", "ACK 1 0-58000 900:We 1200:{word}") == "ERR bad"
+    }
+
+    reply = write_bytes("client", concat(["ACK 1 0-58000 900:caf", [0xe9], "\n"]), 1s)
+    expect reply.bytes() == "ERR unknown\n"
+    expect reply.is_closed()
+    expect ask("ann", "ACK 1 0-58000 900:café") == "OK"
+    expect ask("ida", "WORDS rosa 0-110000") == "OK 900:café"
   })
 }
 

@@ -1,4 +1,5 @@
 // Adding and removing interviews.
+import ./fake_server { Server }
 import ./setups { ann_hears_ship, bo_hears_sheep, transcribed }
 
 test "a removed interview's tasks and words don't carry over to one with the same name" {
@@ -16,4 +17,15 @@ test "a removed interview's tasks and words don't carry over to one with the sam
   expect server.transcript() == "OK 2 unfinished\n0-50000 gap\n50000-100000 private"
   expect server.ask("ann", "ACK 4 0-1000 0:hello") == "OK"
   expect server.ask("ida", "TRANSCRIPT rosa2") == "OK 1 finished\n0-1000 text ann hello"
+}
+
+test "there's room for 10,000 interviews" {
+  set_time_limit(120s)
+  var server = Server {}
+  short = "1000 pauses=none private=none"
+  for i in 1..=10_000 { expect server.ask("ida", "ADD i{i} {short}") == "OK" }
+  expect server.ask("ida", "ADD rosa {short}") == "ERR full"
+  expect server.ask("ida", "ADD i1 {short}") == "ERR exists"
+  expect server.ask("ida", "REMOVE i1") == "OK"
+  expect server.ask("ida", "ADD rosa {short}") == "OK"
 }

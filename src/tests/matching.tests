@@ -88,7 +88,7 @@ test "a whole review that sends back its draft, up to a second off, adds and rem
   }
 }
 
-// ## Other scripts
+// ## Spellings
 
 // Returns whether Ann's word and Bo's are joined as one. If not, both have to be marked.
 fn are_joined(anns: Str, bos: Str) -> Bool {
@@ -122,3 +122,10 @@ test "a sign, a hyphen or a square bracket makes a disagreement" {
   (signed, bare) = each(("5%", "5"), ("th-", "th"), ("[laughs]", "laughs"))
   expect not are_joined(signed, bare)
 }
+
+test "punctuation is ignored even where it means something" {
+  (anns, bos) = each(("Karl", "Karl(?)"), (",5", "5"), ("5'", "5\""), ("—", "???"))
+  expect are_joined(anns, bos)
+}
+
+test "case doesn't follow Turkish rules" { expect not are_joined("İyi", "iyi") }

@@ -35,6 +35,18 @@ test "one person's long run of work is broken at pauses" {
   expect server.transcript() == "OK 2 finished\n0-45000 text ann one\n45000-100000 text ann two"
 }
 
+test "one person's two readings are shown as one" {
+  var server = server_with("110000 pauses=55000,58000 private=none")
+  server.work("ann", "transcribe 0-58000", "0-58000 56000:big 56400:ship")
+  server.work("ann", "transcribe 55000-110000", "55000-110000 56100:pig 56500:sheep")
+  expect server.transcript() == """
+    OK 3 unfinished
+    0-55000 text ann
+    55000-57501 doubt ann \{ann: big pig ship sheep}
+    57501-110000 text ann
+    """
+}
+
 test "an interview that's all private is finished at once" {
   var server = server_with("5000 pauses=none private=0-5000")
   expect server.ask("ida", "ADD abe 1 pauses=none private=none") == "OK"

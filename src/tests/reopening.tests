@@ -1,4 +1,6 @@
 // Sending a passage back for review, by REOPEN.
+import ../names { Name }
+import ./fake_server { server_with }
 import ./setups { ann_names_karl, bo_agrees, bo_disagrees, server_with_two_tasks, transcribed }
 
 test "a reopened word is reviewed by someone new, and can be reopened once that has settled it" {
@@ -48,6 +50,27 @@ test "a long doubt's second piece waits for its first to be taken" {
   expect server.ask("ann", "TAKE") == "OK none"
   expect server.ask("cy", "TAKE") == "OK 3 rosa review 0-61000 0-58000"
   expect server.ask("ann", "TAKE") == "OK 4 rosa review 55000-110000 58000-110000"
+}
+
+test "a small team stalls on a long doubt until an archivist takes a piece" {
+  var server = server_with("200000 pauses=none private=none")
+  server.work("ann", "transcribe 0-60000", "0-60000")
+  server.work("bo", "transcribe 57000-120000", "57000-120000")
+  server.work("ann", "transcribe 117000-200000", "117000-200000")
+  server.reopen("0-200000")
+  server.work("cy", "review 0-63000 0-60000", "0-63000")
+  for name in ["ann", "bo", "cy"] { expect server.ask(Name(name), "TAKE") == "OK none" }
+  expect server.ask("ida", "TAKE") == "OK 5 rosa review 57000-123000 60000-120000"
+  expect server.ask("cy", "TAKE") == "OK 6 rosa review 117000-200000 120000-200000"
+}
+
+test "a review with no words wipes the text of its doubt" {
+  var server = server_with("110000 pauses=55000,58000 private=none")
+  server.work("ann", "transcribe 0-58000", "0-58000 900:We 20000:met 20400:Karl 56400:ship")
+  server.work("bo", "transcribe 55000-110000", "55000-110000 56500:ship")
+  server.reopen("10000-30000")
+  server.work("cy", "review 7000-33000 10000-30000", "7000-33000")
+  expect server.is_finished() and server.timed_words() == "OK 900:We 56400:ship"
 }
 
 test "silence can be reopened, and its interview is back at its old place in the queue" {

@@ -31,6 +31,14 @@ test "a released task is offered again, and overlaps its neighbor" {
   expect server.ask("cy", "TAKE") == "OK 3 rosa transcribe 0-60000"
 }
 
+test "a volunteer who releases a task is given the same work again, with a new id" {
+  var server = server_with("110000 pauses=55000,58000 private=none")
+  expect server.ask("ann", "TAKE") == "OK 1 rosa transcribe 0-58000"
+  expect server.ask("ann", "RELEASE 1") == "OK"
+  expect server.ask("ann", "TAKE") == "OK 2 rosa transcribe 0-58000"
+  expect server.ask("ann", "ACK 1 0-58000") == "ERR unheld"
+}
+
 test "a task is held for an hour from the last time that it was asked for" {
   var server = server_with("1000 pauses=none private=none")
   expect server.ask("ann", "TAKE") == "OK 1 rosa transcribe 0-1000"
