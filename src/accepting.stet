@@ -187,13 +187,13 @@ pub fn Interview.accept(
   // are added were sent for time that nobody had transcribed.
   claim if succeeds and task.kind is :review {
     every entry in nearby {
-      if work.is_only_context(entry.at) { result.has(entry) }
+      if work.is_context(entry.at) { result.has(entry) }
     }
   }
 
   claim if succeeds and task.kind is :review {
     every kept in result {
-      if work.is_only_context(kept.at) {
+      if work.is_context(kept.at) {
         nearby.has(kept) or any word in submission.words {
           word.text == kept.text and not (old self).is_covered(word.at)
         }
@@ -207,7 +207,7 @@ pub fn Interview.accept(
     every entry in nearby {
       if submission.span.has(entry.at)
           and not task.target.has(entry.at)
-          and not work.is_only_context(entry.at)
+          and not work.is_context(entry.at)
           and not any word in submission.words { are_alike(entry, word) } {
         joining.is_kept(entry, result, true)
       }
@@ -237,7 +237,7 @@ pub fn Interview.accept(
   if not task.stretch.contains(heard) { fail Rejection.outside }
   if heard != task.stretch and @submission_count() >= max_submissions { fail Rejection.full }
 
-  reviewed = task.settled_by(heard)
+  last_word = task.last_word_for(heard)
   covered = spans.merged(@credited_spans())
   settled = spans.all_without(@settled, [task.target])
   join = Join {
@@ -245,8 +245,8 @@ pub fn Interview.accept(
     submission,
     covered,
     is_review: task.kind is :review,
-    reviewed,
-    fixed: @fixed_for(task, heard),
+    last_word,
+    context: @context_for(task, heard),
     settled,
   }
 
@@ -268,11 +268,11 @@ pub fn Interview.accept(
   spec disputes = joined.disputes
   raised = joined.disputes + joined.rivals + join.thin_joins()
 
-  doubts = updated_doubts(@doubts, reviewed, raised, region)
+  doubts = updated_doubts(@doubts, last_word, raised, region)
   proof @recording.permits_each(doubts)
 
   @doubts = doubts
-  if reviewed is some(span) { @settled = spans.merged(@settled + [span]) }
+  if last_word is some(span) { @settled = spans.merged(@settled + [span]) }
   @credits.push(Credit { by, span: heard })
   prove if task.kind is :review
       and heard == task.stretch
@@ -296,7 +296,7 @@ pub fn Interview.accept(
 // Returns the time in which a reviewer who listened to `heard` has the last word. It keeps clear of
 // where they cut the task short, as a word that seems to be left out may be just past the cut by
 // their clock.
-fn Task.settled_by(self, heard: Span) -> Span? {
+fn Task.last_word_for(self, heard: Span) -> Span? {
   claim if result is some(span) {
     @kind is :review and @target.contains(span) and heard.contains(span)
   }
@@ -318,7 +318,7 @@ fn Task.settled_by(self, heard: Span) -> Span? {
 // doubt, a review can only question a word that by another clock may belong inside, or in the time
 // that it's the first to transcribe, and only where no review has settled. Both kinds of time run
 // out, so reviews can't go round in a circle.
-fn Interview.fixed_for(self, task: Task, heard: Span) -> List<Span> {
+fn Interview.context_for(self, task: Task, heard: Span) -> List<Span> {
   claim every time: Int {
     covers(result, time)
       == (task.kind is :review
@@ -356,7 +356,7 @@ spec fn Work.has_last_word(self, time: Int) -> Bool {
     and (@heard.end == @task.stretch.end or time < @heard.end - 1000)
 }
 
-spec fn Work.is_only_context(self, time: Int) -> Bool {
+spec fn Work.is_context(self, time: Int) -> Bool {
   @task.kind is :review and @interview.is_context(time, @task.target, @heard)
 }
 
@@ -389,9 +389,9 @@ spec fn Work.written_for(self, step: Step) -> Entry? {
 
   match step {
     :both(entry, _) => entry
-    :entry_only(entry) if @is_only_context(time) or not @heard.has(time) => entry
+    :entry_only(entry) if @is_context(time) or not @heard.has(time) => entry
     :entry_only(entry) => Entry { ..entry, is_disputed: true }
-    :word_only(word, _) if @is_only_context(time) and @interview.is_covered(word.at) => none
+    :word_only(word, _) if @is_context(time) and @interview.is_covered(word.at) => none
     :word_only(word, at) => Entry {
       at,
       text: word.text,
@@ -511,7 +511,7 @@ spec fn Work.has_matched(self, word: Word, nearby: [Entry], joined: [Entry]) -> 
 
 spec fn Work.has_landed(self, word: Word, at: Int, joined: [Entry]) -> Bool {
   was_covered = @interview.is_covered(word.at)
-  (was_covered and @is_only_context(at)) or any kept in joined {
+  (was_covered and @is_context(at)) or any kept in joined {
     kept.at == at
       and kept.text == word.text
       and kept.by == @by
@@ -614,11 +614,12 @@ pub spec fn marks_are_in(entries: [Entry], doubts: [Span]) -> Bool {
   }
 }
 
-// Takes out what was reviewed, and adds what was `raised`, with margins that stay inside `region`.
-fn updated_doubts(doubts: [Span], reviewed: Span?, raised: [Span], region: Span) -> List<Span> {
+// Takes out the time in which a reviewer had the last word, and adds what was `raised`, with
+// margins that stay inside `region`.
+fn updated_doubts(doubts: [Span], last_word: Span?, raised: [Span], region: Span) -> List<Span> {
   claim spans.are_apart(result)
   claim every time: Int {
-    if covers(doubts, time) and not (reviewed is some(span) and span.has(time)) {
+    if covers(doubts, time) and not (last_word is some(span) and span.has(time)) {
       covers(result, time)
     }
   }
@@ -635,11 +636,11 @@ fn updated_doubts(doubts: [Span], reviewed: Span?, raised: [Span], region: Span)
 
   claim every time: Int {
     if covers(result, time) {
-      (covers(doubts, time) and not (reviewed is some(span) and span.has(time)))
+      (covers(doubts, time) and not (last_word is some(span) and span.has(time)))
         or (region.has(time) and any span in raised { span.start - 1000 <= time < span.end + 1000 })
     }
   }
 
-  left = if reviewed is some(span) { spans.all_without(doubts, [span]) } else { copy doubts }
+  left = if last_word is some(span) { spans.all_without(doubts, [span]) } else { copy doubts }
   spans.merged(left + with_margins(raised, region))
 }

@@ -13,27 +13,27 @@ const min_trusted_overlap = 2 * second
 // Disagreements this close together make one doubt, so that a join takes one review.
 const max_distance_in_doubt = 8 * second
 
-// `covered` is the time that the transcript had before this submission. In `reviewed`, the
-// submission has the last word. In `fixed`, the transcript has it, and a disagreement changes
+// `covered` is the time that the transcript had before this submission. In `last_word`, the
+// submission has the last word. In `context`, the transcript has it, and a disagreement changes
 // nothing. `settled` is the time outside a review's doubt that an earlier review settled.
 pub data Join {
   by: Name,
   submission: Submission,
   covered: List<Span>,
   is_review: Bool = false,
-  reviewed: Span? = none,
-  fixed: List<Span> = [],
+  last_word: Span? = none,
+  context: List<Span> = [],
   settled: List<Span> = [],
 }
 
-pub fn Join.reviews(self, time: Int) -> Bool { @reviewed is some(span) and span.has(time) }
+pub fn Join.has_last_word(self, time: Int) -> Bool { @last_word is some(span) and span.has(time) }
 
-fn Join.is_fixed(self, time: Int) -> Bool { @fixed.any(span => span.has(time)) }
+fn Join.is_context(self, time: Int) -> Bool { @context.any(span => span.has(time)) }
 
 // A word that matches nothing is judged at the time where it would be put. But one that was sent
 // for time that nobody had transcribed is always kept.
 fn Join.drops(self, word: Word, at: Millis) -> Bool {
-  @is_fixed(at) and @covered.any(run => run.has(word.at))
+  @is_context(at) and @covered.any(run => run.has(word.at))
 }
 
 // `disputes` covers each entry that has just been marked, and `rivals` each one that needs another
@@ -46,9 +46,9 @@ pub spec fn is_kept(entry: Entry, entries: [Entry], must_be_marked: Bool) -> Boo
   }
 }
 
-spec fn is_in_fixed_time(word: Word, steps: [Step], covered: [Span], fixed: [Span]) -> Bool {
+spec fn lands_in_context(word: Word, steps: [Step], covered: [Span], context: [Span]) -> Bool {
   covers(covered, word.at) and any step in steps {
-    step is :word_only(other, at) and other == word and covers(fixed, at)
+    step is :word_only(other, at) and other == word and covers(context, at)
   }
 }
 
@@ -56,14 +56,14 @@ spec fn is_in_fixed_time(word: Word, steps: [Step], covered: [Span], fixed: [Spa
 pub fn Join.apply(self, nearby: [Entry]) -> Joined {
   claim result.entries == @steps_for(nearby).filter_map(step => @entry_for(step))
 
-  // **Nothing is lost.** Outside a review, every entry stays, with its mark. Every word is matched
-  // or added, unless it disagrees with fixed time.
+  // **Nothing is lost.** Every entry stays, with its mark, unless a reviewer has the last word on
+  // it. Every word is matched or added, unless it lands in a review's context.
   claim every entry in nearby {
-    @reviews(entry.at) or is_kept(entry, result.entries, entry.is_disputed)
+    @has_last_word(entry.at) or is_kept(entry, result.entries, entry.is_disputed)
   }
 
   claim every word in @submission.words {
-    is_in_fixed_time(word, @steps_for(nearby), @covered, @fixed) or any kept in result.entries {
+    lands_in_context(word, @steps_for(nearby), @covered, @context) or any kept in result.entries {
       are_alike(kept, word) or (kept.text == word.text and kept.by == @by)
     }
   }
@@ -72,25 +72,26 @@ pub fn Join.apply(self, nearby: [Entry]) -> Joined {
   claim every entry in nearby {
     if @submission.span.has(entry.at)
         and not any word in @submission.words { are_alike(entry, word) } {
-      @reviews(entry.at) or covers(@fixed, entry.at) or is_kept(entry, result.entries, true)
+      @has_last_word(entry.at) or covers(@context, entry.at) or is_kept(entry, result.entries, true)
     }
   }
 
   claim every word in @submission.words {
     if covers(@covered, word.at) and not any entry in nearby { are_alike(entry, word) } {
-      is_in_fixed_time(word, @steps_for(nearby), @covered, @fixed) or any kept in result.entries {
-        kept.text == word.text and kept.by == @by and (kept.is_disputed or @reviews(kept.at))
+      lands_in_context(word, @steps_for(nearby), @covered, @context) or any kept in result.entries {
+        kept.text == word.text and kept.by == @by and (kept.is_disputed or @has_last_word(kept.at))
       }
     }
   }
 
-  // **Fixed time is left as it was,** apart from words that were sent for time that wasn't covered.
+  // **A review's context is left as it was,** apart from words that were sent for time that wasn't
+  // covered.
   claim every entry in nearby {
-    if covers(@fixed, entry.at) and not @reviews(entry.at) { result.entries.has(entry) }
+    if covers(@context, entry.at) and not @has_last_word(entry.at) { result.entries.has(entry) }
   }
 
   claim every kept in result.entries {
-    if covers(@fixed, kept.at) and not @reviews(kept.at) {
+    if covers(@context, kept.at) and not @has_last_word(kept.at) {
       nearby.has(kept) or any word in @submission.words {
         word.text == kept.text and not covers(@covered, word.at)
       }
@@ -105,7 +106,7 @@ pub fn Join.apply(self, nearby: [Entry]) -> Joined {
   // A review leaves no mark behind, and each new mark is reported, so that it gets a review.
   claim every kept in result.entries {
     if kept.is_disputed {
-      not @reviews(kept.at) and (nearby.has(kept) or covers(result.disputes, kept.at))
+      not @has_last_word(kept.at) and (nearby.has(kept) or covers(result.disputes, kept.at))
     }
   }
 
@@ -148,7 +149,8 @@ fn Join.rivals_in(self, steps: [Step], nearby: [Entry]) -> List<Span> {
   claim @are_rivals(result, steps, nearby)
 
   // A rival is outside the doubt, so the mark that's nearest to it is the first or the last.
-  marks = nearby.filter(entry => entry.is_disputed and @reviews(entry.at)).map(entry => entry.at)
+  marks =
+    nearby.filter(entry => entry.is_disputed and @has_last_word(entry.at)).map(entry => entry.at)
   first = marks.min() else return []
   last = marks.max() else return []
   steps.filter_map(step => {
@@ -175,10 +177,10 @@ spec fn Join.is_rival(self, entry: Entry, nearby: [Entry]) -> Bool {
   @submission.span.has(entry.at)
     and covers(@settled, entry.at)
     and (any it in nearby {
-      it.is_disputed and @reviews(it.at) and it.at - 1000 <= entry.at
+      it.is_disputed and @has_last_word(it.at) and it.at - 1000 <= entry.at
     })
     and any it in nearby {
-      it.is_disputed and @reviews(it.at) and entry.at <= it.at + 1000
+      it.is_disputed and @has_last_word(it.at) and entry.at <= it.at + 1000
     }
 }
 
@@ -255,20 +257,20 @@ pub fn Join.overlaps(self) -> List<Span> {
 
 // A matched pair makes one entry, which keeps the earlier spelling unless it's under review.
 pub fn Join.entry_for(self, step: Step) -> Entry? {
-  // **Once.** Only a review drops an entry, and only fixed time drops a word.
+  // **Once.** Only a review drops an entry, and it only drops a word in its context.
   claim (result is none)
-    == ((step is :entry_only(entry) and @reviews(entry.at))
-      or (step is :word_only(word, at) and covers(@fixed, at) and covers(@covered, word.at)))
+    == ((step is :entry_only(entry) and @has_last_word(entry.at))
+      or (step is :word_only(word, at) and covers(@context, at) and covers(@covered, word.at)))
 
   is_disputed = @new_dispute(step) is not none
   match step {
-    :both(entry, word) if @reviews(entry.at) => Entry {
+    :both(entry, word) if @has_last_word(entry.at) => Entry {
       ..entry,
       text: word.text,
       is_disputed: false,
     }
     :both(entry, _) => entry
-    :entry_only(entry) if @reviews(entry.at) => none
+    :entry_only(entry) if @has_last_word(entry.at) => none
     :entry_only(entry) => Entry { ..entry, is_disputed: entry.is_disputed or is_disputed }
     :word_only(word, at) if @drops(word, at) => none
     :word_only(word, at) => Entry { at, text: word.text, by: @by, is_disputed }
@@ -278,7 +280,7 @@ pub fn Join.entry_for(self, step: Step) -> Entry? {
 // Returns the time of a word that one side wrote and the other didn't, though both listened.
 pub fn Join.new_dispute(self, step: Step) -> Millis? {
   time: Millis = match step {
-    :entry_only(entry) if @is_fixed(entry.at) => return none
+    :entry_only(entry) if @is_context(entry.at) => return none
     :word_only(word, at) if @drops(word, at) => return none
     :entry_only(entry) if @submission.span.has(entry.at) and not entry.is_disputed => entry.at
     // A word whose time was moved lies next to a match, and so among the other side's words.
@@ -286,7 +288,7 @@ pub fn Join.new_dispute(self, step: Step) -> Millis? {
     :both(_, _) | :entry_only(_) | :word_only(_, _) => return none
   }
 
-  if @reviews(time) { none } else { time }
+  if @has_last_word(time) { none } else { time }
 }
 
 fn grouped(times: [Millis]) -> List<Span> {

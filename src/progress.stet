@@ -90,13 +90,13 @@ spec fn has_mark_in(span: Span, entries: [Entry]) -> Bool {
 // Each word that's marked in settled time already was, outside the review.
 spec fn Interview.marks_only_unsettled(
   self,
-  reviewed: Span,
+  target: Span,
   nearby: [Entry],
   joined: [Entry],
 ) -> Bool {
   every kept in joined {
     if kept.is_disputed and covers(@settled, kept.at) {
-      nearby.has(kept) and not reviewed.has(kept.at)
+      nearby.has(kept) and not target.has(kept.at)
     }
   }
 }
@@ -108,10 +108,10 @@ spec fn Interview.has_covered(self, span: Span) -> Bool {
 
 // Each moment that's in doubt was already, outside the review, or else it's there for the sake of
 // time that no review has settled.
-spec fn Interview.has_moved_on(self, before: Interview, reviewed: Span) -> Bool {
+spec fn Interview.has_moved_on(self, before: Interview, target: Span) -> Bool {
   every time: Int {
     if covers(@doubts, time) {
-      (covers(before.doubts, time) and not reviewed.has(time)) or @shares_doubt_with_unsettled(time)
+      (covers(before.doubts, time) and not target.has(time)) or @shares_doubt_with_unsettled(time)
     }
   }
 }

@@ -42,7 +42,7 @@ spec fn Join.moved_to(self, i: Int, j: Int, aligned: [Step]) -> Step? {
 }
 
 fn Join.may_respell(self, entry: Entry, word: Word, at: Millis) -> Bool {
-  ((@reviews(entry.at) and @is_settled(at)) or (@reviews(at) and @is_settled(entry.at)))
+  ((@has_last_word(entry.at) and @is_settled(at)) or (@has_last_word(at) and @is_settled(entry.at)))
     and (entry.at - word.at).abs() <= alignment.tolerance
     and @covered.any(run => run.has(word.at))
 }

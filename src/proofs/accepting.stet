@@ -7,9 +7,9 @@ spec fn Work.is_done_by(self, join: Join, reach: Span) -> Bool {
     and join.submission.span == @heard
     and reach.contains(@heard)
     and (every time: Int { covers(join.covered, time) == @interview.is_covered(time) })
-    and (every time: Int { join.reviews(time) == @has_last_word(time) })
+    and (every time: Int { join.has_last_word(time) == @has_last_word(time) })
     and (every time: Int { covers(join.settled, time) == @is_settled_outside(time) })
-    and every time in reach.start..reach.end { covers(join.fixed, time) == @is_only_context(time) }
+    and every time in reach.start..reach.end { covers(join.context, time) == @is_context(time) }
 }
 
 proof fn Interview.finds_time_by_new_time(self, heard: Span, new_time: [Span]) {

@@ -118,7 +118,7 @@ proof fn Work.disputes_only_unsettled(
 
   prove every step in steps {
     if join.new_dispute(step) is some(at) and @interview.has_covered(@heard) {
-      reach.has(at) and not @has_last_word(at) and not @is_only_context(at)
+      reach.has(at) and not @has_last_word(at) and not @is_context(at)
     }
   }
 }
