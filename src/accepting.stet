@@ -76,7 +76,7 @@ pub fn Interview.accept(
   claim if succeeds {
     every kept in result {
       if (old self).is_covered(kept.at) and not work.has_last_word(kept.at) {
-        kept.is_disputed or result.count_of(kept) <= nearby.count_of(kept)
+        kept.is_marked or result.count_of(kept) <= nearby.count_of(kept)
       }
     }
   }
@@ -88,7 +88,7 @@ pub fn Interview.accept(
       joining.is_kept(
         entry,
         result,
-        entry.is_disputed
+        entry.is_marked
           or (submission.span.has(entry.at)
             and not any word in submission.words { are_alike(entry, word) }),
       )
@@ -109,9 +109,7 @@ pub fn Interview.accept(
   claim if succeeds and task.kind is :transcribe {
     every word in submission.words {
       if (old self).is_covered(word.at) and not any entry in nearby { are_alike(entry, word) } {
-        any kept in result {
-          kept.text == word.text and kept.by == by and kept.is_disputed
-        }
+        any kept in result { kept.text == word.text and kept.by == by and kept.is_marked }
       }
     }
   }
@@ -120,7 +118,7 @@ pub fn Interview.accept(
   claim if succeeds {
     every kept in result {
       if work.has_last_word(kept.at) {
-        not kept.is_disputed and any word in submission.words { was_sent_as(kept, word) }
+        not kept.is_marked and any word in submission.words { was_sent_as(kept, word) }
       }
     }
   }
@@ -164,7 +162,7 @@ pub fn Interview.accept(
   // **A review stays inside its doubt.** Outside it, no word is removed, respelled or unmarked.
   claim if succeeds {
     every entry in nearby {
-      task.target.has(entry.at) or joining.is_kept(entry, result, entry.is_disputed)
+      task.target.has(entry.at) or joining.is_kept(entry, result, entry.is_marked)
     }
   }
 
@@ -260,13 +258,13 @@ pub fn Interview.accept(
   proof work.keeps_repeated_draft(aligned, steps, nearby, submission.words)
   proof work.doubles_nothing(steps)
   proof work.keeps_sent_words(aligned, steps, nearby, submission.words)
-  proof work.raises_doubts_for_a_reason(join, @reach_of(task), nearby, steps, joined.disputes)
+  proof work.raises_doubts_for_a_reason(join, @reach_of(task), nearby, steps, joined.newly_marked)
 
   region = @recording.widen(@reach_of(task), @recording.whole.start, @recording.whole.end)
-  proof work.disputes_only_unsettled(join, @reach_of(task), nearby, steps, joined.disputes)
+  proof work.marks_only_unsettled_time(join, @reach_of(task), nearby, steps, joined.newly_marked)
   proof work.finds_rivals(join, @reach_of(task), nearby, steps, joined.rivals)
-  spec disputes = joined.disputes
-  raised = joined.disputes + joined.rivals + join.thin_joins()
+  spec newly_marked = joined.newly_marked
+  raised = joined.newly_marked + joined.rivals + join.thin_joins()
 
   doubts = updated_doubts(@doubts, last_word, raised, region)
   proof @recording.permits_each(doubts)
@@ -280,7 +278,7 @@ pub fn Interview.accept(
       and not has_mark_in(task.target, nearby) {
     @has_moved_on(work.interview, task.target)
   } by {
-    prove every span in disputes {
+    prove every span in newly_marked {
       every time in span.start - 1000..span.end + 1000 {
         if region.has(time) { @shares_doubt_with_unsettled(time) }
       }
@@ -381,7 +379,7 @@ spec fn Work.written_for(self, step: Step) -> Entry? {
   time = alignment.time_of(step)
   if @has_last_word(time) {
     return match step {
-      :both(entry, word) => Entry { ..entry, text: word.text, is_disputed: false }
+      :both(entry, word) => Entry { ..entry, text: word.text, is_marked: false }
       :entry_only(_) => none
       :word_only(word, at) => Entry { at, text: word.text, by: @by }
     }
@@ -390,13 +388,13 @@ spec fn Work.written_for(self, step: Step) -> Entry? {
   match step {
     :both(entry, _) => entry
     :entry_only(entry) if @is_context(time) or not @heard.has(time) => entry
-    :entry_only(entry) => Entry { ..entry, is_disputed: true }
+    :entry_only(entry) => Entry { ..entry, is_marked: true }
     :word_only(word, _) if @is_context(time) and @interview.is_covered(word.at) => none
     :word_only(word, at) => Entry {
       at,
       text: word.text,
       by: @by,
-      is_disputed: at != word.at or @interview.is_covered(at),
+      is_marked: at != word.at or @interview.is_covered(at),
     }
   }
 }
@@ -515,7 +513,7 @@ spec fn Work.has_landed(self, word: Word, at: Int, joined: [Entry]) -> Bool {
     kept.at == at
       and kept.text == word.text
       and kept.by == @by
-      and if was_covered { kept.is_disputed != @has_last_word(at) }
+      and if was_covered { kept.is_marked != @has_last_word(at) }
   }
 }
 
@@ -575,7 +573,7 @@ spec fn Work.is_rival(self, entry: Entry, nearby: [Entry]) -> Bool {
 
 spec fn Work.decides_mark_near(self, time: Int, nearby: [Entry]) -> Bool {
   any marked in nearby {
-    marked.is_disputed and @has_last_word(marked.at) and -1000 <= time - marked.at <= 1000
+    marked.is_marked and @has_last_word(marked.at) and -1000 <= time - marked.at <= 1000
   }
 }
 
@@ -599,7 +597,7 @@ spec fn is_by_new_mark(time: Int, before: [Entry], after: [Entry]) -> Bool {
 }
 
 spec fn is_newly_marked(kept: Entry, before: [Entry], after: [Entry]) -> Bool {
-  kept.is_disputed and after.count_of(kept) > before.count_of(kept)
+  kept.is_marked and after.count_of(kept) > before.count_of(kept)
 }
 
 spec fn was_sent_as(kept: Entry, word: Word) -> Bool {
@@ -610,7 +608,7 @@ fn is_within(entries: [Entry], span: Span) -> Bool { entries.all(entry => span.h
 
 pub spec fn marks_are_in(entries: [Entry], doubts: [Span]) -> Bool {
   every entry in entries {
-    if entry.is_disputed { covers(doubts, entry.at) }
+    if entry.is_marked { covers(doubts, entry.at) }
   }
 }
 

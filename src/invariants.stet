@@ -19,7 +19,7 @@ pub spec fn State.are_marks_in_doubts(self) -> Bool {
       every entry in @entries_at(name, time) {
         @interviews.row(name) is some(interview)
           and interview.recording.is_permitted(time)
-          and if entry.is_disputed { covers(interview.doubts, time) }
+          and if entry.is_marked { covers(interview.doubts, time) }
       }
     }
   }
@@ -75,7 +75,7 @@ pub spec fn State.keeps_words_of(self, before: State) -> Bool {
       not @is_permitted(name, time)
         or @has_ended_review(before, name, time)
         or every entry in before.entries_at(name, time) {
-          joining.is_kept(entry, @entries_at(name, time), entry.is_disputed)
+          joining.is_kept(entry, @entries_at(name, time), entry.is_marked)
         }
     }
   }

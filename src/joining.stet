@@ -36,13 +36,13 @@ fn Join.drops(self, word: Word, at: Millis) -> Bool {
   @is_context(at) and @covered.any(run => run.has(word.at))
 }
 
-// `disputes` covers each entry that has just been marked, and `rivals` each one that needs another
-// listen without a mark.
-pub data Joined { entries: List<Entry>, disputes: List<Span>, rivals: List<Span> }
+// `newly_marked` covers each entry that has just been marked, and `rivals` each one that needs
+// another listen without a mark.
+pub data Joined { entries: List<Entry>, newly_marked: List<Span>, rivals: List<Span> }
 
 pub spec fn is_kept(entry: Entry, entries: [Entry], must_be_marked: Bool) -> Bool {
   any kept in entries {
-    kept.at == entry.at and kept.text == entry.text and (kept.is_disputed or not must_be_marked)
+    kept.at == entry.at and kept.text == entry.text and (kept.is_marked or not must_be_marked)
   }
 }
 
@@ -59,7 +59,7 @@ pub fn Join.apply(self, nearby: [Entry]) -> Joined {
   // **Nothing is lost.** Every entry stays, with its mark, unless a reviewer has the last word on
   // it. Every word is matched or added, unless it lands in a review's context.
   claim every entry in nearby {
-    @has_last_word(entry.at) or is_kept(entry, result.entries, entry.is_disputed)
+    @has_last_word(entry.at) or is_kept(entry, result.entries, entry.is_marked)
   }
 
   claim every word in @submission.words {
@@ -79,7 +79,7 @@ pub fn Join.apply(self, nearby: [Entry]) -> Joined {
   claim every word in @submission.words {
     if covers(@covered, word.at) and not any entry in nearby { are_alike(entry, word) } {
       lands_in_context(word, @steps_for(nearby), @covered, @context) or any kept in result.entries {
-        kept.text == word.text and kept.by == @by and (kept.is_disputed or @has_last_word(kept.at))
+        kept.text == word.text and kept.by == @by and (kept.is_marked or @has_last_word(kept.at))
       }
     }
   }
@@ -105,13 +105,13 @@ pub fn Join.apply(self, nearby: [Entry]) -> Joined {
 
   // A review leaves no mark behind, and each new mark is reported, so that it gets a review.
   claim every kept in result.entries {
-    if kept.is_disputed {
-      not @has_last_word(kept.at) and (nearby.has(kept) or covers(result.disputes, kept.at))
+    if kept.is_marked {
+      not @has_last_word(kept.at) and (nearby.has(kept) or covers(result.newly_marked, kept.at))
     }
   }
 
-  claim @are_near_new_marks(result.disputes, @steps_for(nearby))
-  claim @begin_at_new_marks(result.disputes, @steps_for(nearby))
+  claim @are_near_new_marks(result.newly_marked, @steps_for(nearby))
+  claim @begin_at_new_marks(result.newly_marked, @steps_for(nearby))
   claim @are_rivals(result.rivals, @steps_for(nearby), nearby)
 
   steps = @steps_for(nearby)
@@ -140,7 +140,7 @@ pub fn Join.apply(self, nearby: [Entry]) -> Joined {
     if @entry_for(step) is some(kept) { entries.has(kept) }
   }
 
-  Joined { entries, disputes: @disputes_in(steps), rivals: @rivals_in(steps, nearby) }
+  Joined { entries, newly_marked: @newly_marked_in(steps), rivals: @rivals_in(steps, nearby) }
 }
 
 // Returns the moment of each settled entry that the reviewer left out, within a second of a marked
@@ -150,7 +150,7 @@ fn Join.rivals_in(self, steps: [Step], nearby: [Entry]) -> List<Span> {
 
   // A rival is outside the doubt, so the mark that's nearest to it is the first or the last.
   marks =
-    nearby.filter(entry => entry.is_disputed and @has_last_word(entry.at)).map(entry => entry.at)
+    nearby.filter(entry => entry.is_marked and @has_last_word(entry.at)).map(entry => entry.at)
   first = marks.min() else return []
   last = marks.max() else return []
   steps.filter_map(step => {
@@ -177,48 +177,46 @@ spec fn Join.is_rival(self, entry: Entry, nearby: [Entry]) -> Bool {
   @submission.span.has(entry.at)
     and covers(@settled, entry.at)
     and (any it in nearby {
-      it.is_disputed and @has_last_word(it.at) and it.at - 1000 <= entry.at
+      it.is_marked and @has_last_word(it.at) and it.at - 1000 <= entry.at
     })
     and any it in nearby {
-      it.is_disputed and @has_last_word(it.at) and entry.at <= it.at + 1000
+      it.is_marked and @has_last_word(it.at) and entry.at <= it.at + 1000
     }
 }
 
-fn Join.disputes_in(self, steps: [Step]) -> List<Span> {
+fn Join.newly_marked_in(self, steps: [Step]) -> List<Span> {
   claim every step in steps {
-    if @new_dispute(step) is some(at) { covers(result, at) }
+    if @new_mark(step) is some(at) { covers(result, at) }
   }
 
   claim @are_near_new_marks(result, steps) and @begin_at_new_marks(result, steps)
 
-  times = steps.filter_map(step => @new_dispute(step))
-  disputes = grouped(times)
-  prove every span in disputes {
+  times = steps.filter_map(step => @new_mark(step))
+  newly_marked = grouped(times)
+  prove every span in newly_marked {
     every time in span.start - 1000..span.end + 1000 {
       any at in times { -5000 <= time - at <= 5000 }
     }
   } by {
-    prove covers(disputes, max(span.start, min(time, span.end - 1)))
+    prove covers(newly_marked, max(span.start, min(time, span.end - 1)))
   }
 
-  disputes
+  newly_marked
 }
 
-pub spec fn Join.begin_at_new_marks(self, disputes: [Span], steps: [Step]) -> Bool {
+pub spec fn Join.begin_at_new_marks(self, newly_marked: [Span], steps: [Step]) -> Bool {
   opaque
-  every span in disputes {
-    any step in steps { @new_dispute(step) == span.start }
+  every span in newly_marked {
+    any step in steps { @new_mark(step) == span.start }
   }
 }
 
 // No dispute, even with a second on each side, reaches far from a word that has just been marked.
-pub spec fn Join.are_near_new_marks(self, disputes: [Span], steps: [Step]) -> Bool {
+pub spec fn Join.are_near_new_marks(self, newly_marked: [Span], steps: [Step]) -> Bool {
   opaque
-  every span in disputes {
+  every span in newly_marked {
     every time in span.start - 1000..span.end + 1000 {
-      any step in steps {
-        @new_dispute(step) is some(at) and -5000 <= time - at <= 5000
-      }
+      any step in steps { @new_mark(step) is some(at) and -5000 <= time - at <= 5000 }
     }
   }
 }
@@ -262,27 +260,27 @@ pub fn Join.entry_for(self, step: Step) -> Entry? {
     == ((step is :entry_only(entry) and @has_last_word(entry.at))
       or (step is :word_only(word, at) and covers(@context, at) and covers(@covered, word.at)))
 
-  is_disputed = @new_dispute(step) is not none
+  is_marked = @new_mark(step) is not none
   match step {
     :both(entry, word) if @has_last_word(entry.at) => Entry {
       ..entry,
       text: word.text,
-      is_disputed: false,
+      is_marked: false,
     }
     :both(entry, _) => entry
     :entry_only(entry) if @has_last_word(entry.at) => none
-    :entry_only(entry) => Entry { ..entry, is_disputed: entry.is_disputed or is_disputed }
+    :entry_only(entry) => Entry { ..entry, is_marked: entry.is_marked or is_marked }
     :word_only(word, at) if @drops(word, at) => none
-    :word_only(word, at) => Entry { at, text: word.text, by: @by, is_disputed }
+    :word_only(word, at) => Entry { at, text: word.text, by: @by, is_marked }
   }
 }
 
 // Returns the time of a word that one side wrote and the other didn't, though both listened.
-pub fn Join.new_dispute(self, step: Step) -> Millis? {
+pub fn Join.new_mark(self, step: Step) -> Millis? {
   time: Millis = match step {
     :entry_only(entry) if @is_context(entry.at) => return none
     :word_only(word, at) if @drops(word, at) => return none
-    :entry_only(entry) if @submission.span.has(entry.at) and not entry.is_disputed => entry.at
+    :entry_only(entry) if @submission.span.has(entry.at) and not entry.is_marked => entry.at
     // A word whose time was moved lies next to a match, and so among the other side's words.
     :word_only(word, at) if at != word.at or @covered.any(run => run.has(at)) => at
     :both(_, _) | :entry_only(_) | :word_only(_, _) => return none

@@ -10,20 +10,20 @@ fn bo_follows_ann(anns: Str, bos: Str) -> Joined {
 }
 
 fn Joined.text(self) -> Text {
-  @entries.map(it => if it.is_disputed { "{it.text}?{it.by}" } else { it.text }).join(" ")
+  @entries.map(it => if it.is_marked { "{it.text}?{it.by}" } else { it.text }).join(" ")
 }
 
 test "words that match appear once" {
   joined = bo_follows_ann("6500:then 7500:we 8000:sailed.", "7600:We 8100:sailed 11000:home")
   expect joined.text() == "then we sailed. home"
-  expect joined.disputes == []
+  expect joined.newly_marked == []
 }
 
 test "a changed, a missing and an extra word are all marked, as one doubt" {
   joined =
     bo_follows_ann("7100:the 7500:ship 8000:um 9000:left", "7100:the 7600:sheep 9000:left 9900:us")
   expect joined.text() == "the ship?ann sheep?bo um?ann left us?bo"
-  expect joined.disputes == [span(7_500, 9_901)]
+  expect joined.newly_marked == [span(7_500, 9_901)]
 }
 
 test "a number with a decimal point in front disagrees with one that has none" {
@@ -37,7 +37,7 @@ test "silence disagrees with words" {
 
 test "a word that's timed on either side of the overlap's edge appears once" {
   joined = bo_follows_ann("6900:we 9900:home", "7100:we 10100:home")
-  expect joined.text() == "we home" and joined.disputes == []
+  expect joined.text() == "we home" and joined.newly_marked == []
 }
 
 test "a word before a match is in the overlap, even if its own time is after it" {
@@ -53,7 +53,7 @@ test "a third transcript doesn't settle a disagreement by agreeing with one side
 test "the two ends of a stretch are in doubt separately" {
   join =
     join_by("cy", span(7_000, 33_000), "8000:a 31000:b", [span(0, 10_000), span(30_000, 40_000)])
-  expect join.apply([]).disputes == [span(8_000, 8_001), span(31_000, 31_001)]
+  expect join.apply([]).newly_marked == [span(8_000, 8_001), span(31_000, 31_001)]
 }
 
 fn thin_joins_of(heard: Span) -> List<Span> {

@@ -84,7 +84,7 @@ pub spec fn Interview.has_taken_whole(
 }
 
 spec fn has_mark_in(span: Span, entries: [Entry]) -> Bool {
-  any entry in entries { entry.is_disputed and span.has(entry.at) }
+  any entry in entries { entry.is_marked and span.has(entry.at) }
 }
 
 // Each word that's marked in settled time already was, outside the review.
@@ -95,9 +95,7 @@ spec fn Interview.marks_only_unsettled(
   joined: [Entry],
 ) -> Bool {
   every kept in joined {
-    if kept.is_disputed and covers(@settled, kept.at) {
-      nearby.has(kept) and not target.has(kept.at)
-    }
+    if kept.is_marked and covers(@settled, kept.at) { nearby.has(kept) and not target.has(kept.at) }
   }
 }
 

@@ -100,8 +100,8 @@ fn status_line(name: Name, interview: Interview) -> Text {
 fn passage_line(passage: Passage, entries: [Entry]) -> Text {
   var parts: List<Text> = [passage.span.text(), passage.kind.name]
   if not passage.by.is_empty() { parts.push(passage.by.join(",")) }
-  for run in entries.chunks_by(entry => entry.is_disputed) {
-    if run[0].is_disputed {
+  for run in entries.chunks_by(entry => entry.is_marked) {
+    if run[0].is_marked {
       for by, reading in run.group_by(entry => entry.by) {
         parts.push("\{{by}: {plain_text(reading)}}")
       }
@@ -121,9 +121,5 @@ fn timed_words(entries: [Entry]) -> Text { entries.map(entry => " {timed_text(en
 
 // This is the form that ACK takes, except that a marked word can't be sent back with its mark.
 fn timed_text(entry: Entry) -> Text {
-  if entry.is_disputed {
-    "{entry.at}:\{{entry.by}:{entry.text}}"
-  } else {
-    "{entry.at}:{entry.text}"
-  }
+  if entry.is_marked { "{entry.at}:\{{entry.by}:{entry.text}}" } else { "{entry.at}:{entry.text}" }
 }

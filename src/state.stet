@@ -157,7 +157,7 @@ pub spec fn State.work_left(self, name: Name) -> Int {
 }
 
 spec fn State.is_marked(self, name: Name, time: Int) -> Bool {
-  any entry in @entries_at(name, time) { entry.is_disputed }
+  any entry in @entries_at(name, time) { entry.is_marked }
 }
 
 // Each row has just the words of its own minute, in order.

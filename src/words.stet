@@ -1,5 +1,6 @@
 // Timed words, as a volunteer sends them and as the joined transcript keeps them.
 import unicode
+import server/store
 import ./names { Name }
 import ./spans { Millis }
 
@@ -16,8 +17,11 @@ fn is_spelling(text: Str) -> Bool {
 // `at` is when the word begins.
 pub data Word { at: Millis, text: Spelling }
 
-// A word in the joined transcript. `by` is whoever wrote it first.
-pub data Entry { at: Millis, text: Spelling, by: Name, is_disputed: Bool = false }
+// A word in the joined transcript. `by` is whoever wrote it first. It's marked if someone who
+// listened to the same time didn't write it, until a review decides.
+pub data Entry { at: Millis, text: Spelling, by: Name, is_marked: Bool = false }
+
+pub Entry is store.Row { is_marked as "is_disputed" }
 
 pub spec fn are_in_order(entries: [Entry]) -> Bool {
   every j in 0..entries.size {

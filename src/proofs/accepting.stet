@@ -82,7 +82,7 @@ proof fn Work.keeps_order(self, steps: [Step]) {
 
 proof fn Work.doubles_nothing(self, steps: [Step]) {
   claim every kept: Entry {
-    if @interview.is_covered(kept.at) and not @has_last_word(kept.at) and not kept.is_disputed {
+    if @interview.is_covered(kept.at) and not @has_last_word(kept.at) and not kept.is_marked {
       @written(steps).count_of(kept) <= alignment.entries_of(steps).count_of(kept)
     }
   }
@@ -171,7 +171,7 @@ proof fn Work.keeps_sent_words(
   require @moves_only_respellings(aligned, steps), alignment.are_made_of(steps, nearby, sent)
   claim every kept in @written(steps) {
     if @has_last_word(kept.at) {
-      not kept.is_disputed and any word in sent { was_sent_as(kept, word) }
+      not kept.is_marked and any word in sent { was_sent_as(kept, word) }
     }
   }
 
@@ -210,15 +210,15 @@ proof fn Work.keeps_sent_words(
 
 // Whether the step is written as a marked word that wasn't marked before.
 spec fn Work.marks(self, step: Step) -> Bool {
-  @written_for(step) is some(kept) and kept.is_disputed and match step {
+  @written_for(step) is some(kept) and kept.is_marked and match step {
     :both(_, _) => false
-    :entry_only(entry) => not entry.is_disputed
+    :entry_only(entry) => not entry.is_marked
     :word_only(_, _) => true
   }
 }
 
 proof fn Work.counts_marks(self, steps: [Step], kept: Entry) {
-  require kept.is_disputed and not @has_last_word(kept.at)
+  require kept.is_marked and not @has_last_word(kept.at)
   claim @written(steps).count_of(kept)
     == alignment.entries_of(steps).count_of(kept)
       + steps.count(step => @marks(step) and @written_for(step) == kept)
@@ -248,13 +248,13 @@ proof fn Work.raises_doubts_for_a_reason(
   reach: Span,
   nearby: [Entry],
   steps: [Step],
-  disputes: [Span],
+  newly_marked: [Span],
 ) {
   require @is_done_by(join, reach), every entry in nearby { reach.has(entry.at) }
   require alignment.are_made_of(steps, nearby, join.submission.words)
   require spans.are_apart(join.covered)
-  require join.are_near_new_marks(disputes, steps)
-  claim every span in disputes {
+  require join.are_near_new_marks(newly_marked, steps)
+  claim every span in newly_marked {
     every time in span.start - 1000..span.end + 1000 {
       is_by_new_mark(time, nearby, @written(steps))
     }
@@ -265,7 +265,7 @@ proof fn Work.raises_doubts_for_a_reason(
   }
 
   prove every step in steps {
-    if join.new_dispute(step) is some(at) { at == alignment.time_of(step) and @marks(step) }
+    if join.new_mark(step) is some(at) { at == alignment.time_of(step) and @marks(step) }
   }
 
   prove every step in steps {

@@ -27,13 +27,13 @@ pub proof fn Interview.has_less_left(
 ) {
   require @has_taken_whole(before, task, nearby, joined), before.is_due(task)
   require every entry in nearby {
-    if entry.is_disputed { was_marked(entry.at) }
+    if entry.is_marked { was_marked(entry.at) }
   }
 
   require every time in 0..spans.max_duration {
     if is_marked(time) {
       (was_marked(time) and not task.target.has(time))
-        or any kept in joined { kept.is_disputed and kept.at == time }
+        or any kept in joined { kept.is_marked and kept.at == time }
     }
   }
 
@@ -87,20 +87,20 @@ proof fn Interview.raises_no_idle_time(self, raised: Span, region: Span) {
   }
 }
 
-// A review of time that's all covered makes no thin join, and disputes only unsettled time.
-proof fn Work.disputes_only_unsettled(
+// A review of time that's all covered makes no thin join, and marks only unsettled time.
+proof fn Work.marks_only_unsettled_time(
   self,
   join: Join,
   reach: Span,
   nearby: [Entry],
   steps: [Step],
-  disputes: [Span],
+  newly_marked: [Span],
 ) {
   require @is_done_by(join, reach), every entry in nearby { reach.has(entry.at) }
   require alignment.are_made_of(steps, nearby, join.submission.words)
-  require join.begin_at_new_marks(disputes, steps)
+  require join.begin_at_new_marks(newly_marked, steps)
   claim if @task.kind is :review and @heard == @task.stretch and @interview.has_covered(@heard) {
-    every span in disputes {
+    every span in newly_marked {
       reach.has(span.start)
         and not @task.target.has(span.start)
         and not covers(@interview.settled, span.start)
@@ -117,7 +117,7 @@ proof fn Work.disputes_only_unsettled(
   }
 
   prove every step in steps {
-    if join.new_dispute(step) is some(at) and @interview.has_covered(@heard) {
+    if join.new_mark(step) is some(at) and @interview.has_covered(@heard) {
       reach.has(at) and not @has_last_word(at) and not @is_context(at)
     }
   }

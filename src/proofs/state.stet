@@ -73,7 +73,7 @@ pub proof fn State.follows_by_joining(
     and (every entry in joined { was.recording.is_permitted(entry.at) })
     and (every entry in nearby {
       (lease.task.kind is :review and lease.task.target.has(entry.at))
-        or joining.is_kept(entry, joined, entry.is_disputed)
+        or joining.is_kept(entry, joined, entry.is_marked)
     })
     and (every time: Int {
       if covers(was.doubts, time) { covers(now.doubts, time) or reach.has(time) }

@@ -241,7 +241,7 @@ fn printed_words(fields: [Str]) -> List<Text> {
 // gathered by who wrote them, and the others keep their order.
 fn expect_printed(fields: [Str], saved: [Entry]) {
   printed = printed_words(fields)
-  expected = saved.map(it => if it.is_disputed { "{it.by}:{it.text}" } else { "{it.text}" })
+  expected = saved.map(it => if it.is_marked { "{it.by}:{it.text}" } else { "{it.text}" })
   expect printed.sorted() == expected.sorted()
   expect printed.filter(it => not it.has(':')) == expected.filter(it => not it.has(':'))
 }
