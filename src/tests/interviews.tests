@@ -1,4 +1,7 @@
 // Adding and removing interviews.
+import ../names { Name }
+import ../queue
+import ../recording { Recording }
 import ./fake_server { Server }
 import ./setups { ann_hears_ship, bo_hears_sheep, transcribed }
 
@@ -20,10 +23,15 @@ test "a removed interview's tasks and words don't carry over to one with the sam
 }
 
 test "there's room for 10,000 interviews" {
-  set_time_limit(120s)
   var server = Server {}
   short = "1000 pauses=none private=none"
-  for i in 1..=10_000 { expect server.ask("ida", "ADD i{i} {short}") == "OK" }
+
+  // Going through `ask` for each of these would make the test slow.
+  for i in 1..10_000 {
+    queue.add_interview(edit server.state, Name("i{i}"), Recording(1_000, [], []))
+  }
+
+  expect server.ask("ida", "ADD i10000 {short}") == "OK"
   expect server.ask("ida", "ADD rosa {short}") == "ERR full"
   expect server.ask("ida", "ADD i1 {short}") == "ERR exists"
   expect server.ask("ida", "REMOVE i1") == "OK"
