@@ -237,7 +237,7 @@ pub fn Interview.accept(
 
   last_word = task.last_word_for(heard)
   covered = spans.merged(@credited_spans())
-  settled = spans.all_without(@settled, [task.target])
+  settled_outside = spans.all_without(@settled, [task.target])
   join = Join {
     by,
     submission,
@@ -245,7 +245,7 @@ pub fn Interview.accept(
     is_review: task.kind is :review,
     last_word,
     context: @context_for(task, heard),
-    settled,
+    settled_outside,
   }
 
   joined = join.apply(nearby)

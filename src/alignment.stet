@@ -290,7 +290,7 @@ pub fn align(entries: [Entry], fresh: [Word], overlaps: [Span], favored: [Span])
 }
 
 // Whether an unmatched entry and word, which are side by side, are each other's nearest.
-pub fn have_no_rival(steps: [Step], i: Int, j: Int) -> Bool {
+pub fn are_each_others_nearest(steps: [Step], i: Int, j: Int) -> Bool {
   require i == j - 1 or i == j + 1
   claim result == are_nearest(steps, i, j)
 
@@ -298,14 +298,14 @@ pub fn have_no_rival(steps: [Step], i: Int, j: Int) -> Bool {
   some(:word_only(word, _)) = steps.get(j) else return false
   start = steps[..i].find_last_where(step => step is :both(_, _)) else 0
   for k in start..steps.size {
-    rival_distance = match steps[k] {
+    other_distance = match steps[k] {
       :both(_, _) if k > i => break
       :entry_only(other) if k != i => other.at - word.at
       :word_only(other, _) if k != j => other.at - entry.at
       :both(_, _) | :entry_only(_) | :word_only(_, _) => continue
     }
 
-    if rival_distance.abs() <= (entry.at - word.at).abs() { return false }
+    if other_distance.abs() <= (entry.at - word.at).abs() { return false }
   }
 
   true

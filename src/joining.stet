@@ -15,7 +15,7 @@ const max_distance_in_doubt = 8 * second
 
 // `covered` is the time that the transcript had before this submission. In `last_word`, the
 // submission has the last word. In `context`, the transcript has it, and a disagreement changes
-// nothing. `settled` is the time outside a review's doubt that an earlier review settled.
+// nothing. `settled_outside` is the time outside a review's doubt that an earlier review settled.
 pub data Join {
   by: Name,
   submission: Submission,
@@ -23,7 +23,7 @@ pub data Join {
   is_review: Bool = false,
   last_word: Span? = none,
   context: List<Span> = [],
-  settled: List<Span> = [],
+  settled_outside: List<Span> = [],
 }
 
 pub fn Join.has_last_word(self, time: Int) -> Bool { @last_word is some(span) and span.has(time) }
@@ -156,7 +156,10 @@ fn Join.rivals_in(self, steps: [Step], nearby: [Entry]) -> List<Span> {
   steps.filter_map(step => {
     :entry_only(entry) = step else return none
     is_near = first - alignment.tolerance <= entry.at <= last + alignment.tolerance
-    if not (is_near and @submission.span.has(entry.at) and @is_settled(entry.at)) { return none }
+    if not (is_near and @submission.span.has(entry.at) and @is_settled_outside(entry.at)) {
+      return none
+    }
+
     Span { start: entry.at, end: entry.at + 1 }
   })
 }
@@ -175,7 +178,7 @@ pub spec fn Join.are_rivals(self, rivals: [Span], steps: [Step], nearby: [Entry]
 
 spec fn Join.is_rival(self, entry: Entry, nearby: [Entry]) -> Bool {
   @submission.span.has(entry.at)
-    and covers(@settled, entry.at)
+    and covers(@settled_outside, entry.at)
     and (any it in nearby {
       it.is_marked and @has_last_word(it.at) and it.at - 1000 <= entry.at
     })

@@ -53,7 +53,7 @@ fn credits_without(credits: [Credit], span: Span) -> List<Credit> {
 // Private time has no credit, doubt or settled time, so what's permitted here becomes a gap.
 pub fn Interview.permit(edit self, span: Span) {
   claim succeeds == (old @recording).may_permit(span)
-  claim if succeeds { @is_opening_of(old self, span) }
+  claim if succeeds { @is_permitting_of(old self, span) }
 
   @recording.permit(span)
 }
@@ -73,7 +73,7 @@ pub spec fn Interview.is_restriction_of(self, was: Interview, span: Span) -> Boo
 }
 
 // The span is permitted, and nothing else has changed.
-pub spec fn Interview.is_opening_of(self, was: Interview, span: Span) -> Bool {
+pub spec fn Interview.is_permitting_of(self, was: Interview, span: Span) -> Bool {
   @has_details_of(was) and @doubts == was.doubts and every time: Int {
     @recording.is_permitted(time) == (was.recording.is_permitted(time) or span.has(time))
       and @has_work_of(was, time)

@@ -144,7 +144,7 @@ pub fn permit(edit state: State, name: Name, span: Span) {
     state.interviews.differs_only_at(old state.interviews, name)
       and (old state).interviews.row(name) is some(was)
       and state.interviews.row(name) is some(interview)
-      and interview.is_opening_of(was, span)
+      and interview.is_permitting_of(was, span)
   }
 
   var interview = state.interview(name)

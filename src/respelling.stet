@@ -5,21 +5,21 @@ part of joining
 // Moves each such respelling to the time of the word that it replaces.
 pub fn Join.move_respellings(self, aligned: [Step]) -> List<Step> {
   claim result.size == aligned.size
-  claim every j, step in result { @has_landed(aligned, j, step) }
+  claim every j, step in result { @is_moved_if_respelling(aligned, j, step) }
 
-  List.filled_by(aligned.size, j => @landed(aligned, j))
+  List.filled_by(aligned.size, j => @moved_if_respelling(aligned, j))
 }
 
 // Unmatched steps are in order of time, so two that are each other's nearest are side by side.
-fn Join.landed(self, aligned: [Step], j: Int) -> Step {
+fn Join.moved_if_respelling(self, aligned: [Step], j: Int) -> Step {
   require 0 <= j < aligned.size
-  claim @has_landed(aligned, j, result)
+  claim @is_moved_if_respelling(aligned, j, result)
 
   :word_only(word, at) = aligned[j] else return aligned[j]
   for i in [j - 1, j + 1] {
     if aligned.get(i) is some(:entry_only(entry))
         and @may_respell(entry, word, at)
-        and alignment.have_no_rival(aligned, i, j) {
+        and alignment.are_each_others_nearest(aligned, i, j) {
       return :word_only(word, entry.at)
     }
   }
@@ -28,7 +28,7 @@ fn Join.landed(self, aligned: [Step], j: Int) -> Step {
 }
 
 // Whether `step` is `aligned[j]`, moved just if it respells the step before or after it.
-pub spec fn Join.has_landed(self, aligned: [Step], j: Int, step: Step) -> Bool {
+pub spec fn Join.is_moved_if_respelling(self, aligned: [Step], j: Int, step: Step) -> Bool {
   if @moved_to(j - 1, j, aligned) is some(moved) { return step == moved }
   if @moved_to(j + 1, j, aligned) is some(moved) { return step == moved }
   aligned.get(j) == step
@@ -42,9 +42,10 @@ spec fn Join.moved_to(self, i: Int, j: Int, aligned: [Step]) -> Step? {
 }
 
 fn Join.may_respell(self, entry: Entry, word: Word, at: Millis) -> Bool {
-  ((@has_last_word(entry.at) and @is_settled(at)) or (@has_last_word(at) and @is_settled(entry.at)))
+  ((@has_last_word(entry.at) and @is_settled_outside(at))
+      or (@has_last_word(at) and @is_settled_outside(entry.at)))
     and (entry.at - word.at).abs() <= alignment.tolerance
     and @covered.any(run => run.has(word.at))
 }
 
-fn Join.is_settled(self, time: Int) -> Bool { @settled.any(span => span.has(time)) }
+fn Join.is_settled_outside(self, time: Int) -> Bool { @settled_outside.any(span => span.has(time)) }

@@ -8,7 +8,9 @@ spec fn Work.is_done_by(self, join: Join, reach: Span) -> Bool {
     and reach.contains(@heard)
     and (every time: Int { covers(join.covered, time) == @interview.is_covered(time) })
     and (every time: Int { join.has_last_word(time) == @has_last_word(time) })
-    and (every time: Int { covers(join.settled, time) == @is_settled_outside(time) })
+    and (every time: Int {
+      covers(join.settled_outside, time) == @is_settled_outside(time)
+    })
     and every time in reach.start..reach.end { covers(join.context, time) == @is_context(time) }
 }
 
@@ -30,7 +32,7 @@ proof fn Interview.finds_time_by_new_time(self, heard: Span, new_time: [Span]) {
 
 proof fn Work.pairs_respellings(self, join: Join, reach: Span, aligned: [Step], steps: [Step]) {
   require @is_done_by(join, reach), steps.size == aligned.size
-  require every j, step in steps { join.has_landed(aligned, j, step) }
+  require every j, step in steps { join.is_moved_if_respelling(aligned, j, step) }
   claim @moves_only_respellings(aligned, steps)
   claim if alignment.are_merged(aligned) { @keeps_one_of_each_pair(aligned, steps) }
 
