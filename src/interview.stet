@@ -63,6 +63,11 @@ pub spec fn Interview.is_covered(self, time: Int) -> Bool {
   any credit in @credits { credit.span.start <= time < credit.span.end }
 }
 
+// Whether all of the span has been transcribed.
+spec fn Interview.has_covered(self, span: Span) -> Bool {
+  every time in span.start..span.end { @is_covered(time) }
+}
+
 pub fn Interview.credited_spans(self) -> List<Span> {
   claim every time: Int { covers(result, time) == @is_covered(time) }
 
@@ -108,7 +113,7 @@ pub fn Interview.reopen(edit self, span: Span) {
 // The span's transcribed time has joined the doubts, no two of which touch. Nothing else has
 // changed.
 pub spec fn Interview.is_reopening_of(self, was: Interview, span: Span) -> Bool {
-  @has_details_of(was)
+  @has_place_timing_and_submissions_of(was)
     and @recording == was.recording
     and @credits == was.credits
     and @settled == was.settled

@@ -3,6 +3,7 @@ part of state
 
 pub spec fn State.is_valid(self) -> Bool {
   @are_minutes_in_order()
+    and @are_words_permitted()
     and @are_marks_in_doubts()
     and @are_doubts_apart()
     and @is_private_time_blank()
@@ -11,15 +12,23 @@ pub spec fn State.is_valid(self) -> Bool {
 
 pub proof fn new_state_is_valid() { claim State {}.is_valid() }
 
-// Each word is in the permitted time of an interview. If it's marked, it's in one of the doubts, so
-// the interview isn't finished.
+// No word is in private time, or is left over from an interview that was removed.
+pub spec fn State.are_words_permitted(self) -> Bool {
+  every name: Name {
+    every time: Millis {
+      @is_permitted(name, time) or @entries_at(name, time).is_empty()
+    }
+  }
+}
+
+// Each marked word is in one of its interview's doubts, so that interview isn't finished.
 pub spec fn State.are_marks_in_doubts(self) -> Bool {
   every name: Name {
     every time: Millis {
       every entry in @entries_at(name, time) {
-        @interviews.row(name) is some(interview)
-          and interview.recording.is_permitted(time)
-          and if entry.is_marked { covers(interview.doubts, time) }
+        if entry.is_marked {
+          @interviews.row(name) is some(interview) and covers(interview.doubts, time)
+        }
       }
     }
   }
@@ -129,7 +138,7 @@ pub spec fn State.keeps_credit_of(self, before: State) -> Bool {
 
 // Each moment that's permitted now has the same credit, doubt and settled time as it had.
 pub spec fn differs_only_in_privacy(now: Interview, was: Interview) -> Bool {
-  now.has_details_of(was) and every time: Int {
+  now.has_place_timing_and_submissions_of(was) and every time: Int {
     if now.recording.is_permitted(time) { now.has_work_of(was, time) }
   }
 }

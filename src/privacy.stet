@@ -63,7 +63,7 @@ pub fn Interview.permit(edit self, span: Span) {
 // The span is private, and has lost its credit, its doubts and its settled time. No other time has
 // changed.
 pub spec fn Interview.is_restriction_of(self, was: Interview, span: Span) -> Bool {
-  @has_details_of(was) and every time: Int {
+  @has_place_timing_and_submissions_of(was) and every time: Int {
     if span.has(time) {
       not @recording.is_permitted(time) and @is_blank(time)
     } else {
@@ -74,13 +74,14 @@ pub spec fn Interview.is_restriction_of(self, was: Interview, span: Span) -> Boo
 
 // The span is permitted, and nothing else has changed.
 pub spec fn Interview.is_permitting_of(self, was: Interview, span: Span) -> Bool {
-  @has_details_of(was) and @doubts == was.doubts and every time: Int {
+  @has_place_timing_and_submissions_of(was) and @doubts == was.doubts and every time: Int {
     @recording.is_permitted(time) == (was.recording.is_permitted(time) or span.has(time))
       and @has_work_of(was, time)
   }
 }
 
-pub spec fn Interview.has_details_of(self, was: Interview) -> Bool {
+// It has the same place in the queue, the same length and pauses, and as many submissions.
+pub spec fn Interview.has_place_timing_and_submissions_of(self, was: Interview) -> Bool {
   @position == was.position
     and @recording.whole == was.recording.whole
     and @recording.pauses == was.recording.pauses

@@ -99,11 +99,6 @@ spec fn Interview.marks_only_unsettled(
   }
 }
 
-// Whether all of the task's time had been transcribed before it came back.
-spec fn Interview.has_covered(self, span: Span) -> Bool {
-  every time in span.start..span.end { @is_covered(time) }
-}
-
 // Each moment that's in doubt was already, outside the review, or else it's there for the sake of
 // time that no review has settled.
 spec fn Interview.has_moved_on(self, before: Interview, target: Span) -> Bool {

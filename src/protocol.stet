@@ -47,9 +47,9 @@ pub fn parse(line: [u8]) -> Request {
     ["ADD", name, duration, pauses, private] =>
       :command(:add(parse_name(name), parse_recording(duration, pauses, private)))
     ["REMOVE", name] => :command(:remove(parse_name(name)))
-    ["RESTRICT", name, span] => :command(:restrict(parse_name(name), parse_passage(span)))
-    ["PERMIT", name, span] => :command(:permit(parse_name(name), parse_passage(span)))
-    ["REOPEN", name, span] => :command(:reopen(parse_name(name), parse_passage(span)))
+    ["RESTRICT", name, span] => :command(:restrict(parse_name(name), parse_span_in_recording(span)))
+    ["PERMIT", name, span] => :command(:permit(parse_name(name), parse_span_in_recording(span)))
+    ["REOPEN", name, span] => :command(:reopen(parse_name(name), parse_span_in_recording(span)))
     ["TAKE"] => :command(:take_task(none))
     ["TAKE", name] => :command(:take_task(parse_name(name)))
     ["ACK", id, span, ..] =>
@@ -59,7 +59,7 @@ pub fn parse(line: [u8]) -> Request {
     ["STATUS"] => :query(:status(none))
     ["STATUS", name] => :query(:status(parse_name(name)))
     ["TRANSCRIPT", name] => :query(:transcript(parse_name(name)))
-    ["WORDS", name, span] => :query(:words(parse_name(name), parse_passage(span)))
+    ["WORDS", name, span] => :query(:words(parse_name(name), parse_span_in_recording(span)))
     ["ADD" | "REMOVE" | "TAKE" | "ACK" | "RELEASE" | "DRAFT" | "STATUS" | "TRANSCRIPT", ..] =>
       fail Rejection.args
     ["WORDS" | "RESTRICT" | "PERMIT" | "REOPEN", ..] => fail Rejection.args
@@ -93,7 +93,7 @@ fn parse_span(text: Str) -> Span {
 }
 
 // A span that ends too late for any recording runs past the end of this one, and isn't malformed.
-fn parse_passage(text: Str) -> Span {
+fn parse_span_in_recording(text: Str) -> Span {
   (start, some(end)) = text.cut('-') else fail Rejection.bad
   if parse_number(end) > max(parse_number(start), spans.max_duration) { fail Rejection.outside }
   parse_span(text)

@@ -10,6 +10,6 @@ pub type Rejection =
   | order    // A word's time is before that of the word before it.
   | exists   // An interview already has that name.
   | missing  // There's no such interview.
-  | unheld   // The task isn't yours, or it has expired or come back.
+  | unheld   // The task isn't yours, or it has expired, come back, or been released or withdrawn.
   | done     // Your last accepted ACK had that task and that span.
   | full     // A quota has been reached.

@@ -95,7 +95,9 @@ pub proof fn State.follows_by_joining(
       }
     }
 
-  claim if before.is_valid() { @are_marks_in_doubts() and @keeps_words_of(before) }
+  claim if before.is_valid() {
+    @are_words_permitted() and @are_marks_in_doubts() and @keeps_words_of(before)
+  }
 
   if before.is_valid()
       and before.leases.row(by) is some(lease)
