@@ -8,8 +8,13 @@ import ./words { Entry, Word, are_alike, are_in_order, are_sent_in_order }
 // How far apart two people's times for the same word may be.
 pub const tolerance = second
 
-// A favored match outweighs the closeness of all of a submission's words.
-const favored_bonus = 2 * tolerance * submission.max_words + 1
+// What makes one line-up better than another.
+pub type Goal =
+  | closest_matches  // It has the best total for closeness.
+  | most_matches  // It has more matches with both words in an overlap. Closeness only breaks a tie.
+
+// This outweighs the closeness of all of a submission's words.
+const overlap_bonus = 2 * tolerance * submission.max_words + 1
 
 pub type Step =
   | both(entry: Entry, word: Word)
@@ -147,7 +152,7 @@ pub spec fn has_no_match_from(i: Int, j: Int, steps: [Step]) -> Bool {
   }
 }
 
-// All that `align` promises, for words that were sent in order.
+// What `align` promises whatever its goal is, for words that were sent in order.
 pub spec fn line_up(steps: [Step], entries: [Entry], fresh: [Word], overlaps: [Span]) -> Bool {
   entries_of(steps) == entries
     and words_of(steps) == fresh
@@ -172,9 +177,8 @@ pub spec fn are_made_of(steps: [Step], entries: [Entry], fresh: [Word]) -> Bool 
 }
 
 // Both lists are in order of time. A pair can match only if one of the two is in an overlap, which
-// is time that both the volunteer and the transcript have covered. The best line-up has the most
-// matches with both sides in `favored`, and after that the closest.
-pub fn align(entries: [Entry], fresh: [Word], overlaps: [Span], favored: [Span]) -> List<Step> {
+// is time that both the volunteer and the transcript have covered.
+pub fn align(entries: [Entry], fresh: [Word], overlaps: [Span], goal: Goal) -> List<Step> {
   // Each entry and each word is in exactly one step, and they keep their order.
   claim entries_of(result) == entries
   claim words_of(result) == fresh
@@ -183,7 +187,7 @@ pub fn align(entries: [Entry], fresh: [Word], overlaps: [Span], favored: [Span])
   }
 
   claim miss_no_match(result, overlaps)
-  claim if fresh.size <= submission.max_words and favored == overlaps {
+  claim if goal is :most_matches and fresh.size <= submission.max_words {
     match_most(result, entries, fresh, overlaps)
   }
 
@@ -198,8 +202,8 @@ pub fn align(entries: [Entry], fresh: [Word], overlaps: [Span], favored: [Span])
   claim if are_sent_in_order(fresh) { move_only_for_matches(result, entries, fresh) }
   claim if are_in_order(entries) and are_sent_in_order(fresh) { are_merged(result) }
 
-  entry_clues = entries.map(entry => Clue(entry.at, entry.text, overlaps, favored))
-  word_clues = fresh.map(word => Clue(word.at, word.text, overlaps, favored))
+  entry_clues = entries.map(entry => Clue(entry.at, entry.text, overlaps, goal))
+  word_clues = fresh.map(word => Clue(word.at, word.text, overlaps, goal))
   best = best_scores(entry_clues, word_clues)
   var steps = List<Step>(), i = 0, j = 0
   prove are_clues_for(entry_clues, word_clues, entries, fresh, overlaps)
@@ -213,7 +217,7 @@ pub fn align(entries: [Entry], fresh: [Word], overlaps: [Span], favored: [Span])
     invariant are_unmatched_from(last_step, steps, entries[last_i..i], fresh[last_j..j])
     invariant miss_no_match(steps, overlaps)
     invariant score_at(0, 0, best) - score_at(i, j, best)
-      <= favored_bonus * matches_in(favored, steps) + 2 * tolerance * j
+      <= overlap_bonus * matches_in(overlaps, steps) + 2 * tolerance * j
     invariant if are_in_order(entries) and are_sent_in_order(fresh) {
       never_go_back(steps) and come_before(steps, i, j, entries, fresh)
     }
@@ -279,8 +283,8 @@ pub fn align(entries: [Entry], fresh: [Word], overlaps: [Span], favored: [Span])
   }
 
   prove every pairs: List<(Int, Int)> {
-    if favored == overlaps and is_pairing(pairs, entries, fresh, overlaps) {
-      favored_bonus * pairs.size <= score_at(0, 0, best)
+    if goal is :most_matches and is_pairing(pairs, entries, fresh, overlaps) {
+      overlap_bonus * pairs.size <= score_at(0, 0, best)
     }
   } by {
     scores_each_pair(pairs, 0, 0, best, entry_clues, word_clues)
@@ -312,23 +316,25 @@ pub fn are_each_others_nearest(steps: [Step], i: Int, j: Int) -> Bool {
 }
 
 // What a match is judged by.
-data Clue { at: Millis, key: Text, is_in_overlap: Bool, is_favored: Bool }
+data Clue { at: Millis, key: Text, is_in_overlap: Bool, may_earn_bonus: Bool }
 
-fn Clue.new(at: Millis, text: Str, overlaps: [Span], favored: [Span]) -> Clue {
+fn Clue.new(at: Millis, text: Str, overlaps: [Span], goal: Goal) -> Clue {
+  is_in_overlap = overlaps.any(overlap => overlap.has(at))
   Clue {
     at,
     key: words.key(text),
-    is_in_overlap: overlaps.any(overlap => overlap.has(at)),
-    is_favored: favored.any(span => span.has(at)),
+    is_in_overlap,
+    may_earn_bonus: is_in_overlap and goal is :most_matches,
   }
 }
 
 // A closer pair scores more. Otherwise a run of "no no no" that crosses the overlap's edge could be
-// shifted by a word to gain one more match, which would lose that word.
+// shifted by a word to gain one more match, which would lose that word. If the goal is the most
+// matches, a pair that lies wholly in the overlaps gets the bonus too.
 fn match_score(a: Clue, b: Clue) -> Int? {
   distance = (a.at - b.at).abs()
   if distance <= tolerance and (a.is_in_overlap or b.is_in_overlap) and a.key == b.key {
-    2 * tolerance - distance + if a.is_favored and b.is_favored { favored_bonus } else { 0 }
+    2 * tolerance - distance + if a.may_earn_bonus and b.may_earn_bonus { overlap_bonus } else { 0 }
   } else {
     none
   }

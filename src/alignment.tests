@@ -2,7 +2,7 @@ import ./helpers { span, timed, written_by }
 
 // Shows a match as "=", an entry alone as "-", and a word alone as "+" with its time.
 fn aligned(entries: Str, fresh: Str, overlap: Span = spans.all_time) -> Text {
-  align(written_by("ann", entries), timed(fresh), [overlap], [])
+  align(written_by("ann", entries), timed(fresh), [overlap], :closest_matches)
     .map(step => match step {
       :both(entry, _) => "={entry.text}"
       :entry_only(entry) => "-{entry.text}"
@@ -52,17 +52,23 @@ fn line_of(samples: [(Tick, Sample)]) -> Text {
     .join(" ")
 }
 
-// Tries every way to pair the words. Returns the most favored matches, and with those the best
-// total for closeness.
-fn best_totals(entries: [Entry], fresh: [Word], favored: [Span]) -> (Int, Int) {
+fn counted(entry: Entry, word: Word, overlap: Span, goal: Goal) -> Int {
+  if goal is :most_matches and overlap.has(entry.at) and overlap.has(word.at) { 1 } else { 0 }
+}
+
+// Tries every way to pair the words. Returns the most matches that the goal counts, and with those
+// the best total for closeness.
+fn best_totals(entries: [Entry], fresh: [Word], overlap: Span, goal: Goal) -> (Int, Int) {
   if entries.is_empty() or fresh.is_empty() { return (0, 0) }
-  skipped =
-    max(best_totals(entries[1..], fresh, favored), best_totals(entries, fresh[1..], favored))
+  skipped = max(
+    best_totals(entries[1..], fresh, overlap, goal),
+    best_totals(entries, fresh[1..], overlap, goal),
+  )
   distance = (entries[0].at - fresh[0].at).abs()
   if entries[0].text != fresh[0].text or distance > 1000 { return skipped }
-  (count, total) = best_totals(entries[1..], fresh[1..], favored)
-  gain = favored.count(it => it.has(entries[0].at) and it.has(fresh[0].at))
-  max(skipped, (count + gain, total + 2000 - distance))
+  if not overlap.has(entries[0].at) and not overlap.has(fresh[0].at) { return skipped }
+  (count, total) = best_totals(entries[1..], fresh[1..], overlap, goal)
+  max(skipped, (count + counted(entries[0], fresh[0], overlap, goal), total + 2000 - distance))
 }
 
 test "no pairing is better, and times never go back" (
@@ -71,12 +77,13 @@ test "no pairing is better, and times never go back" (
 ) {
   entries = written_by("ann", line_of(first))
   fresh = timed(line_of(later))
-  favored: List<Span> = each([], [spans.all_time], [span(400, 2_800)])
+  overlap = each(spans.all_time, span(400, 2_800))
+  goal = each(Goal.all)
   var count = 0, total = 0, times = List<Int>()
-  for step in align(entries, fresh, [spans.all_time], favored) {
+  for step in align(entries, fresh, [overlap], goal) {
     match step {
       :both(entry, word) => {
-        count += favored.count(it => it.has(entry.at) and it.has(word.at))
+        count += counted(entry, word, overlap, goal)
         total += 2000 - (entry.at - word.at).abs()
         times.push(entry.at)
       }
@@ -88,6 +95,6 @@ test "no pairing is better, and times never go back" (
     }
   }
 
-  expect (count, total) == best_totals(entries, fresh, favored)
+  expect (count, total) == best_totals(entries, fresh, overlap, goal)
   expect times.is_sorted()
 }

@@ -1,7 +1,7 @@
 // Joins a submission to the transcript, and finds where the join is in doubt.
 part respelling
 
-import ./alignment { Step }
+import ./alignment { Goal, Step }
 import ./names { Name }
 import ./spans { Millis, Span, covers, second }
 import ./submission { Submission }
@@ -244,8 +244,8 @@ pub fn Join.align(self, nearby: [Entry]) -> List<Step> {
     alignment.match_most(result, nearby, @submission.words, @overlaps())
   }
 
-  overlaps = @overlaps()
-  alignment.align(nearby, @submission.words, overlaps, if @is_review { overlaps } else { [] })
+  goal: Goal = if @is_review { :most_matches } else { :closest_matches }
+  alignment.align(nearby, @submission.words, @overlaps(), goal)
 }
 
 pub fn Join.overlaps(self) -> List<Span> {

@@ -97,10 +97,10 @@ proof fn scores_each_pair(
     0 <= a < entries.size
       and 0 <= b < fresh.size
       and match_score(entries[a], fresh[b]) is some(score)
-      and score >= favored_bonus
+      and score >= overlap_bonus
   }
 
-  claim favored_bonus * pairs.size <= score_at(i, j, best)
+  claim overlap_bonus * pairs.size <= score_at(i, j, best)
   decreases pairs.size
 
   if pairs.first() is some((a, b)) {
