@@ -235,19 +235,8 @@ pub fn Interview.accept(
   if not task.stretch.contains(heard) { fail Rejection.outside }
   if heard != task.stretch and @submission_count() >= max_submissions { fail Rejection.full }
 
-  last_word = task.last_word_for(heard)
-  covered = spans.merged(@credited_spans())
-  settled_outside = spans.all_without(@settled, [task.target])
-  join = Join {
-    by,
-    submission,
-    covered,
-    is_review: task.kind is :review,
-    last_word,
-    context: @context_for(task, heard),
-    settled_outside,
-  }
-
+  join = @join_for(by, task, submission)
+  last_word = join.last_word()
   joined = join.apply(nearby)
 
   spec aligned = join.align(nearby)
@@ -291,17 +280,33 @@ pub fn Interview.accept(
   joined.entries
 }
 
+fn Interview.join_for(self, by: Name, task: Task, submission: Submission) -> Join {
+  claim if task.stretch.contains(submission.span) {
+    Work { interview: self, by, task, heard: submission.span }.is_done_by(result, @reach_of(task))
+  }
+
+  claim result.submission == submission and spans.are_apart(result.covered)
+  claim (result.review is not none) == (task.kind is :review)
+
+  covered = spans.merged(@credited_spans())
+  if task.kind is :transcribe { return Join { by, submission, covered } }
+  review = Review {
+    last_word: task.last_word_for(submission.span),
+    context: @context_for(task, submission.span),
+    settled_outside: spans.all_without(@settled, [task.target]),
+  }
+
+  Join { by, submission, covered, review }
+}
+
 // Returns the time in which a reviewer who listened to `heard` has the last word. It keeps clear of
 // where they cut the task short, as a word that seems to be left out may be just past the cut by
 // their clock.
 fn Task.last_word_for(self, heard: Span) -> Span? {
-  claim if result is some(span) {
-    @kind is :review and @target.contains(span) and heard.contains(span)
-  }
+  claim if result is some(span) { @target.contains(span) and heard.contains(span) }
 
-  claim if @kind is :review and heard == @stretch { result == @target }
+  claim if heard == @stretch { result == @target }
 
-  if @kind is not :review { return none }
   start = if heard.start == @stretch.start {
     heard.start
   } else {
@@ -312,19 +317,15 @@ fn Task.last_word_for(self, heard: Span) -> Span? {
   @target.clip(start, end)
 }
 
-// Returns the time in which it changes nothing if the work for this task disagrees. Outside its
+// Returns the time in which it changes nothing if this review disagrees. Outside its
 // doubt, a review can only question a word that by another clock may belong inside, or in the time
 // that it's the first to transcribe, and only where no review has settled. Both kinds of time run
 // out, so reviews can't go round in a circle.
 fn Interview.context_for(self, task: Task, heard: Span) -> List<Span> {
   claim every time: Int {
-    covers(result, time)
-      == (task.kind is :review
-        and @reach_of(task).has(time)
-        and @is_context(time, task.target, heard))
+    covers(result, time) == (@reach_of(task).has(time) and @is_context(time, task.target, heard))
   }
 
-  if task.kind is not :review { return [] }
   reach = @reach_of(task)
   new_time = spans.without(heard, @credited_spans())
   proof @finds_time_by_new_time(heard, new_time)

@@ -4,7 +4,7 @@ part accepting, privacy, progress, proofs/accepting, proofs/progress
 
 import server/store
 import ./alignment { Step }
-import ./joining { Join }
+import ./joining { Join, Review }
 import ./names { Name }
 import ./people { Person }
 import ./recording { Recording }

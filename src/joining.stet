@@ -13,22 +13,29 @@ const min_trusted_overlap = 2 * second
 // Disagreements this close together make one doubt, so that a join takes one review.
 const max_distance_in_doubt = 8 * second
 
-// `covered` is the time that the transcript had before this submission. In `last_word`, the
-// submission has the last word. In `context`, the transcript has it, and a disagreement changes
-// nothing. `settled_outside` is the time outside a review's doubt that an earlier review settled.
-pub data Join {
-  by: Name,
-  submission: Submission,
-  covered: List<Span>,
-  is_review: Bool = false,
-  last_word: Span? = none,
-  context: List<Span> = [],
-  settled_outside: List<Span> = [],
+// `covered` is the time that the transcript had before this submission. A transcription has no
+// `review`.
+pub data Join { by: Name, submission: Submission, covered: List<Span>, review: Review? = none }
+
+// Where a review's words count differently from a transcription's. One that's cut very short has
+// the last word nowhere, but it's still lined up as a review, and still has a context.
+pub data Review {
+  last_word: Span?,             // Here its words replace the transcript's.
+  context: List<Span>,          // Here a disagreement changes nothing.
+  settled_outside: List<Span>,  // The time outside its doubt that earlier reviews settled.
 }
 
-pub fn Join.has_last_word(self, time: Int) -> Bool { @last_word is some(span) and span.has(time) }
+pub fn Join.last_word(self) -> Span? { @review?.last_word }
 
-fn Join.is_context(self, time: Int) -> Bool { @context.any(span => span.has(time)) }
+pub fn Join.has_last_word(self, time: Int) -> Bool { @last_word() is some(span) and span.has(time) }
+
+pub fn Join.is_context(self, time: Int) -> Bool {
+  @review is some(review) and review.context.any(span => span.has(time))
+}
+
+pub fn Join.is_settled_outside(self, time: Int) -> Bool {
+  @review is some(review) and review.settled_outside.any(span => span.has(time))
+}
 
 // A word that matches nothing is judged at the time where it would be put. But one that was sent
 // for time that nobody had transcribed is always kept.
@@ -46,9 +53,9 @@ pub spec fn is_kept(entry: Entry, entries: [Entry], must_be_marked: Bool) -> Boo
   }
 }
 
-spec fn lands_in_context(word: Word, steps: [Step], covered: [Span], context: [Span]) -> Bool {
-  covers(covered, word.at) and any step in steps {
-    step is :word_only(other, at) and other == word and covers(context, at)
+spec fn Join.lands_in_context(self, word: Word, steps: [Step]) -> Bool {
+  covers(@covered, word.at) and any step in steps {
+    step is :word_only(other, at) and other == word and @is_context(at)
   }
 }
 
@@ -63,7 +70,7 @@ pub fn Join.apply(self, nearby: [Entry]) -> Joined {
   }
 
   claim every word in @submission.words {
-    lands_in_context(word, @steps_for(nearby), @covered, @context) or any kept in result.entries {
+    @lands_in_context(word, @steps_for(nearby)) or any kept in result.entries {
       are_alike(kept, word) or (kept.text == word.text and kept.by == @by)
     }
   }
@@ -72,13 +79,13 @@ pub fn Join.apply(self, nearby: [Entry]) -> Joined {
   claim every entry in nearby {
     if @submission.span.has(entry.at)
         and not any word in @submission.words { are_alike(entry, word) } {
-      @has_last_word(entry.at) or covers(@context, entry.at) or is_kept(entry, result.entries, true)
+      @has_last_word(entry.at) or @is_context(entry.at) or is_kept(entry, result.entries, true)
     }
   }
 
   claim every word in @submission.words {
     if covers(@covered, word.at) and not any entry in nearby { are_alike(entry, word) } {
-      lands_in_context(word, @steps_for(nearby), @covered, @context) or any kept in result.entries {
+      @lands_in_context(word, @steps_for(nearby)) or any kept in result.entries {
         kept.text == word.text and kept.by == @by and (kept.is_marked or @has_last_word(kept.at))
       }
     }
@@ -87,11 +94,11 @@ pub fn Join.apply(self, nearby: [Entry]) -> Joined {
   // **A review's context is left as it was,** apart from words that were sent for time that wasn't
   // covered.
   claim every entry in nearby {
-    if covers(@context, entry.at) and not @has_last_word(entry.at) { result.entries.has(entry) }
+    if @is_context(entry.at) and not @has_last_word(entry.at) { result.entries.has(entry) }
   }
 
   claim every kept in result.entries {
-    if covers(@context, kept.at) and not @has_last_word(kept.at) {
+    if @is_context(kept.at) and not @has_last_word(kept.at) {
       nearby.has(kept) or any word in @submission.words {
         word.text == kept.text and not covers(@covered, word.at)
       }
@@ -178,7 +185,7 @@ pub spec fn Join.are_rivals(self, rivals: [Span], steps: [Step], nearby: [Entry]
 
 spec fn Join.is_rival(self, entry: Entry, nearby: [Entry]) -> Bool {
   @submission.span.has(entry.at)
-    and covers(@settled_outside, entry.at)
+    and @is_settled_outside(entry.at)
     and (any it in nearby {
       it.is_marked and @has_last_word(it.at) and it.at - 1000 <= entry.at
     })
@@ -240,11 +247,11 @@ pub fn Join.steps_for(self, nearby: [Entry]) -> List<Step> {
 // off.
 pub fn Join.align(self, nearby: [Entry]) -> List<Step> {
   claim alignment.line_up(result, nearby, @submission.words, @overlaps())
-  claim if @is_review {
+  claim if @review is not none {
     alignment.match_most(result, nearby, @submission.words, @overlaps())
   }
 
-  goal: Goal = if @is_review { :most_matches } else { :closest_matches }
+  goal: Goal = if @review is none { :closest_matches } else { :most_matches }
   alignment.align(nearby, @submission.words, @overlaps(), goal)
 }
 
@@ -261,7 +268,7 @@ pub fn Join.entry_for(self, step: Step) -> Entry? {
   // **Once.** Only a review drops an entry, and it only drops a word in its context.
   claim (result is none)
     == ((step is :entry_only(entry) and @has_last_word(entry.at))
-      or (step is :word_only(word, at) and covers(@context, at) and covers(@covered, word.at)))
+      or (step is :word_only(word, at) and @is_context(at) and covers(@covered, word.at)))
 
   is_marked = @new_mark(step) is not none
   match step {

@@ -47,5 +47,3 @@ fn Join.may_respell(self, entry: Entry, word: Word, at: Millis) -> Bool {
     and (entry.at - word.at).abs() <= alignment.tolerance
     and @covered.any(run => run.has(word.at))
 }
-
-fn Join.is_settled_outside(self, time: Int) -> Bool { @settled_outside.any(span => span.has(time)) }

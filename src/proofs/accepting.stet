@@ -9,9 +9,9 @@ spec fn Work.is_done_by(self, join: Join, reach: Span) -> Bool {
     and (every time: Int { covers(join.covered, time) == @interview.is_covered(time) })
     and (every time: Int { join.has_last_word(time) == @has_last_word(time) })
     and (every time: Int {
-      covers(join.settled_outside, time) == @is_settled_outside(time)
+      join.is_settled_outside(time) == (@task.kind is :review and @is_settled_outside(time))
     })
-    and every time in reach.start..reach.end { covers(join.context, time) == @is_context(time) }
+    and every time in reach.start..reach.end { join.is_context(time) == @is_context(time) }
 }
 
 proof fn Interview.finds_time_by_new_time(self, heard: Span, new_time: [Span]) {
