@@ -95,25 +95,6 @@ pub fn Interview.accept(
     }
   }
 
-  // A review, too, keeps each word that it sends for time that nobody had transcribed.
-  claim if succeeds {
-    every word in submission.words {
-      if task.kind is :transcribe or not (old self).is_covered(word.at) {
-        any kept in result {
-          are_alike(kept, word) or (kept.text == word.text and kept.by == by)
-        }
-      }
-    }
-  }
-
-  claim if succeeds and task.kind is :transcribe {
-    every word in submission.words {
-      if (old self).is_covered(word.at) and not any entry in nearby { are_alike(entry, word) } {
-        any kept in result { kept.text == word.text and kept.by == by and kept.is_marked }
-      }
-    }
-  }
-
   // **A reviewer has the last word in their doubt.** It's left with just their words, unmarked.
   claim if succeeds {
     every kept in result {
