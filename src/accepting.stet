@@ -35,7 +35,14 @@ pub fn Interview.accept(
   require @recording.permits(task.stretch)
   require is_within(nearby, @reach_of(task))
 
-  spec work = Work { interview: old self, by, task, heard: submission.span }
+  spec work = Work {
+    interview: old self,
+    by,
+    task,
+    heard: submission.span,
+    sent: submission.words,
+    nearby,
+  }
 
   // **Privacy.** No word is put in a private passage.
   claim if succeeds {
@@ -58,7 +65,7 @@ pub fn Interview.accept(
   // overlap. The result is what each step is written as, which is one word at most.
   claim if succeeds {
     any aligned: List<Step> {
-      any steps: List<Step> { work.joins(aligned, steps, nearby, submission.words, result) }
+      any steps: List<Step> { work.joins(aligned, steps, result) }
     }
   }
 
@@ -105,14 +112,12 @@ pub fn Interview.accept(
   }
 
   // **A review that agrees with its draft adds and removes no word,** even one that's repeated.
-  claim if succeeds and work.repeats_draft(nearby, submission.words) {
-    are_same_words(result, nearby)
-  }
+  claim if succeeds and work.repeats_draft() { are_same_words(result, nearby) }
 
   // Each word that's sent is matched or else lands somewhere. Unless that's in a review's context,
   // it's kept, and in transcribed time it's marked unless its reviewer has the last word there.
   claim if succeeds {
-    every word in submission.words { work.accounts_for(word, submission.words, nearby, result) }
+    every word in submission.words { work.accounts_for(word, result) }
   }
 
   // **A review ends its doubt,** except that the second on each side of a rival reading is in
@@ -121,8 +126,7 @@ pub fn Interview.accept(
   claim if succeeds {
     any aligned: List<Step> {
       any steps: List<Step> {
-        work.joins(aligned, steps, nearby, submission.words, result)
-          and work.leaves_in_doubt(@doubts, steps, nearby, result)
+        work.joins(aligned, steps, result) and work.leaves_in_doubt(@doubts, steps, result)
       }
     }
   }
@@ -133,7 +137,7 @@ pub fn Interview.accept(
     every entry in nearby {
       if submission.span.has(entry.at)
           and not work.has_last_word(entry.at)
-          and work.decides_mark_near(entry.at, nearby)
+          and work.decides_mark_near(entry.at)
           and not any word in submission.words { are_alike(entry, word) } {
         covers(@doubts, entry.at)
       }
@@ -222,17 +226,17 @@ pub fn Interview.accept(
 
   spec aligned = join.align(nearby)
   spec steps = join.steps_for(nearby)
-  proof work.pairs_respellings(join, @reach_of(task), aligned, steps)
-  proof work.describes(join, @reach_of(task), nearby, aligned, steps, joined.entries)
+  proof work.pairs_respellings(join, aligned, steps)
+  proof work.describes(join, aligned, steps, joined.entries)
   proof work.keeps_order(steps)
-  proof work.keeps_repeated_draft(aligned, steps, nearby, submission.words)
+  proof work.keeps_repeated_draft(aligned, steps)
   proof work.doubles_nothing(steps)
-  proof work.keeps_sent_words(aligned, steps, nearby, submission.words)
-  proof work.raises_doubts_for_a_reason(join, @reach_of(task), nearby, steps, joined.newly_marked)
+  proof work.keeps_sent_words(aligned, steps)
+  proof work.raises_doubts_for_a_reason(join, steps, joined.newly_marked)
 
   region = @recording.widen(@reach_of(task), @recording.whole.start, @recording.whole.end)
-  proof work.marks_only_unsettled_time(join, @reach_of(task), nearby, steps, joined.newly_marked)
-  proof work.finds_rivals(join, @reach_of(task), nearby, steps, joined.rivals)
+  proof work.marks_only_unsettled_time(join, steps, joined.newly_marked)
+  proof work.finds_rivals(join, steps, joined.rivals)
   spec newly_marked = joined.newly_marked
   raised = joined.newly_marked + joined.rivals + join.thin_joins()
 
@@ -257,17 +261,22 @@ pub fn Interview.accept(
     }
   }
 
-  proof work.doubts_words_by_marks(@doubts, steps, nearby)
+  proof work.doubts_words_by_marks(@doubts, steps)
   joined.entries
 }
 
 fn Interview.join_for(self, by: Name, task: Task, submission: Submission) -> Join {
-  claim if task.stretch.contains(submission.span) {
-    Work { interview: self, by, task, heard: submission.span }.is_done_by(result, @reach_of(task))
+  // Which words are nearby makes no difference to how the join is set up.
+  spec work = Work {
+    interview: self,
+    by,
+    task,
+    heard: submission.span,
+    sent: submission.words,
+    nearby: [],
   }
 
-  claim result.submission == submission and spans.are_apart(result.covered)
-  claim (result.review is not none) == (task.kind is :review)
+  claim if task.stretch.contains(submission.span) { work.is_done_by(result) }
 
   covered = spans.merged(@credited_spans())
   if task.kind is :transcribe { return Join { by, submission, covered } }

@@ -1,8 +1,18 @@
 // The terms in which the claims on `accept` describe a piece of work.
 part of interview
 
-// A submission for the span `heard`, and the interview as it was before.
-spec data Work { interview: Interview, by: Name, task: Task, heard: Span }
+// The words that were `sent` for the span `heard`. `interview` is as it was before, and `nearby` is
+// what its transcript had within the task's reach.
+spec data Work {
+  interview: Interview,
+  by: Name,
+  task: Task,
+  heard: Span,
+  sent: List<Word>,
+  nearby: List<Entry>,
+}
+
+spec fn Work.reach(self) -> Span { @interview.reach_of(@task) }
 
 // ## Where a review's words count
 
@@ -71,18 +81,11 @@ spec fn Work.overlaps(self) -> [Span] {
 }
 
 // `aligned` is how the two sides line up, and `steps` is the same with each word where it lands.
-spec fn Work.joins(
-  self,
-  aligned: [Step],
-  steps: [Step],
-  nearby: [Entry],
-  sent: [Word],
-  joined: [Entry],
-) -> Bool {
-  alignment.line_up(aligned, nearby, sent, @overlaps())
-    and (if @task.kind is :review { alignment.match_most(aligned, nearby, sent, @overlaps()) })
+spec fn Work.joins(self, aligned: [Step], steps: [Step], joined: [Entry]) -> Bool {
+  alignment.line_up(aligned, @nearby, @sent, @overlaps())
+    and (if @task.kind is :review { alignment.match_most(aligned, @nearby, @sent, @overlaps()) })
     and @moves_only_respellings(aligned, steps)
-    and (if are_in_order(nearby) { @keeps_one_of_each_pair(aligned, steps) })
+    and (if are_in_order(@nearby) { @keeps_one_of_each_pair(aligned, steps) })
     and joined == @written(steps)
 }
 
@@ -137,31 +140,25 @@ spec fn Work.may_respell(self, entry: Entry, word: Word, at: Int) -> Bool {
 
 // ## What becomes of a word that is sent
 
-spec fn Work.accounts_for(
-  self,
-  word: Word,
-  sent: [Word],
-  nearby: [Entry],
-  joined: [Entry],
-) -> Bool {
+spec fn Work.accounts_for(self, word: Word, joined: [Entry]) -> Bool {
   opaque
-  @has_matched(word, nearby, joined) or @has_landed(word, word.at, joined) or any entry in nearby {
-    @may_land_on(entry, word, nearby, sent) and @has_landed(word, entry.at, joined)
+  @has_matched(word, joined) or @has_landed(word, word.at, joined) or any entry in @nearby {
+    @may_land_on(entry, word) and @has_landed(word, entry.at, joined)
   }
 }
 
 // A word takes an entry's time to keep its place beside a match, or because it respells that entry.
-spec fn Work.may_land_on(self, entry: Entry, word: Word, nearby: [Entry], sent: [Word]) -> Bool {
+spec fn Work.may_land_on(self, entry: Entry, word: Word) -> Bool {
   opaque
-  alignment.may_move(word, entry.at, nearby, sent)
+  alignment.may_move(word, entry.at, @nearby, @sent)
     or @may_respell(entry, word, word.at)
-    or any other in nearby {
-      alignment.may_move(word, other.at, nearby, sent) and @may_respell(entry, word, other.at)
+    or any other in @nearby {
+      alignment.may_move(word, other.at, @nearby, @sent) and @may_respell(entry, word, other.at)
     }
 }
 
-spec fn Work.has_matched(self, word: Word, nearby: [Entry], joined: [Entry]) -> Bool {
-  any entry in nearby {
+spec fn Work.has_matched(self, word: Word, joined: [Entry]) -> Bool {
+  any entry in @nearby {
     are_alike(entry, word) and any kept in joined {
       kept.at == entry.at
         and kept.text == if @has_last_word(entry.at) { word.text } else { entry.text }
@@ -187,20 +184,20 @@ spec fn was_sent_as(kept: Entry, word: Word) -> Bool {
 
 // Whether this is a whole review of transcribed time that sends just the entries in its stretch, in
 // order and each within a second.
-spec fn Work.repeats_draft(self, nearby: [Entry], sent: [Word]) -> Bool {
+spec fn Work.repeats_draft(self) -> Bool {
   @task.kind is :review
     and @heard == @task.stretch
     and @interview.has_covered(@heard)
-    and count_in(@heard, nearby) == sent.size
-    and any first in 0..=nearby.size { @is_draft_at(first, nearby, sent) }
+    and count_in(@heard, @nearby) == @sent.size
+    and any first in 0..=@nearby.size { @is_draft_at(first) }
 }
 
 spec fn count_in(span: Span, entries: [Entry]) -> Int { entries.count(entry => span.has(entry.at)) }
 
-spec fn Work.is_draft_at(self, first: Int, nearby: [Entry], sent: [Word]) -> Bool {
+spec fn Work.is_draft_at(self, first: Int) -> Bool {
   opaque
-  every k, word in sent {
-    nearby.get(first + k) is some(entry) and @heard.has(entry.at) and are_alike(entry, word)
+  every k, word in @sent {
+    @nearby.get(first + k) is some(entry) and @heard.has(entry.at) and are_alike(entry, word)
   }
 }
 
@@ -212,37 +209,31 @@ spec fn are_same_words(after: [Entry], before: [Entry]) -> Bool {
 
 // ## Why time is in doubt
 
-spec fn Work.leaves_in_doubt(
-  self,
-  doubts: [Span],
-  steps: [Step],
-  nearby: [Entry],
-  joined: [Entry],
-) -> Bool {
+spec fn Work.leaves_in_doubt(self, doubts: [Span], steps: [Step], joined: [Entry]) -> Bool {
   every time: Int {
-    if @is_by_rival(time, steps, nearby) {
+    if @is_by_rival(time, steps) {
       covers(doubts, time)
     } else if covers(doubts, time)
         and (@has_last_word(time) or not covers(@interview.doubts, time)) {
-      @is_by_thin_join(time) or is_by_new_mark(time, nearby, joined)
+      @is_by_thin_join(time) or is_by_new_mark(time, @nearby, joined)
     }
   }
 }
 
 // The task's reach stops at private time and at the recording's ends.
-spec fn Work.is_by_rival(self, time: Int, steps: [Step], nearby: [Entry]) -> Bool {
-  @interview.reach_of(@task).has(time) and any step in steps {
-    step is :entry_only(entry) and @is_rival(entry, nearby) and -1000 <= time - entry.at <= 1000
+spec fn Work.is_by_rival(self, time: Int, steps: [Step]) -> Bool {
+  @reach().has(time) and any step in steps {
+    step is :entry_only(entry) and @is_rival(entry) and -1000 <= time - entry.at <= 1000
   }
 }
 
 // Whether an entry that wasn't matched may be another reading of a word that the reviewer decides.
-spec fn Work.is_rival(self, entry: Entry, nearby: [Entry]) -> Bool {
-  @heard.has(entry.at) and @is_settled_outside(entry.at) and @decides_mark_near(entry.at, nearby)
+spec fn Work.is_rival(self, entry: Entry) -> Bool {
+  @heard.has(entry.at) and @is_settled_outside(entry.at) and @decides_mark_near(entry.at)
 }
 
-spec fn Work.decides_mark_near(self, time: Int, nearby: [Entry]) -> Bool {
-  any marked in nearby {
+spec fn Work.decides_mark_near(self, time: Int) -> Bool {
+  any marked in @nearby {
     marked.is_marked and @has_last_word(marked.at) and -1000 <= time - marked.at <= 1000
   }
 }

@@ -1,17 +1,20 @@
 // The join is shown to do what `Work.joins` says, and most claims on `accept` follow from that.
 part of interview
 
-// Whether `join` was set up for this work, as far as any word in `reach` can tell.
-spec fn Work.is_done_by(self, join: Join, reach: Span) -> Bool {
+// Whether `join` was set up for this work, as far as any word in its reach can tell.
+spec fn Work.is_done_by(self, join: Join) -> Bool {
   join.by == @by
     and join.submission.span == @heard
-    and reach.contains(@heard)
+    and join.submission.words == @sent
+    and (join.review is not none) == (@task.kind is :review)
+    and @task.stretch.contains(@heard)
+    and spans.are_apart(join.covered)
     and (every time: Int { covers(join.covered, time) == @interview.is_covered(time) })
     and (every time: Int { join.has_last_word(time) == @has_last_word(time) })
     and (every time: Int {
       join.is_settled_outside(time) == (@task.kind is :review and @is_settled_outside(time))
     })
-    and every time in reach.start..reach.end { join.is_context(time) == @is_context(time) }
+    and every time in @reach().start..@reach().end { join.is_context(time) == @is_context(time) }
 }
 
 proof fn Interview.finds_time_by_new_time(self, heard: Span, new_time: [Span]) {
@@ -30,8 +33,8 @@ proof fn Interview.finds_time_by_new_time(self, heard: Span, new_time: [Span]) {
   }
 }
 
-proof fn Work.pairs_respellings(self, join: Join, reach: Span, aligned: [Step], steps: [Step]) {
-  require @is_done_by(join, reach), steps.size == aligned.size
+proof fn Work.pairs_respellings(self, join: Join, aligned: [Step], steps: [Step]) {
+  require @is_done_by(join), steps.size == aligned.size
   require every j, step in steps { join.is_moved_if_respelling(aligned, j, step) }
   claim @moves_only_respellings(aligned, steps)
   claim if alignment.are_merged(aligned) { @keeps_one_of_each_pair(aligned, steps) }
@@ -47,26 +50,18 @@ proof fn Work.pairs_respellings(self, join: Join, reach: Span, aligned: [Step], 
   }
 }
 
-proof fn Work.describes(
-  self,
-  join: Join,
-  reach: Span,
-  nearby: [Entry],
-  aligned: [Step],
-  steps: [Step],
-  joined: [Entry],
-) {
-  require @is_done_by(join, reach), every entry in nearby { reach.has(entry.at) }
-  require alignment.line_up(aligned, nearby, join.submission.words, join.overlaps())
+proof fn Work.describes(self, join: Join, aligned: [Step], steps: [Step], joined: [Entry]) {
+  require @is_done_by(join), every entry in @nearby { @reach().has(entry.at) }
+  require alignment.line_up(aligned, @nearby, @sent, join.overlaps())
   require if @task.kind is :review {
-    alignment.match_most(aligned, nearby, join.submission.words, join.overlaps())
+    alignment.match_most(aligned, @nearby, @sent, join.overlaps())
   }
 
-  require alignment.are_made_of(steps, nearby, join.submission.words)
+  require alignment.are_made_of(steps, @nearby, @sent)
   require @moves_only_respellings(aligned, steps)
   require if alignment.are_merged(aligned) { @keeps_one_of_each_pair(aligned, steps) }
   require joined == steps.filter_map(step => join.entry_for(step))
-  claim @joins(aligned, steps, nearby, join.submission.words, joined)
+  claim @joins(aligned, steps, joined)
 
   prove every step in steps { join.entry_for(step) == @written_for(step) }
   prove every time: Int { covers(join.overlaps(), time) == covers(@overlaps(), time) }
@@ -97,30 +92,22 @@ proof fn Work.doubles_nothing(self, steps: [Step]) {
 }
 
 // The draft can be paired with all of the words, so the best line-up matches them all.
-proof fn Work.keeps_repeated_draft(
-  self,
-  aligned: [Step],
-  steps: [Step],
-  nearby: [Entry],
-  sent: [Word],
-) {
-  require @joins(aligned, steps, nearby, sent, @written(steps))
-  require every word in sent { @heard.has(word.at) }
-  claim if @repeats_draft(nearby, sent) { are_same_words(@written(steps), nearby) }
+proof fn Work.keeps_repeated_draft(self, aligned: [Step], steps: [Step]) {
+  require @joins(aligned, steps, @written(steps))
+  require every word in @sent { @heard.has(word.at) }
+  claim if @repeats_draft() { are_same_words(@written(steps), @nearby) }
 
-  if @repeats_draft(nearby, sent) {
+  if @repeats_draft() {
     prove every time: Int { covers(@overlaps(), time) == @heard.has(time) }
-    prove every first in 0..=nearby.size {
-      if @is_draft_at(first, nearby, sent) {
-        sent.size <= alignment.matches_in(@overlaps(), aligned)
-      }
+    prove every first in 0..=@nearby.size {
+      if @is_draft_at(first) { @sent.size <= alignment.matches_in(@overlaps(), aligned) }
     } by {
-      alignment.match_a_run(first, aligned, nearby, sent, @overlaps())
+      alignment.match_a_run(first, aligned, @nearby, @sent, @overlaps())
     }
 
     @keeps_matched_words(aligned)
-    prove sent.size <= alignment.matches_in(@overlaps(), aligned)
-    prove count_in(@heard, alignment.entries_of(aligned)) == sent.size
+    prove @sent.size <= alignment.matches_in(@overlaps(), aligned)
+    prove count_in(@heard, alignment.entries_of(aligned)) == @sent.size
 
     // With no word left unmatched, there's no respelling to move.
     prove steps == aligned
@@ -146,45 +133,32 @@ proof fn Work.keeps_matched_words(self, steps: [Step]) {
   }
 }
 
-proof fn Work.moves_for_a_reason(
-  self,
-  j: Int,
-  aligned: [Step],
-  steps: [Step],
-  nearby: [Entry],
-  sent: [Word],
-) {
-  require alignment.entries_of(aligned) == nearby, 0 <= j < steps.size
-  require alignment.move_only_for_matches(aligned, nearby, sent)
+proof fn Work.moves_for_a_reason(self, j: Int, aligned: [Step], steps: [Step]) {
+  require alignment.entries_of(aligned) == @nearby, 0 <= j < steps.size
+  require alignment.move_only_for_matches(aligned, @nearby, @sent)
   require @moves_only_respellings(aligned, steps)
   claim if steps[j] is :word_only(word, at) and at != word.at {
-    any entry in nearby { entry.at == at and @may_land_on(entry, word, nearby, sent) }
+    any entry in @nearby { entry.at == at and @may_land_on(entry, word) }
   }
 }
 
-proof fn Work.keeps_sent_words(
-  self,
-  aligned: [Step],
-  steps: [Step],
-  nearby: [Entry],
-  sent: [Word],
-) {
-  require alignment.line_up(aligned, nearby, sent, @overlaps())
-  require @moves_only_respellings(aligned, steps), alignment.are_made_of(steps, nearby, sent)
+proof fn Work.keeps_sent_words(self, aligned: [Step], steps: [Step]) {
+  require alignment.line_up(aligned, @nearby, @sent, @overlaps())
+  require @moves_only_respellings(aligned, steps), alignment.are_made_of(steps, @nearby, @sent)
   claim every kept in @written(steps) {
     if @has_last_word(kept.at) {
-      not kept.is_marked and any word in sent { was_sent_as(kept, word) }
+      not kept.is_marked and any word in @sent { was_sent_as(kept, word) }
     }
   }
 
-  claim every word in sent { @accounts_for(word, sent, nearby, @written(steps)) }
+  claim every word in @sent { @accounts_for(word, @written(steps)) }
 
   prove every step in steps {
     if @written_for(step) is some(kept) { @written(steps).has(kept) }
   }
 
   prove every step in steps {
-    if step is :both(_, word) { @has_matched(word, nearby, @written(steps)) }
+    if step is :both(_, word) { @has_matched(word, @written(steps)) }
   }
 
   prove every step in steps {
@@ -192,18 +166,16 @@ proof fn Work.keeps_sent_words(
   }
 
   prove every j, step in steps {
-    if step is :word_only(word, _) { @accounts_for(word, sent, nearby, @written(steps)) }
+    if step is :word_only(word, _) { @accounts_for(word, @written(steps)) }
   } by {
-    @moves_for_a_reason(j, aligned, steps, nearby, sent)
+    @moves_for_a_reason(j, aligned, steps)
   }
 
   prove every step in steps {
-    if step is :word_only(word, _) | :both(_, word) {
-      @accounts_for(word, sent, nearby, @written(steps))
-    }
+    if step is :word_only(word, _) | :both(_, word) { @accounts_for(word, @written(steps)) }
   }
 
-  prove every word in sent {
+  prove every word in @sent {
     any step in steps {
       step is :word_only(other, _) | :both(_, other) and other == word
     }
@@ -244,21 +216,13 @@ proof fn Work.has_new_mark(self, steps: [Step], step: Step) {
   if @written_for(step) is some(kept) { @counts_marks(steps, kept) }
 }
 
-proof fn Work.raises_doubts_for_a_reason(
-  self,
-  join: Join,
-  reach: Span,
-  nearby: [Entry],
-  steps: [Step],
-  newly_marked: [Span],
-) {
-  require @is_done_by(join, reach), every entry in nearby { reach.has(entry.at) }
-  require alignment.are_made_of(steps, nearby, join.submission.words)
-  require spans.are_apart(join.covered)
+proof fn Work.raises_doubts_for_a_reason(self, join: Join, steps: [Step], newly_marked: [Span]) {
+  require @is_done_by(join), every entry in @nearby { @reach().has(entry.at) }
+  require alignment.are_made_of(steps, @nearby, @sent)
   require join.are_near_new_marks(newly_marked, steps)
   claim every span in newly_marked {
     every time in span.start - 1000..span.end + 1000 {
-      is_by_new_mark(time, nearby, @written(steps))
+      is_by_new_mark(time, @nearby, @written(steps))
     }
   }
 
@@ -273,7 +237,7 @@ proof fn Work.raises_doubts_for_a_reason(
   prove every step in steps {
     if @marks(step) {
       any kept in @written(steps) {
-        kept.at == alignment.time_of(step) and is_newly_marked(kept, nearby, @written(steps))
+        kept.at == alignment.time_of(step) and is_newly_marked(kept, @nearby, @written(steps))
       }
     }
   } by {
@@ -283,35 +247,26 @@ proof fn Work.raises_doubts_for_a_reason(
   spans.edges_are_uncovered(join.covered)
 }
 
-proof fn Work.finds_rivals(
-  self,
-  join: Join,
-  reach: Span,
-  nearby: [Entry],
-  steps: [Step],
-  rivals: [Span],
-) {
-  require @is_done_by(join, reach), join.are_rivals(rivals, steps, nearby)
+proof fn Work.finds_rivals(self, join: Join, steps: [Step], rivals: [Span]) {
+  require @is_done_by(join), join.are_rivals(rivals, steps, @nearby)
   claim every span in rivals {
     span.end == span.start + 1 and any step in steps {
-      step is :entry_only(entry) and entry.at == span.start and @is_rival(entry, nearby)
+      step is :entry_only(entry) and entry.at == span.start and @is_rival(entry)
     }
   }
 
   claim every step in steps {
-    if step is :entry_only(entry) and @is_rival(entry, nearby) { covers(rivals, entry.at) }
+    if step is :entry_only(entry) and @is_rival(entry) { covers(rivals, entry.at) }
   }
 }
 
 // An unmatched entry beside a mark that the reviewer decides is either a rival or marked itself.
-proof fn Work.doubts_words_by_marks(self, doubts: [Span], steps: [Step], nearby: [Entry]) {
-  require alignment.entries_of(steps) == nearby, @task.stretch.contains(@heard)
-  require @leaves_in_doubt(doubts, steps, nearby, @written(steps))
+proof fn Work.doubts_words_by_marks(self, doubts: [Span], steps: [Step]) {
+  require alignment.entries_of(steps) == @nearby, @task.stretch.contains(@heard)
+  require @leaves_in_doubt(doubts, steps, @written(steps))
   claim if marks_are_in(@written(steps), doubts) {
-    every entry in nearby {
-      if @heard.has(entry.at)
-          and not @has_last_word(entry.at)
-          and @decides_mark_near(entry.at, nearby) {
+    every entry in @nearby {
+      if @heard.has(entry.at) and not @has_last_word(entry.at) and @decides_mark_near(entry.at) {
         covers(doubts, entry.at) or any step in steps {
           step is :both(other, word) and other == entry and alignment.words_of(steps).has(word)
         }
@@ -319,7 +274,7 @@ proof fn Work.doubts_words_by_marks(self, doubts: [Span], steps: [Step], nearby:
     }
   }
 
-  prove every entry in nearby {
+  prove every entry in @nearby {
     any step in steps {
       step is :entry_only(other) | :both(other, _) and other == entry
     }

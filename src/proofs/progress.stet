@@ -88,20 +88,13 @@ proof fn Interview.raises_no_idle_time(self, raised: Span, region: Span) {
 }
 
 // A review of time that's all covered makes no thin join, and marks only unsettled time.
-proof fn Work.marks_only_unsettled_time(
-  self,
-  join: Join,
-  reach: Span,
-  nearby: [Entry],
-  steps: [Step],
-  newly_marked: [Span],
-) {
-  require @is_done_by(join, reach), every entry in nearby { reach.has(entry.at) }
-  require alignment.are_made_of(steps, nearby, join.submission.words)
+proof fn Work.marks_only_unsettled_time(self, join: Join, steps: [Step], newly_marked: [Span]) {
+  require @is_done_by(join), every entry in @nearby { @reach().has(entry.at) }
+  require alignment.are_made_of(steps, @nearby, @sent)
   require join.begin_at_new_marks(newly_marked, steps)
   claim if @task.kind is :review and @heard == @task.stretch and @interview.has_covered(@heard) {
     every span in newly_marked {
-      reach.has(span.start)
+      @reach().has(span.start)
         and not @task.target.has(span.start)
         and not covers(@interview.settled, span.start)
     }
@@ -111,14 +104,14 @@ proof fn Work.marks_only_unsettled_time(
     every time: Int { not @is_by_thin_join(time) }
   }
 
-  prove every step in steps { reach.has(alignment.time_of(step)) }
+  prove every step in steps { @reach().has(alignment.time_of(step)) }
   prove every step in steps {
     if step is :word_only(word, _) { @heard.has(word.at) }
   }
 
   prove every step in steps {
     if join.new_mark(step) is some(at) and @interview.has_covered(@heard) {
-      reach.has(at) and not @has_last_word(at) and not @is_context(at)
+      @reach().has(at) and not @has_last_word(at) and not @is_context(at)
     }
   }
 }
