@@ -25,6 +25,7 @@ pub fn Interview.reach_of(self, task: Task) -> Span {
 }
 
 // `nearby` is the transcript within the task's reach. Returns what replaces it.
+// accepting_rules.stet spells out the rules that are claimed here by name.
 pub fn Interview.accept(
   edit self,
   by: Name,
@@ -44,11 +45,6 @@ pub fn Interview.accept(
     nearby,
   }
 
-  // **Privacy.** No word is put in a private passage.
-  claim if succeeds {
-    every entry in result { @recording.is_permitted(entry.at) }
-  }
-
   // **Credit.** It's for just the time that was sent back, which has to be part of the task.
   claim succeeds
     == (task.stretch.contains(submission.span)
@@ -60,141 +56,41 @@ pub fn Interview.accept(
   claim @recording == old @recording
   claim @extra_submissions == old @extra_submissions
 
-  // **Matched words appear once,** and so does one that's respelled across the edge of a review's
-  // doubt. The two sides are lined up with no match missed, and for a review with the most in its
-  // overlap. The result is what each step is written as, which is one word at most.
+  // **Words.** None is put in a private passage, out of order, made up or lost.
   claim if succeeds {
-    any aligned: List<Step> {
-      any steps: List<Step> { work.joins(aligned, steps, result) }
-    }
+    every entry in result { @recording.is_permitted(entry.at) }
   }
 
-  // However they're lined up, the words stay in order, and each is one that somebody sent.
   claim if succeeds and are_in_order(nearby) { are_in_order(result) }
-  claim if succeeds {
-    every kept in result {
-      (any entry in nearby { entry.at == kept.at and entry.text == kept.text })
-        or any word in submission.words { was_sent_as(kept, word) }
-    }
-  }
-
-  // In time that was already transcribed, only a reviewer with the last word can add an unmarked
-  // word, even a second copy of one that's there.
-  claim if succeeds {
-    every kept in result {
-      if (old self).is_covered(kept.at) and not work.has_last_word(kept.at) {
-        kept.is_marked or result.count_of(kept) <= nearby.count_of(kept)
-      }
-    }
-  }
-
-  // **Joining.** A transcription drops no word and clears no mark, and it marks whatever only one
-  // side of an overlap wrote.
-  claim if succeeds and task.kind is :transcribe {
-    every entry in nearby {
-      joining.is_kept(
-        entry,
-        result,
-        entry.is_marked
-          or (submission.span.has(entry.at)
-            and not any word in submission.words { are_alike(entry, word) }),
-      )
-    }
-  }
-
-  // **A reviewer has the last word in their doubt.** It's left with just their words, unmarked.
-  claim if succeeds {
-    every kept in result {
-      if work.has_last_word(kept.at) {
-        not kept.is_marked and any word in submission.words { was_sent_as(kept, word) }
-      }
-    }
-  }
-
-  // **A review that agrees with its draft adds and removes no word,** even one that's repeated.
-  claim if succeeds and work.repeats_draft() { are_same_words(result, nearby) }
-
-  // Each word that's sent is matched or else lands somewhere. Unless that's in a review's context,
-  // it's kept, and in transcribed time it's marked unless its reviewer has the last word there.
+  claim if succeeds { work.writes_matches_once(result) }
+  claim if succeeds { work.invents_no_word(result) }
+  claim if succeeds { work.slips_no_word_in(result) }
   claim if succeeds {
     every word in submission.words { work.accounts_for(word, result) }
   }
 
-  // **A review ends its doubt,** except that the second on each side of a rival reading is in
-  // doubt. Otherwise time that a reviewer settles is only in doubt again, and other time only comes
-  // into doubt, beside a word that has just been marked or a join with too little overlap.
-  claim if succeeds {
-    any aligned: List<Step> {
-      any steps: List<Step> {
-        work.joins(aligned, steps, result) and work.leaves_in_doubt(@doubts, steps, result)
-      }
-    }
-  }
+  // **A transcription's words** overrule nobody's.
+  claim if succeeds and task.kind is :transcribe { work.keeps_or_marks_each_entry(result) }
 
-  // **No disagreement is half settled.** If a reviewer decides a marked word, and didn't write one
-  // that's kept within a second of it, that one is left in doubt, however the reviews were cut.
-  claim if succeeds and marks_are_in(nearby, old @doubts) {
-    every entry in nearby {
-      if submission.span.has(entry.at)
-          and not work.has_last_word(entry.at)
-          and work.decides_mark_near(entry.at)
-          and not any word in submission.words { are_alike(entry, word) } {
-        covers(@doubts, entry.at)
-      }
-    }
-  }
+  // **A review's words** decide just its doubt, and add and remove none if they repeat its draft.
+  claim if succeeds { work.gives_reviewer_last_word(result) }
+  claim if succeeds { work.keeps_words_outside_doubt(result) }
+  claim if succeeds and task.kind is :review { work.marks_omissions_near_doubt(result) }
+  claim if succeeds and task.kind is :review { work.keeps_context(result) }
+  claim if succeeds and task.kind is :review { work.adds_to_context_only_from_new_time(result) }
+  claim if succeeds and work.repeats_draft() { are_same_words(result, nearby) }
 
-  // **A review stays inside its doubt.** Outside it, no word is removed, respelled or unmarked.
-  claim if succeeds {
-    every entry in nearby {
-      task.target.has(entry.at) or joining.is_kept(entry, result, entry.is_marked)
-    }
-  }
+  // **Doubts.** Every marked word is in one, which keeps the interview from finishing.
+  claim if succeeds and marks_are_in(nearby, old @doubts) { marks_are_in(result, @doubts) }
+  claim work.keeps_unreviewed_doubts(@doubts)
+  claim if succeeds { work.doubts_only_for_a_reason(@doubts, result) }
+  claim if succeeds and marks_are_in(nearby, old @doubts) { work.doubts_other_readings(@doubts) }
+  claim if succeeds { spans.are_apart(@doubts) }
 
-  // **What's settled stays settled.** Only a review settles time, and a whole one settles its
-  // doubt.
-  claim every time: Int {
-    if covers(old @settled, time) != covers(@settled, time) {
-      covers(@settled, time)
-        and task.kind is :review
-        and task.target.has(time)
-        and submission.span.has(time)
-    }
-  }
-
+  // **Settled time.** Only a review settles any, and a whole one settles all of its doubt.
+  claim work.settles_only_by_review(@settled)
   claim if succeeds and task.kind is :review and submission.span == task.stretch {
     every time in task.target.start..task.target.end { covers(@settled, time) }
-  }
-
-  // **A review's context is left alone.** Each entry there stays as it was, and the only words that
-  // are added were sent for time that nobody had transcribed.
-  claim if succeeds and task.kind is :review {
-    every entry in nearby {
-      if work.is_context(entry.at) { result.has(entry) }
-    }
-  }
-
-  claim if succeeds and task.kind is :review {
-    every kept in result {
-      if work.is_context(kept.at) {
-        nearby.has(kept) or any word in submission.words {
-          word.text == kept.text and not (old self).is_covered(word.at)
-        }
-      }
-    }
-  }
-
-  // Short of its context, a review marks a word that it leaves out, unless it has the last word
-  // there.
-  claim if succeeds and task.kind is :review {
-    every entry in nearby {
-      if submission.span.has(entry.at)
-          and not task.target.has(entry.at)
-          and not work.is_context(entry.at)
-          and not any word in submission.words { are_alike(entry, word) } {
-        joining.is_kept(entry, result, true)
-      }
-    }
   }
 
   // **Reviews come to an end.** A whole review covers new time, or else it marks no word in settled
@@ -203,18 +99,6 @@ pub fn Interview.accept(
   claim if succeeds and submission.span == task.stretch {
     @has_taken_whole(old self, task, nearby, result)
   }
-
-  claim if succeeds { spans.are_apart(@doubts) }
-
-  // **Doubts stay until they're reviewed.**
-  claim every time: Int {
-    if covers(old @doubts, time) and not covers(@doubts, time) {
-      task.kind is :review and task.target.has(time) and submission.span.has(time)
-    }
-  }
-
-  // **Every marked word is in a doubt,** which keeps the interview from finishing.
-  claim if succeeds and marks_are_in(nearby, old @doubts) { marks_are_in(result, @doubts) }
 
   heard = submission.span
   if not task.stretch.contains(heard) { fail Rejection.outside }

@@ -1,6 +1,6 @@
 // An interview's progress, and the tasks that follow from it. Tasks aren't stored. They're worked
 // out from what's left to do, so none can be lost.
-part accepting, privacy, progress, work, proofs/accepting, proofs/progress
+part accepting, accepting_rules, privacy, progress, work, proofs/accepting, proofs/progress
 
 import server/store
 import ./alignment { Step }

@@ -14,7 +14,17 @@ spec data Work {
 
 spec fn Work.reach(self) -> Span { @interview.reach_of(@task) }
 
+// Whether the sender listened to an entry's time, and wrote no word like it.
+spec fn Work.leaves_out(self, entry: Entry) -> Bool {
+  @heard.has(entry.at) and not any word in @sent { are_alike(entry, word) }
+}
+
 // ## Where a review's words count
+
+// Whether this moment is in a review's doubt, and was sent back.
+spec fn Work.is_review_of(self, time: Int) -> Bool {
+  @task.kind is :review and @task.target.has(time) and @heard.has(time)
+}
 
 // A reviewer has it in their doubt, but not within a second of where they cut the task short.
 spec fn Work.has_last_word(self, time: Int) -> Bool {
@@ -140,6 +150,9 @@ spec fn Work.may_respell(self, entry: Entry, word: Word, at: Int) -> Bool {
 
 // ## What becomes of a word that is sent
 
+// A word that's sent is matched or else lands somewhere. Unless that's in a review's context, it's
+// kept, and in transcribed time it's marked unless its reviewer has the last word there. One that's
+// sent for new time is always kept.
 spec fn Work.accounts_for(self, word: Word, joined: [Entry]) -> Bool {
   opaque
   @has_matched(word, joined) or @has_landed(word, word.at, joined) or any entry in @nearby {
@@ -233,8 +246,8 @@ spec fn Work.is_rival(self, entry: Entry) -> Bool {
 }
 
 spec fn Work.decides_mark_near(self, time: Int) -> Bool {
-  any marked in @nearby {
-    marked.is_marked and @has_last_word(marked.at) and -1000 <= time - marked.at <= 1000
+  any entry in @nearby {
+    entry.is_marked and @has_last_word(entry.at) and -1000 <= time - entry.at <= 1000
   }
 }
 
