@@ -24,6 +24,11 @@ pub fn Interview.reach_of(self, task: Task) -> Span {
   @recording.widen(stretch, stretch.start - alignment.tolerance, stretch.end + alignment.tolerance)
 }
 
+// Returns all of the permitted time that runs on from a task's reach, in both directions.
+fn Interview.permitted_around(self, task: Task) -> Span {
+  @recording.widen(@reach_of(task), @recording.whole.start, @recording.whole.end)
+}
+
 // `nearby` is the transcript within the task's reach. Returns what replaces it.
 // accepting_rules.stet spells out the rules that are claimed here by name.
 pub fn Interview.accept(
@@ -105,47 +110,13 @@ pub fn Interview.accept(
   if heard != task.stretch and @submission_count() >= max_submissions { fail Rejection.full }
 
   join = @join_for(by, task, submission)
-  last_word = join.last_word()
   joined = join.apply(nearby)
-
-  spec aligned = join.align(nearby)
-  spec steps = join.steps_for(nearby)
-  proof work.pairs_respellings(join, aligned, steps)
-  proof work.describes(join, aligned, steps, joined.entries)
-  proof work.keeps_order(steps)
-  proof work.keeps_repeated_draft(aligned, steps)
-  proof work.doubles_nothing(steps)
-  proof work.keeps_sent_words(aligned, steps)
-  proof work.raises_doubts_for_a_reason(join, steps, joined.newly_marked)
-
-  region = @recording.widen(@reach_of(task), @recording.whole.start, @recording.whole.end)
-  proof work.marks_only_unsettled_time(join, steps, joined.newly_marked)
-  proof work.finds_rivals(join, steps, joined.rivals)
-  spec newly_marked = joined.newly_marked
-  raised = joined.newly_marked + joined.rivals + join.thin_joins()
-
-  doubts = updated_doubts(@doubts, last_word, raised, region)
-  proof @recording.permits_each(doubts)
-
-  @doubts = doubts
-  if last_word is some(span) { @settled = spans.merged(@settled + [span]) }
+  @update_doubts(join.last_word(), join.places_to_review(joined), @permitted_around(task))
+  if join.last_word() is some(span) { @settled = spans.merged(@settled + [span]) }
   @credits.push(Credit { by, span: heard })
-  prove if task.kind is :review
-      and heard == task.stretch
-      and work.interview.has_covered(heard)
-      and not has_mark_in(task.target, nearby) {
-    @has_moved_on(work.interview, task.target)
-  } by {
-    prove every span in newly_marked {
-      every time in span.start - 1000..span.end + 1000 {
-        if region.has(time) { @shares_doubt_with_unsettled(time) }
-      }
-    } by {
-      @raises_no_idle_time(span, region)
-    }
-  }
 
-  proof work.doubts_words_by_marks(@doubts, steps)
+  proof work.follows_rules_for_words(join, joined)
+  proof work.follows_rules_for_doubts(join, joined, self)
   joined.entries
 }
 
@@ -222,33 +193,28 @@ spec fn is_within_a_second(time: Int, parts: [Span]) -> Bool {
 
 // Takes out the time in which a reviewer had the last word, and adds what was `raised`, with
 // margins that stay inside `region`.
-fn updated_doubts(doubts: [Span], last_word: Span?, raised: [Span], region: Span) -> List<Span> {
-  claim spans.are_apart(result)
-  claim every time: Int {
-    if covers(doubts, time) and not (last_word is some(span) and span.has(time)) {
-      covers(result, time)
-    }
-  }
+fn Interview.update_doubts(edit self, last_word: Span?, raised: [Span], region: Span) {
+  proved require @recording.permits(region)
+  claim spans.are_apart(@doubts)
+  claim are_updated(@doubts, old @doubts, last_word, raised, region)
 
-  claim every time: Int {
-    if covers(raised, time) and region.has(time) { covers(result, time) }
-  }
+  left = if last_word is some(span) { spans.all_without(@doubts, [span]) } else { copy @doubts }
+  doubts = spans.merged(left + with_margins(raised, region))
+  proof @recording.permits_each(doubts)
+  @doubts = doubts
+}
 
-  claim every span in raised {
-    every time in span.start - 1000..span.end + 1000 {
-      if region.has(time) { covers(result, time) }
-    }
+spec fn are_updated(
+  doubts: [Span],
+  before: [Span],
+  last_word: Span?,
+  raised: [Span],
+  region: Span,
+) -> Bool {
+  every time: Int {
+    is_left = covers(before, time) and not (last_word is some(span) and span.has(time))
+    covers(doubts, time) == (is_left or (region.has(time) and is_within_a_second(time, raised)))
   }
-
-  claim every time: Int {
-    if covers(result, time) {
-      (covers(doubts, time) and not (last_word is some(span) and span.has(time)))
-        or (region.has(time) and any span in raised { span.start - 1000 <= time < span.end + 1000 })
-    }
-  }
-
-  left = if last_word is some(span) { spans.all_without(doubts, [span]) } else { copy doubts }
-  spans.merged(left + with_margins(raised, region))
 }
 
 fn is_within(entries: [Entry], span: Span) -> Bool { entries.all(entry => span.has(entry.at)) }

@@ -4,7 +4,7 @@ part accepting, accepting_rules, privacy, progress, work, proofs/accepting, proo
 
 import server/store
 import ./alignment { Step }
-import ./joining { Join, Review }
+import ./joining { Join, Joined, Review }
 import ./names { Name }
 import ./people { Person }
 import ./recording { Recording }

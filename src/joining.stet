@@ -150,6 +150,11 @@ pub fn Join.apply(self, nearby: [Entry]) -> Joined {
   Joined { entries, newly_marked: @newly_marked_in(steps), rivals: @rivals_in(steps, nearby) }
 }
 
+// Returns each place that needs another listen once the join has been applied.
+pub fn Join.places_to_review(self, joined: Joined) -> List<Span> {
+  joined.newly_marked + joined.rivals + @thin_joins()
+}
+
 // Returns the moment of each settled entry that the reviewer left out, within a second of a marked
 // word that they decide. Times can't tell whether those are two words, or two readings of one.
 fn Join.rivals_in(self, steps: [Step], nearby: [Entry]) -> List<Span> {

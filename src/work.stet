@@ -14,6 +14,11 @@ spec data Work {
 
 spec fn Work.reach(self) -> Span { @interview.reach_of(@task) }
 
+// Whether this is a review that came back whole, and that covers no new time.
+spec fn Work.is_whole_review_of_text(self) -> Bool {
+  @task.kind is :review and @heard == @task.stretch and @interview.has_covered(@heard)
+}
+
 // Whether the sender listened to an entry's time, and wrote no word like it.
 spec fn Work.leaves_out(self, entry: Entry) -> Bool {
   @heard.has(entry.at) and not any word in @sent { are_alike(entry, word) }
@@ -198,9 +203,7 @@ spec fn was_sent_as(kept: Entry, word: Word) -> Bool {
 // Whether this is a whole review of transcribed time that sends just the entries in its stretch, in
 // order and each within a second.
 spec fn Work.repeats_draft(self) -> Bool {
-  @task.kind is :review
-    and @heard == @task.stretch
-    and @interview.has_covered(@heard)
+  @is_whole_review_of_text()
     and count_in(@heard, @nearby) == @sent.size
     and any first in 0..=@nearby.size { @is_draft_at(first) }
 }

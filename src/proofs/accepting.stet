@@ -33,6 +33,29 @@ proof fn Interview.finds_time_by_new_time(self, heard: Span, new_time: [Span]) {
   }
 }
 
+// ## Words
+
+proof fn Work.follows_rules_for_words(self, join: Join, joined: Joined) {
+  require @is_done_by(join), every entry in @nearby { @reach().has(entry.at) }
+  require joined == join.apply(@nearby)
+
+  spec aligned = join.align(@nearby)
+  spec steps = join.steps_for(@nearby)
+
+  claim @joins(aligned, steps, joined.entries)
+  claim if are_in_order(@nearby) { are_in_order(joined.entries) }
+  claim @slips_no_word_in(joined.entries) and @gives_reviewer_last_word(joined.entries)
+  claim every word in @sent { @accounts_for(word, joined.entries) }
+  claim if @repeats_draft() { are_same_words(joined.entries, @nearby) }
+
+  @pairs_respellings(join, aligned, steps)
+  @describes(join, aligned, steps, joined.entries)
+  @keeps_order(steps)
+  @keeps_repeated_draft(aligned, steps)
+  @doubles_nothing(steps)
+  @keeps_sent_words(aligned, steps)
+}
+
 proof fn Work.pairs_respellings(self, join: Join, aligned: [Step], steps: [Step]) {
   require @is_done_by(join), steps.size == aligned.size
   require every j, step in steps { join.is_moved_if_respelling(aligned, j, step) }
@@ -178,6 +201,60 @@ proof fn Work.keeps_sent_words(self, aligned: [Step], steps: [Step]) {
   prove every word in @sent {
     any step in steps {
       step is :word_only(other, _) | :both(_, other) and other == word
+    }
+  }
+}
+
+// ## Doubts
+
+// `after` is the interview once the work has been accepted.
+proof fn Work.follows_rules_for_doubts(self, join: Join, joined: Joined, after: Interview) {
+  spec steps = join.steps_for(@nearby)
+  spec region = @interview.permitted_around(@task)
+  spec raised = join.places_to_review(joined)
+
+  require @is_done_by(join), every entry in @nearby { @reach().has(entry.at) }
+  require joined == join.apply(@nearby), joined.entries == @written(steps)
+  require are_updated(after.doubts, @interview.doubts, join.last_word(), raised, region)
+  require @interview.recording.permits(@task.stretch), @settles_only_by_review(after.settled)
+
+  claim @leaves_in_doubt(after.doubts, steps, joined.entries)
+  claim if marks_are_in(joined.entries, after.doubts) { @doubts_other_readings(after.doubts) }
+  claim if @is_whole_review_of_text() and not has_mark_in(@task.target, @nearby) {
+    after.has_moved_on(@interview, @task.target)
+  }
+
+  @raises_doubts_for_a_reason(join, steps, joined.newly_marked)
+  @finds_rivals(join, steps, joined.rivals)
+  prove every span in raised {
+    joined.newly_marked.has(span) or joined.rivals.has(span) or join.thin_joins().has(span)
+  }
+
+  prove every span in joined.newly_marked { raised.has(span) }
+  prove every span in joined.rivals { raised.has(span) }
+  prove every span in joined.rivals {
+    every time in span.start - 1000..span.end + 1000 {
+      if region.has(time) { @is_by_rival(time, steps) }
+    }
+  }
+
+  prove every time: Int {
+    if @is_by_rival(time, steps) { covers(after.doubts, time) }
+  }
+
+  prove @leaves_in_doubt(after.doubts, steps, @written(steps))
+  @doubts_words_by_marks(after.doubts, steps)
+  @marks_only_unsettled_time(join, steps, joined.newly_marked)
+  if @is_whole_review_of_text() and not has_mark_in(@task.target, @nearby) {
+    prove every span in joined.rivals { false }
+    prove every span in join.thin_joins() { @is_by_thin_join(span.start) }
+    prove every span in raised { joined.newly_marked.has(span) }
+    prove every span in joined.newly_marked {
+      every time in span.start - 1000..span.end + 1000 {
+        if region.has(time) { after.shares_doubt_with_unsettled(time) }
+      }
+    } by {
+      after.raises_no_idle_time(span, region)
     }
   }
 }

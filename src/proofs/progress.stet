@@ -92,7 +92,7 @@ proof fn Work.marks_only_unsettled_time(self, join: Join, steps: [Step], newly_m
   require @is_done_by(join), every entry in @nearby { @reach().has(entry.at) }
   require alignment.are_made_of(steps, @nearby, @sent)
   require join.begin_at_new_marks(newly_marked, steps)
-  claim if @task.kind is :review and @heard == @task.stretch and @interview.has_covered(@heard) {
+  claim if @is_whole_review_of_text() {
     every span in newly_marked {
       @reach().has(span.start)
         and not @task.target.has(span.start)
