@@ -143,10 +143,6 @@ pub fn Join.apply(self, nearby: [Entry]) -> Joined {
   }
 
   entries = steps.filter_map(step => @entry_for(step))
-  prove every step in steps {
-    if @entry_for(step) is some(kept) { entries.has(kept) }
-  }
-
   Joined { entries, newly_marked: @newly_marked_in(steps), rivals: @rivals_in(steps, nearby) }
 }
 

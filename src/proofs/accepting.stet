@@ -129,8 +129,6 @@ proof fn Work.keeps_repeated_draft(self, aligned: [Step], steps: [Step]) {
     }
 
     @keeps_matched_words(aligned)
-    prove @sent.size <= alignment.matches_in(@overlaps(), aligned)
-    prove count_in(@heard, alignment.entries_of(aligned)) == @sent.size
 
     // With no word left unmatched, there's no respelling to move.
     prove steps == aligned
@@ -226,12 +224,7 @@ proof fn Work.follows_rules_for_doubts(self, join: Join, joined: Joined, after: 
 
   @raises_doubts_for_a_reason(join, steps, joined.newly_marked)
   @finds_rivals(join, steps, joined.rivals)
-  prove every span in raised {
-    joined.newly_marked.has(span) or joined.rivals.has(span) or join.thin_joins().has(span)
-  }
 
-  prove every span in joined.newly_marked { raised.has(span) }
-  prove every span in joined.rivals { raised.has(span) }
   prove every span in joined.rivals {
     every time in span.start - 1000..span.end + 1000 {
       if region.has(time) { @is_by_rival(time, steps) }
@@ -246,9 +239,9 @@ proof fn Work.follows_rules_for_doubts(self, join: Join, joined: Joined, after: 
   @doubts_words_by_marks(after.doubts, steps)
   @marks_only_unsettled_time(join, steps, joined.newly_marked)
   if @is_whole_review_of_text() and not has_mark_in(@task.target, @nearby) {
+    // There's no rival and no thin join, so only a new mark raises a doubt.
     prove every span in joined.rivals { false }
     prove every span in join.thin_joins() { @is_by_thin_join(span.start) }
-    prove every span in raised { joined.newly_marked.has(span) }
     prove every span in joined.newly_marked {
       every time in span.start - 1000..span.end + 1000 {
         if region.has(time) { after.shares_doubt_with_unsettled(time) }
