@@ -61,7 +61,7 @@ pub fn Interview.accept(
   claim @recording == old @recording
   claim @extra_submissions == old @extra_submissions
 
-  // **Words.** None is put in a private passage, out of order, made up or lost.
+  // **Words.** None is private, out of order or made up, and each that's sent is accounted for.
   claim if succeeds {
     every entry in result { @recording.is_permitted(entry.at) }
   }
@@ -149,7 +149,6 @@ fn Interview.join_for(self, by: Name, task: Task, submission: Submission) -> Joi
 // their clock.
 fn Task.last_word_for(self, heard: Span) -> Span? {
   claim if result is some(span) { @target.contains(span) and heard.contains(span) }
-
   claim if heard == @stretch { result == @target }
 
   start = if heard.start == @stretch.start {
@@ -162,10 +161,10 @@ fn Task.last_word_for(self, heard: Span) -> Span? {
   @target.clip(start, end)
 }
 
-// Returns the time in which it changes nothing if this review disagrees. Outside its
-// doubt, a review can only question a word that by another clock may belong inside, or in the time
-// that it's the first to transcribe, and only where no review has settled. Both kinds of time run
-// out, so reviews can't go round in a circle.
+// Returns a review's context, where it changes nothing if the review disagrees. Outside its doubt,
+// a review can only question a word that by another clock may belong inside, or in the time that
+// it's the first to transcribe, and only where no review has settled. Both kinds of time run out,
+// so reviews can't go round in a circle.
 fn Interview.context_for(self, task: Task, heard: Span) -> List<Span> {
   claim every time: Int {
     covers(result, time) == (@reach_of(task).has(time) and @is_context(time, task.target, heard))

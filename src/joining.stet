@@ -30,10 +30,14 @@ pub fn Join.last_word(self) -> Span? { @review?.last_word }
 pub fn Join.has_last_word(self, time: Int) -> Bool { @last_word() is some(span) and span.has(time) }
 
 pub fn Join.is_context(self, time: Int) -> Bool {
+  claim result == (@review is some(review) and covers(review.context, time))
+
   @review is some(review) and review.context.any(span => span.has(time))
 }
 
 pub fn Join.is_settled_outside(self, time: Int) -> Bool {
+  claim result == (@review is some(review) and covers(review.settled_outside, time))
+
   @review is some(review) and review.settled_outside.any(span => span.has(time))
 }
 
