@@ -29,8 +29,6 @@ None.
     1 s of its time there, adds and removes none.
 
 ## Other rules
-- A doubt is reviewed by a volunteer who hasn't transcribed that moment, or by any archivist. One
-  review settles it, even against words that both neighbors wrote.
 - The oldest unfinished interview goes first. Within one, reviews go before gaps, and earlier before
   later. Someone who holds a task gets it again from `TAKE`, whichever interview they name.
 - Work of over 90 s is cut at the pause that's nearest to 60 s in, from 30 s to 90 s, or else at 60 s.
@@ -43,17 +41,8 @@ None.
 - A join that overlaps by less than 2 s is in doubt, even if no words differ.
 - A doubt reaches 1 s beyond its words, unless `REOPEN` raised it. The words that one submission marks
   within 8 s of each other make one doubt.
-- A long doubt is handed out from its start. A volunteer who transcribed any of its first piece is only
-  offered the next once someone else has taken that one.
-- A review that's already held counts for any reopened time in its own doubt. Reopened time elsewhere in
-  its stretch needs another review.
-- A new doubt has its usual reach, even over settled time, and its reviewer has the last word in all
-  of it. A transcription that disagrees with settled time is marked as usual.
-- A word that matches nothing is moved, if it has to be, to keep its place among the matched words. A
-  reviewer's word counts by where it lands. But one that was sent for untranscribed time is never
-  dropped, and is marked if it had to move.
-- A review that's cut short settles nothing within 1 s of the cut. The rules for a respelled word, for a
-  rival and for the second beside new time, apply to it too.
+- A word that was sent for untranscribed time is marked if it has to move to keep its place among the
+  matched words.
 - A rival raises its doubt even if the reviewer removes the marked word, or respells the rival itself.
 - Reviews that were saved before the server kept track of settled time count as having settled nothing.
 - A span sent with no words counts as silence, and is covered.
@@ -62,16 +51,16 @@ None.
 - A task that has expired can't be acknowledged, even if nobody else has taken it.
 - A span that ends after 24 hours is `outside` for `WORDS`, `RESTRICT`, `PERMIT` and `REOPEN`. `ADD` and
   `ACK` call such a time `bad`, and so does every command if the number doesn't fit in 63 bits.
-- A word has at most 100 bytes, and no spaces, control characters or braces.
-- The quotas are 10,000 interviews, each of up to 24 hours, 100,000 pauses and 1,000 private passages;
-  1,000 words in an `ACK`; and 1 MiB in a line. After 10,000 submissions, whoever sent them, an
-  interview accepts only whole tasks. A submission still counts, and just once, after `RESTRICT` has cut
-  or deleted its work.
+- The quotas are 10,000 interviews, each of up to 24 hours, 100,000 pauses and 1,000 private passages, and
+  1,000 words in an `ACK`. After 10,000 submissions, whoever sent them, an interview accepts only whole
+  tasks. A submission still counts, and just once, after `RESTRICT` has cut or deleted its work.
 - Each person may be the first to write 2,000 of a minute's words. All of an `ACK`'s words count against
   each minute within 1 s of its task, even those that match.
-- Words that `REMOVE` or `RESTRICT` deletes may stay in the data folder's files for up to a day.
 - A reply shows the interview as it was when the request was read, so a long one that's already being
   sent isn't changed by a `RESTRICT`.
-- The server closes a connection after `ERR unknown`, `token`, `busy`, `long` or `down`, and after
-  30 s of silence before `AUTH` or an hour of it afterward.
+- The server closes a connection that has signed in after an hour of silence.
 - Tokens are read at startup. Both lists are required, and they can't share a name or a token.
+- An archivist who's made a volunteer keeps a review that they hold, even of their own work.
+- `RESTRICT` also says `withdrawn=none` if the only task that it withdraws was held by someone named `none`.
+- If the data folder's journal loses its end after a kill, as it might in a bad copy, the server logs that
+  and starts without those changes, even a `RESTRICT`. After a clean stop it refuses such a file.
