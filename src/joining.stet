@@ -226,7 +226,8 @@ pub spec fn Join.begin_at_new_marks(self, newly_marked: [Span], steps: [Step]) -
   }
 }
 
-// No dispute, even with a second on each side, reaches far from a word that has just been marked.
+// None of these spans, even with a second on each side, reaches far from a word that has just been
+// marked.
 pub spec fn Join.are_near_new_marks(self, newly_marked: [Span], steps: [Step]) -> Bool {
   opaque
   every span in newly_marked {
